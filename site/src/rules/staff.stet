@@ -1,0 +1,44 @@
+// Who works in the house, what each can do, and when.
+import ./chores { Chore }
+import ./clock { Weekday }
+
+// A wage is in pounds a year, with board, as it stood in 1890.
+pub table Role | label: Str  | wage: Int {
+  maid         | "Housemaid" | 70
+  footman      | "Footman"   | 90
+  laundress    | "Laundress" | 60
+  odd_man      | "Odd man"   | 75
+}
+
+pub table can_do(role: Role, chore: Chore) -> Bool {
+  :maid      | :coal or :water or :breakfast or :bath or :lamps => true
+  :maid      | :cleaning or :tray or :flowers => true
+  :footman   | :coal or :breakfast or :lamps or :luggage or :tray => true
+  :footman   | :message or :boots or :dog     => true
+  :laundress | :laundry                       => true
+  :odd_man   | :coal or :water or :luggage or :boots or :dog or :repair => true
+  _          | _                              => false
+}
+
+claim every chore: Chore {
+  any role: Role { can_do(role, chore) }
+}
+
+// With a second day off, which follows the first, a servant works a five-day week.
+pub data Servant { name: Text, role: Role, day_off: Weekday, has_second_day: Bool = false }
+
+pub fn Servant.is_off_on(self, day: Weekday) -> Bool {
+  day == @day_off or (@has_second_day and day == @day_off.next())
+}
+
+pub fn Servant.works_at(self, minute: Int) -> Bool { not @is_off_on(clock.weekday_of(minute)) }
+
+test "a day off runs from its first minute to its last" {
+  ada = Servant { name: "Ada", role: :maid, day_off: :tuesday }
+  expect [959, 960, 1919, 1920].map(minute => ada.works_at(minute)) == [true, false, false, true]
+}
+
+test "a second day off after Sunday is Monday" {
+  ada = Servant { name: "Ada", role: :maid, day_off: :sunday, has_second_day: true }
+  expect Weekday.all.filter(day => ada.is_off_on(day)) == [:monday, :sunday]
+}
