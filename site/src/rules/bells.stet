@@ -20,6 +20,8 @@ pub fn Bell.spot(self) -> Spot {
   }
 }
 
+pub fn Bell.gives_up_at(self) -> Int { @rung_at + @chore.patience() }
+
 // An errand takes up the minutes from `starts` to just before `ends`.
 pub data Errand { bell: Bell, starts: Int, ends: Int, from: Spot, to: Spot, legs: List<Leg> }
 

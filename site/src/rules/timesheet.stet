@@ -14,9 +14,10 @@ pub type Timesheet {
 }
   claim @free_at >= 0 and @waited >= 0
   // The errands and the waiting add up to exactly the minutes on duty.
-  claim @errands.sum(errand => errand.minutes()) + @waited == minutes_on_duty(@servant, @free_at)
+  claim @errands.sum(errand => errand.ends - errand.starts) + @waited
+    == minutes_on_duty(@servant, @free_at)
   // No minute belongs to two errands.
-  claim every errand in @errands { errand.starts < errand.ends <= @free_at }
+  claim every errand in @errands { 0 <= errand.starts < errand.ends <= @free_at }
   claim every later in 0..@errands.size {
     every earlier in 0..later { @errands[earlier].ends <= @errands[later].starts }
   }
@@ -25,7 +26,7 @@ pub type Timesheet {
     every minute in errand.starts..errand.ends { @servant.works_at(minute) }
   }
   claim every errand in @errands {
-    errand.ends <= clock.start_of_day(errand.starts) + minutes_a_day
+    errand.starts / minutes_a_day == (errand.ends - 1) / minutes_a_day
   }
   claim every errand in @errands { can_do(@servant.role, errand.bell.chore) }
 
@@ -55,7 +56,8 @@ pub fn Timesheet.is_free(self, now: Int) -> Bool { @free_at == now and @servant.
 pub fn Timesheet.can_take(self, errand: Errand) -> Bool {
   @is_free(errand.starts)
     and can_do(@servant.role, errand.bell.chore)
-    and errand.starts < errand.ends <= clock.start_of_day(errand.starts) + minutes_a_day
+    and errand.starts < errand.ends
+    and errand.starts / minutes_a_day == (errand.ends - 1) / minutes_a_day
 }
 
 pub fn Timesheet.begin(edit self, take errand: Errand) {

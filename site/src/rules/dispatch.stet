@@ -1,0 +1,122 @@
+// The oldest unanswered bell goes to the nearest free servant able to handle it.
+import ./bells { Bell, Errand }
+import ./house
+import ./inventions { Invention }
+import ./routes
+import ./staff { can_do }
+import ./timesheet { Timesheet }
+
+// An errand for the servant who has this position in the list of timesheets.
+pub data Offer { servant: Size, errand: Errand }
+
+// The offer that answers the bell which has this position in the list of ringing bells.
+pub data Match { bell: Size, offer: Offer }
+
+// The errand that this servant would run to answer the bell now, if they're able to.
+fn errand_for(sheet: Timesheet, bell: Bell, now: Int, fitted: [Invention]) -> Errand? {
+  claim if result is some(errand) {
+    errand.bell == bell and errand.starts == now and sheet.can_take(errand)
+  }
+
+  // This only saves working out a route for someone who couldn't go.
+  if not sheet.is_free(now) or not can_do(sheet.servant.role, bell.chore) { return none }
+
+  legs = routes.route(sheet.spot, bell.spot(), bell.chore, fitted)
+  to = legs.last()?.to else sheet.spot
+  errand = Errand {
+    bell,
+    starts: now,
+    ends: now + routes.minutes_of(legs),
+    from: sheet.spot,
+    to,
+    legs,
+  }
+
+  if sheet.can_take(errand) { errand } else { none }
+}
+
+fn distance(sheet: Timesheet, bell: Bell, fitted: [Invention]) -> Int {
+  house.minutes_between(sheet.spot, bell.spot(), fitted.has(:lift))
+}
+
+pub spec fn is_answerable(bell: Bell, sheets: [Timesheet], now: Int, fitted: [Invention]) -> Bool {
+  any sheet in sheets { errand_for(sheet, bell, now, fitted) is not none }
+}
+
+pub spec fn is_nearest(
+  offer: Offer,
+  bell: Bell,
+  sheets: [Timesheet],
+  now: Int,
+  fitted: [Invention],
+) -> Bool {
+  sheet = sheets.get(offer.servant) else return false
+  is_able =
+    offer.errand.bell == bell and offer.errand.starts == now and sheet.can_take(offer.errand)
+  is_able and every other in sheets {
+    if errand_for(other, bell, now, fitted) is not none {
+      distance(sheet, bell, fitted) <= distance(other, bell, fitted)
+    }
+  }
+}
+
+// The house rule. A bell that no free servant can handle doesn't hold up the ones behind it.
+pub spec fn is_fair(
+  pair: Match,
+  bells: [Bell],
+  sheets: [Timesheet],
+  now: Int,
+  fitted: [Invention],
+) -> Bool {
+  bell = bells.get(pair.bell) else return false
+  is_oldest = every other in bells {
+    if is_answerable(other, sheets, now, fitted) { bell.rung_at <= other.rung_at }
+  }
+
+  is_oldest and is_nearest(pair.offer, bell, sheets, now, fitted)
+}
+
+pub fn next_match(bells: [Bell], sheets: [Timesheet], now: Int, fitted: [Invention]) -> Match? {
+  claim if result is some(pair) { is_fair(pair, bells, sheets, now, fitted) }
+  claim if result is none {
+    every bell in bells { not is_answerable(bell, sheets, now, fitted) }
+  }
+
+  var best: Match? = none
+  for index, bell in bells {
+    invariant if best is some(pair) { is_fair(pair, bells[..index], sheets, now, fitted) }
+    invariant if best is none {
+      every seen in bells[..index] { not is_answerable(seen, sheets, now, fitted) }
+    }
+
+    if best is some(pair) and bells[pair.bell].rung_at <= bell.rung_at { continue }
+    if nearest_offer(bell, sheets, now, fitted) is some(offer) {
+      best = Match { bell: index, offer }
+    }
+  }
+
+  best
+}
+
+// Of two who are equally near, the one who has had more rest goes.
+fn nearest_offer(bell: Bell, sheets: [Timesheet], now: Int, fitted: [Invention]) -> Offer? {
+  claim if result is some(offer) { is_nearest(offer, bell, sheets, now, fitted) }
+  claim if result is none { not is_answerable(bell, sheets, now, fitted) }
+
+  var best: Offer? = none
+  for index, sheet in sheets {
+    invariant if best is some(offer) { is_nearest(offer, bell, sheets[..index], now, fitted) }
+    invariant if best is none { not is_answerable(bell, sheets[..index], now, fitted) }
+
+    errand = errand_for(sheet, bell, now, fitted) else continue
+    if best is some(offer) {
+      rival = sheets[offer.servant]
+      gain = distance(rival, bell, fitted) - distance(sheet, bell, fitted)
+      if gain < 0 or (gain == 0 and sheet.waited <= rival.waited) { continue }
+    }
+
+    best = Offer { servant: index, errand }
+  }
+
+  best
+}

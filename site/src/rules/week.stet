@@ -1,0 +1,105 @@
+// A whole week in the house, worked through a minute at a time.
+import ./bells { Bell, Errand }
+import ./clock { minutes_a_week }
+import ./dispatch
+import ./inventions { Invention }
+import ./staff { Servant }
+import ./timesheet { Timesheet }
+
+// Each bell ends up in one errand on one timesheet, or else in `missed`.
+pub data Week { sheets: List<Timesheet>, missed: List<Bell> }
+
+pub fn run(servants: [Servant], bells: [Bell], fitted: [Invention]) -> Week {
+  // Every servant's sheet is filled in to the end of the week, and no further.
+  claim are_filled_to(minutes_a_week, result.sheets, servants)
+  claim answered_count(result.sheets) + result.missed.size == bells.size
+
+  due = bells.sorted_by(bell => bell.rung_at)
+  var sheets = servants.map(servant => Timesheet(servant))
+  var ringing = List<Bell>(), missed = List<Bell>(), rung = 0
+  for now in 0..minutes_a_week {
+    invariant are_filled_to(now, sheets, servants)
+    invariant rung <= due.size and answered_count(sheets) + ringing.size + missed.size == rung
+
+    while rung < due.size and due[rung].rung_at <= now {
+      invariant rung <= due.size and answered_count(sheets) + ringing.size + missed.size == rung
+
+      ringing.push(due[rung])
+      rung += 1
+    }
+
+    give_up(edit ringing, edit missed, now)
+    answer_bells(edit ringing, edit sheets, now, fitted)
+    pass_minute(edit sheets, now)
+  }
+
+  Week { sheets, missed: missed + ringing + due[rung..] }
+}
+
+spec fn answered_count(sheets: [Timesheet]) -> Int { sheets.sum(sheet => sheet.errands.size) }
+
+spec fn are_filled_to(now: Int, sheets: [Timesheet], servants: [Servant]) -> Bool {
+  sheets.size == servants.size and every i, sheet in sheets {
+    sheet.servant == servants[i] and now <= sheet.free_at <= minutes_a_week
+  }
+}
+
+// Whether the same servants' sheets have only gone forward, and not beyond the week.
+spec fn follow_on(later: [Timesheet], earlier: [Timesheet]) -> Bool {
+  later.size == earlier.size and every i, sheet in later {
+    sheet.servant == earlier[i].servant
+      and earlier[i].free_at <= sheet.free_at <= max(earlier[i].free_at, minutes_a_week)
+  }
+}
+
+fn pass_minute(edit sheets: List<Timesheet>, now: Int) {
+  proved require now < minutes_a_week
+  claim follow_on(sheets, old sheets) and every sheet in sheets { sheet.free_at != now }
+  claim answered_count(sheets) == answered_count(old sheets)
+
+  for edit sheet in sheets { sheet.pass(now) }
+}
+
+fn give_up(edit ringing: List<Bell>, edit missed: List<Bell>, now: Int) {
+  claim ringing.size + missed.size == old (ringing.size + missed.size)
+
+  missed.extend(ringing.filter(bell => now >= bell.gives_up_at()))
+  ringing.retain(bell => now < bell.gives_up_at())
+}
+
+// Sends servants to bells by the house rule, until nobody who's free can answer any that are left.
+fn answer_bells(
+  edit ringing: List<Bell>,
+  edit sheets: List<Timesheet>,
+  now: Int,
+  fitted: [Invention],
+) {
+  proved require now < minutes_a_week
+  claim follow_on(sheets, old sheets)
+  claim answered_count(sheets) + ringing.size == answered_count(old sheets) + (old ringing).size
+  claim every bell in ringing { not dispatch.is_answerable(bell, sheets, now, fitted) }
+
+  while dispatch.next_match(ringing, sheets, now, fitted) is some(pair) {
+    invariant follow_on(sheets, old sheets)
+    invariant answered_count(sheets) + ringing.size
+      == answered_count(old sheets) + (old ringing).size
+
+    send(edit ringing, edit sheets, pair, now, fitted)
+  }
+}
+
+// This is the only place where an errand begins, and it can't be called with an unfair match.
+fn send(
+  edit ringing: List<Bell>,
+  edit sheets: List<Timesheet>,
+  pair: dispatch.Match,
+  now: Int,
+  fitted: [Invention],
+) {
+  proved require dispatch.is_fair(pair, ringing, sheets, now, fitted)
+
+  _ = ringing.remove(pair.bell)
+  sheets[pair.offer.servant].begin(pair.offer.errand)
+}
+
+pub fn Week.errands(self) -> List<Errand> { @sheets.flat_map(sheet => sheet.errands) }

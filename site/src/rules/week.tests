@@ -1,0 +1,115 @@
+import ./chores { Chore }
+import ./clock { Weekday, minutes_a_day }
+import ./house { Room, Spot }
+import ./routes
+import ./staff { Role, can_do }
+
+const ada = Servant { name: "Ada", role: :maid, day_off: :tuesday }
+const bea = Servant { name: "Bea", role: :maid, day_off: :friday }
+
+fn ring(room: Room, chore: Chore, rung_at: Int) -> Bell {
+  Bell { rung_at, chore, cause: :whim(room) }
+}
+
+fn rooms_visited(sheet: Timesheet) -> List<Spot> { sheet.errands.map(errand => errand.bell.spot()) }
+
+test "the oldest bell is answered first, even when another is nearer" {
+  bells = [ring(:rose, :water, 2), ring(:swift, :water, 1), ring(:rose, :coal, 0)]
+  week = run([ada], bells, [:taps, :dumbwaiter])
+  expect week.errands().map(errand => errand.bell.rung_at) == [0, 1, 2]
+}
+
+test "the nearest servant goes, even when another has had more rest" {
+  bells = [ring(:lark, :coal, 0), ring(:swift, :coal, 100), ring(:regent, :coal, 101)]
+  week = run([ada, bea], bells, [])
+  expect rooms_visited(week.sheets[0]) == [Room.lark.spot(), Room.swift.spot()]
+  expect rooms_visited(week.sheets[1]) == [Room.regent.spot()]
+}
+
+test "a bell that nobody can handle doesn't hold up the next" {
+  week = run([ada], [ring(:rose, :luggage, 0), ring(:lark, :coal, 5)], [])
+  expect week.errands().map(errand => errand.starts) == [5]
+  expect week.missed == [ring(:rose, :luggage, 0)]
+}
+
+test "a bell rings in vain on the only maid's day off" {
+  week = run([ada], [ring(:rose, :coal, clock.at(:tuesday, 9))], [])
+  expect week.errands().is_empty() and week.missed.size == 1
+}
+
+test "with no staff every bell is missed, even one that's outside the week" {
+  expect run([], [ring(:rose, :coal, -5), ring(:rose, :coal, 99_999)], []).missed.size == 2
+}
+
+// The rest of this file audits a finished week against the rules, without using the dispatcher.
+
+fn spot_at(sheet: Timesheet, minute: Int) -> Spot {
+  done = sheet.errands.filter(errand => errand.ends <= minute)
+  done.last()?.to else Timesheet(sheet.servant).spot
+}
+
+// Whether the servant could have gone to this bell, and yet did nothing in that minute.
+fn stood_by(sheet: Timesheet, bell: Bell, minute: Int, fitted: [Invention]) -> Bool {
+  not sheet.errands.any(errand => errand.covers(minute)) and could_go(sheet, bell, minute, fitted)
+}
+
+fn could_go(sheet: Timesheet, bell: Bell, minute: Int, fitted: [Invention]) -> Bool {
+  legs = routes.route(spot_at(sheet, minute), bell.spot(), bell.chore, fitted)
+  sheet.servant.day_off != Weekday.all[minute / minutes_a_day]
+    and can_do(sheet.servant.role, bell.chore)
+    and minute % minutes_a_day + routes.minutes_of(legs) <= minutes_a_day
+}
+
+// While a bell rang, anyone who could have gone to it was on their way to one at least as old.
+fn audit_wait(week: Week, bell: Bell, until: Int, fitted: [Invention]) {
+  for minute in bell.rung_at..until {
+    for sheet in week.sheets {
+      expect not stood_by(sheet, bell, minute, fitted)
+      if sheet.errands.first_where(errand => errand.starts == minute) is some(other) {
+        expect other.bell.rung_at <= bell.rung_at or not could_go(sheet, bell, minute, fitted)
+      }
+    }
+  }
+}
+
+fn audit_nearest(week: Week, errand: Errand, fitted: [Invention]) {
+  (goal, has_lift) = (errand.bell.spot(), fitted.has(:lift))
+  for sheet in week.sheets {
+    if not stood_by(sheet, errand.bell, errand.starts, fitted) { continue }
+    other = house.minutes_between(spot_at(sheet, errand.starts), goal, has_lift)
+    expect house.minutes_between(errand.from, goal, has_lift) <= other
+  }
+}
+
+// The bells crowd round Monday night, so that they compete, and run into bedtime and a day off.
+test "a finished week keeps the rules" (
+  roles: List<(Role, Bool)>,
+  calls: List<(Room, Chore, u8)>,
+  fitted: List<Invention>,
+) {
+  set_time_limit(120s)
+  servants = roles.map(((role, is_away)) => Servant {
+    name: "",
+    role,
+    day_off: if is_away { :tuesday } else { :sunday },
+  })
+
+  bells = calls.map(((room, chore, minute)) => ring(room, chore, 830 + Int(minute)))
+  week = run(servants, bells, fitted)
+
+  settled = week.errands().map(errand => errand.bell) + week.missed
+  for bell in bells {
+    expect settled.count(it => it == bell) == bells.count(it => it == bell)
+  }
+
+  for bell in week.missed { audit_wait(week, bell, bell.gives_up_at(), fitted) }
+  for errand in week.errands() {
+    expect errand.bell.rung_at <= errand.starts < errand.bell.gives_up_at()
+    audit_wait(week, errand.bell, errand.starts, fitted)
+    audit_nearest(week, errand, fitted)
+  }
+
+  for sheet in week.sheets {
+    expect sheet.errands.sum(errand => errand.minutes()) + sheet.waited == 6 * 16 * 60
+  }
+}
