@@ -20,6 +20,8 @@ pub fn Bell.spot(self) -> Spot {
   }
 }
 
+pub fn Bell.is_expected_by(self, room: Room) -> Bool { @cause is :habit(caller, _) and caller == room }
+
 pub fn Bell.gives_up_at(self) -> Int { @rung_at + @chore.patience() }
 
 // An errand takes up the minutes from `starts` to just before `ends`.
@@ -30,3 +32,9 @@ pub fn Errand.minutes(self) -> Int { @ends - @starts }
 pub fn Errand.covers(self, minute: Int) -> Bool { @starts <= minute < @ends }
 
 pub fn Errand.is_prompt(self) -> Bool { @starts - @bell.rung_at <= @bell.chore.grace() }
+
+// Washing the towels doesn't count as bringing a bath.
+pub fn Errand.brings(self, comfort: Comfort, room: Room) -> Bool {
+  is_for_it = @bell.cause == :habit(room, comfort) or @bell.cause == :treat(room, comfort)
+  is_for_it and @bell.chore == comfort.chore
+}

@@ -1,0 +1,91 @@
+// Who rings for what in a given year, and when. The same year always has the same bells.
+import random
+import ./bells { Bell, Cause }
+import ./chores { Chore }
+import ./clock
+import ./comforts { Comfort }
+import ./guests { Guest, years_to_settle }
+import ./inventions { Invention }
+
+pub fn of_guest(guest: Guest, on_offer: [Comfort], year: Int) -> List<Bell> {
+  claim every bell in result { is_reasonable(bell.cause, guest, on_offer) }
+
+  var bells = List<Bell>()
+  for comfort in Comfort.all {
+    invariant every bell in bells { is_reasonable(bell.cause, guest, on_offer) }
+
+    if guest.has_experienced(comfort) {
+      (cause, habit) = (Cause.habit(guest.room, comfort), guest.habit(comfort))
+      bells.append(spread(cause, comfort.chore, grown(comfort.weekly, habit), year))
+      bells.append(spread(cause, :laundry, grown(comfort.towels(), habit), year))
+    } else if on_offer.has(comfort) {
+      bells.append(spread(:treat(guest.room, comfort), comfort.chore, max(1, comfort.weekly / 4), year))
+    }
+  }
+
+  bells
+}
+
+// Guests expect only what they've experienced, and try only what the house offers.
+pub spec fn is_reasonable(cause: Cause, guest: Guest, on_offer: [Comfort]) -> Bool {
+  match cause {
+    :habit(room, comfort) => room == guest.room and guest.has_experienced(comfort)
+    :treat(room, comfort) => room == guest.room and on_offer.has(comfort)
+    else => false
+  }
+}
+
+pub fn of_machine(invention: Invention, year: Int) -> List<Bell> {
+  claim every bell in result { bell.cause == :machine(invention) }
+
+  spread(:machine(invention), :repair, invention.repairs, year)
+}
+
+fn grown(weekly: Int, habit: Int) -> Int { (weekly * habit).ceil_div(years_to_settle) }
+
+// Each cause has its own stream of random numbers, so that one purchase moves no other bell.
+fn spread(cause: Cause, chore: Chore, times: Int, year: Int) -> List<Bell> {
+  claim every bell in result { bell.cause == cause }
+
+  var rng = random.stream(year, stream_of(cause) * Chore.all.size + Int(chore))
+  (from, to) = hours_of(cause, chore)
+  var bells = List<Bell>()
+  for nth in 0..times {
+    invariant every bell in bells { bell.cause == cause }
+
+    day = clock.Weekday.all[day_of(cause, chore, nth, times)]
+    bells.push(Bell { rung_at: clock.at(day, from) + rng.below((to - from) * 60), chore, cause })
+  }
+
+  bells
+}
+
+fn stream_of(cause: Cause) -> Int {
+  match cause {
+    :habit(room, comfort) | :treat(room, comfort) => (Int(room) + 1) * 100 + Int(comfort)
+    :machine(invention) => Int(invention)
+    :whim(_) => 0
+  }
+}
+
+fn hours_of(cause: Cause, chore: Chore) -> (Int, Int) {
+  match cause {
+    :habit(_, comfort) | :treat(_, comfort) if not chore.is_below_stairs() => (comfort.from, comfort.to)
+    else => (6, 12)
+  }
+}
+
+// Each room starts its round on a different day. Old comforts count backward from there and new
+// ones forward, so that the daily baths fall on the six days that the weekly one doesn't.
+// Nothing is sent below stairs on a Sunday.
+fn day_of(cause: Cause, chore: Chore, nth: Int, times: Int) -> Int {
+  days = if chore.is_below_stairs() { 6 } else { 7 }
+  step = nth * days / times
+  day = match cause {
+    :habit(room, comfort) if comfort.origin == :old => Int(room) - 1 - step
+    :habit(room, _) | :treat(room, _) | :whim(room) => Int(room) + step
+    :machine(invention) => Int(invention) + step
+  }
+
+  day.floor_mod(days)
+}

@@ -1,0 +1,94 @@
+// The regular guests: what each has experienced, thinks of the house, and will pay.
+import ./bells { Bell, Errand }
+import ./comforts { Comfort }
+import ./house { Room }
+
+// A comfort that has been enjoyed in this many years is a settled habit.
+pub const years_to_settle = 3
+
+// What a usual purse will pay for a bare room, in pence a night.
+const room_worth = 144
+
+// What guests think of a house that they haven't seen lately.
+pub const neutral_goodwill = 70
+
+pub type Goodwill = Int where 0 <= it <= 100
+
+// `enjoyed` has a comfort once for each year in which it was brought, until it has settled.
+pub type Guest {
+  pub readonly name: Text,
+  pub readonly room: Room,
+  pub readonly goodwill: Goodwill,
+  pub readonly enjoyed: List<Comfort>,
+}
+
+pub fn Guest.new(name: Str, room: Room, goodwill: Goodwill) -> Guest {
+  claim every comfort: Comfort { result.has_experienced(comfort) == (comfort.origin == :old) }
+
+  Guest { name, room, goodwill, enjoyed: [] }
+}
+
+pub fn Guest.has_experienced(self, comfort: Comfort) -> Bool {
+  comfort.origin == :old or @enjoyed.has(comfort)
+}
+
+// How far a habit has grown, from 0 to `years_to_settle`.
+pub fn Guest.habit(self, comfort: Comfort) -> Int {
+  if comfort.origin == :old { return years_to_settle }
+  min(@enjoyed.count(it => it == comfort), years_to_settle)
+}
+
+// The comforts that the guest has learned to expect here.
+pub fn Guest.learned(self) -> List<Comfort> { Comfort.all.filter(comfort => @enjoyed.has(comfort)) }
+
+// In shillings a night. Nobody pays for a comfort that they haven't had or that's been withdrawn,
+// and one that's taken for granted is worth a third less.
+pub fn Guest.would_pay(self, on_offer: [Comfort]) -> Int {
+  extras = on_offer.sum(comfort => match @habit(comfort) {
+    0 => 0
+    guests.years_to_settle => comfort.worth * 2 / 3
+    else => comfort.worth
+  })
+
+  pence = (room_worth + extras) * @room.purse * (40 + @goodwill) / (100 * 120)
+  pence / 12
+}
+
+// How the bells that a guest expected to have answered were answered. Treats don't count.
+pub data Service { prompt: Int = 0, late: Int = 0, missed: Int = 0 }
+
+pub fn service_for(room: Room, errands: [Errand], missed: [Bell]) -> Service {
+  Service {
+    prompt: errands.count(errand => errand.bell.is_expected_by(room) and errand.is_prompt()),
+    late: errands.count(errand => errand.bell.is_expected_by(room) and not errand.is_prompt()),
+    missed: missed.count(bell => bell.is_expected_by(room)),
+  }
+}
+
+pub fn Service.bells(self) -> Int { @prompt + @late + @missed }
+
+// A late answer earns less than half marks, and a bell that's never answered undoes a prompt one.
+pub fn Service.marks(self) -> Goodwill {
+  if @bells() <= 0 { return neutral_goodwill }
+  ((100 * @prompt + 40 * @late - 100 * @missed) / @bells()).clamp(0, 100)
+}
+
+// This is the only way for a guest to learn a comfort: a servant has to have brought it to them.
+pub fn Guest.remember_stay(edit self, errands: [Errand], missed: [Bell]) {
+  claim @room == old @room
+  claim every comfort: Comfort {
+    @has_experienced(comfort)
+      == (old @has_experienced(comfort) or errands.any(errand => errand.brings(comfort, @room)))
+  }
+
+  brought = Comfort.all.filter(comfort => errands.any(errand => errand.brings(comfort, @room)))
+  @enjoyed.extend(brought.filter(comfort => @habit(comfort) < years_to_settle))
+  @goodwill = (@goodwill + service_for(@room, errands, missed).marks() + 1) / 2
+}
+
+// Feelings fade in a year away, but habits don't.
+pub fn Guest.stay_away(edit self) {
+  claim @enjoyed == old @enjoyed and @room == old @room
+
+  @goodwill = (2 * @goodwill + neutral_goodwill + 1) / 3
+}

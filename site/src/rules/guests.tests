@@ -1,0 +1,74 @@
+import ./bells { Cause }
+import ./calls
+import ./chores { Chore }
+import ./clock
+import ./house
+
+fn newcomer() -> Guest { Guest("Miss Test", :lark, 80) }
+
+fn answer(cause: Cause, chore: Chore, delay: Int = 0) -> Errand {
+  bell = Bell { rung_at: 0, chore, cause }
+  Errand { bell, starts: delay, ends: delay + 5, from: house.cellar, to: house.cellar, legs: [] }
+}
+
+fn after_baths(years: Int) -> Guest {
+  var guest = newcomer()
+  for _ in 0..years {
+    guest.remember_stay([answer(:treat(:lark, :daily_bath), :bath)], [])
+  }
+
+  guest
+}
+
+fn bells_for(guest: Guest, chore: Chore, on_offer: [Comfort]) -> List<Bell> {
+  calls.of_guest(guest, on_offer, 1900).filter(bell => bell.chore == chore)
+}
+
+test "weekly baths become daily ones, and the laundry doubles" {
+  guests = [0, 1, 2, 3, 9].map(years => after_baths(years))
+  expect bells_for(newcomer(), :bath, []).size == 1
+  expect guests.map(guest => bells_for(guest, :bath, [:daily_bath]).size) == [2, 3, 5, 7, 7]
+  expect guests.map(guest => bells_for(guest, :laundry, [:daily_bath]).size) == [3, 4, 5, 6, 6]
+}
+
+test "daily baths fall one on each day" {
+  days = bells_for(after_baths(3), :bath, []).map(bell => bell.rung_at / clock.minutes_a_day)
+  expect days.sorted() == [0, 1, 2, 3, 4, 5, 6]
+}
+
+test "a treat that never came is neither learned nor held against the house" {
+  var guest = newcomer()
+  treat = Bell { rung_at: 0, chore: :bath, cause: :treat(:lark, :daily_bath) }
+  guest.remember_stay([answer(:habit(:lark, :breakfast), :breakfast)], [treat])
+  expect guest.learned().is_empty() and guest.goodwill == 90
+}
+
+test "a guest learns nothing from the room next door" {
+  var guest = newcomer()
+  guest.remember_stay([answer(:treat(:wren, :daily_bath), :bath)], [])
+  expect guest.learned().is_empty()
+}
+
+test "a guest pays for a comfort once they've had it, and less when it's a habit" {
+  expect [0, 1, 2, 3].map(years => after_baths(years).habit(:daily_bath)) == [0, 1, 2, 3]
+  paid = [0, 1, 3].map(years => {
+    Guest { ..after_baths(years), goodwill: 80 }.would_pay([:daily_bath])
+  })
+
+  expect paid == [12, 15, 14]
+  expect Guest { ..after_baths(3), goodwill: 80 }.would_pay([]) == 12
+}
+
+test "an answer is prompt for ten minutes" {
+  coal = Cause.habit(:lark, :morning_fire)
+  errands = [answer(coal, :coal, delay: 10), answer(coal, :coal, delay: 11), answer(coal, :coal)]
+  service = service_for(:lark, errands, [Bell { rung_at: 0, chore: :coal, cause: coal }])
+  expect service == Service { prompt: 2, late: 1, missed: 1 }
+  expect service.marks() == (200 + 40 - 100) / 4
+}
+
+test "offering something new moves none of the other bells" {
+  before = calls.of_guest(newcomer(), [], 1900)
+  after = calls.of_guest(newcomer(), [:flowers, :cocktails], 1900)
+  expect after.filter(bell => bell.cause is :habit(_, _)) == before
+}
