@@ -1,0 +1,113 @@
+// Where a week's working minutes went, and how many the inventions saved.
+import json { Json }
+import ./bells { Bell, Errand }
+import ./comforts { Comfort }
+import ./routes
+import ./timesheet { Timesheet, minutes_on_duty }
+
+pub table Use  | label: Str {
+  old_errands  | "The errands of 1890"
+  more_often   | "Old chores, more often"
+  more_laundry | "Extra laundry"
+  new_comforts | "New comforts"
+  machines     | "Minding the machines"
+  waiting      | "Waiting for a bell"
+}
+
+// All in minutes. `by_hand` is how long the old errands would have taken with no inventions.
+pub data Hours {
+  old_errands: Int = 0,
+  more_often: Int = 0,
+  more_laundry: Int = 0,
+  new_comforts: Int = 0,
+  machines: Int = 0,
+  waiting: Int = 0,
+  by_hand: Int = 0,
+}
+
+pub Hours is Json
+
+pub fn Hours.spent_on(self, use: Use) -> Int {
+  match use {
+    :old_errands => @old_errands
+    :more_often => @more_often
+    :more_laundry => @more_laundry
+    :new_comforts => @new_comforts
+    :machines => @machines
+    :waiting => @waiting
+  }
+}
+
+pub fn Hours.saved(self) -> Int { @by_hand - @old_errands }
+
+// The work that nobody asked for in 1890.
+pub fn Hours.added(self) -> Int { @more_often + @more_laundry + @new_comforts + @machines }
+
+// What's left of the saving. It's negative when there's more work than there was before.
+pub fn Hours.spared(self) -> Int { @saved() - @added() }
+
+pub fn use_of(bell: Bell) -> Use {
+  claim result != :waiting
+
+  match bell.cause {
+    :machine(_) => :machines
+    :whim(_) => :new_comforts
+    :habit(_, comfort) | :treat(_, comfort) if comfort.origin == :old => :old_errands
+    _ if bell.chore == :laundry => :more_laundry
+    _ if Comfort.all.any(it => it.origin == :old and it.chore == bell.chore) => :more_often
+    else => :new_comforts
+  }
+}
+
+pub fn tally(sheets: [Timesheet]) -> Hours {
+  // Every minute on duty is counted once.
+  claim total(result) == sheets.sum(sheet => minutes_on_duty(sheet.servant, sheet.free_at))
+
+  var hours = Hours {}
+  for index, sheet in sheets {
+    invariant total(hours) == sheets[..index].sum(it => minutes_on_duty(it.servant, it.free_at))
+
+    hours.add_sheet(sheet)
+  }
+
+  hours
+}
+
+spec fn total(hours: Hours) -> Int {
+  hours.old_errands
+    + hours.more_often
+    + hours.more_laundry
+    + hours.new_comforts
+    + hours.machines
+    + hours.waiting
+}
+
+fn Hours.add_sheet(edit self, sheet: Timesheet) {
+  claim total(self) == total(old self) + minutes_on_duty(sheet.servant, sheet.free_at)
+
+  for index, errand in sheet.errands {
+    invariant total(self) == total(old self) + sheet.errands[..index].sum(it => it.ends - it.starts)
+
+    use = use_of(errand.bell)
+    @add(use, errand.minutes())
+    if use == :old_errands { @by_hand += minutes_by_hand(errand) }
+  }
+
+  @add(:waiting, sheet.waited)
+}
+
+fn Hours.add(edit self, use: Use, minutes: Int) {
+  match use {
+    :old_errands => @old_errands += minutes
+    :more_often => @more_often += minutes
+    :more_laundry => @more_laundry += minutes
+    :new_comforts => @new_comforts += minutes
+    :machines => @machines += minutes
+    :waiting => @waiting += minutes
+  }
+}
+
+// The same errand, begun from the same spot, in the house as it was in 1890.
+fn minutes_by_hand(errand: Errand) -> Int {
+  routes.minutes_of(routes.route(errand.from, errand.bell.spot(), errand.bell.chore, []))
+}
