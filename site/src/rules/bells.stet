@@ -20,7 +20,9 @@ pub fn Bell.spot(self) -> Spot {
   }
 }
 
-pub fn Bell.is_expected_by(self, room: Room) -> Bool { @cause is :habit(caller, _) and caller == room }
+pub fn Bell.is_expected_by(self, room: Room) -> Bool {
+  @cause is :habit(caller, _) and caller == room
+}
 
 pub fn Bell.gives_up_at(self) -> Int { @rung_at + @chore.patience() }
 

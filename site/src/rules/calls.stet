@@ -19,7 +19,9 @@ pub fn of_guest(guest: Guest, on_offer: [Comfort], year: Int) -> List<Bell> {
       bells.append(spread(cause, comfort.chore, grown(comfort.weekly, habit), year))
       bells.append(spread(cause, :laundry, grown(comfort.towels(), habit), year))
     } else if on_offer.has(comfort) {
-      bells.append(spread(:treat(guest.room, comfort), comfort.chore, max(1, comfort.weekly / 4), year))
+      bells.append(
+        spread(:treat(guest.room, comfort), comfort.chore, max(1, comfort.weekly / 4), year)
+      )
     }
   }
 
@@ -70,7 +72,8 @@ fn stream_of(cause: Cause) -> Int {
 
 fn hours_of(cause: Cause, chore: Chore) -> (Int, Int) {
   match cause {
-    :habit(_, comfort) | :treat(_, comfort) if not chore.is_below_stairs() => (comfort.from, comfort.to)
+    :habit(_, comfort) | :treat(_, comfort) if not chore.is_below_stairs() =>
+      (comfort.from, comfort.to)
     else => (6, 12)
   }
 }

@@ -1,4 +1,5 @@
 // Who works in the house, what each can do, and when.
+import json { Json }
 import ./chores { Chore }
 import ./clock { Weekday }
 
@@ -26,6 +27,8 @@ claim every chore: Chore {
 
 // With a second day off, which follows the first, a servant works a five-day week.
 pub data Servant { name: Text, role: Role, day_off: Weekday, has_second_day: Bool = false }
+
+pub Servant is Json
 
 pub fn Servant.is_off_on(self, day: Weekday) -> Bool {
   day == @day_off or (@has_second_day and day == @day_off.next())

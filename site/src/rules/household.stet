@@ -1,0 +1,83 @@
+// The staff as a whole: hiring, dismissing and days off.
+import json { Json }
+import ./cast
+import ./chronicle
+import ./clock { Weekday }
+import ./staff { Role, Servant }
+
+pub const attic_beds = 20
+
+pub type Household { pub readonly servants: List<Servant>, pub readonly has_short_week: Bool }
+  claim @servants.size <= attic_beds
+  // Whatever the house has promised, every servant gets.
+  claim every servant in @servants { servant.has_second_day == @has_short_week }
+
+pub Household is Json
+
+pub fn Household.new(roles: [Role]) -> Household {
+  var household = Household { servants: [], has_short_week: false }
+  for role in roles { household.hire(role) }
+  household
+}
+
+pub fn Household.is_full(self) -> Bool { @servants.size >= attic_beds }
+
+pub fn Household.count(self, role: Role) -> Int { @servants.count(servant => servant.role == role) }
+
+pub fn Household.wages(self, year: Int) -> Int {
+  @servants.sum(servant => chronicle.wage(servant.role, year, servant.has_second_day))
+}
+
+pub fn Household.hire(edit self, role: Role) {
+  if @is_full() { return }
+  name = cast.applicant(role, @servants.map(servant => servant.name)) else return
+  @servants.push(Servant {
+    name,
+    role,
+    day_off: @quietest_day(role),
+    has_second_day: @has_short_week,
+  })
+}
+
+// The day on which the fewest of the same role are away, and then the fewest of all.
+fn Household.quietest_day(self, role: Role) -> Weekday {
+  quietest = Weekday.all.reversed().min_by(day => {
+    away = @servants.filter(servant => servant.is_off_on(day))
+    (away.count(servant => servant.role == role), away.size)
+  })
+
+  quietest else :sunday
+}
+
+pub fn Household.dismiss(edit self, name: Str) { @servants.retain(servant => servant.name != name) }
+
+pub fn Household.set_day_off(edit self, name: Str, day: Weekday) {
+  @servants = @servants.map(servant => if servant.name == name {
+    Servant { ..servant, day_off: day }
+  } else {
+    servant
+  })
+}
+
+pub fn Household.set_short_week(edit self, is_short: Bool) {
+  @servants = @servants.map(servant => Servant { ..servant, has_second_day: is_short })
+  @has_short_week = is_short
+}
+
+test "new hands take their days off when the fewest are away" {
+  household = Household([:maid, :maid, :footman])
+  expect household.servants.map(servant => servant.day_off) == [:sunday, :saturday, :friday]
+  expect household.wages(1890) == 70 + 70 + 90
+}
+
+test "the attic sleeps twenty, and no two have the same name" {
+  household = Household(List.filled(25, Role.maid))
+  expect Set.of(household.servants.map(servant => servant.name)).size == 20
+}
+
+test "the five-day week covers those who are hired later" {
+  var household = Household([:maid])
+  household.set_short_week(true)
+  household.hire(:footman)
+  expect household.servants.all(servant => Weekday.all.count(day => servant.is_off_on(day)) == 2)
+}
