@@ -23,7 +23,7 @@ pub fn Chore.is_below_stairs(self) -> Bool { self is :laundry | :repair }
 
 // A bell is answered promptly if a servant sets out within this many minutes.
 pub fn Chore.grace(self) -> Int {
-  if @is_below_stairs() { minutes_a_day } else { 10 }
+  if @is_below_stairs() { minutes_a_day } else { 5 }
 }
 
 // After this many minutes, whoever rang gives up.

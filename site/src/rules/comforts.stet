@@ -26,12 +26,12 @@ pub table Comfort | label: Str | origin: Origin | chore: Chore | weekly: Int | f
   afternoon_tea | "Afternoon tea"        | :novelty  | :tray      | 7  | 15 | 17 | 16
   daily_bath    | "A daily bath"         | :novelty  | :bath      | 6  | 7  | 10 | 36
   late_supper   | "Late suppers"         | :novelty  | :tray      | 7  | 19 | 21 | 30
-  shopping      | "Shopping carried up"  | :novelty  | :luggage   | 7  | 12 | 18 | 34
-  small_errands | "Every little thing"   | :novelty  | :message   | 21 | 9  | 20 | 30
-  even_warmth   | "Warmth just so"       | :novelty  | :coal      | 21 | 9  | 20 | 30
-  spotless_room | "A spotless room"      | :novelty  | :cleaning  | 12 | 10 | 17 | 22
-  fresh_sheets  | "Fresh sheets daily"   | :novelty  | :laundry   | 7  | 6  | 12 | 30
-  cocktails     | "Iced cocktails"       | :novelty  | :tray      | 14 | 17 | 20 | 36
+  shopping      | "Shopping carried up"  | :novelty  | :luggage   | 7  | 12 | 18 | 40
+  small_errands | "Every little thing"   | :novelty  | :message   | 21 | 9  | 20 | 36
+  even_warmth   | "Warmth just so"       | :novelty  | :coal      | 21 | 9  | 20 | 44
+  spotless_room | "A spotless room"      | :novelty  | :cleaning  | 12 | 10 | 17 | 30
+  fresh_sheets  | "Fresh sheets daily"   | :novelty  | :laundry   | 7  | 6  | 12 | 48
+  cocktails     | "Iced cocktails"       | :novelty  | :tray      | 14 | 17 | 20 | 54
 }
 
 claim every comfort: Comfort { 6 <= comfort.from < comfort.to <= 21 and comfort.weekly >= 1 }

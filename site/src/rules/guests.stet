@@ -1,4 +1,5 @@
 // The regular guests: what each has experienced, thinks of the house, and will pay.
+import json { Json }
 import ./bells { Bell, Errand }
 import ./comforts { Comfort }
 import ./house { Room }
@@ -22,6 +23,8 @@ pub type Guest {
   pub readonly enjoyed: List<Comfort>,
 }
 
+pub Guest is Json
+
 pub fn Guest.new(name: Str, room: Room, goodwill: Goodwill) -> Guest {
   claim every comfort: Comfort { result.has_experienced(comfort) == (comfort.origin == :old) }
 
@@ -41,17 +44,16 @@ pub fn Guest.habit(self, comfort: Comfort) -> Int {
 // The comforts that the guest has learned to expect here.
 pub fn Guest.learned(self) -> List<Comfort> { Comfort.all.filter(comfort => @enjoyed.has(comfort)) }
 
-// In shillings a night. Nobody pays for a comfort that they haven't had or that's been withdrawn,
-// and one that's taken for granted is worth a third less.
-pub fn Guest.would_pay(self, on_offer: [Comfort]) -> Int {
-  extras = on_offer.sum(comfort => match @habit(comfort) {
-    0 => 0
-    guests.years_to_settle => comfort.worth * 2 / 3
-    else => comfort.worth
-  })
+// A comfort that's taken for granted is worth only half as much as one that's still new.
+fn Guest.worth_of(self, comfort: Comfort) -> Int {
+  if @habit(comfort) < years_to_settle { comfort.worth } else { comfort.worth / 2 }
+}
 
+// In shillings a night. A comfort that's been withdrawn is still rung for, but isn't paid for.
+pub fn Guest.would_pay(self, on_offer: [Comfort], prosperity: Int = 100) -> Int {
+  extras = on_offer.sum(comfort => @worth_of(comfort))
   pence = (room_worth + extras) * @room.purse * (40 + @goodwill) / (100 * 120)
-  pence / 12
+  pence * prosperity / 100 / 12
 }
 
 // How the bells that a guest expected to have answered were answered. Treats don't count.

@@ -49,19 +49,19 @@ test "a guest learns nothing from the room next door" {
   expect guest.learned().is_empty()
 }
 
-test "a guest pays for a comfort once they've had it, and less when it's a habit" {
+test "a guest pays half as much for a comfort once it's a settled habit" {
   expect [0, 1, 2, 3].map(years => after_baths(years).habit(:daily_bath)) == [0, 1, 2, 3]
   paid = [0, 1, 3].map(years => {
     Guest { ..after_baths(years), goodwill: 80 }.would_pay([:daily_bath])
   })
 
-  expect paid == [12, 15, 14]
+  expect paid == [15, 15, 13]
   expect Guest { ..after_baths(3), goodwill: 80 }.would_pay([]) == 12
 }
 
-test "an answer is prompt for ten minutes" {
+test "an answer is prompt for five minutes" {
   coal = Cause.habit(:lark, :morning_fire)
-  errands = [answer(coal, :coal, delay: 10), answer(coal, :coal, delay: 11), answer(coal, :coal)]
+  errands = [answer(coal, :coal, delay: 5), answer(coal, :coal, delay: 6), answer(coal, :coal)]
   service = service_for(:lark, errands, [Bell { rung_at: 0, chore: :coal, cause: coal }])
   expect service == Service { prompt: 2, late: 1, missed: 1 }
   expect service.marks() == (200 + 40 - 100) / 4

@@ -17,18 +17,18 @@ pub const palm_court = Spot { floor: 1, bay: 4 }
 
 // A room's purse is what its guests can spend, as a percentage of the usual.
 pub table Room | label: Str | floor: Floor | bay: Bay | purse: Int {
-  regent       | "Regent"   | 2            | 0        | 135
-  peacock      | "Peacock"  | 2            | 1        | 124
-  damask       | "Damask"   | 2            | 3        | 118
-  admiral      | "Admiral"  | 2            | 4        | 130
-  willow       | "Willow"   | 3            | 0        | 112
+  regent       | "Regent"   | 2            | 0        | 122
+  peacock      | "Peacock"  | 2            | 1        | 116
+  damask       | "Damask"   | 2            | 3        | 113
+  admiral      | "Admiral"  | 2            | 4        | 119
+  willow       | "Willow"   | 3            | 0        | 110
   rose         | "Rose"     | 3            | 1        | 106
-  amber        | "Amber"    | 3            | 3        | 103
-  lilac        | "Lilac"    | 3            | 4        | 109
-  lark         | "Lark"     | 4            | 0        | 100
-  wren         | "Wren"     | 4            | 1        | 92
-  linnet       | "Linnet"   | 4            | 3        | 86
-  swift        | "Swift"    | 4            | 4        | 96
+  amber        | "Amber"    | 3            | 3        | 104
+  lilac        | "Lilac"    | 3            | 4        | 108
+  lark         | "Lark"     | 4            | 0        | 102
+  wren         | "Wren"     | 4            | 1        | 96
+  linnet       | "Linnet"   | 4            | 3        | 92
+  swift        | "Swift"    | 4            | 4        | 99
 }
 
 pub fn Room.spot(self) -> Spot { Spot { floor: @floor, bay: @bay } }

@@ -1,6 +1,7 @@
 // The staff as a whole: hiring, dismissing and days off.
 import json { Json }
 import ./cast
+import ./chores { Chore }
 import ./chronicle
 import ./clock { Weekday }
 import ./staff { Role, Servant }
@@ -23,6 +24,8 @@ pub fn Household.new(roles: [Role]) -> Household {
 pub fn Household.is_full(self) -> Bool { @servants.size >= attic_beds }
 
 pub fn Household.count(self, role: Role) -> Int { @servants.count(servant => servant.role == role) }
+
+pub fn Household.can_do(self, chore: Chore) -> Bool { @servants.any(servant => staff.can_do(servant.role, chore)) }
 
 pub fn Household.wages(self, year: Int) -> Int {
   @servants.sum(servant => chronicle.wage(servant.role, year, servant.has_second_day))

@@ -10,16 +10,16 @@ pub table Trade | label: Str {
 // The price is in pounds, and `repairs` is how many times a week it needs the odd man.
 pub table Invention | label: Str | trade: Trade | year: Int | price: Int | repairs: Int
     | teaches: Comfort {
-  taps           | "Water taps"       | :plumbing | 1890 | 350  | 1 | :evening_wash
-  dumbwaiter     | "Dumbwaiter"       | :lifts    | 1890 | 500  | 2 | :afternoon_tea
-  boiler         | "Hot-water boiler" | :plumbing | 1893 | 1100 | 6 | :daily_bath
-  electric_light | "Electric light"   | :wiring   | 1897 | 1600 | 5 | :late_supper
-  lift           | "Passenger lift"   | :lifts    | 1901 | 2400 | 6 | :shopping
-  telephones     | "Room telephones"  | :wiring   | 1905 | 1500 | 3 | :small_errands
-  radiators      | "Radiators"        | :plumbing | 1909 | 2600 | 6 | :even_warmth
-  vacuum         | "Vacuum cleaner"   | :wiring   | 1913 | 900  | 2 | :spotless_room
-  washer         | "Washing machine"  | :wiring   | 1919 | 1800 | 4 | :fresh_sheets
-  refrigerator   | "Refrigerator"     | :wiring   | 1923 | 2000 | 3 | :cocktails
+  taps           | "Water taps"       | :plumbing | 1890 | 500 | 1 | :evening_wash
+  dumbwaiter     | "Dumbwaiter"       | :lifts    | 1890 | 900 | 2 | :afternoon_tea
+  boiler         | "Hot-water boiler" | :plumbing | 1893 | 2000 | 6 | :daily_bath
+  electric_light | "Electric light"   | :wiring   | 1897 | 3600 | 5 | :late_supper
+  lift           | "Passenger lift"   | :lifts    | 1901 | 4800 | 6 | :shopping
+  telephones     | "Room telephones"  | :wiring   | 1905 | 3200 | 3 | :small_errands
+  radiators      | "Radiators"        | :plumbing | 1909 | 4500 | 6 | :even_warmth
+  vacuum         | "Vacuum cleaner"   | :wiring   | 1913 | 1800 | 2 | :spotless_room
+  washer         | "Washing machine"  | :wiring   | 1919 | 2600 | 4 | :fresh_sheets
+  refrigerator   | "Refrigerator"     | :wiring   | 1923 | 2200 | 3 | :cocktails
 }
 
 pub table prerequisite(invention: Invention) -> Invention? {
@@ -35,4 +35,4 @@ claim every comfort: Comfort {
 }
 
 // Coal, current and spare parts, in pounds a year.
-pub fn Invention.running_cost(self) -> Int { @price / 25 }
+pub fn Invention.running_cost(self) -> Int { @price / 50 }

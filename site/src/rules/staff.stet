@@ -13,7 +13,7 @@ pub table Role | label: Str  | wage: Int {
 
 pub table can_do(role: Role, chore: Chore) -> Bool {
   :maid      | :coal or :water or :breakfast or :bath or :lamps => true
-  :maid      | :cleaning or :tray or :flowers => true
+  :maid      | :cleaning or :tray or :flowers or :message => true
   :footman   | :coal or :breakfast or :lamps or :luggage or :tray => true
   :footman   | :message or :boots or :dog     => true
   :laundress | :laundry                       => true

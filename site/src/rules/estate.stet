@@ -1,0 +1,205 @@
+// The whole game: the house as it's planned for this year, and the years that are in the books.
+import json { Json }
+import ./accounts { Books, Year }
+import ./bells { Bell, Errand }
+import ./calls
+import ./cast
+import ./chronicle { first_year, last_year }
+import ./comforts { Comfort }
+import ./guests { Goodwill, Guest, Service }
+import ./hours
+import ./house { Room }
+import ./household { Household }
+import ./inventions { Invention, prerequisite }
+import ./week { Week }
+
+pub const inheritance = 600
+pub const overdraft_limit = 1000
+
+// In shillings a night.
+pub const lowest_fee = 5
+pub const highest_fee = 60
+pub type Fee = Int where lowest_fee <= it <= highest_fee
+
+// What's `ordered` is at work already, but can be sent back until the year's books are closed.
+pub type Estate {
+  pub fee: Fee,
+  pub household: Household,
+  pub readonly cash: Int,
+  pub readonly owned: List<Invention>,
+  pub readonly ordered: List<Invention>,
+  pub readonly courtesies: List<Comfort>,
+  pub readonly regulars: List<Guest>,
+  pub readonly years: List<Year>,
+}
+  // Every pound is accounted for.
+  claim @cash
+    == inheritance + @years.sum(
+      year => year.books.fees - year.books.wages - year.books.upkeep - year.books.purchases
+    )
+  claim @years.size <= last_year - first_year + 1
+
+pub Estate is Json
+
+pub fn Estate.new() -> Estate {
+  Estate {
+    fee: 10,
+    household: Household([:maid, :maid, :maid, :footman, :laundress, :odd_man]),
+    cash: inheritance,
+    owned: [],
+    ordered: [],
+    courtesies: [],
+    regulars: Room.all.map(
+      room => Guest(cast.regular(room, first_year), room, guests.neutral_goodwill)
+    ),
+    years: [],
+  }
+}
+
+pub fn Estate.year(self) -> Int { first_year + @years.size }
+
+pub fn Estate.is_foreclosed(self) -> Bool { @cash < -overdraft_limit }
+
+pub fn Estate.is_over(self) -> Bool { @year() > last_year or @is_foreclosed() }
+
+pub fn Estate.fitted(self) -> List<Invention> { @owned + @ordered }
+
+// What's left to spend once this year's orders are paid for.
+pub fn Estate.in_hand(self) -> Int { @cash - @ordered.sum(invention => invention.price) }
+
+pub fn Estate.reputation(self) -> Goodwill { reputation_among(@regulars) }
+
+fn reputation_among(regulars: [Guest]) -> Goodwill {
+  (regulars.sum(guest => guest.goodwill) / max(regulars.size, 1)).clamp(0, 100)
+}
+
+pub type Obstacle = already_fitted | not_invented | needs(Invention) | short_by(Int)
+
+pub fn Estate.obstacle_to(self, invention: Invention) -> Obstacle? {
+  if @fitted().has(invention) { return :already_fitted }
+  if invention.year > @year() { return :not_invented }
+  if prerequisite(invention) is some(needed) and not @fitted().has(needed) { return :needs(needed) }
+  if invention.price > @in_hand() { return :short_by(invention.price - @in_hand()) }
+  none
+}
+
+pub fn Estate.order(edit self, invention: Invention) {
+  // Nothing is bought on credit.
+  claim @ordered == old @ordered or @in_hand() >= 0
+
+  if @obstacle_to(invention) is none { @ordered.push(invention) }
+}
+
+// Anything that was ordered on the strength of this invention goes back with it.
+pub fn Estate.cancel_order(edit self, invention: Invention) {
+  others = @ordered.filter(other => other != invention)
+  @ordered = []
+  for other in others { @order(other) }
+}
+
+pub fn Estate.set_offered(edit self, courtesy: Comfort, is_offered: Bool) {
+  @courtesies =
+    comforts.courtesies.filter(it => if it == courtesy { is_offered } else { @courtesies.has(it) })
+}
+
+pub fn Estate.on_offer(self) -> List<Comfort> {
+  @courtesies + @fitted().map(invention => invention.teaches)
+}
+
+// Nobody pays for a comfort that none of the staff can provide.
+pub fn Estate.most_paid_by(self, guest: Guest) -> Int {
+  advertised = @on_offer().filter(comfort => @household.can_do(comfort.chore))
+  guest.would_pay(advertised, chronicle.prosperity(@year()))
+}
+
+// The regulars who think that the house is worth its fee this year.
+pub fn Estate.staying(self) -> List<Guest> {
+  @regulars.filter(guest => @most_paid_by(guest) >= @fee)
+}
+
+pub fn Estate.bells(self) -> List<Bell> {
+  // A bell that's expected to be answered is for a comfort that the guest in that room has had.
+  claim every bell in result {
+    if bell.cause is :habit(room, comfort) {
+      any guest in @regulars { guest.room == room and guest.has_experienced(comfort) }
+    }
+  }
+
+  (on_offer, year) = (@on_offer(), @year())
+  @staying().flat_map(guest => calls.of_guest(guest, on_offer, year))
+    + @fitted().flat_map(invention => calls.of_machine(invention, year))
+}
+
+pub fn Estate.run_week(self) -> Week { week.run(@household.servants, @bells(), @fitted()) }
+
+// How the year will go into the books, given its week.
+pub fn Estate.outlook(self, worked: Week) -> Year {
+  errands = worked.errands()
+  after = @regulars_after(errands, worked.missed)
+  services = @regulars.map(guest => guests.service_for(guest.room, errands, worked.missed))
+  Year {
+    number: @year(),
+    fee: @fee,
+    guests: @staying().size,
+    servants: @household.servants.size,
+    had_short_week: @household.has_short_week,
+    books: @books(worked),
+    service: Service {
+      prompt: services.sum(service => service.prompt),
+      late: services.sum(service => service.late),
+      missed: services.sum(service => service.missed),
+    },
+    hours: hours.tally(worked.sheets),
+    reputation: reputation_among(after),
+    bought: @ordered,
+    learned: Comfort.all.filter(
+      comfort => is_known(comfort, after) and not is_known(comfort, @regulars)
+    ),
+  }
+}
+
+fn is_known(comfort: Comfort, regulars: [Guest]) -> Bool {
+  regulars.any(guest => guest.has_experienced(comfort))
+}
+
+fn Estate.books(self, worked: Week) -> Books {
+  staying = @staying().size
+  running = @fitted().sum(invention => invention.running_cost())
+  call_outs = worked.missed.count(bell => bell.chore == :repair) * accounts.cost_of_missed_repair
+  Books {
+    fees: accounts.takings(@fee, staying),
+    wages: @household.wages(@year()),
+    upkeep: chronicle.rates(@year()) + staying * accounts.board_per_guest + running + call_outs,
+    purchases: @ordered.sum(invention => invention.price),
+  }
+}
+
+fn Estate.regulars_after(self, errands: [Errand], missed: [Bell]) -> List<Guest> {
+  @regulars.map(guest => {
+    var changed = guest
+    if @most_paid_by(guest) >= @fee {
+      changed.remember_stay(errands, missed)
+    } else {
+      changed.stay_away()
+    }
+
+    changed
+  })
+}
+
+pub fn Estate.close_year(edit self) {
+  if @is_over() { return }
+  worked = @run_week()
+  year = @outlook(worked)
+  @regulars = @regulars_after(worked.errands(), worked.missed).map(guest => successor(guest, year))
+  @owned = @fitted()
+  @ordered = []
+  @cash += year.books.profit() - year.books.purchases
+  @years.push(year)
+}
+
+// Whoever has this guest's room next year. A newcomer knows the house only by its reputation.
+fn successor(guest: Guest, year: Year) -> Guest {
+  name = cast.regular(guest.room, min(year.number + 1, last_year))
+  if name == guest.name { guest } else { Guest(name, guest.room, year.reputation) }
+}

@@ -1,0 +1,125 @@
+import json
+import ./staff { Role }
+
+// An estate in which nobody will pay the fee, so that its years pass quickly.
+fn shuttered(years: Int) -> Estate {
+  var estate = Estate { ..Estate(), fee: highest_fee, household: Household([]) }
+  for _ in 0..years { estate.close_year() }
+  estate
+}
+
+test "the first year's books" {
+  var estate = Estate()
+  estate.order(:taps)
+  estate.close_year()
+  wages = 3 * 70 + 90 + 60 + 75
+  expect estate.years[0].books
+    == Books { fees: 12 * 140, wages, upkeep: 300 + 12 * 35 + 10, purchases: 500 }
+  expect estate.cash == 600 + 1680 - 435 - 730 - 500
+  expect estate.years[0].learned == [:evening_wash] and estate.owned == [:taps]
+}
+
+test "an invention has to exist, have what it needs, and be paid for" {
+  var estate = Estate()
+  expect estate.obstacle_to(:boiler) == :not_invented
+  expect estate.obstacle_to(:dumbwaiter) == :short_by(300)
+  estate.order(:dumbwaiter)
+  estate.order(:taps)
+  estate.order(:taps)
+  expect estate.ordered == [:taps] and estate.in_hand() == 100
+  expect shuttered(3).obstacle_to(:boiler) == :needs(:taps)
+}
+
+test "sending back the taps sends back the boiler too" {
+  var estate = Estate()
+  for _ in 0..5 { estate.close_year() }
+  estate.order(:taps)
+  estate.order(:boiler)
+  expect estate.ordered == [:taps, :boiler]
+  estate.cancel_order(:taps)
+  expect estate.ordered.is_empty() and estate.in_hand() == estate.cash
+}
+
+test "a courtesy that's withdrawn is still rung for" {
+  var estate = Estate()
+  estate.set_offered(:flowers, true)
+  estate.close_year()
+  estate.set_offered(:flowers, false)
+  flowers = estate.bells().filter(bell => bell.chore == :flowers)
+  expect flowers.size == 12 * 2 and flowers.all(bell => bell.cause is :habit(_, :flowers))
+}
+
+test "nobody pays for a courtesy that none of the staff can provide" {
+  var estate = Estate { ..Estate(), household: Household([:maid]) }
+  before = estate.most_paid_by(estate.regulars[0])
+  estate.set_offered(:lapdogs, true)
+  expect estate.most_paid_by(estate.regulars[0]) == before
+  estate.household.hire(:footman)
+  expect estate.most_paid_by(estate.regulars[0]) == before + 2
+}
+
+test "a newcomer has none of the last guest's habits" {
+  var estate = Estate()
+  estate.order(:taps)
+  for _ in 0..2 { estate.close_year() }
+  newcomers = estate.regulars.filter(guest => guest.learned().is_empty())
+  expect newcomers.map(guest => guest.name) == ["Mrs Tremlett"]
+}
+
+test "a repair that nobody can do is paid for" {
+  var estate = shuttered(0)
+  estate.order(:taps)
+  expect estate.outlook(estate.run_week()).books.upkeep == 300 + 10 + 30
+}
+
+test "the bank forecloses, and then no more years pass" {
+  expect not shuttered(4).is_over() and shuttered(4).cash == 600 - 300 - 310 - 320 - 330
+  expect shuttered(5).cash == -1000 and not shuttered(5).is_over()
+  expect shuttered(9).is_foreclosed() and shuttered(9).year() == 1896
+}
+
+test "an estate reads back as it was saved" {
+  var estate = Estate()
+  estate.order(:taps)
+  estate.close_year()
+  expect json.decode<Estate>(json.encode(estate)) == estate
+}
+
+// The fee that fills at least ten rooms.
+fn keen_fee(estate: Estate) -> Fee {
+  estate.regulars
+    .map(guest => estate.most_paid_by(guest))
+    .sorted()[2]
+    .clamp(lowest_fee, highest_fee)
+}
+
+test "forty years of buying everything save most of the old work, and leave more work than before" {
+  set_time_limit(120s)
+  var estate = Estate()
+  for role in [Role.maid, :maid, :footman] { estate.household.hire(role) }
+
+  // This keeps its own record of what each guest has been brought.
+  var brought = Set<(Text, Comfort)>()
+  while not estate.is_over() {
+    for invention in Invention.all { estate.order(invention) }
+    estate.set_offered(:boots, estate.year() % 7 < 3)
+    estate.fee = keen_fee(estate)
+    for bell in estate.bells() {
+      if bell.cause is :habit(room, comfort) and comfort.origin != :old {
+        expect brought.has((estate.regulars[Int(room)].name, comfort))
+      }
+    }
+
+    for errand in estate.run_week().errands() {
+      if errand.bell.cause is :treat(room, comfort) {
+        brought.add((estate.regulars[Int(room)].name, comfort))
+      }
+    }
+
+    estate.close_year()
+  }
+
+  last = estate.years[39].hours
+  expect estate.year() == 1930 and estate.owned.size == Invention.all.size
+  expect last.saved() > last.by_hand * 2 / 3 and last.spared() < 0
+}
