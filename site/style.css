@@ -20,7 +20,22 @@ body { background: var(--paper); color: var(--ink) }
 
 /* The picture of the house. */
 .mansion { display: block; width: 100% }
-.clouds { opacity: 0.75 }
-.glow { opacity: 0 }
+.clouds { opacity: calc(0.75 - 0.65 * var(--dusk)) }
+.outdoors { filter: brightness(calc(1 - 0.5 * var(--dusk))) }
+.glow { opacity: var(--dusk) }
 .attic-window { fill: #39485a }
-.flame { transform-box: fill-box; transform-origin: bottom }
+
+.leg, .figure { transform-box: fill-box }
+.leg { transform-origin: top }
+.figure { transform-origin: bottom }
+
+@media (prefers-reduced-motion: no-preference) {
+  :is(.walking, .resting) .leg { animation: stride 0.22s alternate infinite }
+  :is(.walking, .resting) .leg.other { animation-direction: alternate-reverse }
+  .resting .leg { animation-duration: 0.6s }
+  .working .figure { animation: toil 0.4s alternate infinite }
+  .paused * { animation-play-state: paused !important }
+}
+
+@keyframes stride { from { rotate: -22deg } to { rotate: 22deg } }
+@keyframes toil { to { rotate: 7deg } }

@@ -1,3 +1,5 @@
+import widgets/tooltips
+import ./panels/controls { Controls }
 import ./picture/mansion { Mansion }
 
 view Page() {
@@ -5,6 +7,10 @@ view Page() {
     <header class="masthead">
       <h1>"Every Bell at Once"</h1>
     </header>
-    <div class="stage"><Mansion/></div>
+    <div class="stage">
+      <Controls/>
+      <Mansion/>
+    </div>
+    <tooltips.Tooltips/>
   </main>
 }

@@ -1,16 +1,22 @@
 // The cutaway picture of the house, put together from back to front.
 import ../game
+import ../playback
 import ../rules/house { Room }
 import ./bedrooms { Bedroom }
+import ./daylight { ClockHands, Sky }
 import ./downstairs { Basement, Landing, PublicRooms }
 import ./grounds { Grounds, Shell, Timbers }
 import ./layout
+import ./servants { Staff }
 
 pub view Mansion() {
-  <svg class="mansion" viewBox="0 0 {layout.width} {layout.height}" role="img" aria-label="The house, cut away to show its rooms">
+  <svg class="mansion"
+    class.paused={not playback.is_playing}
+    style.--dusk={daylight.darkness} viewBox="0 0 {layout.width} {layout.height}" role="img" aria-label="The house, cut away to show its rooms">
     <Paints/>
     <Grounds/>
     <Shell/>
+    <ClockHands/>
     <Basement fitted={game.fitted}/>
     <PublicRooms is_electric={game.fitted.has(:electric_light)}/>
     for floor in 0..=4 { <Landing floor={floor}/> }
@@ -18,15 +24,13 @@ pub view Mansion() {
       <Bedroom room={room} is_let={game.staying.any(guest => guest.room == room)} fitted={game.fitted}/>
     }
     <Timbers/>
+    <Staff/>
   </svg>
 }
 
 view Paints() {
   <defs>
-    <linearGradient id="sky" x2="0" y2="1">
-      <stop offset="0" stop-color="#8fc1e3"/>
-      <stop offset="1" stop-color="#e4f0ee"/>
-    </linearGradient>
+    <Sky/>
     <radialGradient id="glow">
       <stop offset="0" stop-color="#fff2b8" stop-opacity="0.9"/>
       <stop offset="1" stop-color="#ffd76a" stop-opacity="0"/>

@@ -1,0 +1,42 @@
+// The moment of the week that's on show. Watching changes nothing in the game.
+import ./game
+import ./rules/clock { minutes_a_week }
+
+pub table Speed | label: Str | minutes_a_second: F64 {
+  stroll | "Stroll" | 2.0
+  bustle | "Bustle" | 10.0
+  blur | "Blur" | 60.0
+}
+
+// The page opens in the thick of Monday's breakfasts.
+const opening_minute = clock.at(:monday, 8) + 40
+
+pub var time = F64(opening_minute)
+pub var speed = Speed.stroll
+pub var is_playing = true
+
+pub live minute = @time.floor().to_int_clamped(0, minutes_a_week - 1)
+pub live week = game.planned_week
+
+pub fn toggle() { @is_playing = not @is_playing }
+
+pub fn play_at(chosen: Speed) {
+  @speed = chosen
+  @is_playing = true
+}
+
+pub fn go_to(target: Int) { @time = F64(target.floor_mod(minutes_a_week)) }
+
+task play {
+  run while @is_playing
+
+  var last_frame = await Window.next_frame()
+  loop {
+    now = await Window.next_frame()
+
+    // A hidden tab gets no frames, so a long gap counts as a short one.
+    @time += min(now - last_frame, 100.0) / 1000.0 * @speed.minutes_a_second
+    last_frame = now
+    if @time >= F64(minutes_a_week) { go_to(0) }
+  }
+}
