@@ -24,6 +24,10 @@ body { background: var(--paper); color: var(--ink) }
 .outdoors { filter: brightness(calc(1 - 0.5 * var(--dusk))) }
 .glow { opacity: var(--dusk) }
 .attic-window { fill: #39485a }
+.bubble > path { fill: #fffdf6; stroke: #b58d3c; stroke-width: 2 }
+.bubble.answered { opacity: 0.6 }
+.bubble.answered > path { stroke: none }
+.cross .bubble > path { stroke: #c2281c; stroke-width: 3.5 }
 
 .leg, .figure { transform-box: fill-box }
 .leg { transform-origin: top }

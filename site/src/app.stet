@@ -1,4 +1,5 @@
 import widgets/tooltips
+import ./panels/bell_board { BellBoard }
 import ./panels/controls { Controls }
 import ./picture/mansion { Mansion }
 
@@ -10,6 +11,7 @@ view Page() {
     <div class="stage">
       <Controls/>
       <Mansion/>
+      <BellBoard/>
     </div>
     <tooltips.Tooltips/>
   </main>

@@ -7,6 +7,7 @@ import ./daylight { ClockHands, Sky }
 import ./downstairs { Basement, Landing, PublicRooms }
 import ./grounds { Grounds, Shell, Timbers }
 import ./layout
+import ./lodgers { Lodgers }
 import ./servants { Staff }
 
 pub view Mansion() {
@@ -24,6 +25,7 @@ pub view Mansion() {
       <Bedroom room={room} is_let={game.staying.any(guest => guest.room == room)} fitted={game.fitted}/>
     }
     <Timbers/>
+    <Lodgers/>
     <Staff/>
   </svg>
 }

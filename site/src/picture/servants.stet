@@ -7,7 +7,7 @@ import ./poses
 import ./props { Prop }
 
 pub view Staff() {
-  for place, sheet in playback.week.sheets key place { <Worker sheet={sheet} place={place}/> }
+  for place, sheet in playback.shown_week.sheets key place { <Worker sheet={sheet} place={place}/> }
 }
 
 view Worker(sheet: Timesheet, place: Int) {

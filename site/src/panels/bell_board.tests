@@ -1,0 +1,28 @@
+import test_tabs { css, open_tab }
+
+with test_tabs
+
+// Nobody has rung for an hour by this time on Monday, so all six servants are free.
+const quiet_minute = "915"
+
+test "a pulled bell is taken up at once when someone is free" {
+  tab = open_tab("/")
+  tab.type("Time of the week", quiet_minute)
+  expect tab.count(css(".swinging")) == 0 and tab.is_visible("No bell is waiting.")
+  tab.click("Ring the Rose bell")
+  expect tab.texts(css(".swinging .plate")) == ["Rose"]
+  expect tab.count(css(".bubble.answered")) == 1 and tab.is_visible("No bell is waiting.")
+}
+
+test "when every bell rings, the three maids and the footman each take one" {
+  tab = open_tab("/")
+  tab.type("Time of the week", quiet_minute)
+  tab.click("Ring every bell at once")
+  tab.click("Ring every bell at once")
+  states = tab.texts(css(".swinging .state"))
+  expect states.sorted() == List<Text>.filled(8, "0 min") + ["Ada", "Albert", "Bess", "Clara"]
+  expect tab.is_visible("8 bells waiting.") and tab.count(css(".cross")) == 0
+
+  tab.type("Time of the week", "921")
+  expect tab.count(css(".state", text: "6 min")) == 8 and tab.count(css(".cross")) == 8
+}
