@@ -13,13 +13,17 @@
   --red: #a8322a;
   --font-heading: "Iowan Old Style", "Palatino Linotype", Palatino, "Book Antiqua", Georgia, "Liberation Serif", serif;
   --font-sans: var(--font-heading);
+  --font-size: 16px;
   --radius: 6px;
+
+  /* The page is only as wide as lets the house and its bells fit in the window's height. */
+  --margin: max(14px, 50vw - max(600px, 81dvh + 10px));
 }
 
-body { background: var(--paper); color: var(--ink) }
-
 /* The picture of the house. */
-.mansion { display: block; width: 100% }
+.mansion { position: relative; overflow: hidden; border-radius: 10px 10px 0 0 }
+.mansion svg { display: block; width: 100% }
+.mansion .people { position: absolute; inset: 0; will-change: transform }
 .clouds { opacity: calc(0.75 - 0.65 * var(--dusk)) }
 .outdoors { filter: brightness(calc(1 - 0.5 * var(--dusk))) }
 .glow { opacity: var(--dusk) }

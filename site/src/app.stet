@@ -1,18 +1,25 @@
+import widgets/dialog
 import widgets/tooltips
 import ./panels/bell_board { BellBoard }
 import ./panels/controls { Controls }
+import ./panels/masthead { Masthead }
+import ./panels/outlook { Outlook }
 import ./picture/mansion { Mansion }
 
 view Page() {
-  <main class="light">
-    <header class="masthead">
-      <h1>"Every Bell at Once"</h1>
-    </header>
-    <div class="stage">
-      <Controls/>
-      <Mansion/>
-      <BellBoard/>
-    </div>
+  <div class="page light">
+    <Masthead/>
+    <main>
+      <div class="stage">
+        <Controls/>
+        <Mansion/>
+        <BellBoard/>
+      </div>
+      <aside class="desk" aria-label="Your desk">
+        <Outlook/>
+      </aside>
+    </main>
+    <dialog.ConfirmDialog/>
     <tooltips.Tooltips/>
-  </main>
+  </div>
 }

@@ -1,15 +1,23 @@
 // The game in progress, which is saved in the browser, and what follows from it.
 import storage
-import ./rules/estate { Estate }
+import ./rules/estate { Estate, Fee }
 import ./rules/week
 
 live saved = storage.slot("estate", Estate())
 
-pub live estate = @saved.value
-pub live fitted = @estate.fitted()
-pub live staying = @estate.staying()
+pub live current = @saved.value
+pub live year = @current.year()
+pub live fitted = @current.fitted()
+pub live staying = @current.staying()
 
 // These are apart so that a new fee only runs the week again if it changes who comes.
-pub live bells = @estate.bells()
-pub live servants = @estate.household.servants
+pub live bells = @current.bells()
+pub live servants = @current.household.servants
 pub live planned_week = week.run(@servants, @bells, @fitted)
+
+// How this year will go into the books if nothing more is changed.
+pub live outlook = @current.outlook(@planned_week)
+
+pub fn set_fee(fee: Fee) { @saved.change(it => it.fee = fee) }
+
+pub fn close_year() { @saved.change(it => it.close_year()) }

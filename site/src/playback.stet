@@ -12,7 +12,7 @@ pub table Speed | label: Str | minutes_a_second: F64 {
   blur | "Blur" | 60.0
 }
 
-// The page opens in the thick of Monday's breakfasts.
+// Each year opens in the thick of Monday's breakfasts.
 const opening_minute = clock.at(:monday, 8) + 40
 
 pub var time = F64(opening_minute)
@@ -44,6 +44,12 @@ pub fn pull(rooms: [Room]) {
 fn start_week_at(target: Int) {
   @pulled = []
   go_to(target)
+}
+
+task open_each_year {
+  restart on game.year
+
+  start_week_at(opening_minute)
 }
 
 task play {

@@ -10,24 +10,31 @@ import ./layout
 import ./lodgers { Lodgers }
 import ./servants { Staff }
 
+const view_box = "0 0 {layout.width} {layout.height}"
+
+// What moves has a layer to itself, so that the scenery isn't painted again for every frame.
 pub view Mansion() {
-  <svg class="mansion"
-    class.paused={not playback.is_playing}
-    style.--dusk={daylight.darkness} viewBox="0 0 {layout.width} {layout.height}" role="img" aria-label="The house, cut away to show its rooms">
-    <Paints/>
-    <Grounds/>
-    <Shell/>
-    <ClockHands/>
-    <Basement fitted={game.fitted}/>
-    <PublicRooms is_electric={game.fitted.has(:electric_light)}/>
-    for floor in 0..=4 { <Landing floor={floor}/> }
-    for room in Room.all {
-      <Bedroom room={room} is_let={game.staying.any(guest => guest.room == room)} fitted={game.fitted}/>
-    }
-    <Timbers/>
-    <Lodgers/>
-    <Staff/>
-  </svg>
+  <div class="mansion" class.paused={not playback.is_playing} style.--dusk={daylight.darkness}>
+    <svg viewBox={view_box} aria-hidden="true"><Scenery/></svg>
+    <svg class="people" viewBox={view_box} role="img" aria-label="The house, cut away to show its guests and servants">
+      <ClockHands/>
+      <Lodgers/>
+      <Staff/>
+    </svg>
+  </div>
+}
+
+view Scenery() {
+  <Paints/>
+  <Grounds/>
+  <Shell/>
+  <Basement fitted={game.fitted}/>
+  <PublicRooms is_electric={game.fitted.has(:electric_light)}/>
+  for floor in 0..=4 { <Landing floor={floor}/> }
+  for room in Room.all {
+    <Bedroom room={room} is_let={game.staying.any(guest => guest.room == room)} fitted={game.fitted}/>
+  }
+  <Timbers/>
 }
 
 view Paints() {

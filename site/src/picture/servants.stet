@@ -12,13 +12,13 @@ pub view Staff() {
 
 view Worker(sheet: Timesheet, place: Int) {
   live pose = poses.pose_of(sheet, place, playback.time, game.fitted.has(:lift))
-  live facing = if @pose.faces_left { -1 } else { 1 }
+  live facing = if @pose.faces_left { -1.12 } else { 1.12 }
 
   <g class="servant {@pose.doing.name}" data-tip="{sheet.servant.name}, {sheet.servant.role.label.lower_ascii()}" transform="translate({@pose.at.x.to_fixed(1)} {@pose.at.y.to_fixed(1)})">
     if @pose.doing == :riding {
-      <rect x="-19" y="-62" width="38" height="63" rx="3" fill="#f3e2b0" stroke="#a67f33" stroke-width="3"/>
+      <rect x="-21" y="-68" width="42" height="69" rx="3" fill="#f3e2b0" stroke="#a67f33" stroke-width="3"/>
     }
-    <g transform="scale({@facing} 1)">
+    <g transform="scale({@facing} 1.12)">
       <g class="figure">
         <Figure role={sheet.servant.role} is_off={@pose.doing == :resting}/>
         if @pose.carrying is some(chore) {

@@ -1,0 +1,21 @@
+.outlook { display: grid; gap: 8px; padding: 10px 14px; border-top: 1px solid var(--rule); background: #f6edd6 }
+.line { display: flex; align-items: baseline; gap: 12px; margin: 0; font-size: 0.9rem }
+.line strong { margin-inline-end: auto; font-size: 1.05rem }
+
+/* The margins match the slider's thumb, so that each dot stands over its own fee. */
+.purses { position: relative; height: 26px; margin: -2px 8px 0 }
+.purse { position: absolute; width: 7px; height: 7px; border: 1px solid #f6edd6; border-radius: 50%; background: var(--green); translate: -50% 0; transition: left 0.3s }
+.purse.away { border-color: var(--red); background: #fff }
+input { display: block; width: 100%; height: 18px; min-height: 0; margin: 0 }
+
+.meter { display: flex; height: 8px; overflow: hidden; border-radius: 4px; background: var(--rule) }
+.prompt { background: #4c8068 }
+.late { background: #e0a53a }
+.missed { background: var(--red) }
+.late-count { color: #85590a }
+.missed-count, .loss { color: var(--red) }
+
+.sums { display: flex; justify-content: space-between; margin: 0 }
+dt { color: var(--faded); font-size: 0.8rem; line-height: 1.2 }
+dd { margin: 0; font-size: 1.05rem; font-variant-numeric: lining-nums tabular-nums }
+.profit { font-weight: 700; text-align: end }

@@ -1,0 +1,85 @@
+// The fee, and how the year will turn out as it's planned.
+import ../game
+import ../rules/accounts { pounds }
+import ../rules/estate { highest_fee, lowest_fee }
+import ../rules/guests { Service }
+import ../rules/house { Room }
+
+pub view Outlook() {
+  books = game.outlook.books
+
+  <section class="outlook" aria-label="This year's outlook">
+    <FeeSlider/>
+    <Answers service={game.outlook.service}/>
+    <dl class="sums">
+      <div><dt>"Fees"</dt><dd>{pounds(books.fees)}</dd></div>
+      <div><dt>"Wages"</dt><dd>{pounds(-books.wages)}</dd></div>
+      <div data-tip="Rates, the guests' food, and running the machines">
+        <dt>"Upkeep"</dt><dd>{pounds(-books.upkeep)}</dd>
+      </div>
+      <div class="profit" class.loss={books.profit() < 0}>
+        <dt>
+          if books.profit() < 0 { "Loss" } else { "Profit" }
+        </dt>
+        <dd>{pounds(books.profit())}</dd>
+      </div>
+    </dl>
+  </section>
+}
+
+// Each dot above the slider is a regular, placed at the most that they'll pay.
+view FeeSlider() {
+  live limits = game.current.regulars.map(guest => game.current.most_paid_by(guest))
+  fee = game.current.fee
+
+  <div>
+    <p class="line">
+      <strong class="fee">"{fee} shillings a night"</strong>
+      <span class="rooms-let">"{game.staying.size} of {Room.all.size} rooms let"</span>
+    </p>
+    <div class="purses" aria-hidden="true">
+      for index, guest in game.current.regulars key index {
+        limit = @limits.get(index) else continue
+        below = @limits[..index].count(other => other == limit)
+        <span
+          class="purse"
+          class.away={limit < fee}
+          data-tip="{guest.name} will pay up to {limit}s"
+          style.left="{share_of_slider(limit)}%"
+          style.bottom="{min(below, 6) * 4}px"
+        ></span>
+      }
+    </div>
+    <input
+      type="range"
+      aria-label="Fee"
+      min={lowest_fee}
+      max={highest_fee}
+      value={fee}
+      on.input={game.set_fee(value)}
+    />
+  </div>
+}
+
+fn share_of_slider(fee: Int) -> F64 {
+  F64(fee.clamp(lowest_fee, highest_fee) - lowest_fee) * 100.0 / F64(highest_fee - lowest_fee)
+}
+
+view Answers(service: Service) {
+  <div>
+    <p
+      class="line answers"
+      data-tip="The guests' bells in a week, apart from treats that they're trying for the first time. A bell is late after five minutes, and they give up after an hour."
+    >
+      <strong>{service.bells().with_noun("bell", "bells")}</strong>
+      <span>"{service.prompt.with_commas()} prompt"</span>
+      <span class="late-count">"{service.late.with_commas()} late"</span>
+      <span class="missed-count">"{service.missed.with_commas()} missed"</span>
+    </p>
+    <div class="meter" aria-hidden="true">
+      <span class="prompt" style.flex-grow={service.prompt}></span>
+      <span class="late" style.flex-grow={service.late}></span>
+      <span class="missed" style.flex-grow={service.missed}></span>
+    </div>
+  </div>
+}

@@ -1,0 +1,56 @@
+import test_tabs { css, open_tab }
+
+with test_tabs
+
+test "the outlook adds up, and is what goes into the books" {
+  tab = open_tab("/")
+  expect tab.texts(css(".sums dd")) == ["£1,680", "−£435", "−£720", "£525"]
+  expect tab.texts(css(".answers > *")) == ["516 bells", "309 prompt", "197 late", "10 missed"]
+  tab.click("Close the year")
+  expect tab.texts(css(".year")) == ["1891"] and tab.texts(css(".cash")) == ["£1,125"]
+  expect tab.is_visible("Year 2 of 40")
+}
+
+// In 1890 a guest will pay 11 shillings times their purse, which comes to 13 for just two of them.
+test "a higher fee empties the cheaper rooms" {
+  tab = open_tab("/")
+  tab.type("Fee", "13")
+  expect tab.is_visible("13 shillings a night") and tab.is_visible("2 of 12 rooms let")
+  expect tab.count(css(".to-let")) == 10 and tab.count(css(".lodger")) == 2
+  expect tab.count(css(".purse.away")) == 10
+  expect tab.texts(css(".sums dd")) == ["£364", "−£435", "−£370", "−£441"]
+}
+
+test "an empty house has no bells" {
+  tab = open_tab("/")
+  tab.type("Fee", "60")
+  expect tab.texts(css(".answers > *")) == ["0 bells", "0 prompt", "0 late", "0 missed"]
+}
+
+test "the game is kept through a reload, and is the same in another tab" {
+  tab = open_tab("/")
+  other = open_tab("/")
+  tab.click("Close the year")
+  other.click("Close the year")
+  other.type("Fee", "11")
+  tab.reload()
+  expect tab.texts(css(".year")) == ["1892"] and tab.value("Fee") == "11"
+}
+
+test "there's a warning before the year that loses the house" {
+  tab = open_tab("/")
+  tab.type("Fee", "60")
+  for _ in 0..2 { tab.click("Close the year") }
+  expect tab.texts(css(".cash")) == ["−£891"]
+  tab.click("Close the year")
+  expect tab.is_visible("The bank will foreclose")
+  tab.click("Think again")
+  expect tab.texts(css(".year")) == ["1892"]
+}
+
+test "the player's own ringing never goes in the books" {
+  tab = open_tab("/")
+  before = tab.texts(css(".answers > *"))
+  tab.click("Ring every bell at once")
+  expect tab.texts(css(".answers > *")) == before
+}
