@@ -42,8 +42,12 @@
   :is(.walking, .resting) .leg.other { animation-direction: alternate-reverse }
   .resting .leg { animation-duration: 0.6s }
   .working .figure { animation: toil 0.4s alternate infinite }
-  .paused * { animation-play-state: paused !important }
+  .fitting { animation: appear 0.6s }
+  .fitting .run { stroke-dasharray: 1; animation: lay 2s }
+  .paused .people * { animation-play-state: paused !important }
 }
 
+@keyframes appear { from { opacity: 0 } }
+@keyframes lay { from { stroke-dashoffset: 1 } }
 @keyframes stride { from { rotate: -22deg } to { rotate: 22deg } }
 @keyframes toil { to { rotate: 7deg } }

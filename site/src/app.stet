@@ -2,8 +2,8 @@ import widgets/dialog
 import widgets/tooltips
 import ./panels/bell_board { BellBoard }
 import ./panels/controls { Controls }
+import ./panels/desk { Desk }
 import ./panels/masthead { Masthead }
-import ./panels/outlook { Outlook }
 import ./picture/mansion { Mansion }
 
 view Page() {
@@ -15,9 +15,7 @@ view Page() {
         <Mansion/>
         <BellBoard/>
       </div>
-      <aside class="desk" aria-label="Your desk">
-        <Outlook/>
-      </aside>
+      <Desk/>
     </main>
     <dialog.ConfirmDialog/>
     <tooltips.Tooltips/>

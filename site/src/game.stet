@@ -1,6 +1,8 @@
 // The game in progress, which is saved in the browser, and what follows from it.
 import storage
+import ./rules/comforts { Comfort }
 import ./rules/estate { Estate, Fee }
+import ./rules/inventions { Invention }
 import ./rules/week
 
 live saved = storage.slot("estate", Estate())
@@ -21,3 +23,9 @@ pub live outlook = @current.outlook(@planned_week)
 pub fn set_fee(fee: Fee) { @saved.change(it => it.fee = fee) }
 
 pub fn close_year() { @saved.change(it => it.close_year()) }
+
+pub fn order(invention: Invention) { @saved.change(it => it.order(invention)) }
+
+pub fn cancel_order(invention: Invention) { @saved.change(it => it.cancel_order(invention)) }
+
+pub fn set_offered(courtesy: Comfort, is_offered: Bool) { @saved.change(it => it.set_offered(courtesy, is_offered)) }

@@ -5,6 +5,7 @@ import ../rules/house { Room }
 import ./bedrooms { Bedroom }
 import ./daylight { ClockHands, Sky }
 import ./downstairs { Basement, Landing, PublicRooms }
+import ./fittings { Fittings }
 import ./grounds { Grounds, Shell, Timbers }
 import ./layout
 import ./lodgers { Lodgers }
@@ -35,6 +36,7 @@ view Scenery() {
     <Bedroom room={room} is_let={game.staying.any(guest => guest.room == room)} fitted={game.fitted}/>
   }
   <Timbers/>
+  <Fittings fitted={game.fitted}/>
 }
 
 view Paints() {

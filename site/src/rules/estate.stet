@@ -203,3 +203,6 @@ fn successor(guest: Guest, year: Year) -> Guest {
   name = cast.regular(guest.room, min(year.number + 1, last_year))
   if name == guest.name { guest } else { Guest(name, guest.room, year.reputation) }
 }
+
+// How many of the regulars have come to expect this.
+pub fn Estate.expecting(self, comfort: Comfort) -> Int { @regulars.count(guest => guest.has_experienced(comfort)) }

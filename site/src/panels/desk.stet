@@ -1,0 +1,26 @@
+// The player's desk, where the year's decisions are made.
+import widgets/tabs
+import ./catalog { Courtesies, Inventions }
+import ./outlook { Outlook }
+
+table Drawer | label: Str {
+  inventions | "Inventions"
+  courtesies | "Courtesies"
+}
+
+pub view Desk() {
+  var drawer = Drawer.inventions
+
+  <aside class="desk" aria-label="Your desk">
+    <tabs.Tabs id="desk" class="drawers" aria-label="Decisions" items={Drawer.all} selected={@drawer} on.select={@drawer = value}>
+      view label(tab) { {tab.label} }
+    </tabs.Tabs>
+    <tabs.Panel id="desk" class="drawer" key={@drawer}>
+      match @drawer {
+        :inventions => <Inventions/>
+        :courtesies => <Courtesies/>
+      }
+    </tabs.Panel>
+    <Outlook/>
+  </aside>
+}
