@@ -1,8 +1,10 @@
 // The game in progress, which is saved in the browser, and what follows from it.
 import storage
+import ./rules/clock { Weekday }
 import ./rules/comforts { Comfort }
 import ./rules/estate { Estate, Fee }
 import ./rules/inventions { Invention }
+import ./rules/staff { Role }
 import ./rules/week
 
 live saved = storage.slot("estate", Estate())
@@ -29,3 +31,11 @@ pub fn order(invention: Invention) { @saved.change(it => it.order(invention)) }
 pub fn cancel_order(invention: Invention) { @saved.change(it => it.cancel_order(invention)) }
 
 pub fn set_offered(courtesy: Comfort, is_offered: Bool) { @saved.change(it => it.set_offered(courtesy, is_offered)) }
+
+pub fn hire(role: Role) { @saved.change(it => it.household.hire(role)) }
+
+pub fn dismiss(name: Str) { @saved.change(it => it.household.dismiss(name)) }
+
+pub fn set_day_off(name: Str, day: Weekday) { @saved.change(it => it.household.set_day_off(name, day)) }
+
+pub fn set_short_week(is_short: Bool) { @saved.change(it => it.household.set_short_week(is_short)) }

@@ -5,7 +5,7 @@ import ../picture/props { Prop }
 import ../rules/accounts { pounds }
 import ../rules/comforts { Comfort }
 import ../rules/inventions { Invention, Trade }
-import ../rules/staff { Role }
+import ../rules/staff
 
 table promise_of(invention: Invention) -> Str {
   :taps           => "Water on every landing, and no more trips to the pump."
@@ -102,9 +102,6 @@ pub view Courtesies() {
 
 view CourtesyRow(courtesy: Comfort) {
   is_offered = game.current.courtesies.has(courtesy)
-  roles = Role.all
-    .filter(role => staff.can_do(role, courtesy.chore))
-    .map(role => role.label.lower_ascii())
 
   <li class="courtesy" class.fitted={is_offered}>
     <svg class="emblem" viewBox="-15 -15 30 30" aria-hidden="true">
@@ -121,6 +118,6 @@ view CourtesyRow(courtesy: Comfort) {
     <p>
       "Adds {courtesy.worth} pence a night while it's new, and in time {courtesy.weekly} bells a week from each guest."
     </p>
-    <p class="lesson">"Work for a {roles.join(" or ")}; {expectation(courtesy)}"</p>
+    <p class="lesson">"Work for any {staff.who_can_do(courtesy.chore)}; {expectation(courtesy)}"</p>
   </li>
 }

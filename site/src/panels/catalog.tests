@@ -28,11 +28,11 @@ test "a courtesy isn't expected in its first year, and then is, even if it's wit
   tab.click("Courtesies")
   tab.click("Offer fresh flowers")
   expect tab.texts(css(".answers strong")) == ["516 bells"]
-  expect tab.is_visible("Work for a housemaid; nobody expects it yet.")
+  expect tab.is_visible("Work for any housemaid; nobody expects it yet.")
   tab.click("Close the year")
   tab.click("Offer fresh flowers")
   tab.type("Fee", "5")
   expect not tab.is_checked("Offer fresh flowers")
   expect tab.texts(css(".answers strong")) == ["{516 + 12 * 2} bells"]
-  expect tab.is_visible("Work for a housemaid; 12 of 12 regulars expect it.")
+  expect tab.is_visible("Work for any housemaid; 12 of 12 regulars expect it.")
 }

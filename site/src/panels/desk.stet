@@ -2,10 +2,12 @@
 import widgets/tabs
 import ./catalog { Courtesies, Inventions }
 import ./outlook { Outlook }
+import ./roster { Roster }
 
 table Drawer | label: Str {
   inventions | "Inventions"
   courtesies | "Courtesies"
+  staff | "Staff"
 }
 
 pub view Desk() {
@@ -19,6 +21,7 @@ pub view Desk() {
       match @drawer {
         :inventions => <Inventions/>
         :courtesies => <Courtesies/>
+        :staff => <Roster/>
       }
     </tabs.Panel>
     <Outlook/>

@@ -25,6 +25,11 @@ claim every chore: Chore {
   any role: Role { can_do(role, chore) }
 }
 
+// Such as "housemaid or footman".
+pub fn who_can_do(chore: Chore) -> Text {
+  Role.all.filter(role => can_do(role, chore)).map(role => role.label.lower_ascii()).join(" or ")
+}
+
 // With a second day off, which follows the first, a servant works a five-day week.
 pub data Servant { name: Text, role: Role, day_off: Weekday, has_second_day: Bool = false }
 

@@ -81,6 +81,12 @@ pub fn Timesheet.pass(edit self, now: Int) {
   @free_at += 1
 }
 
+// The share of the time on duty that went on errands, as a percentage.
+pub fn Timesheet.percent_busy(self) -> Int {
+  worked = @errands.sum(errand => errand.minutes())
+  100 * worked / max(worked + @waited, 1)
+}
+
 // The last errand that had begun by this minute.
 pub fn Timesheet.latest_errand(self, minute: Int) -> read Errand? {
   @errands.get(@errands.partition_point(errand => errand.starts <= minute) - 1)

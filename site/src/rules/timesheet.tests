@@ -24,6 +24,7 @@ test "the minutes of an errand aren't counted as waiting" {
   if sheet.can_take(coal) { sheet.begin(coal) }
   for now in 10..50 { sheet.pass(now) }
   expect sheet.waited == 20 and sheet.spot == house.kitchen
+  expect sheet.percent_busy() == 60
   expect sheet.latest_errand(9) is none and sheet.latest_errand(10) == coal
 }
 

@@ -1,5 +1,6 @@
 // A whole week in the house, worked through a minute at a time.
 import ./bells { Bell, Errand }
+import ./chores { Chore }
 import ./clock { minutes_a_week }
 import ./dispatch
 import ./inventions { Invention }
@@ -103,3 +104,18 @@ fn send(
 }
 
 pub fn Week.errands(self) -> List<Errand> { @sheets.flat_map(sheet => sheet.errands) }
+
+// The bells for one chore that weren't answered promptly.
+pub data Shortfall { chore: Chore, late: Int, missed: Int }
+
+// The chore that's worst served, where a missed bell counts as three late ones.
+pub fn Week.worst_shortfall(self) -> Shortfall? {
+  late = @errands().filter(errand => not errand.is_prompt())
+  shortfalls = Chore.all.map(chore => Shortfall {
+    chore,
+    late: late.count(errand => errand.bell.chore == chore),
+    missed: @missed.count(bell => bell.chore == chore),
+  })
+
+  shortfalls.filter(it => it.late + it.missed > 0).max_by(it => it.late + 3 * it.missed)
+}

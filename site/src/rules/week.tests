@@ -41,6 +41,13 @@ test "with no staff every bell is missed, even one that's outside the week" {
   expect run([], [ring(:rose, :coal, -5), ring(:rose, :coal, 99_999)], []).missed.size == 2
 }
 
+test "a missed bell is a worse shortfall than two late ones" {
+  coal = [ring(:rose, :coal, 0), ring(:rose, :coal, 15), ring(:rose, :coal, 30)]
+  expect run([ada], [], []).worst_shortfall() is none
+  expect run([ada], coal, []).worst_shortfall() == Shortfall { chore: :coal, late: 2, missed: 0 }
+  expect run([ada], coal + [ring(:rose, :dog, 0)], []).worst_shortfall()?.chore == :dog
+}
+
 // The rest of this file audits a finished week against the rules, without using the dispatcher.
 
 fn spot_at(sheet: Timesheet, minute: Int) -> Spot {
