@@ -51,3 +51,13 @@
 @keyframes lay { from { stroke-dashoffset: 1 } }
 @keyframes stride { from { rotate: -22deg } to { rotate: 22deg } }
 @keyframes toil { to { rotate: 7deg } }
+
+/* Each use of the servants' time has one color, in the chart, its key and the timesheets. */
+.use-old_errands { --use: #4a5a68 }
+.use-more_often { --use: #d1603d }
+.use-more_laundry { --use: #4f9cc9 }
+.use-new_comforts { --use: #e2ab38 }
+.use-machines { --use: #8a63a8 }
+.use-waiting { --use: #e6dcc3 }
+.use-spared { --use: #4c8068 }
+.use-extra { --use: #a8322a }

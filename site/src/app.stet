@@ -3,6 +3,7 @@ import widgets/tooltips
 import ./panels/bell_board { BellBoard }
 import ./panels/controls { Controls }
 import ./panels/desk { Desk }
+import ./panels/hours_panel { HoursPanel }
 import ./panels/masthead { Masthead }
 import ./picture/mansion { Mansion }
 
@@ -16,6 +17,7 @@ view Page() {
         <BellBoard/>
       </div>
       <Desk/>
+      <section class="records"><HoursPanel/></section>
     </main>
     <dialog.ConfirmDialog/>
     <tooltips.Tooltips/>

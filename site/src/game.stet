@@ -22,6 +22,9 @@ pub live planned_week = week.run(@servants, @bells, @fitted)
 // How this year will go into the books if nothing more is changed.
 pub live outlook = @current.outlook(@planned_week)
 
+// The years in the books, and then this one.
+pub live history = if @current.is_over() { @current.years } else { @current.years + [@outlook] }
+
 pub fn set_fee(fee: Fee) { @saved.change(it => it.fee = fee) }
 
 pub fn close_year() { @saved.change(it => it.close_year()) }

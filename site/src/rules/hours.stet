@@ -14,7 +14,8 @@ pub table Use  | label: Str {
   waiting      | "Waiting for a bell"
 }
 
-// All in minutes. `by_hand` is how long the old errands would have taken with no inventions.
+// All in minutes, until they're rounded. `by_hand` is how long the old errands would have taken
+// with no inventions.
 pub data Hours {
   old_errands: Int = 0,
   more_often: Int = 0,
@@ -45,6 +46,21 @@ pub fn Hours.added(self) -> Int { @more_often + @more_laundry + @new_comforts + 
 
 // What's left of the saving. It's negative when there's more work than there was before.
 pub fn Hours.spared(self) -> Int { @saved() - @added() }
+
+// The same figures in whole hours. Whatever is worked out from these adds up as it's printed.
+pub fn Hours.rounded(self) -> Hours {
+  Hours {
+    old_errands: whole_hours(@old_errands),
+    more_often: whole_hours(@more_often),
+    more_laundry: whole_hours(@more_laundry),
+    new_comforts: whole_hours(@new_comforts),
+    machines: whole_hours(@machines),
+    waiting: whole_hours(@waiting),
+    by_hand: whole_hours(@by_hand),
+  }
+}
+
+fn whole_hours(minutes: Int) -> Int { (minutes + 30) / 60 }
 
 pub fn use_of(bell: Bell) -> Use {
   claim result != :waiting

@@ -1,0 +1,70 @@
+import json
+import test_tabs { BrowserTab, css, open_tab }
+import ../rules/estate { Estate }
+import ../saves { open_game }
+
+with test_tabs
+
+// A game whose first year is in the books with these hours.
+fn open_after(spent: Hours) -> BrowserTab {
+  var played = Estate()
+  played.order(:taps)
+  played.close_year()
+  text = json.encode(played).replace(json.encode(played.years[0].hours), json.encode(spent))
+  tab = open_game(json.decode<Estate>(text))
+  tab.click("Earlier year")
+  tab
+}
+
+fn first_column(tab: BrowserTab, use: Use, attribute: Str) -> Text? {
+  tab.attribute(css(".column.chosen .use-{use.name}"), attribute)
+}
+
+const busy_week = Hours {
+  old_errands: 100 * 60,
+  more_often: 50 * 60 + 29,
+  more_laundry: 20 * 60 - 30,
+  new_comforts: 40 * 60,
+  machines: 10 * 60,
+  waiting: 500 * 60,
+  by_hand: 300 * 60,
+}
+
+test "the account of the saved hours adds up" {
+  tab = open_after(busy_week)
+  expect tab.texts(css(".savings h2")) == ["In 1890"]
+  expect tab.has_text(css(".headline"), "would take 300 hours a week. Inventions saved 200,")
+  expect tab.texts(css(".share strong")) == ["50 h", "20 h", "40 h", "10 h", "80 h"]
+  expect tab.is_visible("Really saved") and tab.texts(css(".purchase")) == ["Water taps"]
+  expect tab.is_visible("The staff also spent 500 hours waiting for a bell.")
+}
+
+test "when the new work outgrows the saving, the account says so" {
+  tab = open_after(Hours { ..busy_week, new_comforts: 150 * 60 })
+  expect tab.texts(css(".share strong")) == ["50 h", "20 h", "150 h", "10 h", "30 h"]
+  expect tab.is_visible("More work than before") and not tab.is_visible("Really saved")
+}
+
+// The plot is 240 high and ends at 320, so an hour is 0.6 high on a scale of 400, and 0.3 on 800.
+test "the columns and the dashed line are drawn to the scale" {
+  tab = open_after(busy_week)
+  expect tab.texts(css(".hours-tick")) == ["0", "100", "200", "300", "400"]
+  expect first_column(tab, :old_errands, "y") == "260.0"
+  expect first_column(tab, :more_laundry, "y") == "218.0"
+  expect first_column(tab, :more_laundry, "height") == "12.0"
+  expect (tab.attribute(css(".by-hand"), "d") else "").starts_with("M40 140.0h20V")
+
+  tab.click("Show waiting")
+  expect tab.texts(css(".hours-tick")).last() == "800"
+  expect first_column(tab, :waiting, "y") == "104.0"
+}
+
+test "the chart starts with this year's plan, and follows the game" {
+  tab = open_tab("/")
+  expect tab.has_text(css(".headline"), "No invention saved any")
+    and tab.is_disabled("Earlier year")
+  tab.click("Close the year")
+  tab.click("Earlier year")
+  tab.click("Close the year")
+  expect tab.texts(css(".savings h2")) == ["In 1892, as planned"] and tab.count(css(".column")) == 3
+}

@@ -1,0 +1,26 @@
+// Games in progress, for page tests to begin from.
+import json
+import test_tabs { BrowserTab, open_tab }
+import ./rules/estate { Estate }
+import ./rules/inventions { Invention }
+import ./rules/staff { Role }
+
+// A manager who buys each invention as soon as possible, and keeps at least ten rooms let.
+pub fn modernized_until(year: Int) -> Estate {
+  var played = Estate()
+  for role in [Role.maid, :maid, :footman] { played.household.hire(role) }
+  played.set_offered(:boots, true)
+  while played.year() < year and not played.is_over() {
+    for invention in Invention.all { played.order(invention) }
+    played.fee = played.regulars.map(guest => played.most_paid_by(guest)).sorted()[2].clamp(5, 60)
+    played.close_year()
+  }
+
+  played
+}
+
+pub fn open_game(saved: Estate) -> BrowserTab {
+  tab = open_tab("/")
+  tab.store(:local, "estate", json.encode(saved))
+  tab
+}
