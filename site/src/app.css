@@ -7,8 +7,6 @@ main {
   padding: 0 var(--margin) 40px;
 }
 
-.records { grid-column: 1 / -1 }
-
 @media (max-width: 1000px) {
   main { grid-template-columns: minmax(0, 1fr) }
 }

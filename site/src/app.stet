@@ -3,8 +3,8 @@ import widgets/tooltips
 import ./panels/bell_board { BellBoard }
 import ./panels/controls { Controls }
 import ./panels/desk { Desk }
-import ./panels/hours_panel { HoursPanel }
 import ./panels/masthead { Masthead }
+import ./panels/records { Records }
 import ./picture/mansion { Mansion }
 
 view Page() {
@@ -17,7 +17,7 @@ view Page() {
         <BellBoard/>
       </div>
       <Desk/>
-      <section class="records"><HoursPanel/></section>
+      <Records/>
     </main>
     <dialog.ConfirmDialog/>
     <tooltips.Tooltips/>

@@ -1,0 +1,48 @@
+import test_tabs { css, open_tab }
+
+with test_tabs
+
+// Half of the twelve rooms send down a load of laundry each day, and a load takes 80 minutes.
+test "a timesheet shows the day's errands, and the rest of the day as waiting" {
+  tab = open_tab("/")
+  tab.click("Timesheets")
+  expect tab.texts(css(".day-total"))[4] == "8h 00m on errands, 8h 00m waiting"
+  expect tab.count(css(".strip:nth-of-type(5) .errand[width='80']")) == 6
+  tab.type("Time of the week", "6000")
+  expect tab.is_visible("Sunday, minute by minute") and tab.texts(css(".day-total"))[0] == "Day off"
+  expect tab.count(css(".strip.off")) == 1 and tab.count(css(".strip.off .errand")) == 0
+}
+
+test "the timesheets say so when there's no staff" {
+  tab = open_tab("/")
+  tab.click("Timesheets")
+  tab.click("Staff")
+  for name in ["Ada", "Bess", "Clara", "Albert", "Dot", "Bert"] { tab.click("Dismiss {name}") }
+  expect tab.is_visible("There's nobody on the staff. Hire someone at your desk.")
+  expect tab.texts(css(".answers > *")) == ["516 bells", "0 prompt", "0 late", "516 missed"]
+}
+
+test "only the guests who came learn a new comfort" {
+  tab = open_tab("/")
+  tab.click("Visitors' book")
+  tab.click("Buy Water taps")
+  tab.type("Fee", "14")
+  expect tab.texts(css("tbody td"))[..6]
+    == ["Lady Ashgrove", "Regent", "70", "14s", "Staying", "only what they have at home"]
+  expect tab.count(css("td", text: "Too dear")) == 11
+  tab.click("Close the year")
+  expect tab.count(css("td", text: "a wash before dinner")) == 1
+  expect tab.count(css("td", text: "only what they have at home")) == 11
+}
+
+test "the account book has a line for each year, with the latest first" {
+  tab = open_tab("/")
+  tab.click("Account book")
+  expect tab.is_visible("The first entry is written when you close 1890.")
+  tab.click("Close the year")
+  tab.click("Buy Water taps")
+  tab.click("Close the year")
+  cells = tab.texts(css("tbody td"))
+  expect cells[0] == "1891" and cells[6..8] == ["£{1680 - 446 - 740}", "£500"]
+  expect cells[9..] == ["1890", "10s", "12", "6", "516", "10", "£525", "£0", "71"]
+}

@@ -1,0 +1,17 @@
+h2 { margin: 0; font-size: 1.25rem; letter-spacing: 0 }
+.sheets { display: grid; grid-template-columns: auto minmax(0, 1fr) auto; align-items: center; gap: 4px 14px; margin-bottom: 14px }
+.sheets p { margin: 0 }
+.hour-marks { display: grid; grid-column: 2; grid-template-columns: repeat(4, 1fr); color: var(--faded); font-size: 0.8rem }
+.hour-marks span { padding-inline-start: 4px; border-left: 1px solid #b7a57d }
+.who { grid-column: 1 }
+.strip { width: 100%; height: 24px; border-radius: 3px; background: #e6dcc3 }
+.strip.off { background: repeating-linear-gradient(-45deg, #dfe9d0 0 6px, #f3f6e8 6px 12px) }
+.errand { fill: var(--use); stroke: var(--card-paper); vector-effect: non-scaling-stroke }
+.now { stroke: var(--red); stroke-width: 2; vector-effect: non-scaling-stroke }
+.day-total { color: var(--faded); font-size: 0.875rem; font-variant-numeric: tabular-nums }
+
+@media (max-width: 720px) {
+  .sheets { grid-template-columns: auto minmax(0, 1fr); row-gap: 0 }
+  .who small { display: none }
+  .day-total { grid-column: 2 }
+}
