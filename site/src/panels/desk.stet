@@ -2,6 +2,7 @@
 import widgets/tabs
 import ./catalog { Courtesies, Inventions }
 import ./outlook { Outlook }
+import ./post_card { PostCard }
 import ./roster { Roster }
 
 table Drawer | label: Str {
@@ -14,6 +15,7 @@ pub view Desk() {
   var drawer = Drawer.inventions
 
   <aside class="desk" aria-label="Your desk">
+    <PostCard/>
     <tabs.Tabs id="desk" class="drawers" aria-label="Decisions" items={Drawer.all} selected={@drawer} on.select={@drawer = value}>
       view label(tab) { {tab.label} }
     </tabs.Tabs>

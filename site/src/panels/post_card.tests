@@ -1,0 +1,31 @@
+import test_tabs { css, open_tab }
+
+with test_tabs
+
+test "a guest writes about a new habit, and the news names what's new" {
+  tab = open_tab("/")
+  expect tab.texts(css(".news")) == ["Aunt Honoria has left you the house, its staff and £600."]
+  tab.click("Buy Water taps")
+  tab.click("Close the year")
+  expect tab.has_text(css(".letter"), "slovenly not to wash before dinner")
+  tab.click("Close the year")
+  expect tab.has_text(css(".news"), "Mrs Tremlett takes over the Lilac room")
+  tab.click("Close the year")
+  expect tab.has_text(css(".news"), "New in the catalog: hot-water boiler.")
+}
+
+test "the post says when nobody came, and when you're overdrawn" {
+  tab = open_tab("/")
+  tab.type("Fee", "60")
+  tab.click("Close the year")
+  expect tab.has_text(css(".letter"), "Nobody came.")
+  expect tab.texts(css(".news")) == ["You're overdrawn. The bank forecloses beyond £1,000."]
+}
+
+test "a guest is outraged when many bells are missed" {
+  tab = open_tab("/")
+  tab.click("Staff")
+  tab.click("Dismiss Dot")
+  tab.click("Close the year")
+  expect tab.has_text(css(".letter"), "I rang until the cord came away in my hand.")
+}
