@@ -11,6 +11,7 @@ live saved = storage.slot("estate", Estate())
 
 pub live current = @saved.value
 pub live year = @current.year()
+pub live is_over = @current.is_over()
 pub live fitted = @current.fitted()
 pub live staying = @current.staying()
 
@@ -23,7 +24,9 @@ pub live planned_week = week.run(@servants, @bells, @fitted)
 pub live outlook = @current.outlook(@planned_week)
 
 // The years in the books, and then this one.
-pub live history = if @current.is_over() { @current.years } else { @current.years + [@outlook] }
+pub live history = if @is_over { @current.years } else { @current.years + [@outlook] }
+
+pub fn start_again() { @saved.set(Estate()) }
 
 pub fn set_fee(fee: Fee) { @saved.change(it => it.fee = fee) }
 

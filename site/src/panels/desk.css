@@ -16,5 +16,6 @@
 
 @media (max-width: 1000px) {
   .desk { contain: none; min-height: 0; margin-top: 0 }
+  .desk.over { order: -1; margin-top: 12px }
   .drawer { flex: none; max-height: 420px }
 }

@@ -6,16 +6,21 @@ import ../rules/accounts { pounds }
 import ../rules/chronicle { first_year, last_year }
 import ../rules/estate { overdraft_limit }
 import ../rules/guests { Goodwill }
+import ./ending
 
 pub view Masthead() {
   <header class="masthead">
     <h1><Icon name={icons.bell_ring}/>"Every Bell at Once"</h1>
     <dl>
-      <div><dt>"Year {game.year - first_year + 1} of {last_year - first_year + 1}"</dt><dd class="year">{game.year}</dd></div>
+      <div><dt>if game.is_over { "Closed" } else { "Year {game.year - first_year + 1} of {last_year - first_year + 1}" }</dt><dd class="year">{game.year}</dd></div>
       <div><dt>"In hand"</dt><dd class="cash">{pounds(game.current.in_hand())}</dd></div>
       <div><dt>"Reputation"</dt><dd class="reputation"><Stars reputation={game.current.reputation()}/></dd></div>
     </dl>
-    <button class="close-year" on.click={close_year()}>"Close the year"<Icon name={icons.arrow_right}/></button>
+    if game.is_over {
+      <button class="close-year" on.click={ending.start_again()}>"Start again"</button>
+    } else {
+      <button class="close-year" on.click={close_year()}>"Close the year"<Icon name={icons.arrow_right}/></button>
+    }
   </header>
 }
 

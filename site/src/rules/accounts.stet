@@ -5,8 +5,10 @@ import ./guests { Goodwill, Service }
 import ./hours { Hours }
 import ./inventions { Invention }
 
-// The house is open for forty weeks, and there are twenty shillings to the pound.
-const pounds_a_year_per_shilling = 40 * 7 / 20
+pub const weeks_open = 40
+
+// There are twenty shillings to the pound.
+const pounds_a_year_per_shilling = weeks_open * 7 / 20
 
 // In pounds a year.
 pub const board_per_guest = 35

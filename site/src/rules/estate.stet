@@ -112,9 +112,11 @@ pub fn Estate.most_paid_by(self, guest: Guest) -> Int {
   guest.would_pay(advertised, chronicle.prosperity(@year()))
 }
 
-// The regulars who think that the house is worth its fee this year.
+// A regular comes if the house is open, and worth its fee to them this year.
+fn Estate.is_staying(self, guest: Guest) -> Bool { not @is_over() and @most_paid_by(guest) >= @fee }
+
 pub fn Estate.staying(self) -> List<Guest> {
-  @regulars.filter(guest => @most_paid_by(guest) >= @fee)
+  @regulars.filter(guest => @is_staying(guest))
 }
 
 pub fn Estate.bells(self) -> List<Bell> {
@@ -125,6 +127,7 @@ pub fn Estate.bells(self) -> List<Bell> {
     }
   }
 
+  if @is_over() { return [] }
   (on_offer, year) = (@on_offer(), @year())
   @staying().flat_map(guest => calls.of_guest(guest, on_offer, year))
     + @fitted().flat_map(invention => calls.of_machine(invention, year))
@@ -177,7 +180,7 @@ fn Estate.books(self, worked: Week) -> Books {
 fn Estate.regulars_after(self, errands: [Errand], missed: [Bell]) -> List<Guest> {
   @regulars.map(guest => {
     var changed = guest
-    if @most_paid_by(guest) >= @fee {
+    if @is_staying(guest) {
       changed.remember_stay(errands, missed)
     } else {
       changed.stay_away()

@@ -1,0 +1,17 @@
+.sheet { padding: 12px 14px }
+ul { margin: 0 0 14px; padding: 0; list-style: none }
+.aim { display: grid; grid-template-columns: 22px 1fr auto; align-items: center; gap: 0 8px; margin: 0 0 12px }
+.aim p, progress { grid-column: 2 / -1; width: 100%; margin: 0 }
+.aim p { color: var(--faded); font-size: 0.875rem }
+.met { color: #2c6a4c }
+h3 { margin: 0; color: inherit; font-size: 1.02rem; letter-spacing: 0 }
+
+.ending { display: grid; flex: 1; align-content: safe center; gap: 14px; padding: 20px 26px; overflow-y: auto }
+.ending > p { margin: 0; text-align: center }
+.dates { color: var(--faded); letter-spacing: 0.12em }
+h2 { margin: 0; color: var(--green); font-size: 2rem; font-style: italic; letter-spacing: 0; line-height: 1.1; text-align: center }
+dl { margin: 0; padding: 10px 0; border-block: 3px double var(--rule) }
+dl div { display: flex; align-items: baseline; justify-content: space-between; gap: 12px }
+dl div:last-child :is(dt, dd) { color: #8a3d22; font-weight: 700 }
+dt { color: inherit; font-size: 1rem }
+dd { margin: 0; font-size: 1.2rem; font-variant-numeric: lining-nums tabular-nums }

@@ -1,0 +1,56 @@
+import test_tabs { css, open_tab }
+import ../saves { modernized_until, open_game }
+
+with test_tabs
+
+test "the aims follow the game" {
+  tab = open_tab("/")
+  tab.click("Staff")
+  tab.click("Five-day week")
+  tab.click("Aims")
+  expect tab.texts(css(".aim strong")) == ["£600", "70 of 90", "0 of 15"]
+  tab.click("Close the year")
+  expect tab.texts(css(".aim strong"))[0] == "£{(600 + 1680 - 391 - 720).with_commas()}"
+  expect tab.texts(css(".aim strong"))[2] == "1 of 15" and tab.count(css(".met")) == 0
+}
+
+test "the fortieth year ends the game, with a reckoning of the hours" {
+  set_time_limit(120s)
+  var played = modernized_until(1929)
+  played.fee = 25
+  tab = open_game(played)
+  expect tab.is_visible("Year 40 of 40")
+  tab.click("Close the year")
+  played.close_year()
+
+  // Forty weeks of minutes are two thirds as many hours.
+  var saved = 0, added = 0
+  for year in played.years {
+    saved += year.hours.by_hand - year.hours.old_errands
+    added += year.hours.more_often
+      + year.hours.more_laundry
+      + year.hours.new_comforts
+      + year.hours.machines
+  }
+
+  figures = [saved * 2 / 3, added * 2 / 3, added * 2 / 3 - saved * 2 / 3]
+  expect tab.texts(css(".ending dd")) == figures.map(figure => figure.with_commas())
+  expect tab.is_visible("Hours more than if nothing had changed") and tab.is_visible("1890 to 1929")
+  expect tab.texts(css(".met h3")) == ["A great name"] and tab.is_visible("Famous for comfort")
+  expect tab.count(css(".column")) == 40 and tab.count(css(".lodger")) == 0
+  expect tab.count("Close the year") == 0 and tab.is_visible("No bell is waiting.")
+}
+
+test "a lost house can be started again, after a question" {
+  tab = open_tab("/")
+  tab.type("Fee", "60")
+  for _ in 0..3 { tab.click("Close the year") }
+  tab.click("Lose the house")
+  expect tab.is_visible("The bank takes the house") and tab.is_visible("1890 to 1892")
+  tab.click("Start again")
+  tab.click("Cancel")
+  expect tab.is_visible("The bank takes the house")
+  tab.click("Start again")
+  tab.click("Yes, start again")
+  expect tab.is_visible("Year 1 of 40") and tab.texts(css(".cash")) == ["£600"]
+}

@@ -1,0 +1,49 @@
+// Three things to have done by 1930. Each of them makes the others harder.
+import ./accounts { pounds }
+import ./estate { Estate }
+
+pub table Aim | label: Str | target: Int {
+  fortune | "A fortune" | 30_000
+  renown | "A great name" | 90
+  rest | "A good place to work" | 15
+}
+
+pub fn Aim.description(self) -> Text {
+  match self {
+    :fortune => "Retire with {pounds(self.target)}."
+    :renown => "End with five stars, for a reputation of {self.target}."
+    :rest => "Give the staff a five-day week for {self.target} years."
+  }
+}
+
+pub fn Aim.progress(self, current: Estate) -> Int {
+  match self {
+    :fortune => current.in_hand()
+    :renown => current.reputation()
+    :rest => current.years.count(year => year.had_short_week and year.servants > 0)
+  }
+}
+
+pub fn Aim.is_met(self, current: Estate) -> Bool { @progress(current) >= self.target }
+
+pub fn verdict(current: Estate) -> Str {
+  if current.is_foreclosed() { return "The bank takes the house" }
+  match Aim.all.filter(aim => aim.is_met(current)) {
+    [] => "You kept the roof on"
+    [:fortune] => "Rich, and not much missed"
+    [:renown] => "Famous for comfort"
+    [:rest] => "Fondly remembered below stairs"
+    [_, _] => "A house to be proud of"
+    else => "The finest house in England"
+  }
+}
+
+// Over all the years in the books, in hours.
+pub data Reckoning { saved: Int, added: Int }
+
+pub fn reckoning(current: Estate) -> Reckoning {
+  Reckoning {
+    saved: current.years.sum(year => year.hours.saved()) * accounts.weeks_open / 60,
+    added: current.years.sum(year => year.hours.added()) * accounts.weeks_open / 60,
+  }
+}
