@@ -1,24 +1,27 @@
+import extra/zoomable { Zoomable }
 import widgets/dialog
 import widgets/tooltips
 import ./panels/bell_board { BellBoard }
 import ./panels/controls { Controls }
 import ./panels/desk { Desk }
+import ./panels/help { Help }
 import ./panels/masthead { Masthead }
 import ./panels/records { Records }
 import ./picture/mansion { Mansion }
 
 view Page() {
-  <div class="page light">
+  <div class="page light" on.keydown={help.handle_key(event)}>
     <Masthead/>
     <main>
       <div class="stage">
         <Controls/>
-        <Mansion/>
+        <Zoomable label="The house" class="zoom" most={4.0}><Mansion/></Zoomable>
         <BellBoard/>
       </div>
       <Desk/>
       <Records/>
     </main>
+    <Help/>
     <dialog.ConfirmDialog/>
     <tooltips.Tooltips/>
   </div>

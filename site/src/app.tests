@@ -7,11 +7,11 @@ test "the house opens with all twelve rooms let" with test_tabs {
 
 test "the week plays, pauses, changes speed and comes round again" with test_tabs {
   tab = open_tab("/")
-  expect tab.texts(css(".time")) == ["Monday 8:40 am"]
+  expect tab.texts(css(".time")) == ["Monday 6:55 am"]
   wait(2300ms)
   tab.click("Pause")
   wait(5s)
-  expect tab.texts(css(".time")) == ["Monday 8:44 am"]
+  expect tab.texts(css(".time")) == ["Monday 6:59 am"]
   tab.type("Time of the week", "6719")
   expect tab.texts(css(".time")) == ["Sunday 9:59 pm"]
   tab.click("Bustle")
@@ -21,8 +21,8 @@ test "the week plays, pauses, changes speed and comes round again" with test_tab
 
 test "the tower's clock tells the time" with test_tabs {
   tab = open_tab("/")
-  expect tab.attribute(css(".hour-hand"), "transform") == "rotate(260)"
-  expect tab.attribute(css(".minute-hand"), "transform") == "rotate(240)"
+  expect tab.attribute(css(".hour-hand"), "transform") == "rotate(207)"
+  expect tab.attribute(css(".minute-hand"), "transform") == "rotate(330)"
 }
 
 test "whoever has the day off is in the garden" with test_tabs {

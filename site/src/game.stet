@@ -30,18 +30,26 @@ pub fn start_again() { @saved.set(Estate()) }
 
 pub fn set_fee(fee: Fee) { @saved.change(it => it.fee = fee) }
 
+pub fn change_fee(shillings: Int) {
+  @saved.change(it => it.fee = Fee.of(it.fee + shillings) else it.fee)
+}
+
 pub fn close_year() { @saved.change(it => it.close_year()) }
 
 pub fn order(invention: Invention) { @saved.change(it => it.order(invention)) }
 
 pub fn cancel_order(invention: Invention) { @saved.change(it => it.cancel_order(invention)) }
 
-pub fn set_offered(courtesy: Comfort, is_offered: Bool) { @saved.change(it => it.set_offered(courtesy, is_offered)) }
+pub fn set_offered(courtesy: Comfort, is_offered: Bool) {
+  @saved.change(it => it.set_offered(courtesy, is_offered))
+}
 
 pub fn hire(role: Role) { @saved.change(it => it.household.hire(role)) }
 
 pub fn dismiss(name: Str) { @saved.change(it => it.household.dismiss(name)) }
 
-pub fn set_day_off(name: Str, day: Weekday) { @saved.change(it => it.household.set_day_off(name, day)) }
+pub fn set_day_off(name: Str, day: Weekday) {
+  @saved.change(it => it.household.set_day_off(name, day))
+}
 
 pub fn set_short_week(is_short: Bool) { @saved.change(it => it.household.set_short_week(is_short)) }

@@ -7,23 +7,29 @@ import ./rules/house { Room }
 import ./rules/week
 
 pub table Speed | label: Str | minutes_a_second: F64 {
-  stroll | "Stroll" | 2.0
-  bustle | "Bustle" | 10.0
-  blur | "Blur" | 60.0
+  stroll        | "Stroll"   | 2.0
+  bustle        | "Bustle"   | 10.0
+  blur          | "Blur"     | 60.0
 }
 
-// Each year opens in the thick of Monday's breakfasts.
-const opening_minute = clock.at(:monday, 8) + 40
+// Each year opens in the thick of Monday's morning fires.
+const opening_minute = clock.at(:monday, 6) + 55
 
 pub var time = F64(opening_minute)
 pub var speed = Speed.stroll
-pub var is_playing = true
+pub var is_playing = not Window.matches_media("(prefers-reduced-motion: reduce)")
 
 // The bells that the player has pulled. They're answered in the week on show, and nowhere else.
 var pulled: List<Bell> = []
 
 pub live minute = @time.floor().to_int_clamped(0, minutes_a_week - 1)
-pub live shown_week = if @pulled.is_empty() { game.planned_week } else { week.run(game.servants, game.bells + @pulled, game.fitted) }
+
+pub live shown_week = if @pulled.is_empty() {
+  game.planned_week
+} else {
+  week.run(game.servants, game.bells + @pulled, game.fitted)
+}
+
 pub live calls = board.calls_at(@shown_week, @minute)
 
 pub fn toggle() { @is_playing = not @is_playing }

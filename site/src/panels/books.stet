@@ -16,7 +16,13 @@ fn visitor_of(guest: Guest) -> Visitor {
     room: guest.room.label,
     goodwill: guest.goodwill,
     limit: game.current.most_paid_by(guest),
-    visit: if game.staying.has(guest) { "Staying" } else if game.is_over { "Gone home" } else { "Too dear" },
+    visit: if game.staying.has(guest) {
+      "Staying"
+    } else if game.is_over {
+      "Gone home"
+    } else {
+      "Too dear"
+    },
     expects: if learned.is_empty() { "only what they have at home" } else { learned.join(", ") },
   }
 }

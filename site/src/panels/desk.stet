@@ -10,8 +10,8 @@ import ./roster { Roster }
 table Drawer | label: Str {
   inventions | "Inventions"
   courtesies | "Courtesies"
-  staff | "Staff"
-  aims | "Aims"
+  staff      | "Staff"
+  aims       | "Aims"
 }
 
 pub view Desk() {
@@ -24,7 +24,14 @@ view Decisions() {
   var drawer = Drawer.inventions
 
   <PostCard/>
-  <tabs.Tabs id="desk" class="drawers" aria-label="Decisions" items={Drawer.all} selected={@drawer} on.select={@drawer = value}>
+  <tabs.Tabs
+    id="desk"
+    class="drawers"
+    aria-label="Decisions"
+    items={Drawer.all}
+    selected={@drawer}
+    on.select={@drawer = value}
+  >
     view label(tab) { {tab.label} }
   </tabs.Tabs>
   <tabs.Panel id="desk" class="drawer" key={@drawer}>

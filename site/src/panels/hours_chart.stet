@@ -18,14 +18,25 @@ fn y_of(hours: Int, ceiling: Int) -> F64 { baseline - plot_height * F64(hours) /
 fn stacked(year: Year, uses: [Use]) -> Int { uses.sum(use => year.hours.rounded().spent_on(use)) }
 
 pub view HoursChart(years: [Year], uses: [Use], chosen: Int, on.choose: Int) {
-  live tallest = years.map(year => max(stacked(year, uses), year.hours.rounded().by_hand)).max() else 0
+  live tallest =
+    years.map(year => max(stacked(year, uses), year.hours.rounded().by_hand)).max() else 0
   live ceiling = max(@tallest.ceil_div(200), 2) * 200
 
-  <svg viewBox="0 0 {right + 16} 344" role="img" aria-label="Hours of work in a week, for each year">
+  <svg
+    viewBox="0 0 {right + 16} 344"
+    role="img"
+    aria-label="Hours of work in a week, for each year"
+  >
     <Axes ceiling={@ceiling}/>
     <Markers years={years}/>
     for year in years {
-      <g class="column" class.chosen={year.number == chosen} class.planned={year.number == game.year} on.pointerenter={on.choose(year.number)} on.click={on.choose(year.number)}>
+      <g
+        class="column"
+        class.chosen={year.number == chosen}
+        class.planned={year.number == game.year}
+        on.pointerenter={on.choose(year.number)}
+        on.click={on.choose(year.number)}
+      >
         <Column year={year} uses={uses} ceiling={@ceiling}/>
       </g>
     }
@@ -34,11 +45,23 @@ pub view HoursChart(years: [Year], uses: [Use], chosen: Int, on.choose: Int) {
 }
 
 view Column(year: Year, uses: [Use], ceiling: Int) {
-  <rect class="backdrop" x={x_of(year.number)} y={baseline - plot_height} width={column_width} height={plot_height}/>
+  <rect
+    class="backdrop"
+    x={x_of(year.number)}
+    y={baseline - plot_height}
+    width={column_width}
+    height={plot_height}
+  />
   for index, use in uses key use {
     top = y_of(stacked(year, uses[..index + 1]), ceiling)
     bottom = y_of(stacked(year, uses[..index]), ceiling)
-    <rect class="band use-{use.name}" x={x_of(year.number) + 1} y={top.to_fixed(1)} width={column_width - 2} height={(bottom - top).to_fixed(1)}/>
+    <rect
+      class="band use-{use.name}"
+      x={x_of(year.number) + 1}
+      y={top.to_fixed(1)}
+      width={column_width - 2}
+      height={(bottom - top).to_fixed(1)}
+    />
   }
 }
 
@@ -57,7 +80,9 @@ view Axes(ceiling: Int) {
   for quarter in 0..=4 {
     y = y_of(ceiling * quarter / 4, ceiling)
     <path class="grid" d="M{left} {y}H{right}"/>
-    <text class="hours-tick" x={left - 6} y={y + 4.0} text-anchor="end">{ceiling * quarter / 4}</text>
+    <text class="hours-tick" x={left - 6} y={y + 4.0} text-anchor="end">
+      {ceiling * quarter / 4}
+    </text>
   }
   for year in [1890, 1895, 1900, 1905, 1910, 1915, 1920, 1925, 1929] {
     <text x={x_of(year) + column_width / 2} y={baseline + 17.0} text-anchor="middle">{year}</text>
@@ -67,10 +92,18 @@ view Axes(ceiling: Int) {
 // Each purchase is named above its year. The names take turns in several rows, to keep apart.
 view Markers(years: [Year]) {
   purchases = years.flat_map(year => year.bought.map(invention => (year.number, invention)))
+
   for index, purchase in purchases key index {
     (x, y) = (x_of(purchase.0) + column_width / 2, 12 + index % marker_rows * 14)
     is_near_edge = x > right - 100
     <path class="marker" d="M{x} {y - 9}V{baseline}"/>
-    <text class="purchase" x={if is_near_edge { x - 4 } else { x + 4 }} y={y} text-anchor={if is_near_edge { "end" } else { "start" }}>{purchase.1.label}</text>
+    <text
+      class="purchase"
+      x={if is_near_edge { x - 4 } else { x + 4 }}
+      y={y}
+      text-anchor={if is_near_edge { "end" } else { "start" }}
+    >
+      {purchase.1.label}
+    </text>
   }
 }

@@ -12,21 +12,40 @@ pub view Masthead() {
   <header class="masthead">
     <h1><Icon name={icons.bell_ring}/>"Every Bell at Once"</h1>
     <dl>
-      <div><dt>if game.is_over { "Closed" } else { "Year {game.year - first_year + 1} of {last_year - first_year + 1}" }</dt><dd class="year">{game.year}</dd></div>
+      <div>
+        <dt>
+          if game.is_over {
+            "Closed"
+          } else {
+            "Year {game.year - first_year + 1} of {last_year - first_year + 1}"
+          }
+        </dt>
+        <dd class="year">{game.year}</dd>
+      </div>
       <div><dt>"In hand"</dt><dd class="cash">{pounds(game.current.in_hand())}</dd></div>
-      <div><dt>"Reputation"</dt><dd class="reputation"><Stars reputation={game.current.reputation()}/></dd></div>
+      <div>
+        <dt>"Reputation"</dt>
+        <dd class="reputation"><Stars reputation={game.current.reputation()}/></dd>
+      </div>
     </dl>
     if game.is_over {
       <button class="close-year" on.click={ending.start_again()}>"Start again"</button>
     } else {
-      <button class="close-year" on.click={close_year()}>"Close the year"<Icon name={icons.arrow_right}/></button>
+      <button class="close-year" on.click={close_year()}>
+        "Close the year"<Icon name={icons.arrow_right}/>
+      </button>
     }
   </header>
 }
 
 pub view Stars(reputation: Goodwill) {
   stars = accounts.stars(reputation)
-  <span role="img" aria-label="{stars} of 5 stars" data-tip="{reputation} out of 100. Five stars take 90.">
+
+  <span
+    role="img"
+    aria-label="{stars} of 5 stars"
+    data-tip="{reputation} out of 100. Five stars take 90."
+  >
     "{"★".repeat(stars)}{"☆".repeat(5 - stars)}"
   </span>
 }
@@ -38,7 +57,15 @@ pub action close_year() {
   left = game.current.in_hand() + game.outlook.books.profit()
   if left < -overdraft_limit {
     detail = "You would owe {pounds(-left)}, and the bank allows {pounds(overdraft_limit)}. Try another fee, or fewer staff."
-    if not await dialog.confirm("The bank will foreclose", detail: detail, accept: "Lose the house", decline: "Think again", is_destructive: true) { return }
+    if not await dialog.confirm(
+      "The bank will foreclose",
+      detail: detail,
+      accept: "Lose the house",
+      decline: "Think again",
+      is_destructive: true,
+    ) {
+      return
+    }
   }
 
   game.close_year()

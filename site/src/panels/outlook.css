@@ -3,9 +3,12 @@
 .line strong { margin-inline-end: auto; font-size: 1.05rem }
 
 /* The margins match the slider's thumb, so that each dot stands over its own fee. */
-.purses { position: relative; height: 26px; margin: -2px 8px 0 }
+.purses { position: relative; height: 26px; margin: -2px 42px -6px }
+.purses small { position: absolute; right: 0; bottom: 0; color: var(--faded); font-size: 0.78rem }
 .purse { position: absolute; width: 7px; height: 7px; border: 1px solid #f6edd6; border-radius: 50%; background: var(--green); translate: -50% 0; transition: left 0.3s }
 .purse.away { border-color: var(--red); background: #fff }
+.slider { display: grid; grid-template-columns: 28px 1fr 28px; align-items: center; gap: 6px }
+.slider button { width: 28px; min-width: 0; height: 28px; min-height: 0; border: 1px solid var(--rule); background: var(--card-paper) }
 input { display: block; width: 100%; height: 18px; min-height: 0; margin: 0 }
 
 .meter { display: flex; height: 8px; overflow: hidden; border-radius: 4px; background: var(--rule) }

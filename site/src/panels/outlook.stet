@@ -1,4 +1,5 @@
 // The fee, and how the year will turn out as it's planned.
+import icons { Icon }
 import ../game
 import ../rules/accounts { pounds }
 import ../rules/estate { highest_fee, lowest_fee }
@@ -38,6 +39,7 @@ view FeeSlider() {
       <span class="rooms-let">"{game.staying.size} of {Room.all.size} rooms let"</span>
     </p>
     <div class="purses" aria-hidden="true">
+      if game.current.years.is_empty() { <small>"← the most each guest will pay"</small> }
       for index, guest in game.current.regulars key index {
         limit = @limits.get(index) else continue
         below = @limits[..index].count(other => other == limit)
@@ -50,14 +52,32 @@ view FeeSlider() {
         ></span>
       }
     </div>
-    <input
-      type="range"
-      aria-label="Fee"
-      min={lowest_fee}
-      max={highest_fee}
-      value={fee}
-      on.input={game.set_fee(value)}
-    />
+    <div class="slider">
+      <button
+        class="small icon"
+        aria-label="Lower the fee"
+        disabled={fee == lowest_fee}
+        on.click={game.change_fee(-1)}
+      >
+        <Icon name={icons.minus}/>
+      </button>
+      <input
+        type="range"
+        aria-label="Fee"
+        min={lowest_fee}
+        max={highest_fee}
+        value={fee}
+        on.input={game.set_fee(value)}
+      />
+      <button
+        class="small icon"
+        aria-label="Raise the fee"
+        disabled={fee == highest_fee}
+        on.click={game.change_fee(1)}
+      >
+        <Icon name={icons.plus}/>
+      </button>
+    </div>
   </div>
 }
 

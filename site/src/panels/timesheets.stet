@@ -17,7 +17,9 @@ pub view Timesheets() {
       <div class="hour-marks" aria-hidden="true">
         for hour in ["6 am", "10 am", "2 pm", "6 pm"] { <span>{hour}</span> }
       </div>
-      for sheet in playback.shown_week.sheets key sheet.servant.name { <Strip sheet={sheet} dawn={@dawn}/> }
+      for sheet in playback.shown_week.sheets key sheet.servant.name {
+        <Strip sheet={sheet} dawn={@dawn}/>
+      }
     </div>
     <Key uses={Use.all}></Key>
   }
@@ -29,14 +31,30 @@ view Strip(sheet: Timesheet, dawn: Int) {
   live is_on_duty = sheet.servant.works_at(dawn)
 
   <p class="who">{sheet.servant.name}<small>" {sheet.servant.role.label.lower_ascii()}"</small></p>
-  <svg class="strip" class.off={not @is_on_duty} viewBox="0 0 {minutes_a_day} 1" preserveAspectRatio="none" aria-hidden="true">
+  <svg
+    class="strip"
+    class.off={not @is_on_duty}
+    viewBox="0 0 {minutes_a_day} 1"
+    preserveAspectRatio="none"
+    aria-hidden="true"
+  >
     for errand in @errands key errand.starts {
-      <rect class="errand use-{hours.use_of(errand.bell).name}" x={errand.starts - dawn} width={errand.minutes()} height="1" data-tip={describe(errand)}/>
+      <rect
+        class="errand use-{hours.use_of(errand.bell).name}"
+        x={errand.starts - dawn}
+        width={errand.minutes()}
+        height="1"
+        data-tip={describe(errand)}
+      />
     }
     <path class="now" d="M{playback.minute - dawn} 0v1"/>
   </svg>
   <p class="day-total">
-    if @is_on_duty { "{duration_text(@worked)} on errands, {duration_text(minutes_a_day - @worked)} waiting" } else { "Day off" }
+    if @is_on_duty {
+      "{duration_text(@worked)} on errands, {duration_text(minutes_a_day - @worked)} waiting"
+    } else {
+      "Day off"
+    }
   </p>
 }
 
@@ -44,7 +62,8 @@ fn duration_text(minutes: Int) -> Text { "{minutes / 60}h {(minutes % 60).zero_p
 
 fn describe(errand: Errand) -> Text {
   what = match errand.bell.cause {
-    :habit(room, comfort) if errand.bell.chore != comfort.chore => "Towels for the {room.label} room"
+    :habit(room, comfort) if errand.bell.chore != comfort.chore =>
+      "Towels for the {room.label} room"
     :habit(room, comfort) | :treat(room, comfort) => "{comfort.label} for the {room.label} room"
     :machine(invention) => "Mending the {invention.label.lower_ascii()}"
     :whim(room) => "Your own bell in the {room.label} room"

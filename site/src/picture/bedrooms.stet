@@ -6,22 +6,23 @@ import ./layout
 
 // Each room's wallpaper, and the deeper shade of its curtains and quilt.
 pub table colors_of(room: Room) -> (Literal, Literal) {
-  :regent => ("#e3b9a5", "#9b3a34")
+  :regent  => ("#e3b9a5", "#9b3a34")
   :peacock => ("#a9cfc8", "#1f6f72")
-  :damask => ("#e6b8b4", "#8e3350")
+  :damask  => ("#e6b8b4", "#8e3350")
   :admiral => ("#b5c7de", "#2e4a7d")
-  :willow => ("#c6d6ae", "#56783f")
-  :rose => ("#f1cfcb", "#c0566a")
-  :amber => ("#f0d59c", "#b4701f")
-  :lilac => ("#d5c6e2", "#71519a")
-  :lark => ("#e9dfb6", "#8f7a2c")
-  :wren => ("#dfc9ae", "#855632")
-  :linnet => ("#cfe0cc", "#4c8068")
-  :swift => ("#c9dde6", "#3f7492")
+  :willow  => ("#c6d6ae", "#56783f")
+  :rose    => ("#f1cfcb", "#c0566a")
+  :amber   => ("#f0d59c", "#b4701f")
+  :lilac   => ("#d5c6e2", "#71519a")
+  :lark    => ("#e9dfb6", "#8f7a2c")
+  :wren    => ("#dfc9ae", "#855632")
+  :linnet  => ("#cfe0cc", "#4c8068")
+  :swift   => ("#c9dde6", "#3f7492")
 }
 
 pub view Bedroom(room: Room, is_let: Bool, fitted: [Invention]) {
   (paper, cloth) = colors_of(room)
+
   <g class="bedroom" class.to-let={not is_let} transform={layout.frame_of(room.spot())}>
     <Walls color={paper}/>
     <Casement x={88} curtain={cloth}/>

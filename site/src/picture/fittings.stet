@@ -2,12 +2,17 @@
 import ../rules/inventions { Invention }
 
 pub view Fittings(fitted: [Invention]) {
-  for invention in fitted { <g class="fitting {invention.name}"><Fitting invention={invention}/></g> }
+  for invention in fitted {
+    <g class="fitting {invention.name}"><Fitting invention={invention}/></g>
+  }
 }
 
 view Fitting(invention: Invention) {
   match invention {
-    :taps => <Pipe course="M824 630V572H635V260M842 460H258M842 360H258M842 260H258" color="#3d86c6"/>
+    :taps => <Pipe
+      course="M824 630V572H635V260M842 460H258M842 360H258M842 260H258"
+      color="#3d86c6"
+    />
     :dumbwaiter => <Dumbwaiter/>
     :boiler => <Boiler/>
     :electric_light => <Wiring/>
@@ -21,7 +26,15 @@ view Fitting(invention: Invention) {
 }
 
 view Pipe(course: Str, color: Literal) {
-  <path class="run" d={course} pathLength="1" fill="none" stroke={color} stroke-width="3" stroke-linejoin="round"/>
+  <path
+    class="run"
+    d={course}
+    pathLength="1"
+    fill="none"
+    stroke={color}
+    stroke-width="3"
+    stroke-linejoin="round"
+  />
 }
 
 view Dumbwaiter() {
@@ -37,14 +50,39 @@ view Boiler() {
   <Pipe course="M254 590V578H474V264M254 464H846M254 364H846M254 264H846" color="#cf4a35"/>
   <path d="M226 659V606q0-18 28-18t28 18v53z" fill="#b8673a"/>
   <path d="M226 610h56M226 628h56" stroke="#7d3f1f" stroke-width="3" stroke-dasharray="2 4"/>
-  <rect x="242" y="638" width="24" height="16" rx="3" fill="#f5a030" stroke="#2b211c" stroke-width="3"/>
+  <rect
+    x="242"
+    y="638"
+    width="24"
+    height="16"
+    rx="3"
+    fill="#f5a030"
+    stroke="#2b211c"
+    stroke-width="3"
+  />
   <circle cx="254" cy="603" r="7" fill="#fffaf0" stroke="#e2bd5c" stroke-width="2"/>
   <path d="M254 603l4-4" stroke="#a8322a" stroke-width="1.5"/>
 }
 
 view Wiring() {
-  <path class="run" d="M194 596V568H626V168M250 168H850M250 269H850M250 369H850M240 469H720" pathLength="1" fill="none" stroke="#f0c020" stroke-width="2"/>
-  <rect x="178" y="590" width="32" height="28" rx="2" fill="#2f3945" stroke="#e2bd5c" stroke-width="1.5"/>
+  <path
+    class="run"
+    d="M194 596V568H626V168M250 168H850M250 269H850M250 369H850M240 469H720"
+    pathLength="1"
+    fill="none"
+    stroke="#f0c020"
+    stroke-width="2"
+  />
+  <rect
+    x="178"
+    y="590"
+    width="32"
+    height="28"
+    rx="2"
+    fill="#2f3945"
+    stroke="#e2bd5c"
+    stroke-width="1.5"
+  />
   <path d="M197 593l-9 13h6l-2 9l9-13h-6z" fill="#f6d44a"/>
 }
 
@@ -57,7 +95,11 @@ view LiftShaft() {
 
 view TelephonePole() {
   <path d="M1010 556V330M994 342h32M997 356h26" stroke="#5a3a24" stroke-width="4"/>
-  <path d="M980 300q8 36 18 40q50 26 102 6M980 320q6 30 20 34q50 28 100 8" fill="none" stroke="#2b241d"/>
+  <path
+    d="M980 300q8 36 18 40q50 26 102 6M980 320q6 30 20 34q50 28 100 8"
+    fill="none"
+    stroke="#2b241d"
+  />
 }
 
 view Vacuum() {
@@ -68,12 +110,30 @@ view Vacuum() {
 
 view Washer() {
   <path d="M922 646v13M956 646v13M926 612v-9h26v9" fill="none" stroke="#66707a" stroke-width="4"/>
-  <rect x="916" y="612" width="46" height="38" rx="7" fill="#dcebe0" stroke="#66707a" stroke-width="2"/>
+  <rect
+    x="916"
+    y="612"
+    width="46"
+    height="38"
+    rx="7"
+    fill="#dcebe0"
+    stroke="#66707a"
+    stroke-width="2"
+  />
   <circle cx="939" cy="631" r="11" fill="#7fb2d6" stroke="#66707a" stroke-width="2.5"/>
 }
 
 view Refrigerator() {
   <rect x="426" y="603" width="18" height="11" rx="3" fill="#dfe5e8" stroke="#8c969d"/>
-  <rect x="421" y="613" width="28" height="45" rx="3" fill="#fdfefe" stroke="#8c969d" stroke-width="1.5"/>
+  <rect
+    x="421"
+    y="613"
+    width="28"
+    height="45"
+    rx="3"
+    fill="#fdfefe"
+    stroke="#8c969d"
+    stroke-width="1.5"
+  />
   <path d="M426 628v10" stroke="#66707a" stroke-width="2.5"/>
 }

@@ -11,7 +11,10 @@ pub view Casement(x: Int, curtain: Literal, height: Int = 38) {
   <g transform="translate({x} 18)">
     <rect x="-14" width="28" height={height} fill="url(#sky)" stroke="#fff8e8" stroke-width="3"/>
     <path d="M0 0V{height}M-14 {height / 2}h28" stroke="#fff8e8" stroke-width="1.5"/>
-    <path d="M-21-3h13q-1 20-9 26v{height - 18}h-4zM21-3H8q1 20 9 26v{height - 18}h4z" fill={curtain}/>
+    <path
+      d="M-21-3h13q-1 20-9 26v{height - 18}h-4zM21-3H8q1 20 9 26v{height - 18}h4z"
+      fill={curtain}
+    />
     <path d="M-23-3h46" stroke="#b58d3c" stroke-width="2"/>
   </g>
 }
@@ -37,7 +40,13 @@ pub view Painting(x: Int, color: Literal) {
 
 pub view Palm(x: Int, size: F64 = 1.0) {
   <g transform="translate({x} 99) scale({size})">
-    <path d="M0-12V-40M0-30q-14-14-20 0M0-30q14-14 20 0M0-38q-10-18-19-8M0-38q10-18 19-8M0-38q0-12 3-18" fill="none" stroke="#3f7448" stroke-width="3.5" stroke-linecap="round"/>
+    <path
+      d="M0-12V-40M0-30q-14-14-20 0M0-30q14-14 20 0M0-38q-10-18-19-8M0-38q10-18 19-8M0-38q0-12 3-18"
+      fill="none"
+      stroke="#3f7448"
+      stroke-width="3.5"
+      stroke-linecap="round"
+    />
     <path d="M-8-14H8L6 0H-6z" fill="#b8643f"/>
   </g>
 }

@@ -14,7 +14,12 @@ pub view Grounds() {
     <Tree x={48.0} size={1.15}/>
     <Tree x={1058.0} size={1.0}/>
     <rect y="560" width={layout.width} height="116" fill="#5a4636"/>
-    <path d="M0 604q60-12 130 0M970 612q70 12 130-4M0 646q60 10 130-4M970 650q60-10 130 0" fill="none" stroke="#4a392c" stroke-width="5"/>
+    <path
+      d="M0 604q60-12 130 0M970 612q70 12 130-4M0 646q60 10 130-4M970 650q60-10 130 0"
+      fill="none"
+      stroke="#4a392c"
+      stroke-width="5"
+    />
     <rect y="555" width={layout.width} height="12" fill="#66894f"/>
   </g>
 }
@@ -68,12 +73,26 @@ view Tower() {
   <path d="M500 80v70M600 80v70" stroke="#e9dcc0" stroke-width="8" stroke-dasharray="10 10"/>
   <rect x="484" y="70" width="132" height="8" rx="2" fill="#e9dcc0"/>
   <circle cx="550" cy="114" r="27" fill="#fbf4e2" stroke="#c9a24b" stroke-width="4"/>
-  <circle cx="550" cy="114" r="21" fill="none" stroke="#2f2a26" stroke-width="4" pathLength="120" stroke-dasharray="1.4 8.6" stroke-dashoffset="0.7"/>
+  <circle
+    cx="550"
+    cy="114"
+    r="21"
+    fill="none"
+    stroke="#2f2a26"
+    stroke-width="4"
+    pathLength="120"
+    stroke-dasharray="1.4 8.6"
+    stroke-dashoffset="0.7"
+  />
 }
 
 // The floors and partitions, cut through, which are drawn over the rooms.
 pub view Timbers() {
   <path d="M300 160V660M470 160V660M630 160V660M800 160V660" stroke="#4a3428" stroke-width="4"/>
-  <path d="M130 262H970M130 362H970M130 462H970M130 562H970M130 662H970" stroke="#4a3428" stroke-width="7"/>
+  <path
+    d="M130 262H970M130 362H970M130 462H970M130 562H970M130 662H970"
+    stroke="#4a3428"
+    stroke-width="7"
+  />
   <rect x="130" y="160" width="840" height="502" fill="none" stroke="#4a3428" stroke-width="3"/>
 }

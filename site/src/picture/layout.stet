@@ -19,4 +19,4 @@ pub fn frame_of(spot: Spot) -> Text {
   "translate({bay_edges[spot.bay + 1]} {top}) scale(-1 1)"
 }
 
-expect frame_of(house.cellar) == "translate(130.0 560.0)"
+expect frame_of(house.cellar) == "translate(130 560)"

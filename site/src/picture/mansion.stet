@@ -17,7 +17,12 @@ const view_box = "0 0 {layout.width} {layout.height}"
 pub view Mansion() {
   <div class="mansion" class.paused={not playback.is_playing} style.--dusk={daylight.darkness}>
     <svg viewBox={view_box} aria-hidden="true"><Scenery/></svg>
-    <svg class="people" viewBox={view_box} role="img" aria-label="The house, cut away to show its guests and servants">
+    <svg
+      class="people"
+      viewBox={view_box}
+      role="img"
+      aria-label="The house, cut away to show its guests and servants"
+    >
       <ClockHands/>
       <Lodgers/>
       <Staff/>
@@ -33,7 +38,11 @@ view Scenery() {
   <PublicRooms is_electric={game.fitted.has(:electric_light)}/>
   for floor in 0..=4 { <Landing floor={floor}/> }
   for room in Room.all {
-    <Bedroom room={room} is_let={game.staying.any(guest => guest.room == room)} fitted={game.fitted}/>
+    <Bedroom
+      room={room}
+      is_let={game.staying.any(guest => guest.room == room)}
+      fitted={game.fitted}
+    />
   }
   <Timbers/>
   <Fittings fitted={game.fitted}/>

@@ -2,17 +2,17 @@
 import ./accounts { pounds }
 import ./estate { Estate }
 
-pub table Aim | label: Str | target: Int {
-  fortune | "A fortune" | 30_000
-  renown | "A great name" | 90
-  rest | "A good place to work" | 15
+pub table Aim | label: Str             | target: Int {
+  fortune     | "A fortune"            | 30_000
+  renown      | "A great name"         | 90
+  rest        | "A good place to work" | 15
 }
 
 pub fn Aim.description(self) -> Text {
   match self {
-    :fortune => "Retire with {pounds(self.target)}."
-    :renown => "End with five stars, for a reputation of {self.target}."
-    :rest => "Give the staff a five-day week for {self.target} years."
+    :fortune => "Retire with {pounds(@target)}."
+    :renown => "End with five stars, for a reputation of {@target}."
+    :rest => "Give the staff a five-day week for {@target} years."
   }
 }
 
@@ -24,7 +24,7 @@ pub fn Aim.progress(self, current: Estate) -> Int {
   }
 }
 
-pub fn Aim.is_met(self, current: Estate) -> Bool { @progress(current) >= self.target }
+pub fn Aim.is_met(self, current: Estate) -> Bool { @progress(current) >= @target }
 
 pub fn verdict(current: Estate) -> Str {
   if current.is_foreclosed() { return "The bank takes the house" }

@@ -115,9 +115,7 @@ pub fn Estate.most_paid_by(self, guest: Guest) -> Int {
 // A regular comes if the house is open, and worth its fee to them this year.
 fn Estate.is_staying(self, guest: Guest) -> Bool { not @is_over() and @most_paid_by(guest) >= @fee }
 
-pub fn Estate.staying(self) -> List<Guest> {
-  @regulars.filter(guest => @is_staying(guest))
-}
+pub fn Estate.staying(self) -> List<Guest> { @regulars.filter(guest => @is_staying(guest)) }
 
 pub fn Estate.bells(self) -> List<Bell> {
   // A bell that's expected to be answered is for a comfort that the guest in that room has had.
@@ -180,11 +178,7 @@ fn Estate.books(self, worked: Week) -> Books {
 fn Estate.regulars_after(self, errands: [Errand], missed: [Bell]) -> List<Guest> {
   @regulars.map(guest => {
     var changed = guest
-    if @is_staying(guest) {
-      changed.remember_stay(errands, missed)
-    } else {
-      changed.stay_away()
-    }
+    if @is_staying(guest) { changed.remember_stay(errands, missed) } else { changed.stay_away() }
 
     changed
   })
@@ -208,4 +202,6 @@ fn successor(guest: Guest, year: Year) -> Guest {
 }
 
 // How many of the regulars have come to expect this.
-pub fn Estate.expecting(self, comfort: Comfort) -> Int { @regulars.count(guest => guest.has_experienced(comfort)) }
+pub fn Estate.expecting(self, comfort: Comfort) -> Int {
+  @regulars.count(guest => guest.has_experienced(comfort))
+}

@@ -25,7 +25,9 @@ pub fn Household.is_full(self) -> Bool { @servants.size >= attic_beds }
 
 pub fn Household.count(self, role: Role) -> Int { @servants.count(servant => servant.role == role) }
 
-pub fn Household.can_do(self, chore: Chore) -> Bool { @servants.any(servant => staff.can_do(servant.role, chore)) }
+pub fn Household.can_do(self, chore: Chore) -> Bool {
+  @servants.any(servant => staff.can_do(servant.role, chore))
+}
 
 pub fn Household.wages(self, year: Int) -> Int {
   @servants.sum(servant => chronicle.wage(servant.role, year, servant.has_second_day))

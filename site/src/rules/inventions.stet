@@ -10,8 +10,8 @@ pub table Trade | label: Str {
 // The price is in pounds, and `repairs` is how many times a week it needs the odd man.
 pub table Invention | label: Str | trade: Trade | year: Int | price: Int | repairs: Int
     | teaches: Comfort {
-  taps           | "Water taps"       | :plumbing | 1890 | 500 | 1 | :evening_wash
-  dumbwaiter     | "Dumbwaiter"       | :lifts    | 1890 | 900 | 2 | :afternoon_tea
+  taps           | "Water taps"       | :plumbing | 1890 | 500  | 1 | :evening_wash
+  dumbwaiter     | "Dumbwaiter"       | :lifts    | 1890 | 900  | 2 | :afternoon_tea
   boiler         | "Hot-water boiler" | :plumbing | 1893 | 2000 | 6 | :daily_bath
   electric_light | "Electric light"   | :wiring   | 1897 | 3600 | 5 | :late_supper
   lift           | "Passenger lift"   | :lifts    | 1901 | 4800 | 6 | :shopping

@@ -14,13 +14,22 @@ pub fn headlines(current: Estate) -> List<Text> {
   var lines = List<Text>()
   if chronicle.news(year) is some(news) { lines.push(news) }
   if year == chronicle.first_year { return lines }
-  if current.cash < 0 { lines.push("You're overdrawn. The bank forecloses beyond {accounts.pounds(estate.overdraft_limit)}.") }
+  if current.cash < 0 {
+    lines.push(
+      "You're overdrawn. The bank forecloses beyond {accounts.pounds(estate.overdraft_limit)}."
+    )
+  }
+
   for invention in Invention.all {
-    if invention.year == year { lines.push("New in the catalog: {invention.label.lower_ascii()}.") }
+    if invention.year == year {
+      lines.push("New in the catalog: {invention.label.lower_ascii()}.")
+    }
   }
 
   for guest in current.regulars {
-    if is_newcomer(guest, year) { lines.push("{guest.name} takes over the {guest.room.label} room, with no habits yet.") }
+    if is_newcomer(guest, year) {
+      lines.push("{guest.name} takes over the {guest.room.label} room, with no habits yet.")
+    }
   }
 
   lines
@@ -31,7 +40,10 @@ fn is_newcomer(guest: Guest, year: Int) -> Bool { guest.name != cast.regular(gue
 // A new habit is the likeliest thing to be written about, and otherwise it's the service.
 pub fn letter(current: Estate) -> Letter? {
   last = try current.years.last()
-  if last.guests == 0 { return Letter { words: "Nobody came. Might the fee be too high?", from: "the housekeeper" } }
+  if last.guests == 0 {
+    return Letter { words: "Nobody came. Might the fee be too high?", from: "the housekeeper" }
+  }
+
   for comfort in last.learned.reversed() {
     convert = current.regulars.first_where(guest => guest.has_experienced(comfort)) else continue
     return Letter { words: conversion(comfort), from: convert.name }
@@ -67,19 +79,19 @@ const outrage: List<Text> = [
 ]
 
 table conversion(comfort: Comfort) -> Str {
-  :flowers => "Sweet peas by the bed! A room looks so bare without them."
-  :boots => "I could see my face in my boots. I shall expect to again."
-  :newspaper => "I had no idea that the news could be had without creases."
-  :lapdogs => "Pompey adored his walk, and has asked for another."
-  :evening_wash => "With water so handy, it seems slovenly not to wash before dinner."
+  :flowers       => "Sweet peas by the bed! A room looks so bare without them."
+  :boots         => "I could see my face in my boots. I shall expect to again."
+  :newspaper     => "I had no idea that the news could be had without creases."
+  :lapdogs       => "Pompey adored his walk, and has asked for another."
+  :evening_wash  => "With water so handy, it seems slovenly not to wash before dinner."
   :afternoon_tea => "Since the tray comes up by itself, tea can be no trouble to anyone."
-  :daily_bath => "A second bath in one week! I begin to think that one might have one daily."
-  :late_supper => "It's so bright that nobody goes to bed, and one does get peckish."
-  :shopping => "With the lift, I need never again ask whether a thing is too heavy to buy."
+  :daily_bath    => "A second bath in one week! I begin to think that one might have one daily."
+  :late_supper   => "It's so bright that nobody goes to bed, and one does get peckish."
+  :shopping      => "With the lift, I need never again ask whether a thing is too heavy to buy."
   :small_errands => "I'd never have rung for a stamp, but telephoning is hardly ringing."
-  :even_warmth => "The room was a degree too warm, and then a degree too cold. Do send someone."
+  :even_warmth   => "The room was a degree too warm, and then a degree too cold. Do send someone."
   :spotless_room => "Now that I've seen the carpet's true color, I notice every crumb."
-  :fresh_sheets => "To think that we once slept twice in the same sheets."
-  :cocktails => "Ice, in August! Six o'clock will never be the same."
-  else => "I can't think how we managed before."
+  :fresh_sheets  => "To think that we once slept twice in the same sheets."
+  :cocktails     => "Ice, in August! Six o'clock will never be the same."
+  else           => "I can't think how we managed before."
 }

@@ -15,10 +15,10 @@ pub table can_do(role: Role, chore: Chore) -> Bool {
   :maid      | :coal or :water or :breakfast or :bath or :lamps => true
   :maid      | :cleaning or :tray or :flowers or :message => true
   :footman   | :coal or :breakfast or :lamps or :luggage or :tray => true
-  :footman   | :message or :boots or :dog     => true
-  :laundress | :laundry                       => true
+  :footman   | :message or :boots or :dog => true
+  :laundress | :laundry                   => true
   :odd_man   | :coal or :water or :luggage or :boots or :dog or :repair => true
-  _          | _                              => false
+  _          | _                          => false
 }
 
 claim every chore: Chore {
