@@ -7,6 +7,9 @@ main {
   padding: 0 var(--margin) 40px;
 }
 
+/* The zoom buttons go up in the sky, where they hide nothing. */
+.zoom :global(:has(> button)) { inset: 8px 8px auto auto }
+
 @media (max-width: 1000px) {
   main { grid-template-columns: minmax(0, 1fr) }
 }

@@ -32,3 +32,29 @@ test "whoever has the day off is in the garden" with test_tabs {
   expect tab.count(css(".servant.resting")) == 1
   expect tab.attribute(css(".servant.resting"), "data-tip") == "Ada, housemaid"
 }
+
+test "the page fits a phone" with test_tabs {
+  tab = open_tab("/")
+  tab.resize(390, 800)
+  for name in ["Staff", "Timesheets", "Visitors' book", "Where the hours went"] {
+    tab.click(name)
+    expect not tab.overflows_horizontally(css("html"))
+  }
+}
+
+test "a save that can't be read gives a new game" with test_tabs {
+  tab = open_tab("/")
+  tab.click("Close the year")
+  forged = (tab.stored(:local, "estate") else "").replace("1125", "99999")
+  tab.store(:local, "estate", forged)
+  tab.reload()
+  expect tab.texts(css(".cash")) == ["£600"]
+}
+
+test "nothing goes wrong when the controls are used at random" with test_tabs {
+  set_time_limit(180s)
+  tab = open_tab("/")
+  tab.set_frame_rate(2)
+  tab.run_random_steps(60)
+  expect tab.is_visible("Every Bell at Once")
+}

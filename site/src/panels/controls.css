@@ -5,3 +5,10 @@
 .extras { display: flex }
 .days { display: grid; grid-template-columns: repeat(7, 1fr); color: var(--faded); font-size: 0.75rem; line-height: 1.1; text-align: center }
 .days span + span { border-left: 1px solid var(--rule) }
+
+@media (max-width: 720px) {
+  .extras { margin-inline-start: auto }
+  .scrubber, .segmented { order: 1 }
+  .scrubber { flex-basis: 150px }
+  .days { font-size: 0.62rem }
+}

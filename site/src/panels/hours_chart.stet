@@ -32,6 +32,7 @@ pub view HoursChart(years: [Year], uses: [Use], chosen: Int, on.choose: Int) {
     for year in years {
       <g
         class="column"
+        role="presentation"
         class.chosen={year.number == chosen}
         class.planned={year.number == game.year}
         on.pointerenter={on.choose(year.number)}

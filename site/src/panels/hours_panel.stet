@@ -91,7 +91,7 @@ view Savings(year: Year, on.choose: Int) {
       </ul>
     }
     <p class="waiting-hours">
-      "The staff also spent {spent.waiting.with_noun("hour", "hours")} waiting for a bell."
+      "The staff also spend {spent.waiting.with_noun("hour", "hours")} waiting for a bell."
     </p>
   </div>
 }
@@ -99,10 +99,10 @@ view Savings(year: Year, on.choose: Int) {
 fn headline(spent: Hours) -> Text {
   by_hand = spent.by_hand.with_noun("hour", "hours")
   if spent.saved() == 0 {
-    return "The old errands took {by_hand} a week. No invention saved any of them."
+    return "The old errands take {by_hand} a week. No invention saves any of them."
   }
 
-  "By hand, the old errands would take {by_hand} a week. Inventions saved {spent.saved()}, and this is where they went."
+  "By hand, the old errands would take {by_hand} a week. Inventions save {spent.saved()}, and this is where they go."
 }
 
 view Share(label: Str, kind: Literal, hours: Int, scale: Int) {

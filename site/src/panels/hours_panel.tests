@@ -33,10 +33,10 @@ const busy_week = Hours {
 test "the account of the saved hours adds up" {
   tab = open_after(busy_week)
   expect tab.texts(css(".savings h2")) == ["In 1890"]
-  expect tab.has_text(css(".headline"), "would take 300 hours a week. Inventions saved 200,")
+  expect tab.has_text(css(".headline"), "would take 300 hours a week. Inventions save 200,")
   expect tab.texts(css(".share strong")) == ["50 h", "20 h", "40 h", "10 h", "80 h"]
   expect tab.is_visible("Really saved") and tab.texts(css(".purchase")) == ["Water taps"]
-  expect tab.is_visible("The staff also spent 500 hours waiting for a bell.")
+  expect tab.is_visible("The staff also spend 500 hours waiting for a bell.")
 }
 
 test "when the new work outgrows the saving, the account says so" {
@@ -61,10 +61,22 @@ test "the columns and the dashed line are drawn to the scale" {
 
 test "the chart starts with this year's plan, and follows the game" {
   tab = open_tab("/")
-  expect tab.has_text(css(".headline"), "No invention saved any")
+  expect tab.has_text(css(".headline"), "No invention saves any")
     and tab.is_disabled("Earlier year")
   tab.click("Close the year")
   tab.click("Earlier year")
   tab.click("Close the year")
   expect tab.texts(css(".savings h2")) == ["In 1892, as planned"] and tab.count(css(".column")) == 3
+}
+
+test "the desk's summary of the hours agrees with the account" {
+  tab = open_tab("/")
+  tab.click("Buy Water taps")
+  var played = Estate()
+  played.order(:taps)
+  spent = played.outlook(played.run_week()).hours
+  (saved, added) =
+    ((spent.by_hand + 30) / 60 - (spent.old_errands + 30) / 60, (spent.more_often + 30) / 60 + 1)
+  expect tab.has_text(css(".hours-link"), "{saved} h saved, {added} h of new work")
+  expect tab.texts(css(".share strong")).last() == "{saved - added} h"
 }

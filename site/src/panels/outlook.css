@@ -4,7 +4,7 @@
 
 /* The margins match the slider's thumb, so that each dot stands over its own fee. */
 .purses { position: relative; height: 26px; margin: -2px 42px -6px }
-.purses small { position: absolute; right: 0; bottom: 0; color: var(--faded); font-size: 0.78rem }
+.purses small { position: absolute; left: 26%; bottom: 2px; white-space: nowrap; color: var(--faded); font-size: 0.78rem }
 .purse { position: absolute; width: 7px; height: 7px; border: 1px solid #f6edd6; border-radius: 50%; background: var(--green); translate: -50% 0; transition: left 0.3s }
 .purse.away { border-color: var(--red); background: #fff }
 .slider { display: grid; grid-template-columns: 28px 1fr 28px; align-items: center; gap: 6px }
@@ -17,6 +17,8 @@ input { display: block; width: 100%; height: 18px; min-height: 0; margin: 0 }
 .missed { background: var(--red) }
 .late-count { color: #85590a }
 .missed-count, .loss { color: var(--red) }
+
+.hours-link { margin-top: -4px; font-size: 0.875rem; line-height: 1.2 }
 
 .sums { display: flex; justify-content: space-between; margin: 0 }
 dt { color: var(--faded); font-size: 0.8rem; line-height: 1.2 }

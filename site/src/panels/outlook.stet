@@ -4,6 +4,7 @@ import ../game
 import ../rules/accounts { pounds }
 import ../rules/estate { highest_fee, lowest_fee }
 import ../rules/guests { Service }
+import ../rules/hours { Hours }
 import ../rules/house { Room }
 
 pub view Outlook() {
@@ -25,7 +26,12 @@ pub view Outlook() {
         <dd>{pounds(books.profit())}</dd>
       </div>
     </dl>
+    <a class="hours-link" href="#records">{hours_summary(game.outlook.hours.rounded())}</a>
   </section>
+}
+
+fn hours_summary(spent: Hours) -> Text {
+  "Each week: {spent.saved()} h saved, {spent.added()} h of new work. See the chart ↓"
 }
 
 // Each dot above the slider is a regular, placed at the most that they'll pay.

@@ -14,9 +14,9 @@ table Record | label: Str {
 pub view Records() {
   var shown = Record.hours
 
-  <section class="records">
+  <section id="records" class="records">
     <tabs.Tabs
-      id="records"
+      id="record"
       aria-label="Records"
       items={Record.all}
       selected={@shown}
@@ -24,7 +24,7 @@ pub view Records() {
     >
       view label(tab) { {tab.label} }
     </tabs.Tabs>
-    <tabs.Panel id="records" class="record">
+    <tabs.Panel id="record" class="record">
       match @shown {
         :hours => <HoursPanel/>
         :timesheets => <Timesheets/>
