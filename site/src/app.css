@@ -1,4 +1,4 @@
-.page { min-height: 100dvh; background: var(--paper); color: var(--ink) }
+.page { min-height: 100dvh; --background: var(--card-paper); background: var(--paper); color: var(--ink) }
 
 main {
   display: grid;

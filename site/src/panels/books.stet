@@ -2,15 +2,15 @@
 import fields { Fields }
 import extra/data_table { column }
 import ../game
+import ../picture/props { Prop }
 import ../rules/accounts { Year, pounds }
 import ../rules/guests { Guest }
 
-data Visitor { name: Text, room: Text, goodwill: Int, limit: Int, visit: Text, expects: Text }
+data Visitor { name: Text, room: Text, goodwill: Int, limit: Int, visit: Text, bells: Int }
 
 Visitor is Fields
 
 fn visitor_of(guest: Guest) -> Visitor {
-  learned = guest.learned().map(comfort => comfort.label.lower_ascii())
   Visitor {
     name: guest.name,
     room: guest.room.label,
@@ -23,7 +23,7 @@ fn visitor_of(guest: Guest) -> Visitor {
     } else {
       "Too dear"
     },
-    expects: if learned.is_empty() { "only what they have at home" } else { learned.join(", ") },
+    bells: game.bells.count(bell => bell.is_expected_by(guest.room)),
   }
 }
 
@@ -33,20 +33,35 @@ pub view VisitorsBook() {
     column("room", "Room", width: 110),
     column("goodwill", "Goodwill", width: 120, numeric: true),
     column("limit", "Will pay", width: 120, numeric: true),
-    column("visit", "This year", width: 120),
-    column("expects", "Has learned to expect", sortable: false, cell_class: "wrapping"),
+    column("visit", "Visit", width: 120),
+    column("bells", "Bells", width: 100, numeric: true),
+    column("habits", "Has learned to expect", sortable: false, has_data: false),
   ]
   live visitors = game.current.regulars.map(guest => visitor_of(guest))
   live book = data_table.table(@visitors, visitor => visitor.name, @columns, is_paged: false)
 
-  <p class="preface">
+  <p>
     "Everyone arrives used to fires, water, breakfast, lamps and a weekly bath. Anything more, they expect only once a servant has brought it to them. After about a dozen years, a newcomer takes the room."
   </p>
   <data_table.Table table={@book} label="Visitors' book">
     view cell(visitor, field) {
-      if field == "limit" { "{visitor.limit}s" } else { "{@book.cell_text(visitor, field)}" }
+      match field {
+        "limit" => "{visitor.limit}s"
+        "habits" => if game.current.regulars.first_where(it => it.name == visitor.name) is some(guest) { <Habits guest={guest}/> }
+        else => "{@book.cell_text(visitor, field)}"
+      }
     }
   </data_table.Table>
+}
+
+// A habit's badge gets bolder as it settles.
+view Habits(guest: Guest) {
+  <span class="habits">
+    if guest.learned().is_empty() { "Nothing yet" }
+    for comfort in guest.learned() {
+      <svg class="habit-{guest.habit(comfort)}" viewBox="-13 -13 26 26" role="img" aria-label={comfort.label} data-tip={comfort.label}><Prop chore={comfort.chore}/></svg>
+    }
+  </span>
 }
 
 data Entry {

@@ -28,11 +28,11 @@ test "only the guests who came learn a new comfort" {
   tab.click("Buy Water taps")
   tab.type("Fee", "14")
   expect tab.texts(css("tbody td"))[..6]
-    == ["Lady Ashgrove", "Regent", "70", "14s", "Staying", "only what they have at home"]
+    == ["Lady Ashgrove", "Regent", "70", "14s", "Staying", "43"]
   expect tab.count(css("td", text: "Too dear")) == 11
   tab.click("Close the year")
-  expect tab.count(css("td", text: "a wash before dinner")) == 1
-  expect tab.count(css("td", text: "only what they have at home")) == 11
+  expect tab.attribute(css(".habit-1"), "aria-label") == "A wash before dinner"
+  expect tab.count(css(".habits", text: "Nothing yet")) == 11
 }
 
 test "the account book has a line for each year, with the latest first" {
