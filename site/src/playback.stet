@@ -12,10 +12,7 @@ pub table Speed | label: Str | minutes_a_second: F64 {
   blur          | "Blur"     | 60.0
 }
 
-// Each year opens in the thick of Monday's morning fires.
-const opening_minute = clock.at(:monday, 6) + 55
-
-pub var time = F64(opening_minute)
+pub var time = 0.0
 pub var speed = Speed.stroll
 pub var is_playing = not Window.matches_media("(prefers-reduced-motion: reduce)")
 
@@ -52,10 +49,11 @@ fn start_week_at(target: Int) {
   go_to(target)
 }
 
+// Each year opens just before Monday's rush, where there's the most to see.
 task open_each_year {
   restart on game.year
 
-  start_week_at(opening_minute)
+  start_week_at(max(board.monday_rush(game.planned_week) - 5, 0))
 }
 
 task play {

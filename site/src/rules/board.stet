@@ -1,5 +1,6 @@
 // What the board of bells shows at a given minute of the week.
 import ./bells { Bell }
+import ./clock { minutes_a_day }
 import ./week { Week }
 
 // A bell that's still ringing, or else the name of the servant who is seeing to it.
@@ -23,4 +24,14 @@ pub fn calls_at(worked: Week, minute: Int) -> List<Call> {
   }
 
   calls.sorted_by(call => (not call.is_ringing(), call.bell.rung_at))
+}
+
+// The time on Monday, to the nearest ten minutes, when the most guests are kept waiting.
+pub fn monday_rush(worked: Week) -> Int {
+  rush = List.filled_by(minutes_a_day / 10, step => step * 10).max_by(minute => {
+    upstairs = calls_at(worked, minute).filter(call => not call.bell.chore.is_below_stairs())
+    (upstairs.count(call => call.is_ringing()), upstairs.size, -minute)
+  })
+
+  rush else 0
 }
