@@ -23,7 +23,7 @@
 /* The picture of the house. */
 .mansion { position: relative; width: 100vw; max-width: 100%; overflow: hidden; border-radius: 10px 10px 0 0 }
 .mansion svg { display: block; width: 100% }
-.mansion .people { position: absolute; inset: 0; will-change: opacity }
+.mansion .people { position: absolute; inset: 0; height: 100%; contain: strict; will-change: opacity }
 .clouds { opacity: calc(0.75 - 0.65 * var(--dusk)) }
 .outdoors { filter: brightness(calc(1 - 0.5 * var(--dusk))) }
 .glow { opacity: var(--dusk) }

@@ -7,7 +7,7 @@
   color: #f3e6c8;
 }
 
-.bells { display: grid; grid-template-columns: repeat(14, minmax(0, 1fr)); gap: 2px }
+.bells { contain: layout; display: grid; grid-template-columns: repeat(14, minmax(0, 1fr)); gap: 2px }
 .bells > button { display: block; width: 100%; padding: 0; border-radius: 6px; color: inherit }
 .bells > button:hover { background: #ffffff14 }
 .bell { display: grid; justify-items: center; font-size: 0.75rem; line-height: 1.35 }
@@ -16,7 +16,7 @@
 .swinging .swing { fill: #ffd45e; filter: drop-shadow(0 0 4px #ffcf4d) }
 .plate { width: 96%; border-radius: 2px; background: #efe3c4; color: #2b241d; text-align: center }
 .swinging .plate { background: #b3382c; color: #fff }
-.state { height: 1.35em; white-space: nowrap; font-variant-numeric: tabular-nums }
+.state { contain: strict; width: 100%; text-align: center; height: 1.35em; white-space: nowrap; font-variant-numeric: tabular-nums }
 
 footer { display: flex; flex-wrap: wrap; align-items: center; gap: 2px 10px; font-size: 0.875rem }
 footer p { margin: 0 }

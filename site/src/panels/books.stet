@@ -47,7 +47,10 @@ pub view VisitorsBook() {
     view cell(visitor, field) {
       match field {
         "limit" => "{visitor.limit}s"
-        "habits" => if game.current.regulars.first_where(it => it.name == visitor.name) is some(guest) { <Habits guest={guest}/> }
+        "habits" => if game.current.regulars.first_where(it => it.name == visitor.name)
+            is some(guest) {
+          <Habits guest={guest}/>
+        }
         else => "{@book.cell_text(visitor, field)}"
       }
     }
@@ -59,7 +62,15 @@ view Habits(guest: Guest) {
   <span class="habits">
     if guest.learned().is_empty() { "Nothing yet" }
     for comfort in guest.learned() {
-      <svg class="habit-{guest.habit(comfort)}" viewBox="-13 -13 26 26" role="img" aria-label={comfort.label} data-tip={comfort.label}><Prop chore={comfort.chore}/></svg>
+      <svg
+        class="habit-{guest.habit(comfort)}"
+        viewBox="-13 -13 26 26"
+        role="img"
+        aria-label={comfort.label}
+        data-tip={comfort.label}
+      >
+        <Prop chore={comfort.chore}/>
+      </svg>
     }
   </span>
 }

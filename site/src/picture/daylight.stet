@@ -2,6 +2,8 @@
 import ../playback
 import ../rules/clock { minutes_a_day }
 
+const shades = 16
+
 // From 0 in broad day to 1 at night, and from 0 to 1 for the red of dawn and sunset.
 pub live darkness = max(ramp(since_dawn(), 70, -50), ramp(since_dawn(), 760, 900))
 
@@ -10,9 +12,10 @@ live redness =
 
 fn since_dawn() -> Int { playback.minute % minutes_a_day }
 
-// This goes from 0 at the minute `from` to 1 at the minute `to`, whichever comes first.
+// This goes from 0 at the minute `from` to 1 at the minute `to`, whichever comes first. It moves in
+// steps, because each change paints all the scenery again.
 fn ramp(minute: Int, from: Int, to: Int) -> F64 {
-  (F64(minute - from) / F64(to - from)).clamp(0.0, 1.0)
+  F64((shades * (minute - from) / (to - from)).clamp(0, shades)) / F64(shades)
 }
 
 fn mix(from: F64, to: F64, share: F64) -> F64 { from + (to - from) * share }
