@@ -1,5 +1,6 @@
 // The oldest unanswered bell goes to the nearest free servant able to handle it.
 import ./bells { Bell, Errand }
+import ./clock { minutes_a_day }
 import ./house
 import ./inventions { Invention }
 import ./routes
@@ -16,6 +17,13 @@ pub data Match { bell: Size, offer: Offer }
 fn errand_for(sheet: Timesheet, bell: Bell, now: Int, fitted: [Invention]) -> Errand? {
   claim if result is some(errand) {
     errand.bell == bell and errand.starts == now and sheet.can_take(errand)
+  }
+
+  // Nobody who's free, does this work and has the time for it is passed over.
+  spec needed = routes.minutes_of(routes.route(sheet.spot, bell.spot(), bell.chore, fitted))
+  spec has_time = 0 < needed <= minutes_a_day - now % minutes_a_day
+  claim if sheet.is_free(now) and can_do(sheet.servant.role, bell.chore) and has_time {
+    result is not none
   }
 
   // This only saves working out a route for someone who couldn't go.

@@ -176,12 +176,24 @@ fn Estate.books(self, worked: Week) -> Books {
 }
 
 fn Estate.regulars_after(self, errands: [Errand], missed: [Bell]) -> List<Guest> {
+  claim result.size == @regulars.size
+  claim every index, guest in result { learned_only_from(errands, guest, @regulars[index]) }
+
   @regulars.map(guest => {
     var changed = guest
     if @is_staying(guest) { changed.remember_stay(errands, missed) } else { changed.stay_away() }
 
     changed
   })
+}
+
+// Whatever the guest has experienced now, they had before or were brought on one of these errands.
+spec fn learned_only_from(errands: [Errand], now: Guest, before: Guest) -> Bool {
+  every comfort: Comfort {
+    if now.has_experienced(comfort) {
+      before.has_experienced(comfort) or errands.any(errand => errand.brings(comfort, before.room))
+    }
+  }
 }
 
 pub fn Estate.close_year(edit self) {
@@ -197,6 +209,10 @@ pub fn Estate.close_year(edit self) {
 
 // Whoever has this guest's room next year. A newcomer knows the house only by its reputation.
 fn successor(guest: Guest, year: Year) -> Guest {
+  claim every comfort: Comfort {
+    if result.has_experienced(comfort) { guest.has_experienced(comfort) }
+  }
+
   name = cast.regular(guest.room, min(year.number + 1, last_year))
   if name == guest.name { guest } else { Guest(name, guest.room, year.reputation) }
 }

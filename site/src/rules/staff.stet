@@ -39,7 +39,14 @@ pub fn Servant.is_off_on(self, day: Weekday) -> Bool {
   day == @day_off or (@has_second_day and day == @day_off.next())
 }
 
-pub fn Servant.works_at(self, minute: Int) -> Bool { not @is_off_on(clock.weekday_of(minute)) }
+pub fn Servant.works_at(self, minute: Int) -> Bool {
+  // This says which minutes those are without the calendar's help, in case that's wrong.
+  spec day = minute / (16 * 60) % 7
+  spec is_off = day == Int(@day_off) or (@has_second_day and day == (Int(@day_off) + 1) % 7)
+  claim if minute >= 0 { result == not is_off }
+
+  not @is_off_on(clock.weekday_of(minute))
+}
 
 test "a day off runs from its first minute to its last" {
   ada = Servant { name: "Ada", role: :maid, day_off: :tuesday }

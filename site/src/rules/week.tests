@@ -88,12 +88,11 @@ fn audit_nearest(week: Week, errand: Errand, fitted: [Invention]) {
   }
 }
 
+type Roles = List<(Role, Bool)> where it.size <= 5
+type Calls = List<(Room, Chore, u8)> where it.size <= 24
+
 // The bells crowd round Monday night, so that they compete, and run into bedtime and a day off.
-test "a finished week keeps the rules" (
-  roles: List<(Role, Bool)>,
-  calls: List<(Room, Chore, u8)>,
-  fitted: List<Invention>,
-) {
+test "a finished week keeps the rules" (roles: Roles, calls: Calls, fitted: List<Invention>) {
   set_time_limit(120s)
   servants = roles.map(((role, is_away)) => Servant {
     name: "",
