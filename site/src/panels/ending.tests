@@ -47,6 +47,8 @@ test "a lost house can be started again, after a question" {
   for _ in 0..3 { tab.click("Close the year") }
   tab.click("Lose the house")
   expect tab.is_visible("The bank takes the house") and tab.is_visible("1890 to 1892")
+  tab.press("n")
+  expect not tab.is_visible("The bank will foreclose")
   tab.click("Start again")
   tab.click("Cancel")
   expect tab.is_visible("The bank takes the house")

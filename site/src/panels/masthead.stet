@@ -54,6 +54,7 @@ pub view Stars(reputation: Goodwill) {
 pub action close_year() {
   skip if running
 
+  if game.is_over { return }
   left = game.current.in_hand() + game.outlook.books.profit()
   if left < -overdraft_limit {
     detail = "You would owe {pounds(-left)}, and the bank allows {pounds(overdraft_limit)}. Try another fee, or fewer staff."

@@ -1,4 +1,4 @@
-// Three things to have done by 1930. Each of them makes the others harder.
+// Three things to have done by 1930.
 import ./accounts { pounds }
 import ./estate { Estate }
 
