@@ -26,3 +26,21 @@ test "when every bell rings, the three maids and the footman each take one" {
   tab.type("Time of the week", "921")
   expect tab.count(css(".state", text: "6 min")) == 8 and tab.count(css(".cross")) == 8
 }
+
+test "a room with two bells shows the one that has waited longest" {
+  tab = open_tab("/")
+  tab.type("Time of the week", "58")
+  waits = tab.texts(css(".state"))
+  expect waits[2] == "18 min"
+  tab.click("Ring the Damask bell")
+  expect tab.texts(css(".state")) == waits and tab.is_visible("6 bells waiting.")
+}
+
+// Monday's six loads have all come down by noon.
+test "the laundry's bell counts the loads that are waiting" {
+  tab = open_tab("/")
+  tab.click("Staff")
+  tab.click("Dismiss Dot")
+  tab.type("Time of the week", "360")
+  expect tab.texts(css(".state"))[12] == "6 to do"
+}

@@ -54,3 +54,14 @@ test "the player's own ringing never goes in the books" {
   tab.click("Ring every bell at once")
   expect tab.texts(css(".answers > *")) == before
 }
+
+// The slider runs from 5 to 60, so 16 is a fifth of the way along it. Two courtesies bring the
+// Regent room to (144 + 12 + 20) * 1.22 * 110 / 120 = 196 pence.
+test "a guest's dot stands over the most that they'll pay" {
+  tab = open_tab("/")
+  tab.click("Courtesies")
+  tab.click("Offer fresh flowers")
+  tab.click("Offer polished boots")
+  dot = css(".purse[data-tip='Lady Ashgrove will pay up to 16s']")
+  expect (tab.attribute(dot, "style") else "").contains("left: 20%")
+}

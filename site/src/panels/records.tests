@@ -46,3 +46,12 @@ test "the account book has a line for each year, with the latest first" {
   expect cells[0] == "1891" and cells[6..8] == ["£{1680 - 446 - 740}", "£500"]
   expect cells[9..] == ["1890", "10s", "12", "6", "516", "10", "£525", "£0", "71"]
 }
+
+test "an errand is drawn at its own time of day" {
+  tab = open_tab("/")
+  tab.click("Timesheets")
+  tab.type("Time of the week", "{960 + 915}")
+  tab.click("Ring the Rose bell")
+  errand = css(".errand[data-tip^='9:15 pm: Your own bell in the Rose room']")
+  expect tab.attribute(errand, "x") == "915"
+}
