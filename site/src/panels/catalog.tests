@@ -6,6 +6,7 @@ test "an invention is fitted at once, and can be sent back until the year is clo
   tab = open_tab("/")
   tab.click("Buy Water taps")
   expect tab.texts(css(".cash")) == ["£100"] and tab.count(css(".fitting.taps")) == 1
+  expect tab.count(css(".bedroom .taps")) == 12 and tab.count(css(".bathtub")) == 0
   expect tab.is_visible("£900: £800 short")
   tab.click("Send back Water taps")
   expect tab.texts(css(".cash")) == ["£600"] and tab.count(css(".fitting")) == 0

@@ -35,6 +35,7 @@ test "the account of the saved hours adds up" {
   expect tab.texts(css(".savings h2")) == ["In 1890"]
   expect tab.has_text(css(".headline"), "would take 300 hours a week. Inventions save 200,")
   expect tab.texts(css(".share strong")) == ["50 h", "20 h", "40 h", "10 h", "80 h"]
+  expect (tab.attribute(css(".use-spared .bar"), "style") else "").contains("width: 40%")
   expect tab.is_visible("Really saved") and tab.texts(css(".purchase")) == ["Water taps"]
   expect tab.is_visible("The staff also spend 500 hours waiting for a bell.")
 }

@@ -8,7 +8,7 @@ test "the outlook adds up, and is what goes into the books" {
   expect tab.texts(css(".answers > *")) == ["516 bells", "309 prompt", "197 late", "10 missed"]
   tab.click("Close the year")
   expect tab.texts(css(".year")) == ["1891"] and tab.texts(css(".cash")) == ["£1,125"]
-  expect tab.is_visible("Year 2 of 40")
+  expect tab.is_visible("Year 2 of 40") and tab.texts(css(".reputation")) == ["★★★☆☆"]
 }
 
 // In 1890 a guest will pay 11 shillings times their purse, which comes to 13 for just two of them.

@@ -53,5 +53,6 @@ pub fn pounds(amount: Int) -> Text {
   if amount < 0 { "−£{amount.abs().with_commas()}" } else { "£{amount.with_commas()}" }
 }
 
+expect [44, 45, 64, 65, 79, 80, 89, 90].map(score => stars(score)) == [1, 2, 2, 3, 3, 4, 4, 5]
 expect takings(10, 12) == 1680
 expect pounds(-1250) == "−£1,250"

@@ -67,6 +67,12 @@ test "an answer is prompt for five minutes" {
   expect service.marks() == (200 + 40 - 100) / 4
 }
 
+test "a year away softens a guest's feelings, and keeps their habits" {
+  var guest = Guest { ..after_baths(3), goodwill: 10 }
+  guest.stay_away()
+  expect guest.goodwill == 30 and guest.learned() == [:daily_bath]
+}
+
 test "offering something new moves none of the other bells" {
   before = calls.of_guest(newcomer(), [], 1900)
   after = calls.of_guest(newcomer(), [:flowers, :cocktails], 1900)
