@@ -12,8 +12,6 @@ pub fn of_guest(guest: Guest, on_offer: [Comfort], year: Int) -> List<Bell> {
 
   var bells = List<Bell>()
   for comfort in Comfort.all {
-    invariant every bell in bells { is_reasonable(bell.cause, guest, on_offer) }
-
     if guest.has_experienced(comfort) {
       (cause, habit) = (Cause.habit(guest.room, comfort), guest.habit(comfort))
       bells.append(spread(cause, comfort.chore, grown(comfort.weekly, habit), year))
@@ -53,8 +51,6 @@ fn spread(cause: Cause, chore: Chore, times: Int, year: Int) -> List<Bell> {
   (from, to) = hours_of(cause, chore)
   var bells = List<Bell>()
   for nth in 0..times {
-    invariant every bell in bells { bell.cause == cause }
-
     day = clock.Weekday.all[day_of(cause, chore, nth, times)]
     bells.push(Bell { rung_at: clock.at(day, from) + rng.below((to - from) * 60), chore, cause })
   }

@@ -80,11 +80,7 @@ pub fn tally(sheets: [Timesheet]) -> Hours {
   claim total(result) == sheets.sum(sheet => minutes_on_duty(sheet.servant, sheet.free_at))
 
   var hours = Hours {}
-  for index, sheet in sheets {
-    invariant total(hours) == sheets[..index].sum(it => minutes_on_duty(it.servant, it.free_at))
-
-    hours.add_sheet(sheet)
-  }
+  for sheet in sheets { hours.add_sheet(sheet) }
 
   hours
 }

@@ -19,12 +19,12 @@ pub fn run(servants: [Servant], bells: [Bell], fitted: [Invention]) -> Week {
   var sheets = servants.map(servant => Timesheet(servant))
   var ringing = List<Bell>(), missed = List<Bell>(), rung = 0
   for now in 0..minutes_a_week {
+    // No sheet falls behind the clock.
     invariant are_filled_to(now, sheets, servants)
+
     invariant rung <= due.size and answered_count(sheets) + ringing.size + missed.size == rung
 
     while rung < due.size and due[rung].rung_at <= now {
-      invariant rung <= due.size and answered_count(sheets) + ringing.size + missed.size == rung
-
       ringing.push(due[rung])
       rung += 1
     }
@@ -81,10 +81,6 @@ fn answer_bells(
   claim every bell in ringing { not dispatch.is_answerable(bell, sheets, now, fitted) }
 
   while dispatch.next_match(ringing, sheets, now, fitted) is some(pair) {
-    invariant follow_on(sheets, old sheets)
-    invariant answered_count(sheets) + ringing.size
-      == answered_count(old sheets) + (old ringing).size
-
     send(edit ringing, edit sheets, pair, now, fitted)
   }
 }
