@@ -78,6 +78,13 @@ test "the bank forecloses, and then no more years pass" {
   expect shuttered(9).is_foreclosed() and shuttered(9).year() == 1896
 }
 
+test "a house that never changes is lost in the end" {
+  set_time_limit(120s)
+  var estate = Estate()
+  while not estate.is_over() { estate.close_year() }
+  expect estate.is_foreclosed()
+}
+
 test "an estate reads back as it was saved" {
   var estate = Estate()
   estate.order(:taps)
