@@ -1,7 +1,7 @@
 // The oldest unanswered bell goes to the nearest free servant able to handle it.
 import ./bells { Bell, Errand }
 import ./clock { minutes_a_day }
-import ./house
+import ./house { Spot }
 import ./inventions { Invention }
 import ./routes
 import ./staff { can_do }
@@ -51,6 +51,21 @@ pub spec fn is_answerable(bell: Bell, sheets: [Timesheet], now: Int, fitted: [In
   any sheet in sheets { errand_for(sheet, bell, now, fitted) is not none }
 }
 
+// Whether a servant at `spot` may be sent ahead of one at `other`, having waited `lead` minutes
+// more than they have. The lift shortens a walk, and nothing else does. This mustn't call
+// `distance`, or the claims would share its mistakes.
+pub spec fn may_go_first(
+  spot: Spot,
+  other: Spot,
+  lead: Int,
+  bell: Bell,
+  fitted: [Invention],
+) -> Bool {
+  walk = house.minutes_between(spot, bell.spot(), fitted.has(:lift))
+  other_walk = house.minutes_between(other, bell.spot(), fitted.has(:lift))
+  walk < other_walk or (walk == other_walk and lead >= 0)
+}
+
 pub spec fn is_nearest(
   offer: Offer,
   bell: Bell,
@@ -63,7 +78,7 @@ pub spec fn is_nearest(
     offer.errand.bell == bell and offer.errand.starts == now and sheet.can_take(offer.errand)
   is_able and every other in sheets {
     if errand_for(other, bell, now, fitted) is not none {
-      distance(sheet, bell, fitted) <= distance(other, bell, fitted)
+      may_go_first(sheet.spot, other.spot, sheet.waited - other.waited, bell, fitted)
     }
   }
 }

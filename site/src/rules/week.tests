@@ -26,6 +26,15 @@ test "the nearest servant goes, even when another has had more rest" {
   expect rooms_visited(week.sheets[1]) == [Room.regent.spot()]
 }
 
+// One maid ends on the landing above the Rose room. The other, who was done sooner, ends below it.
+test "of two who are equally near, the one who has waited more goes" {
+  for first, rooms in [[Room.peacock, :lark], [:lark, :peacock]] {
+    bells = [ring(rooms[0], :cleaning, 0), ring(rooms[1], :cleaning, 1), ring(:rose, :coal, 100)]
+    expect rooms_visited(run([ada, bea], bells, []).sheets[first])
+      == [Room.peacock.spot(), Room.rose.spot()]
+  }
+}
+
 test "a bell that nobody can handle doesn't hold up the next" {
   week = run([ada], [ring(:rose, :luggage, 0), ring(:lark, :coal, 5)], [])
   expect week.errands().map(errand => errand.starts) == [5]
