@@ -13,6 +13,12 @@ pub data Bell { rung_at: Int, chore: Chore, cause: Cause }
 
 // Where the servant is wanted.
 pub fn Bell.spot(self) -> Spot {
+  // The dispatcher's claims measure to this spot, so it has claims of its own.
+  claim if @cause is :habit(room, _) | :treat(room, _) | :whim(room) {
+    result == if @chore == :laundry { house.laundry } else { Spot { floor: room.floor, bay: room.bay } }
+  }
+  claim if @cause is :machine(_) { result == house.cellar }
+
   match @cause {
     :machine(_) => house.cellar
     _ if @chore == :laundry => house.laundry
@@ -24,7 +30,12 @@ pub fn Bell.is_expected_by(self, room: Room) -> Bool {
   @cause is :habit(caller, _) and caller == room
 }
 
-pub fn Bell.gives_up_at(self) -> Int { @rung_at + @chore.patience() }
+pub fn Bell.gives_up_at(self) -> Int {
+  // A guest gives up after an hour. Laundry and repairs wait for two days, of sixteen hours each.
+  claim result == @rung_at + (if @chore is :laundry | :repair { 2 * 16 * 60 } else { 60 })
+
+  @rung_at + @chore.patience()
+}
 
 // An errand takes up the minutes from `starts` to just before `ends`.
 pub data Errand { bell: Bell, starts: Int, ends: Int, from: Spot, to: Spot, legs: List<Leg> }

@@ -46,6 +46,23 @@ test "a bell rings in vain on the only maid's day off" {
   expect week.errands().is_empty() and week.missed.size == 1
 }
 
+// Each servant comes back from time off just before the bell is given up on, or just too late.
+test "a guest waits for an hour, and not a minute more" {
+  back = clock.at(:wednesday, 6)
+  week = run([ada], [ring(:rose, :coal, back - 60), ring(:lark, :coal, back - 59)], [])
+  expect week.missed == [ring(:rose, :coal, back - 60)]
+  expect week.errands().map(errand => errand.starts) == [back]
+}
+
+test "laundry and repairs wait for two days, and not a minute more" {
+  (role, chore) = each((Role.laundress, Chore.laundry), (Role.odd_man, Chore.repair))
+  servant = Servant { name: "", role, day_off: :tuesday, has_second_day: true }
+  (left, back) = (clock.at(:tuesday, 6), clock.at(:thursday, 6))
+  week = run([servant], [ring(:rose, chore, left), ring(:lark, chore, left + 1)], [])
+  expect week.missed == [ring(:rose, chore, left)]
+  expect week.errands().map(errand => errand.starts) == [back]
+}
+
 test "with no staff every bell is missed, even one that's outside the week" {
   expect run([], [ring(:rose, :coal, -5), ring(:rose, :coal, 99_999)], []).missed.size == 2
 }
