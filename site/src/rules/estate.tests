@@ -1,4 +1,7 @@
 import json
+import ./audit
+import ../saves
+import ./household { attic_beds }
 import ./staff { Role }
 
 // An estate in which nobody will pay the fee, so that its years pass quickly.
@@ -129,4 +132,21 @@ test "forty years of buying everything save most of the old work, and leave more
   last = estate.years[39].hours
   expect estate.year() == 1930 and estate.owned.size == Invention.all.size
   expect last.saved() > last.by_hand * 2 / 3 and last.spared() < 0
+}
+
+// The last of these years has every invention and courtesy, and over a thousand bells.
+test "the weeks of a real game keep the rules" {
+  set_time_limit(120s)
+  var estate = saves.modernized_until(each(1890, 1903, 1928))
+  for courtesy in comforts.courtesies { estate.set_offered(courtesy, true) }
+  estate.fee = lowest_fee
+  if estate.year() == 1928 {
+    expect estate.bells().size > 1000 and estate.owned.size == 10
+  }
+
+  for _ in 0..2 {
+    audit.check(estate.run_week(), estate.household.servants, estate.bells(), estate.fitted())
+    estate.household.set_short_week(true)
+    for i in 0..attic_beds { estate.household.hire(Role.all[i % Role.all.size]) }
+  }
 }

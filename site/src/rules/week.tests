@@ -1,8 +1,9 @@
+import random
+import ./audit
 import ./chores { Chore }
-import ./clock { Weekday, minutes_a_day }
+import ./clock { Weekday }
 import ./house { Room, Spot }
-import ./routes
-import ./staff { Role, can_do }
+import ./staff { Role }
 
 const ada = Servant { name: "Ada", role: :maid, day_off: :tuesday }
 const bea = Servant { name: "Bea", role: :maid, day_off: :friday }
@@ -74,46 +75,6 @@ test "a missed bell is a worse shortfall than two late ones" {
   expect run([ada], coal + [ring(:rose, :dog, 0)], []).worst_shortfall()?.chore == :dog
 }
 
-// The rest of this file audits a finished week against the rules, without using the dispatcher.
-
-fn spot_at(sheet: Timesheet, minute: Int) -> Spot {
-  done = sheet.errands.filter(errand => errand.ends <= minute)
-  done.last()?.to else Timesheet(sheet.servant).spot
-}
-
-// Whether the servant could have gone to this bell, and yet did nothing in that minute.
-fn stood_by(sheet: Timesheet, bell: Bell, minute: Int, fitted: [Invention]) -> Bool {
-  not sheet.errands.any(errand => errand.covers(minute)) and could_go(sheet, bell, minute, fitted)
-}
-
-fn could_go(sheet: Timesheet, bell: Bell, minute: Int, fitted: [Invention]) -> Bool {
-  legs = routes.route(spot_at(sheet, minute), bell.spot(), bell.chore, fitted)
-  sheet.servant.day_off != Weekday.all[minute / minutes_a_day]
-    and can_do(sheet.servant.role, bell.chore)
-    and minute % minutes_a_day + routes.minutes_of(legs) <= minutes_a_day
-}
-
-// While a bell rang, anyone who could have gone to it was on their way to one at least as old.
-fn audit_wait(week: Week, bell: Bell, until: Int, fitted: [Invention]) {
-  for minute in bell.rung_at..until {
-    for sheet in week.sheets {
-      expect not stood_by(sheet, bell, minute, fitted)
-      if sheet.errands.first_where(errand => errand.starts == minute) is some(other) {
-        expect other.bell.rung_at <= bell.rung_at or not could_go(sheet, bell, minute, fitted)
-      }
-    }
-  }
-}
-
-fn audit_nearest(week: Week, errand: Errand, fitted: [Invention]) {
-  (goal, has_lift) = (errand.bell.spot(), fitted.has(:lift))
-  for sheet in week.sheets {
-    if not stood_by(sheet, errand.bell, errand.starts, fitted) { continue }
-    other = house.minutes_between(spot_at(sheet, errand.starts), goal, has_lift)
-    expect house.minutes_between(errand.from, goal, has_lift) <= other
-  }
-}
-
 type Roles = List<(Role, Bool)> where it.size <= 5
 type Calls = List<(Room, Chore, u8)> where it.size <= 24
 
@@ -127,21 +88,28 @@ test "a finished week keeps the rules" (roles: Roles, calls: Calls, fitted: List
   })
 
   bells = calls.map(((room, chore, minute)) => ring(room, chore, 830 + Int(minute)))
-  week = run(servants, bells, fitted)
+  audit.check(run(servants, bells, fitted), servants, bells, fitted)
+}
 
-  settled = week.errands().map(errand => errand.bell) + week.missed
-  for bell in bells {
-    expect settled.count(it => it == bell) == bells.count(it => it == bell)
-  }
+// Generated lists are short, so this draws its own: up to twenty servants and 1,500 bells.
+test "a crowded week keeps the rules, at any hour and with any days off" {
+  set_time_limit(120s)
+  (staff_size, bell_count) = each((2, 200), (6, 700), (12, 1500), (20, 1500))
+  has_second_day = each(false, true)
+  var rng = random.new(2 * staff_size + Int(has_second_day))
+  servants = List.filled_by(staff_size, i => Servant {
+    name: "{i}",
+    role: Role.all[i % Role.all.size],
+    day_off: Weekday.all[rng.below(7)],
+    has_second_day,
+  })
 
-  for bell in week.missed { audit_wait(week, bell, bell.gives_up_at(), fitted) }
-  for errand in week.errands() {
-    expect errand.bell.rung_at <= errand.starts < errand.bell.gives_up_at()
-    audit_wait(week, errand.bell, errand.starts, fitted)
-    audit_nearest(week, errand, fitted)
-  }
+  // Ringing only on the five minutes makes many bells equally old.
+  bells = List.filled_by(bell_count, _ => {
+    (room, chore) = (Room.all[rng.below(Room.all.size)], Chore.all[rng.below(Chore.all.size)])
+    ring(room, chore, 5 * rng.below(minutes_a_week / 5))
+  })
 
-  for sheet in week.sheets {
-    expect sheet.errands.sum(errand => errand.minutes()) + sheet.waited == 6 * 16 * 60
-  }
+  fitted = Invention.all.filter(_ => rng.below(2) == 0)
+  audit.check(run(servants, bells, fitted), servants, bells, fitted)
 }
