@@ -34,7 +34,9 @@ pub fn check(worked: Week, servants: [Servant], bells: [Bell], fitted: [Inventio
   }
 }
 
-fn patience(bell: Bell) -> Int { if bell.chore is :laundry | :repair { 2 * day } else { 60 } }
+fn patience(bell: Bell) -> Int {
+  if bell.chore is :laundry | :repair { 2 * day } else { 60 }
+}
 
 fn expect_same_bells(settled: [Bell], rung: [Bell]) {
   var surplus = Map<Bell, Int>()

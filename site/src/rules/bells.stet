@@ -15,8 +15,10 @@ pub data Bell { rung_at: Int, chore: Chore, cause: Cause }
 pub fn Bell.spot(self) -> Spot {
   // The dispatcher's claims measure to this spot, so it has claims of its own.
   claim if @cause is :habit(room, _) | :treat(room, _) | :whim(room) {
-    result == if @chore == :laundry { house.laundry } else { Spot { floor: room.floor, bay: room.bay } }
+    result
+      == if @chore == :laundry { house.laundry } else { Spot { floor: room.floor, bay: room.bay } }
   }
+
   claim if @cause is :machine(_) { result == house.cellar }
 
   match @cause {

@@ -1,10 +1,9 @@
 // The oldest unanswered bell goes to the nearest free servant able to handle it.
 import ./bells { Bell, Errand }
-import ./clock { minutes_a_day }
 import ./house { Spot }
 import ./inventions { Invention }
 import ./routes
-import ./staff { can_do }
+import ./staff { Servant, can_do }
 import ./timesheet { Timesheet }
 
 // An errand for the servant who has this position in the list of timesheets.
@@ -15,16 +14,8 @@ pub data Match { bell: Size, offer: Offer }
 
 // The errand that this servant would run to answer the bell now, if they're able to.
 fn errand_for(sheet: Timesheet, bell: Bell, now: Int, fitted: [Invention]) -> Errand? {
-  claim if result is some(errand) {
-    errand.bell == bell and errand.starts == now and sheet.can_take(errand)
-  }
-
-  // Nobody who's free, does this work and has the time for it is passed over.
-  spec needed = routes.minutes_of(routes.route(sheet.spot, bell.spot(), bell.chore, fitted))
-  spec has_time = 0 < needed <= minutes_a_day - now % minutes_a_day
-  claim if sheet.is_free(now) and can_do(sheet.servant.role, bell.chore) and has_time {
-    result is not none
-  }
+  claim (result is not none) == can_answer(sheet, bell, now, fitted)
+  claim if result is some(errand) { is_errand_for(errand, sheet, bell, now, fitted) }
 
   // This only saves working out a route for someone who couldn't go.
   if not sheet.is_free(now) or not can_do(sheet.servant.role, bell.chore) { return none }
@@ -47,8 +38,44 @@ fn distance(sheet: Timesheet, bell: Bell, fitted: [Invention]) -> Int {
   house.minutes_between(sheet.spot, bell.spot(), fitted.has(:lift))
 }
 
+pub spec fn minutes_needed(from: Spot, bell: Bell, fitted: [Invention]) -> Int {
+  routes.route(from, bell.spot(), bell.chore, fitted).sum(leg => leg.minutes)
+}
+
+// Whether a servant who stands at `spot` is on duty, does this work, and would be done by ten.
+pub spec fn is_able(
+  servant: Servant,
+  spot: Spot,
+  bell: Bell,
+  now: Int,
+  fitted: [Invention],
+) -> Bool {
+  servant.works_at(now)
+    and can_do(servant.role, bell.chore)
+    and now % (16 * 60) + minutes_needed(spot, bell, fitted) <= 16 * 60
+}
+
+pub spec fn can_answer(sheet: Timesheet, bell: Bell, now: Int, fitted: [Invention]) -> Bool {
+  sheet.free_at == now and is_able(sheet.servant, sheet.spot, bell, now, fitted)
+}
+
 pub spec fn is_answerable(bell: Bell, sheets: [Timesheet], now: Int, fitted: [Invention]) -> Bool {
-  any sheet in sheets { errand_for(sheet, bell, now, fitted) is not none }
+  any sheet in sheets { can_answer(sheet, bell, now, fitted) }
+}
+
+// The errand sets out now from where the servant stands, and takes as long as its route does.
+pub spec fn is_errand_for(
+  errand: Errand,
+  sheet: Timesheet,
+  bell: Bell,
+  now: Int,
+  fitted: [Invention],
+) -> Bool {
+  errand.bell == bell
+    and errand.from == sheet.spot
+    and errand.starts == now
+    and errand.ends == now + minutes_needed(sheet.spot, bell, fitted)
+    and sheet.can_take(errand)
 }
 
 // Whether a servant at `spot` may be sent ahead of one at `other`, having waited `lead` minutes
@@ -74,10 +101,8 @@ pub spec fn is_nearest(
   fitted: [Invention],
 ) -> Bool {
   sheet = sheets.get(offer.servant) else return false
-  is_able =
-    offer.errand.bell == bell and offer.errand.starts == now and sheet.can_take(offer.errand)
-  is_able and every other in sheets {
-    if errand_for(other, bell, now, fitted) is not none {
+  is_errand_for(offer.errand, sheet, bell, now, fitted) and every other in sheets {
+    if can_answer(other, bell, now, fitted) {
       may_go_first(sheet.spot, other.spot, sheet.waited - other.waited, bell, fitted)
     }
   }

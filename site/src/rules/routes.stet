@@ -11,6 +11,11 @@ type Planner { spot: Spot, fitted: [Invention], legs: List<Leg> = [] }
 
 // The legs of an errand for a servant who starts at `from`, and answers a bell at `room`.
 pub fn route(from: Spot, room: Spot, chore: Chore, fitted: [Invention]) -> List<Leg> {
+  claim never panics
+
+  // Every errand takes some time, and none is too long to fit in a day.
+  claim 0 < result.sum(leg => leg.minutes) <= 16 * 60
+
   var planner = Planner { spot: from, fitted }
   planner.do_chore(chore, room)
 
