@@ -13,6 +13,12 @@ pub data Week { sheets: List<Timesheet>, missed: List<Bell> }
 pub fn run(servants: [Servant], bells: [Bell], fitted: [Invention]) -> Week {
   // Every servant's sheet is filled in to the end of the week, and no further.
   claim are_filled_to(minutes_a_week, result.sheets, servants)
+
+  // Each bell that was rung is answered or missed just once, and no other bell is.
+  claim every bell: Bell {
+    times_settled(bell, result.sheets, result.missed) == bells.count_of(bell)
+  }
+
   claim answered_count(result.sheets) + result.missed.size == bells.size
 
   due = bells.sorted_by(bell => bell.rung_at)
@@ -23,6 +29,9 @@ pub fn run(servants: [Servant], bells: [Bell], fitted: [Invention]) -> Week {
     invariant are_filled_to(now, sheets, servants)
 
     invariant rung <= due.size and answered_count(sheets) + ringing.size + missed.size == rung
+    invariant every bell: Bell {
+      times_settled(bell, sheets, missed) + ringing.count_of(bell) == due[..rung].count_of(bell)
+    }
 
     while rung < due.size and due[rung].rung_at <= now {
       ringing.push(due[rung])
@@ -38,6 +47,14 @@ pub fn run(servants: [Servant], bells: [Bell], fitted: [Invention]) -> Week {
 }
 
 spec fn answered_count(sheets: [Timesheet]) -> Int { sheets.sum(sheet => sheet.errands.size) }
+
+spec fn times_answered(bell: Bell, sheets: [Timesheet]) -> Int {
+  sheets.sum(sheet => sheet.errands.count(errand => errand.bell == bell))
+}
+
+spec fn times_settled(bell: Bell, sheets: [Timesheet], missed: [Bell]) -> Int {
+  times_answered(bell, sheets) + missed.count_of(bell)
+}
 
 spec fn are_filled_to(now: Int, sheets: [Timesheet], servants: [Servant]) -> Bool {
   sheets.size == servants.size and every i, sheet in sheets {
@@ -57,12 +74,18 @@ fn pass_minute(edit sheets: List<Timesheet>, now: Int) {
   proved require now < minutes_a_week
   claim follow_on(sheets, old sheets) and every sheet in sheets { sheet.free_at != now }
   claim answered_count(sheets) == answered_count(old sheets)
+  claim every bell: Bell {
+    times_answered(bell, sheets) == times_answered(bell, old sheets)
+  }
 
   for edit sheet in sheets { sheet.pass(now) }
 }
 
 fn give_up(edit ringing: List<Bell>, edit missed: List<Bell>, now: Int) {
   claim ringing.size + missed.size == old (ringing.size + missed.size)
+  claim every bell: Bell {
+    (ringing + missed).count_of(bell) == (old ringing + old missed).count_of(bell)
+  }
 
   missed.extend(ringing.filter(bell => now >= bell.gives_up_at()))
   ringing.retain(bell => now < bell.gives_up_at())
@@ -78,6 +101,11 @@ fn answer_bells(
   proved require now < minutes_a_week
   claim follow_on(sheets, old sheets)
   claim answered_count(sheets) + ringing.size == answered_count(old sheets) + (old ringing).size
+  claim every bell: Bell {
+    times_answered(bell, sheets) + ringing.count_of(bell)
+      == times_answered(bell, old sheets) + (old ringing).count_of(bell)
+  }
+
   claim every bell in ringing { not dispatch.is_answerable(bell, sheets, now, fitted) }
 
   while dispatch.next_match(ringing, sheets, now, fitted) is some(pair) {
