@@ -32,9 +32,13 @@ pub fn Bell.is_expected_by(self, room: Room) -> Bool {
   @cause is :habit(caller, _) and caller == room
 }
 
+// A guest gives up after an hour. Laundry and repairs wait for two days, of sixteen hours each.
+pub spec fn Bell.deadline(self) -> Int {
+  @rung_at + (if @chore is :laundry | :repair { 2 * 16 * 60 } else { 60 })
+}
+
 pub fn Bell.gives_up_at(self) -> Int {
-  // A guest gives up after an hour. Laundry and repairs wait for two days, of sixteen hours each.
-  claim result == @rung_at + (if @chore is :laundry | :repair { 2 * 16 * 60 } else { 60 })
+  claim result == @deadline()
 
   @rung_at + @chore.patience()
 }

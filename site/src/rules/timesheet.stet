@@ -29,6 +29,8 @@ pub type Timesheet {
     errand.starts / minutes_a_day == (errand.ends - 1) / minutes_a_day
   }
   claim every errand in @errands { can_do(@servant.role, errand.bell.chore) }
+  // A servant waits wherever their last errand ended.
+  claim @spot == (@errands.last()?.to else first_post(@servant))
 
 pub spec fn minutes_on_duty(servant: Servant, until: Int) -> Int {
   if until <= 0 { return 0 }
@@ -46,8 +48,12 @@ proof fn all_on_duty(servant: Servant, from: Int, until: Int) {
 pub fn Timesheet.new(servant: Servant) -> Timesheet {
   claim result.servant == servant and result.free_at == 0 and result.errands.is_empty()
 
-  spot = if servant.role == :laundress { house.laundry } else { house.servants_hall }
-  Timesheet { servant, errands: [], waited: 0, free_at: 0, spot }
+  Timesheet { servant, errands: [], waited: 0, free_at: 0, spot: first_post(servant) }
+}
+
+// Where a servant stands as the week begins.
+pub fn first_post(servant: Servant) -> Spot {
+  if servant.role == :laundress { house.laundry } else { house.servants_hall }
 }
 
 pub fn Timesheet.is_free(self, now: Int) -> Bool { @free_at == now and @servant.works_at(now) }

@@ -3,6 +3,7 @@ import ./bells { Bell, Errand }
 import ./chores { Chore }
 import ./clock { minutes_a_week }
 import ./dispatch
+import ./fairness
 import ./inventions { Invention }
 import ./staff { Servant }
 import ./timesheet { Timesheet }
@@ -21,6 +22,12 @@ pub fn run(servants: [Servant], bells: [Bell], fitted: [Invention]) -> Week {
 
   claim answered_count(result.sheets) + result.missed.size == bells.size
 
+  // Every errand kept the house rule, and a bell was missed only if nobody could be spared for it.
+  claim fairness.were_all_fair(result.sheets, fitted)
+  claim every bell in result.missed {
+    fairness.had_to_wait(bell, min(bell.deadline(), minutes_a_week), result.sheets, fitted)
+  }
+
   due = bells.sorted_by(bell => bell.rung_at)
   var sheets = servants.map(servant => Timesheet(servant))
   var ringing = List<Bell>(), missed = List<Bell>(), rung = 0
@@ -33,14 +40,23 @@ pub fn run(servants: [Servant], bells: [Bell], fitted: [Invention]) -> Week {
       times_settled(bell, sheets, missed) + ringing.count_of(bell) == due[..rung].count_of(bell)
     }
 
+    invariant fairness.is_fair_until(now, ringing, missed, sheets, fitted)
+    invariant now == 0 or every i in rung..due.size { due[i].rung_at >= now }
+
     while rung < due.size and due[rung].rung_at <= now {
+      invariant every bell in ringing { fairness.has_rung(bell, now, sheets, fitted) }
+
       ringing.push(due[rung])
       rung += 1
     }
 
     give_up(edit ringing, edit missed, now)
+    proof fairness.minute_begins(ringing, sheets, now, fitted)
+    spec unsent = sheets
     answer_bells(edit ringing, edit sheets, now, fitted)
+    spec sent = sheets
     pass_minute(edit sheets, now)
+    proof fairness.minute_ends(ringing, missed, unsent, sent, sheets, now, fitted)
   }
 
   Week { sheets, missed: missed + ringing + due[rung..] }
@@ -78,6 +94,9 @@ fn pass_minute(edit sheets: List<Timesheet>, now: Int) {
     times_answered(bell, sheets) == times_answered(bell, old sheets)
   }
 
+  claim every i, sheet in sheets { sheet.errands == (old sheets)[i].errands }
+  claim if fairness.keep_time(now, old sheets) { fairness.keep_time(now + 1, sheets) }
+
   for edit sheet in sheets { sheet.pass(now) }
 }
 
@@ -85,6 +104,11 @@ fn give_up(edit ringing: List<Bell>, edit missed: List<Bell>, now: Int) {
   claim ringing.size + missed.size == old (ringing.size + missed.size)
   claim every bell: Bell {
     (ringing + missed).count_of(bell) == (old ringing + old missed).count_of(bell)
+  }
+
+  claim every bell in ringing { (old ringing).has(bell) and now < bell.deadline() }
+  claim every bell in missed {
+    (old missed).has(bell) or ((old ringing).has(bell) and bell.deadline() <= now)
   }
 
   missed.extend(ringing.filter(bell => now >= bell.gives_up_at()))
@@ -98,7 +122,10 @@ fn answer_bells(
   now: Int,
   fitted: [Invention],
 ) {
-  proved require now < minutes_a_week
+  proved require 0 <= now < minutes_a_week
+  proved require fairness.is_fair_so_far(ringing, sheets, now, fitted)
+  claim fairness.is_fair_so_far(ringing, sheets, now, fitted)
+    and fairness.all_grew(sheets, old sheets, now)
   claim follow_on(sheets, old sheets)
   claim answered_count(sheets) + ringing.size == answered_count(old sheets) + (old ringing).size
   claim every bell: Bell {
@@ -109,6 +136,9 @@ fn answer_bells(
   claim every bell in ringing { not dispatch.is_answerable(bell, sheets, now, fitted) }
 
   while dispatch.next_match(ringing, sheets, now, fitted) is some(pair) {
+    invariant fairness.is_fair_so_far(ringing, sheets, now, fitted)
+      and fairness.all_grew(sheets, old sheets, now)
+
     send(edit ringing, edit sheets, pair, now, fitted)
   }
 }
@@ -122,9 +152,13 @@ fn send(
   fitted: [Invention],
 ) {
   proved require dispatch.is_fair(pair, ringing, sheets, now, fitted)
+  proved require 0 <= now < minutes_a_week
+  proved require fairness.is_fair_so_far(ringing, sheets, now, fitted)
+  claim fairness.is_fair_so_far(ringing, sheets, now, fitted)
 
   _ = ringing.remove(pair.bell)
   sheets[pair.offer.servant].begin(pair.offer.errand)
+  proof fairness.sending_is_fair(pair, old ringing, sheets, old sheets, now, fitted)
 }
 
 pub fn Week.errands(self) -> List<Errand> { @sheets.flat_map(sheet => sheet.errands) }

@@ -1,0 +1,266 @@
+// Shows that the house rule is kept from one match to the next, and from minute to minute.
+part of fairness
+
+spec fn have_begun_before(until: Int, sheets: [Timesheet]) -> Bool {
+  every sheet in sheets {
+    every errand in sheet.errands { errand.starts < until }
+  }
+}
+
+// A sheet is ahead of the clock only while its servant is out on an errand.
+pub spec fn keep_time(now: Int, sheets: [Timesheet]) -> Bool {
+  every sheet in sheets { sheet.free_at == max(now, sheet.errands.last()?.ends else 0) }
+}
+
+// The bell has been rung, and nobody passed it by before this minute.
+pub spec fn has_rung(bell: Bell, now: Int, sheets: [Timesheet], fitted: [Invention]) -> Bool {
+  bell.rung_at <= now and had_to_wait(bell, now, sheets, fitted)
+}
+
+spec fn had_to_be_missed(
+  missed: [Bell],
+  now: Int,
+  sheets: [Timesheet],
+  fitted: [Invention],
+) -> Bool {
+  every bell in missed {
+    bell.deadline() <= now and had_to_wait(bell, bell.deadline(), sheets, fitted)
+  }
+}
+
+// What holds between one minute and the next.
+pub spec fn is_fair_until(
+  now: Int,
+  ringing: [Bell],
+  missed: [Bell],
+  sheets: [Timesheet],
+  fitted: [Invention],
+) -> Bool {
+  have_begun_before(now, sheets)
+    and keep_time(now, sheets)
+    and were_all_fair(sheets, fitted)
+    and had_to_be_missed(missed, now, sheets, fitted)
+    and every bell in ringing { has_rung(bell, now, sheets, fitted) }
+}
+
+// What holds between one match and the next.
+pub spec fn is_fair_so_far(
+  ringing: [Bell],
+  sheets: [Timesheet],
+  now: Int,
+  fitted: [Invention],
+) -> Bool {
+  have_begun_before(now + 1, sheets)
+    and keep_time(now, sheets)
+    and were_all_fair(sheets, fitted)
+    and every bell in ringing {
+      has_rung(bell, now, sheets, fitted)
+        and now < bell.deadline()
+        and is_in_turn(bell, now, sheets, fitted)
+    }
+}
+
+// Whoever could still be said to have passed this bell by is free, and may yet be sent to it.
+spec fn is_in_turn(bell: Bell, now: Int, sheets: [Timesheet], fitted: [Invention]) -> Bool {
+  every sheet in sheets {
+    if passed_by(sheet, bell, now, fitted) { dispatch.can_answer(sheet, bell, now, fitted) }
+  }
+}
+
+// Whether the later sheet has no more written on it than an errand that starts now.
+spec fn grew(later: Timesheet, earlier: Timesheet, now: Int) -> Bool {
+  later.servant == earlier.servant
+    and (later.errands == earlier.errands
+      or (later.errands.last() is some(last)
+        and last.starts == now
+        and later.errands == earlier.errands + [last]))
+}
+
+pub spec fn all_grew(later: [Timesheet], earlier: [Timesheet], now: Int) -> Bool {
+  later.size == earlier.size and every i in 0..later.size { grew(later[i], earlier[i], now) }
+}
+
+proof fn free_servant_is_as_written(sheet: Timesheet) {
+  claim spot_at(sheet, sheet.free_at) == sheet.spot
+  claim waited_by(sheet, sheet.free_at) == sheet.waited
+
+  prove errands_before(sheet, sheet.free_at) == sheet.errands
+}
+
+proof fn past_is_fixed(
+  later: Timesheet,
+  earlier: Timesheet,
+  now: Int,
+  bell: Bell,
+  minute: Int,
+  fitted: [Invention],
+) {
+  require grew(later, earlier, now) and minute <= now
+  claim spot_at(later, minute) == spot_at(earlier, minute)
+  claim waited_by(later, minute) == waited_by(earlier, minute)
+  claim if passed_by(later, bell, minute, fitted) { passed_by(earlier, bell, minute, fitted) }
+
+  prove errands_before(later, minute) == errands_before(earlier, minute)
+}
+
+proof fn wait_stands(
+  bell: Bell,
+  until: Int,
+  later: [Timesheet],
+  earlier: [Timesheet],
+  now: Int,
+  fitted: [Invention],
+) {
+  require 0 <= now < minutes_a_week and all_grew(later, earlier, now) and until <= now + 1
+  require had_to_wait(bell, until, earlier, fitted)
+  claim had_to_wait(bell, until, later, fitted)
+
+  prove every minute in max(bell.rung_at, 0)..until {
+    every i in 0..later.size { not passed_by(later[i], bell, minute, fitted) }
+  } by {
+    past_is_fixed(later[i], earlier[i], now, bell, minute, fitted)
+  }
+}
+
+proof fn errand_stands(
+  at: Int,
+  errand: Errand,
+  later: [Timesheet],
+  earlier: [Timesheet],
+  now: Int,
+  fitted: [Invention],
+) {
+  require 0 <= now < minutes_a_week and all_grew(later, earlier, now)
+  require 0 <= at < later.size and errand.starts <= now
+  require was_fair(earlier[at], errand, earlier, fitted)
+  claim was_fair(later[at], errand, later, fitted)
+
+  (bell, minute) = (errand.bell, errand.starts)
+  wait_stands(bell, minute, later, earlier, now, fitted)
+  past_is_fixed(later[at], earlier[at], now, bell, minute, fitted)
+  prove every i in 0..later.size {
+    if passed_by(later[i], bell, minute, fitted) {
+      passed_by(earlier[i], bell, minute, fitted)
+        and spot_at(later[i], minute) == spot_at(earlier[i], minute)
+        and waited_by(later[i], minute) == waited_by(earlier[i], minute)
+    }
+  } by {
+    past_is_fixed(later[i], earlier[i], now, bell, minute, fitted)
+  }
+}
+
+proof fn errands_stand(later: [Timesheet], earlier: [Timesheet], now: Int, fitted: [Invention]) {
+  require 0 <= now < minutes_a_week
+    and all_grew(later, earlier, now)
+    and have_begun_before(now + 1, earlier)
+  require were_all_fair(earlier, fitted)
+  claim every i in 0..later.size {
+    every errand in earlier[i].errands { was_fair(later[i], errand, later, fitted) }
+  } by {
+    errand_stands(i, errand, later, earlier, now, fitted)
+  }
+}
+
+// Before anyone has been sent in this minute, every bell is in its turn.
+pub proof fn minute_begins(ringing: [Bell], sheets: [Timesheet], now: Int, fitted: [Invention]) {
+  require now >= 0 and is_fair_until(now, ringing, [], sheets, fitted)
+  require every bell in ringing { now < bell.deadline() }
+  claim is_fair_so_far(ringing, sheets, now, fitted)
+
+  prove every sheet in sheets { spot_at(sheet, sheet.free_at) == sheet.spot } by {
+    free_servant_is_as_written(sheet)
+  }
+}
+
+// The errand of a fair match is fair by the timesheets too.
+proof fn match_is_fair(
+  pair: Match,
+  ringing: [Bell],
+  sheets: [Timesheet],
+  now: Int,
+  fitted: [Invention],
+) {
+  require dispatch.is_fair(pair, ringing, sheets, now, fitted)
+  require ringing[pair.bell].rung_at <= now < ringing[pair.bell].deadline()
+  require had_to_wait(ringing[pair.bell], now, sheets, fitted)
+  require is_in_turn(ringing[pair.bell], now, sheets, fitted)
+  claim was_fair(sheets[pair.offer.servant], pair.offer.errand, sheets, fitted)
+
+  prove every sheet in sheets {
+    spot_at(sheet, sheet.free_at) == sheet.spot and waited_by(sheet, sheet.free_at) == sheet.waited
+  } by {
+    free_servant_is_as_written(sheet)
+  }
+}
+
+pub proof fn sending_is_fair(
+  pair: Match,
+  ringing: [Bell],
+  later: [Timesheet],
+  earlier: [Timesheet],
+  now: Int,
+  fitted: [Invention],
+) {
+  require dispatch.is_fair(pair, ringing, earlier, now, fitted)
+  require is_fair_so_far(ringing, earlier, now, fitted)
+  require 0 <= now < minutes_a_week and all_grew(later, earlier, now)
+  require every i in 0..later.size {
+    if i == pair.offer.servant {
+      later[i].errands == earlier[i].errands + [pair.offer.errand]
+        and later[i].free_at == pair.offer.errand.ends
+    } else {
+      later[i] == earlier[i]
+    }
+  }
+
+  claim is_fair_so_far(ringing, later, now, fitted)
+
+  match_is_fair(pair, ringing, earlier, now, fitted)
+  errand_stands(pair.offer.servant, pair.offer.errand, later, earlier, now, fitted)
+  errands_stand(later, earlier, now, fitted)
+  prove were_all_fair(later, fitted)
+  prove have_begun_before(now + 1, later)
+  prove keep_time(now, later)
+  prove every bell in ringing { had_to_wait(bell, now, later, fitted) } by {
+    wait_stands(bell, now, later, earlier, now, fitted)
+  }
+
+  prove every bell in ringing {
+    every i in 0..later.size {
+      if passed_by(later[i], bell, now, fitted) { dispatch.can_answer(later[i], bell, now, fitted) }
+    }
+  } by {
+    past_is_fixed(later[i], earlier[i], now, bell, now, fitted)
+  }
+}
+
+// The sheets go from `unsent` to `sent` as the bells are answered, and then the minute passes.
+pub proof fn minute_ends(
+  ringing: [Bell],
+  missed: [Bell],
+  unsent: [Timesheet],
+  sent: [Timesheet],
+  passed: [Timesheet],
+  now: Int,
+  fitted: [Invention],
+) {
+  require 0 <= now < minutes_a_week and had_to_be_missed(missed, now, unsent, fitted)
+  require all_grew(sent, unsent, now) and is_fair_so_far(ringing, sent, now, fitted)
+  require every bell in ringing { not dispatch.is_answerable(bell, sent, now, fitted) }
+  require passed.size == sent.size and keep_time(now + 1, passed)
+  require every i, sheet in passed {
+    sheet.servant == sent[i].servant and sheet.errands == sent[i].errands
+  }
+
+  claim is_fair_until(now + 1, ringing, missed, passed, fitted)
+
+  errands_stand(passed, sent, now, fitted)
+  prove every bell in missed { had_to_wait(bell, bell.deadline(), passed, fitted) } by {
+    wait_stands(bell, bell.deadline(), sent, unsent, now, fitted)
+    wait_stands(bell, bell.deadline(), passed, sent, now, fitted)
+  }
+
+  prove every bell in ringing { had_to_wait(bell, now + 1, passed, fitted) } by {
+    wait_stands(bell, now + 1, passed, sent, now, fitted)
+  }
+}
