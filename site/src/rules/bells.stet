@@ -54,6 +54,13 @@ pub fn Errand.is_prompt(self) -> Bool { @starts - @bell.rung_at <= @bell.chore.g
 
 // Washing the towels doesn't count as bringing a bath.
 pub fn Errand.brings(self, comfort: Comfort, room: Room) -> Bool {
+  // The claims about learning rest on this. It has to be that room's bell, for that comfort's work.
+  claim result == match @bell.cause {
+    :habit(caller, wanted) | :treat(caller, wanted) =>
+      caller == room and wanted == comfort and @bell.chore == wanted.chore
+    else => false
+  }
+
   is_for_it = @bell.cause == :habit(room, comfort) or @bell.cause == :treat(room, comfort)
   is_for_it and @bell.chore == comfort.chore
 }

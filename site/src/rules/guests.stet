@@ -32,11 +32,15 @@ pub fn Guest.new(name: Str, room: Room, goodwill: Goodwill) -> Guest {
 }
 
 pub fn Guest.has_experienced(self, comfort: Comfort) -> Bool {
+  claim result == (comfort.origin == :old or @enjoyed.count_of(comfort) > 0)
+
   comfort.origin == :old or @enjoyed.has(comfort)
 }
 
 // How far a habit has grown, from 0 to `years_to_settle`.
 pub fn Guest.habit(self, comfort: Comfort) -> Int {
+  claim result == if comfort.origin == :old { 3 } else { min(@enjoyed.count_of(comfort), 3) }
+
   if comfort.origin == :old { return years_to_settle }
   min(@enjoyed.count(it => it == comfort), years_to_settle)
 }
@@ -59,7 +63,15 @@ pub fn Guest.would_pay(self, on_offer: [Comfort], prosperity: Int = 100) -> Int 
 // How the bells that a guest expected to have answered were answered. Treats don't count.
 pub data Service { prompt: Int = 0, late: Int = 0, missed: Int = 0 }
 
+spec fn is_habit_of(room: Room, bell: Bell) -> Bool {
+  any comfort: Comfort { bell.cause == :habit(room, comfort) }
+}
+
 pub fn service_for(room: Room, errands: [Errand], missed: [Bell]) -> Service {
+  // Only this room's habits count, so a missed treat is never held against the house.
+  claim result.missed == missed.count(bell => is_habit_of(room, bell))
+  claim result.prompt + result.late == errands.count(errand => is_habit_of(room, errand.bell))
+
   Service {
     prompt: errands.count(errand => errand.bell.is_expected_by(room) and errand.is_prompt()),
     late: errands.count(errand => errand.bell.is_expected_by(room) and not errand.is_prompt()),
@@ -83,8 +95,32 @@ pub fn Guest.remember_stay(edit self, errands: [Errand], missed: [Bell]) {
       == (old @has_experienced(comfort) or errands.any(errand => errand.brings(comfort, @room)))
   }
 
+  // A habit grows by a year for each stay in which it's brought, and is settled after three.
+  claim every comfort: Comfort {
+    is_brought = errands.any(errand => errand.brings(comfort, @room))
+    @habit(comfort) == min(old @habit(comfort) + Int(is_brought), 3)
+  }
+
+  // Goodwill goes halfway to the marks for this stay.
+  claim @goodwill == (old @goodwill + service_for(@room, errands, missed).marks() + 1) / 2
+
   brought = Comfort.all.filter(comfort => errands.any(errand => errand.brings(comfort, @room)))
-  @enjoyed.extend(brought.filter(comfort => @habit(comfort) < years_to_settle))
+  growing = brought.filter(comfort => @habit(comfort) < years_to_settle)
+  prove every comfort: Comfort { Comfort.all.count_of(comfort) == 1 }
+  prove every comfort: Comfort {
+    brought.count_of(comfort) == Int(errands.any(errand => errand.brings(comfort, @room)))
+  }
+
+  prove every comfort: Comfort {
+    growing.count_of(comfort)
+      == if @habit(comfort) < years_to_settle { brought.count_of(comfort) } else { 0 }
+  }
+
+  @enjoyed.extend(growing)
+  prove every comfort: Comfort {
+    @enjoyed.count_of(comfort) == (old @enjoyed).count_of(comfort) + growing.count_of(comfort)
+  }
+
   @goodwill = (@goodwill + service_for(@room, errands, missed).marks() + 1) / 2
 }
 

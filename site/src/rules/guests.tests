@@ -43,6 +43,14 @@ test "a treat that never came is neither learned nor held against the house" {
   expect guest.learned().is_empty() and guest.goodwill == 90
 }
 
+test "washing the towels isn't a bath" {
+  var guest = after_baths(1)
+  guest.remember_stay([answer(:habit(:lark, :daily_bath), :laundry)], [])
+  expect guest.habit(:daily_bath) == 1
+  guest.remember_stay([answer(:habit(:lark, :daily_bath), :bath)], [])
+  expect guest.habit(:daily_bath) == 2
+}
+
 test "a guest learns nothing from the room next door" {
   var guest = newcomer()
   guest.remember_stay([answer(:treat(:wren, :daily_bath), :bath)], [])
