@@ -38,6 +38,10 @@ pub type Estate {
       year => year.books.fees - year.books.wages - year.books.upkeep - year.books.purchases
     )
   claim @years.size <= last_year - first_year + 1
+  // Each room has just one regular, so nobody can ring on the strength of another's habits.
+  claim @regulars.size == Room.all.size and every i, guest in @regulars { Int(guest.room) == i }
+  // Nothing is ever on order that the cash won't cover.
+  claim @ordered.is_empty() or @ordered.sum(invention => invention.price) <= @cash
 
 pub Estate is Json
 
@@ -131,7 +135,12 @@ pub fn Estate.bells(self) -> List<Bell> {
     + @fitted().flat_map(invention => calls.of_machine(invention, year))
 }
 
-pub fn Estate.run_week(self) -> Week { week.run(@household.servants, @bells(), @fitted()) }
+pub fn Estate.run_week(self) -> Week {
+  // It's this year's staff and bells, with the inventions that are owned and those on order.
+  claim result == week.run(@household.servants, @bells(), @owned + @ordered)
+
+  week.run(@household.servants, @bells(), @fitted())
+}
 
 // How the year will go into the books, given its week.
 pub fn Estate.outlook(self, worked: Week) -> Year {
@@ -178,6 +187,7 @@ fn Estate.books(self, worked: Week) -> Books {
 fn Estate.regulars_after(self, errands: [Errand], missed: [Bell]) -> List<Guest> {
   claim result.size == @regulars.size
   claim every index, guest in result { learned_only_from(errands, guest, @regulars[index]) }
+  claim every index, guest in result { @is_a_year_on(guest, @regulars[index], errands, missed) }
 
   @regulars.map(guest => {
     var changed = guest
@@ -185,6 +195,27 @@ fn Estate.regulars_after(self, errands: [Errand], missed: [Bell]) -> List<Guest>
 
     changed
   })
+}
+
+// A stay grows the habits that were brought, and takes goodwill halfway to its marks. A year away
+// changes no habit, and takes goodwill a third of the way back to 70, whatever the service was.
+spec fn Estate.is_a_year_on(
+  self,
+  now: Guest,
+  before: Guest,
+  errands: [Errand],
+  missed: [Bell],
+) -> Bool {
+  if now.name != before.name or now.room != before.room { return false }
+  if @most_paid_by(before) < @fee or @is_over() {
+    return now.enjoyed == before.enjoyed and now.goodwill == (2 * before.goodwill + 70 + 1) / 3
+  }
+
+  marks = guests.service_for(before.room, errands, missed).marks()
+  now.goodwill == (before.goodwill + marks + 1) / 2 and every comfort: Comfort {
+    is_brought = errands.any(errand => errand.brings(comfort, before.room))
+    now.habit(comfort) == min(before.habit(comfort) + Int(is_brought), 3)
+  }
 }
 
 // Whatever the guest has experienced now, they had before or were brought on one of these errands.
@@ -197,6 +228,31 @@ spec fn learned_only_from(errands: [Errand], now: Guest, before: Guest) -> Bool 
 }
 
 pub fn Estate.close_year(edit self) {
+  claim if old @is_over() { identical(self, old self) }
+
+  // The year that goes into the books is the one that the outlook showed.
+  claim if not old @is_over() { @years == old @years + [old @outlook(@run_week())] }
+
+  claim if not old @is_over() { @owned == old @owned + old @ordered and @ordered.is_empty() }
+
+  // Each room has the same guest a year on, or else a newcomer who has only heard of the house.
+  claim if not old @is_over() {
+    planned = old @run_week()
+    every index, guest in @regulars {
+      before = (old @regulars)[index]
+      if guest.name == before.name {
+        (old self).is_a_year_on(guest, before, planned.errands(), planned.missed)
+      } else {
+        guest.enjoyed.is_empty() and guest.goodwill == @years.last()?.reputation
+      }
+    }
+  }
+
+  // Guests learn only from the errands of the week that was planned.
+  claim every index, guest in @regulars {
+    learned_only_from(old @run_week().errands(), guest, (old @regulars)[index])
+  }
+
   if @is_over() { return }
   worked = @run_week()
   year = @outlook(worked)
@@ -211,6 +267,13 @@ pub fn Estate.close_year(edit self) {
 fn successor(guest: Guest, year: Year) -> Guest {
   claim every comfort: Comfort {
     if result.has_experienced(comfort) { guest.has_experienced(comfort) }
+  }
+
+  claim result.room == guest.room
+  claim if result.name == guest.name {
+    result == guest
+  } else {
+    result.enjoyed.is_empty() and result.goodwill == year.reputation
   }
 
   name = cast.regular(guest.room, min(year.number + 1, last_year))

@@ -69,6 +69,30 @@ test "a newcomer has none of the last guest's habits" {
   expect newcomers.map(guest => guest.name) == ["Mrs Tremlett"]
 }
 
+// With no staff, those who come give no marks, and those who find it too dear never hear of it.
+fn neglected() -> Estate {
+  var estate = Estate { ..Estate(), household: Household([]), fee: lowest_fee }
+  estate.close_year()
+  estate
+}
+
+test "a guest who stays away forgets a third of a grievance" {
+  var estate = neglected()
+  expect estate.regulars.all(guest => guest.goodwill == 35)
+  estate.fee = 9
+  expect estate.staying().map(guest => guest.room) == [:regent]
+  estate.close_year()
+  expect estate.regulars.map(guest => guest.goodwill)[..3] == [18, 47, 47]
+}
+
+test "a newcomer knows the house only by its reputation" {
+  var estate = neglected()
+  estate.fee = 9
+  estate.close_year()
+  newcomer = estate.regulars[Int(Room.lilac)]
+  expect newcomer.name == "Mrs Tremlett" and newcomer.goodwill == (18 + 11 * 47) / 12
+}
+
 test "a repair that nobody can do is paid for" {
   var estate = shuttered(0)
   estate.order(:taps)

@@ -27,6 +27,7 @@ pub Guest is Json
 
 pub fn Guest.new(name: Str, room: Room, goodwill: Goodwill) -> Guest {
   claim every comfort: Comfort { result.has_experienced(comfort) == (comfort.origin == :old) }
+  claim result.name == name and result.room == room and result.goodwill == goodwill
 
   Guest { name, room, goodwill, enjoyed: [] }
 }
@@ -89,7 +90,7 @@ pub fn Service.marks(self) -> Goodwill {
 
 // This is the only way for a guest to learn a comfort: a servant has to have brought it to them.
 pub fn Guest.remember_stay(edit self, errands: [Errand], missed: [Bell]) {
-  claim @room == old @room
+  claim @name == old @name and @room == old @room
   claim every comfort: Comfort {
     @has_experienced(comfort)
       == (old @has_experienced(comfort) or errands.any(errand => errand.brings(comfort, @room)))
