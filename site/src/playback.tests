@@ -1,0 +1,86 @@
+import json
+import test_tabs { BrowserTab, css, wait }
+import ./rules/clock { minutes_a_day }
+import ./rules/estate { Estate }
+import ./rules/timesheet { Timesheet }
+import ./saves { modernized_until, open_game }
+
+with test_tabs
+
+// Nobody has rung for a while by this time on Monday, even in a late year.
+const quiet_minute = 930
+
+// The vacuum cleaner is still on order, and all that came before it is owned.
+fn modern_house() -> Estate {
+  var played = modernized_until(1913)
+  played.order(:vacuum)
+  expect played.ordered == [:vacuum] and played.owned.has(:telephones) and played.owned.has(:lift)
+  played
+}
+
+fn open_timesheets(played: Estate, minute: Int) -> BrowserTab {
+  tab = open_game(played)
+  tab.click("Pause")
+  tab.click("Timesheets")
+  tab.type("Time of the week", "{minute}")
+  tab
+}
+
+fn day_totals(tab: BrowserTab) -> List<Text> { tab.texts(css(".day-total")) }
+
+fn own_errands(tab: BrowserTab) -> Int { tab.count(css(".errand[data-tip*='Your own bell']")) }
+
+// What the page should print beside this servant's Monday.
+fn monday_total(sheet: Timesheet) -> Text {
+  if sheet.servant.is_off_on(:monday) { return "Day off" }
+  worked = sheet.errands.filter(it => it.starts < minutes_a_day).sum(it => it.minutes())
+  times = [worked, minutes_a_day - worked].map(it => "{it / 60}h {(it % 60).zero_pad(2)}m")
+  "{times[0]} on errands, {times[1]} waiting"
+}
+
+test "the week on show is the planned one, and then the same with the player's bells added" {
+  set_time_limit(120s)
+  played = modern_house()
+  tab = open_timesheets(played, 120)
+  expect day_totals(tab) == played.run_week().sheets.map(sheet => monday_total(sheet))
+
+  tab.click("Ring every bell at once")
+  whims = Room.all.map(room => Bell { rung_at: 120, chore: :message, cause: :whim(room) })
+  rerun = week.run(played.household.servants, played.bells() + whims, played.fitted())
+  expect own_errands(tab) > 0
+  expect day_totals(tab) == rerun.sheets.map(sheet => monday_total(sheet))
+}
+
+// Nobody goes up to ask. It's two minutes to the hall, three there, two in the lift, and one each
+// to reach the room, deliver and come out.
+test "the player's bell is answered by telephone and lift, and changes nothing before it" {
+  set_time_limit(120s)
+  tab = open_timesheets(modern_house(), quiet_minute)
+  (errands, before) = (tab.count(css(".errand")), day_totals(tab))
+  tab.click("Ring the Rose bell")
+  expect tab.attribute(css(".errand[data-tip*='Your own bell']"), "data-tip")
+    == "9:30 pm: Your own bell in the Rose room, {2 + 3 + 2 + 1 + 1 + 1} min"
+  expect tab.count(css(".errand")) == errands + 1
+  expect day_totals(tab).count(total => not before.has(total)) == 1
+}
+
+test "the player's bells are in neither the closed year nor the next" {
+  var played = Estate()
+  tab = open_timesheets(played, 120)
+  tab.click("Ring every bell at once")
+  expect own_errands(tab) > 0
+  tab.click("Close the year")
+  played.close_year()
+  expect json.decode<Estate>(tab.stored(:local, "estate") else "") == played
+  expect own_errands(tab) == 0
+}
+
+test "the player's bells are forgotten when the week comes round again" {
+  tab = open_timesheets(Estate(), quiet_minute)
+  tab.click("Ring the Rose bell")
+  expect own_errands(tab) == 1
+  tab.type("Time of the week", "6719")
+  tab.click("Bustle")
+  wait(1s)
+  expect tab.is_visible("Monday, minute by minute") and own_errands(tab) == 0
+}
