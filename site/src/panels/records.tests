@@ -47,6 +47,18 @@ test "the account book has a line for each year, with the latest first" {
   expect cells[9..] == ["1890", "10s", "12", "6", "516", "10", "£525", "£0", "71"]
 }
 
+// From the servants' hall, a message for the Rose room takes 8 + 1 + 5 + 3 + 5 + 1 + 1 minutes.
+test "an errand that ends at ten at night is on that day's timesheet" {
+  tab = open_tab("/")
+  tab.click("Timesheets")
+  tab.type("Fee", "60")
+  tab.type("Time of the week", "{960 - 24}")
+  tab.click("Ring the Rose bell")
+  expect tab.texts(css(".day-total"))[0] == "0h 24m on errands, 15h 36m waiting"
+  tab.type("Time of the week", "960")
+  expect tab.count(css(".errand")) == 0
+}
+
 test "an errand is drawn at its own time of day" {
   tab = open_tab("/")
   tab.click("Timesheets")

@@ -57,6 +57,12 @@ fn Household.quietest_day(self, role: Role) -> Weekday {
 pub fn Household.dismiss(edit self, name: Str) { @servants.retain(servant => servant.name != name) }
 
 pub fn Household.set_day_off(edit self, name: Str, day: Weekday) {
+  // The day that the player chose is the one that's honored, and nobody else's is moved.
+  claim @servants.size == (old @servants).size and every i, before in old @servants {
+    @servants[i]
+      == Servant { ..before, day_off: if before.name == name { day } else { before.day_off } }
+  }
+
   @servants = @servants.map(servant => if servant.name == name {
     Servant { ..servant, day_off: day }
   } else {
@@ -65,6 +71,11 @@ pub fn Household.set_day_off(edit self, name: Str, day: Weekday) {
 }
 
 pub fn Household.set_short_week(edit self, is_short: Bool) {
+  claim @has_short_week == is_short
+  claim @servants.size == (old @servants).size and every i, before in old @servants {
+    @servants[i] == Servant { ..before, has_second_day: is_short }
+  }
+
   @servants = @servants.map(servant => Servant { ..servant, has_second_day: is_short })
   @has_short_week = is_short
 }

@@ -57,3 +57,12 @@ test "a second day off after Sunday is Monday" {
   ada = Servant { name: "Ada", role: :maid, day_off: :sunday, has_second_day: true }
   expect Weekday.all.filter(day => ada.is_off_on(day)) == [:monday, :sunday]
 }
+
+test "who does each kind of work" {
+  expect Role.all.map(role => Chore.all.filter(chore => can_do(role, chore))) == [
+    [:coal, :water, :breakfast, :bath, :lamps, :cleaning, :tray, :message, :flowers],
+    [:coal, :breakfast, :lamps, :luggage, :tray, :message, :boots, :dog],
+    [:laundry],
+    [:coal, :water, :luggage, :boots, :dog, :repair],
+  ]
+}

@@ -94,7 +94,7 @@ test "a finished week keeps the rules" (roles: Roles, calls: Calls, fitted: List
 // Generated lists are short, so this draws its own: up to twenty servants and 1,500 bells.
 test "a crowded week keeps the rules, at any hour and with any days off" {
   set_time_limit(120s)
-  (staff_size, bell_count) = each((2, 200), (6, 700), (12, 1500), (20, 1500))
+  (staff_size, bell_count) = each((2, 200), (3, 1500), (6, 700), (12, 1500), (20, 1500))
   has_second_day = each(false, true)
   var rng = random.new(2 * staff_size + Int(has_second_day))
   servants = List.filled_by(staff_size, i => Servant {
@@ -110,6 +110,9 @@ test "a crowded week keeps the rules, at any hour and with any days off" {
     ring(room, chore, 5 * rng.below(minutes_a_week / 5))
   })
 
-  fitted = Invention.all.filter(_ => rng.below(2) == 0)
-  audit.check(run(servants, bells, fitted), servants, bells, fitted)
+  // Between them, the two houses try each invention both fitted and not.
+  one_house = Invention.all.filter(_ => rng.below(2) == 0)
+  for fitted in [one_house, Invention.all.filter(invention => not one_house.has(invention))] {
+    audit.check(run(servants, bells, fitted), servants, bells, fitted)
+  }
 }
