@@ -1,4 +1,5 @@
 import json
+import ./aims { Aim }
 import ./audit
 import ../saves
 import ./household { attic_beds }
@@ -33,6 +34,36 @@ test "an invention has to exist, have what it needs, and be paid for" {
   expect shuttered(3).obstacle_to(:boiler) == :needs(:taps)
 }
 
+// An estate whose only year so far has left it with this much.
+fn with_cash(cash: Int) -> Estate {
+  played = shuttered(1)
+  books = Books { fees: cash, wages: inheritance, upkeep: 0, purchases: 0 }
+  Estate { ..played, cash, years: [Year { ..played.years[0], books }] }
+}
+
+test "the last pound can be spent, but not one more" {
+  expect with_cash(500).obstacle_to(:taps) is none
+  expect with_cash(499).obstacle_to(:taps) == :short_by(1)
+}
+
+test "radiators need the boiler, and what runs on current needs the electric light" {
+  expect Invention.all.filter_map(it => prerequisite(it).map(needed => "{it.name} {needed.name}"))
+    == [
+      "boiler taps", "telephones electric_light", "radiators boiler", "vacuum electric_light",
+      "washer electric_light", "refrigerator electric_light",
+    ]
+}
+
+test "a fortune is thirty thousand pounds, and a five-day week counts only if someone has it" {
+  expect Aim.fortune.is_met(with_cash(30_000)) and not Aim.fortune.is_met(with_cash(29_999))
+  var estate = shuttered(0)
+  estate.household.set_short_week(true)
+  estate.close_year()
+  estate.household.hire(:maid)
+  estate.close_year()
+  expect Aim.rest.progress(estate) == 1
+}
+
 test "sending back the taps sends back the boiler too" {
   var estate = Estate()
   for _ in 0..5 { estate.close_year() }
@@ -50,6 +81,21 @@ test "a courtesy that's withdrawn is still rung for" {
   estate.set_offered(:flowers, false)
   flowers = estate.bells().filter(bell => bell.chore == :flowers)
   expect flowers.size == 12 * 2 and flowers.all(bell => bell.cause is :habit(_, :flowers))
+}
+
+test "guests who stay away keep their habits, and don't ring" {
+  var estate = Estate()
+  estate.set_offered(:flowers, true)
+  estate.close_year()
+  estate.fee = highest_fee
+  expect estate.bells().is_empty() and estate.expecting(:flowers) == 12
+}
+
+test "withdrawing one courtesy leaves the others" {
+  var estate = Estate()
+  for courtesy in [Comfort.boots, :flowers] { estate.set_offered(courtesy, true) }
+  estate.set_offered(:flowers, false)
+  expect estate.on_offer() == [:boots]
 }
 
 test "nobody pays for a courtesy that none of the staff can provide" {

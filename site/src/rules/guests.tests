@@ -31,6 +31,22 @@ test "weekly baths become daily ones, and the laundry doubles" {
   expect guests.map(guest => bells_for(guest, :laundry, [:daily_bath]).size) == [3, 4, 5, 6, 6]
 }
 
+test "a comfort is a treat until it's brought, and is then expected whether it's offered or not" {
+  comfort = each(Comfort.all.filter(it => it.origin != :old))
+  var guest = newcomer()
+  expect calls.of_guest(guest, [], 1900)
+    .all(bell => bell.cause is :habit(_, it) and it.origin == :old)
+  treats = calls.of_guest(guest, [comfort], 1900).filter(bell => bell.cause is not :habit(_, _))
+  expect not treats.is_empty() and treats.all(bell => bell.cause == :treat(:lark, comfort))
+
+  for year in 1..=4 {
+    guest.remember_stay([answer(:treat(:lark, comfort), comfort.chore)], [])
+    expect calls.of_guest(guest, [], 1900) == calls.of_guest(guest, [comfort], 1900)
+    rung = bells_for(guest, comfort.chore, []).count(bell => bell.cause == :habit(:lark, comfort))
+    expect rung == (comfort.weekly * min(year, 3) + 2) / 3
+  }
+}
+
 test "daily baths fall one on each day" {
   days = bells_for(after_baths(3), :bath, []).map(bell => bell.rung_at / clock.minutes_a_day)
   expect days.sorted() == [0, 1, 2, 3, 4, 5, 6]
@@ -73,6 +89,7 @@ test "an answer is prompt for five minutes" {
   service = service_for(:lark, errands, [Bell { rung_at: 0, chore: :coal, cause: coal }])
   expect service == Service { prompt: 2, late: 1, missed: 1 }
   expect service.marks() == (200 + 40 - 100) / 4
+  expect Service {}.marks() == 70
 }
 
 test "a year away softens a guest's feelings, and keeps their habits" {

@@ -26,6 +26,7 @@ test "a bath that nobody took before is work added, and not time saved" {
 
 test "towels, trays and repairs each have their own column" {
   expect hours_for(:laundress, :laundry, :habit(:swift, :daily_bath), []).more_laundry == 80
+  expect hours_for(:laundress, :laundry, :treat(:swift, :fresh_sheets), []).more_laundry == 80
   expect hours_for(:laundress, :laundry, :habit(:swift, :clean_linen), []).old_errands == 80
   expect hours_for(:maid, :tray, :treat(:swift, :afternoon_tea), [:dumbwaiter]).new_comforts == 28
   expect hours_for(:odd_man, :repair, :machine(:boiler), [:boiler]).machines == 53

@@ -16,6 +16,18 @@ test "a boiler saves three trips with the cans" {
   expect minutes_to_swift(:bath, [:boiler]) == 11 + 12 + 2
 }
 
+test "the machines save the minutes that the catalog promises" {
+  expect minutes_to_swift(:cleaning, []) == 11 + 45 + 2
+  expect minutes_to_swift(:cleaning, [:vacuum]) == 11 + 15 + 2
+  expect minutes_of(route(laundry, laundry, :laundry, [])) == 80
+  expect minutes_of(route(laundry, laundry, :laundry, [:washer])) == 35
+  expect minutes_to_swift(:tray, []) - minutes_to_swift(:tray, [:refrigerator]) == 7 - 2
+  expect minutes_to_swift(:lamps, [:electric_light]) == 11 + 1 + 2
+  expect minutes_to_swift(:water, [:taps]) == 11 + 1 + 2 + 3 + 2 + 3 + 2
+  expect minutes_to_swift(:luggage, []) == 11 + 1 + 2 * (8 + 2 + 8 + 2) + 2
+  expect minutes_to_swift(:luggage, [:lift]) == 7 + 1 + 5 + 2 + 5 + 2 + 2
+}
+
 test "a route has no jumps, and calls at the room" (
   from: Spot,
   room: Room,
