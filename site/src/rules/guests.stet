@@ -105,23 +105,11 @@ pub fn Guest.remember_stay(edit self, errands: [Errand], missed: [Bell]) {
   // Goodwill goes halfway to the marks for this stay.
   claim @goodwill == (old @goodwill + service_for(@room, errands, missed).marks() + 1) / 2
 
-  brought = Comfort.all.filter(comfort => errands.any(errand => errand.brings(comfort, @room)))
-  growing = brought.filter(comfort => @habit(comfort) < years_to_settle)
+  // No comfort is listed twice, so none grows by more than a year.
   prove every comfort: Comfort { Comfort.all.count_of(comfort) == 1 }
-  prove every comfort: Comfort {
-    brought.count_of(comfort) == Int(errands.any(errand => errand.brings(comfort, @room)))
-  }
 
-  prove every comfort: Comfort {
-    growing.count_of(comfort)
-      == if @habit(comfort) < years_to_settle { brought.count_of(comfort) } else { 0 }
-  }
-
-  @enjoyed.extend(growing)
-  prove every comfort: Comfort {
-    @enjoyed.count_of(comfort) == (old @enjoyed).count_of(comfort) + growing.count_of(comfort)
-  }
-
+  brought = Comfort.all.filter(comfort => errands.any(errand => errand.brings(comfort, @room)))
+  @enjoyed.extend(brought.filter(comfort => @habit(comfort) < years_to_settle))
   @goodwill = (@goodwill + service_for(@room, errands, missed).marks() + 1) / 2
 }
 

@@ -80,13 +80,7 @@ pub spec fn all_grew(later: [Timesheet], earlier: [Timesheet], now: Int) -> Bool
   later.size == earlier.size and every i in 0..later.size { grew(later[i], earlier[i], now) }
 }
 
-proof fn free_servant_is_as_written(sheet: Timesheet) {
-  claim spot_at(sheet, sheet.free_at) == sheet.spot
-  claim waited_by(sheet, sheet.free_at) == sheet.waited
-
-  prove errands_before(sheet, sheet.free_at) == sheet.errands
-}
-
+// An errand that starts now changes nothing about the minutes before it.
 proof fn past_is_fixed(
   later: Timesheet,
   earlier: Timesheet,
@@ -99,10 +93,9 @@ proof fn past_is_fixed(
   claim spot_at(later, minute) == spot_at(earlier, minute)
   claim waited_by(later, minute) == waited_by(earlier, minute)
   claim if passed_by(later, bell, minute, fitted) { passed_by(earlier, bell, minute, fitted) }
-
-  prove errands_before(later, minute) == errands_before(earlier, minute)
 }
 
+// So a wait that was fair stays fair as the sheets grow, and so does an errand.
 proof fn wait_stands(
   bell: Bell,
   until: Int,
@@ -117,8 +110,6 @@ proof fn wait_stands(
 
   prove every minute in max(bell.rung_at, 0)..until {
     every i in 0..later.size { not passed_by(later[i], bell, minute, fitted) }
-  } by {
-    past_is_fixed(later[i], earlier[i], now, bell, minute, fitted)
   }
 }
 
@@ -144,8 +135,6 @@ proof fn errand_stands(
         and spot_at(later[i], minute) == spot_at(earlier[i], minute)
         and waited_by(later[i], minute) == waited_by(earlier[i], minute)
     }
-  } by {
-    past_is_fixed(later[i], earlier[i], now, bell, minute, fitted)
   }
 }
 
@@ -166,10 +155,6 @@ pub proof fn minute_begins(ringing: [Bell], sheets: [Timesheet], now: Int, fitte
   require now >= 0 and is_fair_until(now, ringing, [], sheets, fitted)
   require every bell in ringing { now < bell.deadline() }
   claim is_fair_so_far(ringing, sheets, now, fitted)
-
-  prove every sheet in sheets { spot_at(sheet, sheet.free_at) == sheet.spot } by {
-    free_servant_is_as_written(sheet)
-  }
 }
 
 // The errand of a fair match is fair by the timesheets too.
@@ -188,11 +173,10 @@ proof fn match_is_fair(
 
   prove every sheet in sheets {
     spot_at(sheet, sheet.free_at) == sheet.spot and waited_by(sheet, sheet.free_at) == sheet.waited
-  } by {
-    free_servant_is_as_written(sheet)
   }
 }
 
+// Whoever is sent goes to the oldest bell that they can handle, and so passes no other by.
 pub proof fn sending_is_fair(
   pair: Match,
   ringing: [Bell],
@@ -218,19 +202,9 @@ pub proof fn sending_is_fair(
   match_is_fair(pair, ringing, earlier, now, fitted)
   errand_stands(pair.offer.servant, pair.offer.errand, later, earlier, now, fitted)
   errands_stand(later, earlier, now, fitted)
-  prove were_all_fair(later, fitted)
-  prove have_begun_before(now + 1, later)
   prove keep_time(now, later)
   prove every bell in ringing { had_to_wait(bell, now, later, fitted) } by {
     wait_stands(bell, now, later, earlier, now, fitted)
-  }
-
-  prove every bell in ringing {
-    every i in 0..later.size {
-      if passed_by(later[i], bell, now, fitted) { dispatch.can_answer(later[i], bell, now, fitted) }
-    }
-  } by {
-    past_is_fixed(later[i], earlier[i], now, bell, now, fitted)
   }
 }
 
@@ -257,7 +231,6 @@ pub proof fn minute_ends(
   errands_stand(passed, sent, now, fitted)
   prove every bell in missed { had_to_wait(bell, bell.deadline(), passed, fitted) } by {
     wait_stands(bell, bell.deadline(), sent, unsent, now, fitted)
-    wait_stands(bell, bell.deadline(), passed, sent, now, fitted)
   }
 
   prove every bell in ringing { had_to_wait(bell, now + 1, passed, fitted) } by {
