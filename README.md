@@ -16,24 +16,34 @@ Aim to retire with £30,000, five stars, and fifteen years of five-day weeks for
 
 ## The rules, and how they're checked
 
-The rules are in site/src/rules, which has no vars or views. Every proof is about calls that return.
+The rules are in site/src/rules, which has no vars or views. Every proof is about calls that return. The page hands those rules its plan and draws their answers, and that part is only tested.
 
-**The oldest unanswered bell goes to the nearest free servant able to handle it.** Able means that it's their kind of work, and that they can finish by ten at night. A bell that nobody free can handle doesn't hold up those behind it. Nearest is in minutes to the bell, and a tie goes to whoever has waited more that week. A guest gives up after an hour, and laundry and repairs wait for two days.
+**The oldest unanswered bell goes to the nearest free servant able to handle it.** Able means that it's their kind of work, and that they can finish by ten at night. A bell that nobody free can handle doesn't hold up those behind it. Nearest is in minutes to the bell, and a tie goes to whoever has waited more that week. A guest gives up after an hour, and laundry and repairs wait for two days, or until the week ends.
 
-- Proved: each match that the dispatcher makes follows this rule, and it stops only when no able servant is left for any ringing bell. The errands and the missed bells together number exactly the bells that were rung.
-- Only tested: that each bell joins the queue at its own minute, leaves it on time, and is settled just once. Generated weeks are audited for this without using the dispatcher. The lengths of walks and errands are only tested too.
+- Proved of a finished week, for any staff, bells and inventions:
+  - Each bell is answered or missed just once, and no errand begins before its bell rings or after it's given up on.
+  - For as long as a bell waits, nobody able to handle it stands idle or sets out for a younger one. That goes for a missed bell too.
+  - Nobody able who stood idle, or set out for a younger bell, was nearer than the servant who went, or as near and had waited more.
+  - An errand begins where that servant's last one ended, and lasts as long as its route.
+- Only tested: what those proofs take as given, which is who does which work, where each servant starts the week, the length of each walk, and each errand's route and where it ends. Every walk in the house is compared with a step-by-step search. Whole weeks are also audited without the dispatcher, with up to twenty servants, 1,500 bells and either length of week, and in three years of a real game.
+- Also only tested: that the week on show is the planned one with the player's bells added. No rule says which of two equally old bells comes first.
 
 **Every working minute belongs to one errand or to waiting, and days off are honored.**
 
-- Proved: no two of a servant's errands overlap, and none touches a day off or runs through the night. Their errands and their waiting add up to exactly their minutes on duty, and the tally behind the chart has the same total.
+- Proved: no two of a servant's errands overlap, and none touches a day off or runs through the night. Their errands and their waiting add up to exactly their minutes on duty, and the tally behind the chart has the same total. Moving a day off moves just that servant's, to the day chosen, and the five-day week is everyone's or nobody's.
 - Only tested: which of the chart's bands an errand goes in, and how long it would have taken by hand.
 
-**Guests expect only comforts they have already experienced.** Everyone has had the comforts of 1890 at home. Anything else is at first a treat, which the guest doesn't miss if it never comes. Once it has been brought they expect it, even if it's withdrawn, and the habit grows for three years.
+**Guests expect only comforts they have already experienced.** Everyone has had the comforts of 1890 at home. Anything else is at first a treat, which the guest doesn't miss if it never comes. Once it has been brought they expect it, even if it's withdrawn, and the habit grows for three years. Washing the towels isn't a bath.
 
-- Proved: every bell that a guest expects to have answered is for a comfort that they've experienced. A newcomer has experienced only the old comforts, and a stay adds just those that an errand brought to that guest's room.
-- Only tested: that closing a year feeds that year's own errands into this, that a missed treat costs no goodwill, and that weekly baths become daily while the laundry doubles.
+- Proved: each room has one regular, and every bell that they expect to have answered is for a comfort that they've experienced. When a year is closed:
+  - A guest who stayed gains a year's habit of just those comforts that the planned week's errands brought to their room. Their goodwill goes halfway to the marks for the stay, in which a missed treat doesn't count.
+  - A guest who stayed away keeps their habits, and their goodwill goes a third of the way back to 70.
+  - A newcomer has experienced only the old comforts, and their goodwill is the reputation that the year left.
+- Only tested: that guests do ring for their habits and how often, so that weekly baths become daily while the laundry doubles. So are what a guest will pay, how answers earn marks, how the reputation is worked out, and when a room changes hands.
 
-It's also proved that the cash is the inheritance plus the sum of the years' books, and that no order is placed on credit. The amounts in the books, and all that the page draws, are only tested. Nothing checks how the bells sound.
+It's also proved that the cash is the inheritance plus the sum of the years' books, that the cash always covers what's on order, and that closing a year enters the outlook for its planned week. The amounts in the books, and all that the page draws, are only tested. Nothing checks how the bells sound.
+
+A saved game is checked at run time, as it's read. One whose cash, orders, rooms or five-day week break the rules above gives way to a new game.
 
 ## Choices that the brief left open
 
@@ -45,6 +55,7 @@ It's also proved that the cash is the inheritance plus the sum of the years' boo
 ## The code
 
 - site/src/rules has the game. Start with dispatch.stet, timesheet.stet and guests.stet. week.stet works out a whole week in advance, and estate.stet goes from year to year.
+- fairness.stet there says what a fair week is, for the proofs, and audit.tests says it again for the tests. Neither may be merged with the dispatcher, which they check.
 - game.stet holds the saved game, and playback.stet the moment on show.
 - site/src/picture draws the house, and site/src/panels the rest.
 

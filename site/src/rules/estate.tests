@@ -165,6 +165,13 @@ test "an estate reads back as it was saved" {
   expect json.decode<Estate>(json.encode(estate)) == estate
 }
 
+test "a save isn't read if two guests share a room, or an order is beyond the cash" {
+  saved = json.encode(Estate())
+  (sound, forged) = each((`"room":"wren"`, `"room":"lark"`), (`"ordered":[]`, `"ordered":["lift"]`))
+  expect saved.contains(sound) and json.try_decode<Estate>(saved) is not none
+  expect json.try_decode<Estate>(saved.replace(sound, forged)) is none
+}
+
 // The fee that fills at least ten rooms.
 fn keen_fee(estate: Estate) -> Fee {
   estate.regulars
