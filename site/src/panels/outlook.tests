@@ -65,3 +65,13 @@ test "a guest's dot stands over the most that they'll pay" {
   dot = css(".purse[data-tip='Lady Ashgrove will pay up to 16s']")
   expect (tab.attribute(dot, "style") else "").contains("left: 20%")
 }
+
+test "a warning that was left open doesn't close a later year" {
+  (tab, other) = (open_tab("/"), open_tab("/"))
+  tab.type("Fee", "60")
+  for _ in 0..3 { tab.click("Close the year") }
+  other.type("Fee", "10")
+  other.click("Close the year")
+  tab.click("Lose the house")
+  expect other.texts(css(".year")) == ["1893"]
+}
