@@ -58,3 +58,37 @@ test "nothing goes wrong when the controls are used at random" with test_tabs {
   tab.run_random_steps(60)
   expect tab.is_visible("Every Bell at Once")
 }
+
+// Each of these can't be undone, so it's asked about first. The answer may come much later.
+test "a yes counts only for the game that the question was about" with test_tabs {
+  (tab, other) = (open_tab("/"), open_tab("/"))
+  tab.type("Fee", "60")
+  for _ in 0..2 { tab.click("Close the year") }
+  tab.click("Aims")
+  (asks, agrees) =
+    each(("Close the year", "Lose the house"), ("Start again from 1890", "Yes, start again"))
+  tab.click(asks)
+
+  meanwhile: List<Text> = each(
+    [],
+    ["Lower the fee"],
+    ["Staff", "Dismiss Ada"],
+    ["Close the year", "Lose the house", "Start again", "Yes, start again", "Close the year"],
+  )
+
+  for step in meanwhile { other.click(step) }
+  before = other.stored(:local, "estate")
+  tab.click(agrees)
+  expect (other.stored(:local, "estate") != before) == meanwhile.is_empty()
+}
+
+test "the game goes on when the browser has no room to save it" with test_tabs {
+  tab = open_tab("/")
+  tab.set_storage_full(true)
+  for _ in 0..2 { tab.click("Close the year") }
+  expect tab.texts(css(".year")) == ["1892"]
+  tab.set_storage_full(false)
+  tab.click("Close the year")
+  tab.reload()
+  expect tab.texts(css(".year")) == ["1893"]
+}
