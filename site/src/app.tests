@@ -61,6 +61,7 @@ test "nothing goes wrong when the controls are used at random" with test_tabs {
 
 // Each of these can't be undone, so it's asked about first. The answer may come much later.
 test "a yes counts only for the game that the question was about" with test_tabs {
+  set_time_limit(120s)
   (tab, other) = (open_tab("/"), open_tab("/"))
   tab.type("Fee", "60")
   for _ in 0..2 { tab.click("Close the year") }

@@ -26,15 +26,21 @@ pub live outlook = @current.outlook(@planned_week)
 // The years in the books, and then this one.
 pub live history = if @is_over { @current.years } else { @current.years + [@outlook] }
 
-pub fn start_again() { @saved.set(Estate()) }
+// These two can't be undone. Each takes the game that the player saw when they decided, and does
+// nothing if another tab has changed it since.
+pub fn start_again(seen: Estate) {
+  @saved.change(it => if it == seen { it = Estate() })
+}
+
+pub fn close_year(seen: Estate) {
+  @saved.change(it => if it == seen { it.close_year() })
+}
 
 pub fn set_fee(fee: Fee) { @saved.change(it => it.fee = fee) }
 
 pub fn change_fee(shillings: Int) {
   @saved.change(it => it.fee = Fee.of(it.fee + shillings) else it.fee)
 }
-
-pub fn close_year() { @saved.change(it => it.close_year()) }
 
 pub fn order(invention: Invention) { @saved.change(it => it.order(invention)) }
 

@@ -63,12 +63,13 @@ pub view Ending() {
 pub action start_again() {
   skip if running
 
+  seen = game.current
   if await dialog.confirm(
     "Start again from 1890?",
     detail: "This game and its chart will be lost.",
     accept: "Yes, start again",
     is_destructive: true,
   ) {
-    game.start_again()
+    game.start_again(seen)
   }
 }

@@ -55,7 +55,8 @@ pub action close_year() {
   skip if running
 
   if game.is_over { return }
-  left = game.current.in_hand() + game.outlook.books.profit()
+  seen = game.current
+  left = seen.in_hand() + game.outlook.books.profit()
   if left < -overdraft_limit {
     detail = "You would owe {pounds(-left)}, and the bank allows {pounds(overdraft_limit)}. Try another fee, or fewer staff."
     if not await dialog.confirm(
@@ -69,5 +70,5 @@ pub action close_year() {
     }
   }
 
-  game.close_year()
+  game.close_year(seen)
 }
