@@ -29,3 +29,17 @@ test "a guest is outraged when many bells are missed" {
   tab.click("Close the year")
   expect tab.has_text(css(".letter"), "I rang until the cord came away in my hand.")
 }
+
+// After a bad year the Rose room's guest thinks the least of the house, and won't pay ten
+// shillings.
+test "a guest who stayed away doesn't write about the service" {
+  tab = open_tab("/")
+  tab.click("Staff")
+  for name in ["Dot", "Ada"] { tab.click("Dismiss {name}") }
+  tab.click("Close the year")
+  expect tab.texts(css(".letter cite")) == ["— Miss Fanshawe"]
+  expect tab.count(css(".purse.away[data-tip^='Miss Fanshawe']")) == 1
+  tab.click("Close the year")
+  expect tab.has_text(css(".letter"), "Is the bell connected to anything?")
+  expect tab.texts(css(".letter cite")) != ["— Miss Fanshawe"]
+}
