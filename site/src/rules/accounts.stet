@@ -25,6 +25,7 @@ pub data Books { fees: Int, wages: Int, upkeep: Int, purchases: Int }
 pub fn Books.profit(self) -> Int { @fees - @wages - @upkeep }
 
 // `learned` has the comforts that someone first experienced this year, when no regular had before.
+// `visitors` names the guests who stayed, and is empty in a year that was saved without them.
 pub data Year {
   key number: Int,
   fee: Int,
@@ -37,6 +38,7 @@ pub data Year {
   reputation: Goodwill,
   bought: List<Invention>,
   learned: List<Comfort>,
+  visitors: List<Text> = [],
 }
 
 pub Year is Json

@@ -144,6 +144,8 @@ pub fn Estate.run_week(self) -> Week {
 
 // How the year will go into the books, given its week.
 pub fn Estate.outlook(self, worked: Week) -> Year {
+  claim result.visitors == @staying().map(guest => guest.name)
+
   errands = worked.errands()
   after = @regulars_after(errands, worked.missed)
   services = @regulars.map(guest => guests.service_for(guest.room, errands, worked.missed))
@@ -165,6 +167,7 @@ pub fn Estate.outlook(self, worked: Week) -> Year {
     learned: Comfort.all.filter(
       comfort => is_known(comfort, after) and not is_known(comfort, @regulars)
     ),
+    visitors: @staying().map(guest => guest.name),
   }
 }
 

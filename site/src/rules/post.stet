@@ -39,6 +39,11 @@ fn is_newcomer(guest: Guest, year: Int) -> Bool { guest.name != cast.regular(gue
 
 // A new habit is the likeliest thing to be written about, and otherwise it's the service.
 pub fn letter(current: Estate) -> Letter? {
+  // A guest writes only about a year in which they stayed.
+  claim if result is some(sent) and current.years.last() is some(year) {
+    if year.guests == 0 { sent.from == "the housekeeper" } else { year.visitors.has(sent.from) }
+  }
+
   last = try current.years.last()
   if last.guests == 0 {
     return Letter { words: "Nobody came. Might the fee be too high?", from: "the housekeeper" }
