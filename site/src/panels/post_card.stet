@@ -9,7 +9,7 @@ pub view PostCard() {
     if not @headlines.is_empty() { <p class="news">{@headlines}</p> }
     if post.letter(game.current) is some(letter) {
       <p class="letter"><q>{letter.words}</q>" "<cite>"— {letter.from}"</cite></p>
-    } else {
+    } else if game.current.years.is_empty() {
       <p>
         "Spend it, set a fee, and watch the week change. When you like the outlook, "
         <strong>"close the year"</strong>"."

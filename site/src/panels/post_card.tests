@@ -1,4 +1,6 @@
+import json
 import test_tabs { css, open_tab }
+import ../rules/estate { Estate }
 
 with test_tabs
 
@@ -42,4 +44,16 @@ test "a guest who stayed away doesn't write about the service" {
   tab.click("Close the year")
   expect tab.has_text(css(".letter"), "Is the bell connected to anything?")
   expect tab.texts(css(".letter cite")) != ["— Miss Fanshawe"]
+}
+
+test "a game that was saved without its visitors goes on, and misses just one letter" {
+  var played = Estate()
+  played.close_year()
+  visitors = `,"visitors":` + json.encode(played.years[0].visitors)
+  tab = open_tab("/")
+  expect tab.has_text(css(".post"), "Spend it")
+  tab.store(:local, "estate", json.encode(played).replace(visitors, ""))
+  expect tab.texts(css(".year")) == ["1891"] and tab.texts(css(".post p")).is_empty()
+  tab.click("Close the year")
+  expect tab.count(css(".letter")) == 1
 }

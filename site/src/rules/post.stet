@@ -49,14 +49,14 @@ pub fn letter(current: Estate) -> Letter? {
     return Letter { words: "Nobody came. Might the fee be too high?", from: "the housekeeper" }
   }
 
+  visitors = current.regulars.filter(guest => last.visitors.has(guest.name))
   for comfort in last.learned.reversed() {
-    convert = current.regulars.first_where(guest => guest.has_experienced(comfort)) else continue
+    convert = visitors.first_where(guest => guest.has_experienced(comfort)) else continue
     return Letter { words: conversion(comfort), from: convert.name }
   }
 
-  old_hands = current.regulars.filter(guest => not is_newcomer(guest, current.year()))
   is_pleased = last.service.marks() >= 85
-  writer = try old_hands.max_by(guest => if is_pleased { guest.goodwill } else { -guest.goodwill })
+  writer = try visitors.max_by(guest => if is_pleased { guest.goodwill } else { -guest.goodwill })
   remarks = if is_pleased { praise } else if has_many_missed(last) { outrage } else { grumbles }
   Letter { words: remarks[last.number.floor_mod(remarks.size)], from: writer.name }
 }
