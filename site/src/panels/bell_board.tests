@@ -44,3 +44,16 @@ test "the laundry's bell counts the loads that are waiting" {
   tab.type("Time of the week", "360")
   expect tab.texts(css(".state"))[12] == "6 to do"
 }
+
+// With no men on the staff, nobody comes when Lady Ashgrove tries the dog's walk at 11:25 on
+// Monday.
+test "a guest isn't cross when a treat that they've never had doesn't come" {
+  tab = open_tab("/")
+  for step in ["Staff", "Dismiss Albert", "Dismiss Bert", "Courtesies", "Offer lapdogs walked"] {
+    tab.click(step)
+  }
+
+  tab.type("Time of the week", "355")
+  expect tab.texts(css(".state"))[0] == "30 min"
+  expect tab.attribute(css(".lodger[data-tip*=Regent]"), "class") == "lodger"
+}
