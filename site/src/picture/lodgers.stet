@@ -20,8 +20,7 @@ pub view Lodgers() {
 
 view Lodger(guest: Guest, call: Call?) {
   live is_ringing = call?.is_ringing() else false
-  live is_cross = @is_ringing
-    and playback.minute - (call?.bell.rung_at else 0) > (call?.bell.chore.grace() else 0)
+  live is_cross = board.is_cross(guest.room, playback.calls, playback.minute)
 
   <g
     class="lodger"

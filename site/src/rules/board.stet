@@ -1,6 +1,7 @@
 // What the board of bells shows at a given minute of the week.
 import ./bells { Bell }
 import ./clock { minutes_a_day }
+import ./house { Room }
 import ./week { Week }
 
 // A bell that's still ringing, or else the name of the servant who is seeing to it.
@@ -24,6 +25,19 @@ pub fn calls_at(worked: Week, minute: Int) -> List<Call> {
   }
 
   calls.sorted_by(call => (not call.is_ringing(), call.bell.rung_at))
+}
+
+// Whether the guest in this room is losing their temper.
+pub fn is_cross(room: Room, calls: [Call], minute: Int) -> Bool {
+  // It's only ever over a habit of their own, or a bell that the player pulled for them.
+  claim if result {
+    any call in calls {
+      call.is_ringing() and (call.bell.is_expected_by(room) or call.bell.cause == :whim(room))
+    }
+  }
+
+  call = calls.first_where(it => it.bell.spot() == room.spot()) else return false
+  call.is_ringing() and minute - call.bell.rung_at > call.bell.chore.grace()
 }
 
 // The time on Monday, to the nearest ten minutes, when the most guests are kept waiting.
