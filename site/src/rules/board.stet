@@ -36,8 +36,8 @@ pub fn is_cross(room: Room, calls: [Call], minute: Int) -> Bool {
     }
   }
 
-  call = calls.first_where(it => it.bell.spot() == room.spot()) else return false
-  call.is_ringing() and minute - call.bell.rung_at > call.bell.chore.grace()
+  overdue = calls.filter(it => it.is_ringing() and minute - it.bell.rung_at > it.bell.chore.grace())
+  overdue.any(call => call.bell.spot() == room.spot() and call.bell.cause is not :treat(_, _))
 }
 
 // The time on Monday, to the nearest ten minutes, when the most guests are kept waiting.

@@ -22,3 +22,11 @@ test "a bell rings until its errand starts, and shows the servant's name until t
   expect shown(worked, [9, 10, 47, 48, 86, 87])
     == ["Ada", "ringing, Ada", "ringing, Ada", "Ada", "Ada", ""]
 }
+
+test "a habit that's late makes a guest cross, even behind an older treat" {
+  treat = Bell { rung_at: 0, chore: :dog, cause: :treat(:swift, :lapdogs) }
+  habit = Bell { rung_at: 10, chore: :coal, cause: :habit(:swift, :morning_fire) }
+  worked = week.run([], [treat, habit], [])
+  expect [9, 15, 16].map(minute => is_cross(:swift, calls_at(worked, minute), minute))
+    == [false, false, true]
+}
