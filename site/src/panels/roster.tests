@@ -39,3 +39,13 @@ test "hiring stops when the attic is full" {
   for _ in 0..14 { tab.click("Hire: Housemaid") }
   expect tab.is_disabled("Hire: Footman") and tab.count(css(".servant")) == 20
 }
+
+test "dismissing someone and hiring them back leaves the year as it was" {
+  tab = open_tab("/")
+  tab.click("Staff")
+  before = tab.texts(css(".answers > *"))
+  tab.click("Dismiss Ada")
+  tab.click("Hire: Housemaid")
+  expect tab.value("Ada's day off") == "sunday"
+  expect tab.texts(css(".answers > *")) == before
+}
