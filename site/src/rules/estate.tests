@@ -1,6 +1,8 @@
 import json
+import random
 import ./aims { Aim }
 import ./audit
+import ./clock { Weekday }
 import ../saves
 import ./household { attic_beds }
 import ./staff { Role }
@@ -226,4 +228,32 @@ test "the weeks of a real game keep the rules" {
     estate.household.set_short_week(true)
     for i in 0..attic_beds { estate.household.hire(Role.all[i % Role.all.size]) }
   }
+}
+
+// A plan is how many there are of each role with each day off, and what's been bought.
+test "the same plan gives the same year, in whatever order it was made" {
+  set_time_limit(120s)
+  var rng = random.new(each(0..4))
+  start = with_cash(5000)
+  var posts = List.filled_by(4 + rng.below(12), _ => {
+    (Role.all[rng.below(Role.all.size)], Weekday.all[rng.below(7)])
+  })
+
+  var purchases: List<Invention> = [:taps, :dumbwaiter]
+  var outlooks = List<Year>()
+  for _ in 0..3 {
+    var estate = Estate { ..start, fee: lowest_fee }
+    for invention in purchases { estate.order(invention) }
+    for index, post in posts {
+      estate.household.hire(post.0)
+      name = copy estate.household.servants[index].name
+      estate.household.set_day_off(name, post.1)
+    }
+
+    outlooks.push(Year { ..estate.outlook(estate.run_week()), bought: [] })
+    rng.shuffle(edit posts)
+    purchases.reverse()
+  }
+
+  expect outlooks[1] == outlooks[0] and outlooks[2] == outlooks[0]
 }
