@@ -34,8 +34,11 @@ fn errand_for(sheet: Timesheet, bell: Bell, now: Int, fitted: [Invention]) -> Er
   if sheet.can_take(errand) { errand } else { none }
 }
 
-fn distance(sheet: Timesheet, bell: Bell, fitted: [Invention]) -> Int {
-  house.minutes_between(sheet.spot, bell.spot(), fitted.has(:lift))
+// The lowest goes: the nearest, and then whoever has had more rest. Role and day off settle what's
+// left, so that a week doesn't depend on the order in which the staff were hired.
+fn rank(sheet: Timesheet, bell: Bell, fitted: [Invention]) -> (Int, Int, Int, Int) {
+  distance = house.minutes_between(sheet.spot, bell.spot(), fitted.has(:lift))
+  (distance, -sheet.waited, Int(sheet.servant.role), -Int(sheet.servant.day_off))
 }
 
 pub spec fn minutes_needed(from: Spot, bell: Bell, fitted: [Invention]) -> Int {
@@ -80,7 +83,7 @@ pub spec fn is_errand_for(
 
 // Whether a servant at `spot` may be sent ahead of one at `other`, having waited `lead` minutes
 // more than they have. The lift shortens a walk, and nothing else does. This mustn't call
-// `distance`, or the claims would share its mistakes.
+// `rank`, or the claims would share its mistakes.
 pub spec fn may_go_first(
   spot: Spot,
   other: Spot,
@@ -146,7 +149,6 @@ pub fn next_match(bells: [Bell], sheets: [Timesheet], now: Int, fitted: [Inventi
   best
 }
 
-// Of two who are equally near, the one who has had more rest goes.
 fn nearest_offer(bell: Bell, sheets: [Timesheet], now: Int, fitted: [Invention]) -> Offer? {
   claim if result is some(offer) { is_nearest(offer, bell, sheets, now, fitted) }
   claim if result is none { not is_answerable(bell, sheets, now, fitted) }
@@ -158,9 +160,7 @@ fn nearest_offer(bell: Bell, sheets: [Timesheet], now: Int, fitted: [Invention])
 
     errand = errand_for(sheet, bell, now, fitted) else continue
     if best is some(offer) {
-      rival = sheets[offer.servant]
-      gain = distance(rival, bell, fitted) - distance(sheet, bell, fitted)
-      if gain < 0 or (gain == 0 and sheet.waited <= rival.waited) { continue }
+      if rank(sheets[offer.servant], bell, fitted) <= rank(sheet, bell, fitted) { continue }
     }
 
     best = Offer { servant: index, errand }

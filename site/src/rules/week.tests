@@ -6,7 +6,7 @@ import ./house { Room, Spot }
 import ./staff { Role }
 
 const ada = Servant { name: "Ada", role: :maid, day_off: :tuesday }
-const bea = Servant { name: "Bea", role: :maid, day_off: :friday }
+const bea = Servant { name: "Bea", role: :maid, day_off: :tuesday }
 
 fn ring(room: Room, chore: Chore, rung_at: Int) -> Bell {
   Bell { rung_at, chore, cause: :whim(room) }
