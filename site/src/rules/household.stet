@@ -97,3 +97,10 @@ test "the five-day week covers those who are hired later" {
   household.hire(:footman)
   expect household.servants.all(servant => Weekday.all.count(day => servant.is_off_on(day)) == 2)
 }
+
+test "on a five-day week, a second maid isn't away when the first is" {
+  var household = Household([:maid])
+  household.set_short_week(true)
+  household.hire(:maid)
+  expect Weekday.all.filter(day => household.servants.all(maid => maid.is_off_on(day))) == []
+}
