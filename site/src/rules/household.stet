@@ -104,3 +104,26 @@ test "on a five-day week, a second maid isn't away when the first is" {
   household.hire(:maid)
   expect Weekday.all.filter(day => household.servants.all(maid => maid.is_off_on(day))) == []
 }
+
+test "a new hand shares as few days off with their own role as they can" (
+  posts: List<(Role, Weekday)>,
+  role: Role,
+  has_short_week: Bool,
+) {
+  others = posts[..min(posts.size, attic_beds - 1)]
+  var household = Household(others.map(post => post.0))
+  for index, servant in copy household.servants {
+    household.set_day_off(servant.name, others[index].1)
+  }
+
+  household.set_short_week(has_short_week)
+  peers = household.servants.filter(servant => servant.role == role)
+  household.hire(role)
+  hired = household.servants[others.size]
+  clashes = Weekday.all.map(day_off => {
+    days = Weekday.all.filter(day => Servant { ..hired, day_off }.is_off_on(day))
+    peers.sum(peer => days.count(day => peer.is_off_on(day)))
+  })
+
+  expect clashes[Int(hired.day_off)] == clashes.min()
+}
