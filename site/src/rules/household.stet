@@ -44,14 +44,20 @@ pub fn Household.hire(edit self, role: Role) {
   })
 }
 
-// The day on which the fewest of the same role are away, and then the fewest of all.
+// The day on which the fewest of the same role are away, and then the fewest of all. On a five-day
+// week, the day after it counts too.
 fn Household.quietest_day(self, role: Role) -> Weekday {
   quietest = Weekday.all.reversed().min_by(day => {
-    away = @servants.filter(servant => servant.is_off_on(day))
+    var away = @away_on(day)
+    if @has_short_week { away.append(@away_on(day.next())) }
     (away.count(servant => servant.role == role), away.size)
   })
 
   quietest else :sunday
+}
+
+fn Household.away_on(self, day: Weekday) -> List<Servant> {
+  @servants.filter(servant => servant.is_off_on(day))
 }
 
 pub fn Household.dismiss(edit self, name: Str) { @servants.retain(servant => servant.name != name) }
