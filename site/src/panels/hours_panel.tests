@@ -1,6 +1,9 @@
 import json
 import test_tabs { BrowserTab, css, open_tab }
+import ../rules/accounts { Books }
 import ../rules/estate { Estate }
+import ../rules/inventions { Invention }
+import ../rules/week
 import ../saves { open_game }
 
 with test_tabs
@@ -80,4 +83,24 @@ test "the desk's summary of the hours agrees with the account" {
     ((spent.by_hand + 30) / 60 - (spent.old_errands + 30) / 60, (spent.more_often + 30) / 60 + 1)
   expect tab.has_text(css(".hours-link"), "{saved} h saved, {added} h of new work")
   expect tab.texts(css(".share strong")).last() == "{saved - added} h"
+}
+
+// A game in 1929, which bought these inventions in these years and did nothing else.
+fn open_with_purchases(purchases: [(Int, Invention)]) -> BrowserTab {
+  idle = Estate().outlook(week.run([], [], []))
+  years = List.filled_by(39, index => Year {
+    ..idle,
+    number: 1890 + index,
+    books: Books { fees: 0, wages: 0, upkeep: 0, purchases: 0 },
+    bought: purchases.filter(it => it.0 == 1890 + index).map(it => it.1),
+  })
+
+  text = json.encode(Estate()).replace(`"years":[]`, `"years":` + json.encode(years))
+  open_game(json.decode<Estate>(text))
+}
+
+test "six purchases in one year can all be read on the chart" {
+  tab = open_with_purchases(Invention.all[..6].map(invention => (1914, invention)))
+  names = tab.bounding_boxes(css(".purchase"))
+  expect names.size == 6 and not names[0].overlaps(names[5])
 }
