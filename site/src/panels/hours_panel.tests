@@ -104,3 +104,15 @@ test "six purchases in one year can all be read on the chart" {
   names = tab.bounding_boxes(css(".purchase"))
   expect names.size == 6 and not names[0].overlaps(names[5])
 }
+
+test "each purchase's name is on the chart and clear of the others, however they're spaced" {
+  set_time_limit(120s)
+  (first, gap) = each((1890, 0), (1928, 0), (1900, 1), (1919, 1), (1892, 4))
+  tab = open_with_purchases(Invention.all.map(it => (first + gap * Int(it), it)))
+  (chart, names) = (tab.bounding_box(css(".scroller svg")), tab.bounding_boxes(css(".purchase")))
+  expect names.size == Invention.all.size
+  for index, name in names {
+    expect chart.x <= name.x and name.x + name.width <= chart.x + chart.width and chart.y <= name.y
+    expect not names[..index].any(other => other.overlaps(name))
+  }
+}
