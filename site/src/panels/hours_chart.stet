@@ -9,7 +9,10 @@ const column_width = 20
 const right = left + (last_year - first_year + 1) * column_width
 const baseline = 320.0
 const plot_height = 240.0
-const marker_rows = 5
+
+// The names of the purchases go above the plot, which has room for five before it's moved down.
+const row_height = 15
+const rows_that_fit = 5
 
 fn x_of(year: Int) -> Int { left + (year - first_year) * column_width }
 
@@ -21,14 +24,15 @@ pub view HoursChart(years: [Year], uses: [Use], chosen: Int, on.choose: Int) {
   live tallest =
     years.map(year => max(stacked(year, uses), year.hours.rounded().by_hand)).max() else 0
   live ceiling = max(@tallest.ceil_div(200), 2) * 200
+  live headroom = max(years.sum(year => year.bought.size) - rows_that_fit, 0) * row_height
 
   <svg
-    viewBox="0 0 {right + 16} 344"
+    viewBox="0 {-@headroom} {right + 16} {344 + @headroom}"
     role="img"
     aria-label="Hours of work in a week, for each year"
   >
     <Axes ceiling={@ceiling}/>
-    <Markers years={years}/>
+    <Markers years={years} top={-@headroom}/>
     for year in years {
       <g
         class="column"
@@ -90,12 +94,12 @@ view Axes(ceiling: Int) {
   }
 }
 
-// Each purchase is named above its year. The names take turns in several rows, to keep apart.
-view Markers(years: [Year]) {
+// Each purchase is named above its year, in a row of its own.
+view Markers(years: [Year], top: Int) {
   purchases = years.flat_map(year => year.bought.map(invention => (year.number, invention)))
 
   for index, purchase in purchases key index {
-    (x, y) = (x_of(purchase.0) + column_width / 2, 12 + index % marker_rows * 14)
+    (x, y) = (x_of(purchase.0) + column_width / 2, top + 13 + index * row_height)
     is_near_edge = x > right - 100
     <path class="marker" d="M{x} {y - 9}V{baseline}"/>
     <text
