@@ -1,4 +1,4 @@
-import test_tabs { css, open_tab }
+import test_tabs { css, in_row, open_tab, role, wait }
 
 with test_tabs
 
@@ -66,4 +66,32 @@ test "an errand is drawn at its own time of day" {
   tab.click("Ring the Rose bell")
   errand = css(".errand[data-tip^='9:15 pm: Your own bell in the Rose room']")
   expect tab.attribute(errand, "x") == "915"
+}
+
+test "the keyboard can find out what a guest has learned to expect" {
+  tab = open_tab("/")
+  for step in ["Buy Water taps", "Courtesies", "Offer fresh flowers", "Close the year"] {
+    tab.click(step)
+  }
+
+  tab.click("Visitors' book")
+  habits = in_row("Lady Ashgrove", css(".habits"))
+  for _ in 0..12 {
+    if not tab.is_focused(habits) { tab.press("tab") }
+  }
+
+  expect tab.is_focused(habits)
+  wait(1s)
+  expect tab.texts(role(:tooltip)) == ["Fresh flowers, a wash before dinner"]
+}
+
+test "the keyboard can read each errand on a timesheet" {
+  tab = open_tab("/")
+  tab.click("Timesheets")
+  tab.type("Time of the week", "{960 + 915}")
+  tab.click("Ring the Rose bell")
+  tab.press_in(css(".errand-list summary"), "enter")
+  listed = tab.texts(css(".errand-list li"))
+  expect listed.size == tab.count(css(".errand"))
+  expect listed.has(tab.attribute(css(".errand[data-tip*='Your own bell']"), "data-tip") else "")
 }
