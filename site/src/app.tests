@@ -93,3 +93,26 @@ test "the game goes on when the browser has no room to save it" with test_tabs {
   tab.reload()
   expect tab.texts(css(".year")) == ["1893"]
 }
+
+// These take no focus, since the keyboard has another way to what their tooltips say.
+const told_elsewhere = [
+  ".reputation span",    // The aims
+  ".purse",              // The visitors' book
+  ".lodger",             // The visitors' book
+  ".habits svg",         // The tooltip of the whole row of badges
+  ".errand",             // The list under the timesheets
+  ".servant",            // The same list, and the board
+  ".invention .emblem",  // It only names the picture.
+]
+
+test "the keyboard can reach every tooltip" with test_tabs {
+  tab = open_tab("/")
+  for step in ["Buy Water taps", "Close the year"] { tab.click(step) }
+  unreachable = css("[data-tip]:not(button, [tabindex='0'], {told_elsewhere.join(", ")})")
+  for panel in [
+    "Inventions", "Courtesies", "Staff", "Aims", "Timesheets", "Visitors' book", "Account book",
+  ] {
+    tab.click(panel)
+    expect tab.count(css("[data-tip]")) > 0 and tab.count(unreachable) == 0
+  }
+}
