@@ -57,10 +57,16 @@ pub view VisitorsBook() {
   </data_table.Table>
 }
 
-// A habit's badge gets bolder as it settles.
+// A habit's badge gets bolder as it settles. The keyboard stops once for the whole row of them.
 view Habits(guest: Guest) {
-  <span class="habits">
-    if guest.learned().is_empty() { "Nothing yet" }
+  names = guest.learned().map(comfort => comfort.label)
+
+  if names.is_empty() {
+    <span class="habits">"Nothing yet"</span>
+    return
+  }
+
+  <span class="habits" tabindex="0" data-tip={names.join(" · ")}>
     for comfort in guest.learned() {
       <svg
         class="habit-{guest.habit(comfort)}"

@@ -16,7 +16,7 @@ pub view Outlook() {
     <dl class="sums">
       <div><dt>"Fees"</dt><dd>{pounds(books.fees)}</dd></div>
       <div><dt>"Wages"</dt><dd>{pounds(-books.wages)}</dd></div>
-      <div data-tip="Rates, the guests' food, and running the machines">
+      <div tabindex="0" data-tip="Rates, the guests' food, and running the machines">
         <dt>"Upkeep"</dt><dd>{pounds(-books.upkeep)}</dd>
       </div>
       <div class="profit" class.loss={books.profit() < 0}>
@@ -95,6 +95,7 @@ view Answers(service: Service) {
   <div>
     <p
       class="line answers"
+      tabindex="0"
       data-tip="The guests' bells in a week, apart from treats that they're trying for the first time. A bell is late after five minutes, and they give up after an hour."
     >
       <strong>{service.bells().with_noun("bell", "bells")}</strong>

@@ -82,7 +82,7 @@ test "the keyboard can find out what a guest has learned to expect" {
 
   expect tab.is_focused(habits)
   wait(1s)
-  expect tab.texts(role(:tooltip)) == ["Fresh flowers, a wash before dinner"]
+  expect tab.texts(role(:tooltip)) == ["Fresh flowers · A wash before dinner"]
 }
 
 test "the keyboard can read each errand on a timesheet" {

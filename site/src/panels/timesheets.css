@@ -9,6 +9,11 @@ h2 { margin: 0; font-size: 1.25rem; letter-spacing: 0 }
 .errand { fill: var(--use); stroke: var(--card-paper); vector-effect: non-scaling-stroke }
 .now { stroke: var(--red); stroke-width: 2; vector-effect: non-scaling-stroke }
 .day-total { color: var(--faded); font-size: 0.875rem; font-variant-numeric: tabular-nums }
+.errand-list { margin-top: 14px }
+.errand-list > div { display: grid; grid-template-columns: repeat(auto-fill, minmax(min(24rem, 100%), 1fr)); gap: 10px 20px }
+h3 { margin: 0; font-size: 1.02rem; letter-spacing: 0 }
+ol { margin: 0; padding: 0; list-style: none; font-size: 0.875rem }
+li { margin: 0 }
 
 @media (max-width: 720px) {
   .sheets { grid-template-columns: auto minmax(0, 1fr); row-gap: 0 }

@@ -22,11 +22,19 @@ pub view Timesheets() {
       }
     </div>
     <Key uses={Use.all}></Key>
+    <details class="errand-list">
+      <summary>"List the day's errands"</summary>
+      <div>
+        for sheet in playback.shown_week.sheets key sheet.servant.name {
+          <ErrandList sheet={sheet} dawn={@dawn}/>
+        }
+      </div>
+    </details>
   }
 }
 
 view Strip(sheet: Timesheet, dawn: Int) {
-  live errands = sheet.errands.filter(errand => clock.start_of_day(errand.starts) == dawn)
+  live errands = errands_of_day(sheet, dawn)
   live worked = @errands.sum(errand => errand.minutes())
   live is_on_duty = sheet.servant.works_at(dawn)
 
@@ -56,6 +64,23 @@ view Strip(sheet: Timesheet, dawn: Int) {
       "Day off"
     }
   </p>
+}
+
+// What the strip's tooltips say, for those who have no pointer.
+view ErrandList(sheet: Timesheet, dawn: Int) {
+  live errands = errands_of_day(sheet, dawn)
+
+  if @errands.is_empty() { return }
+  <section>
+    <h3>{sheet.servant.name}</h3>
+    <ol>
+      for errand in @errands key errand.starts { <li>{describe(errand)}</li> }
+    </ol>
+  </section>
+}
+
+fn errands_of_day(sheet: Timesheet, dawn: Int) -> List<Errand> {
+  sheet.errands.filter(errand => clock.start_of_day(errand.starts) == dawn)
 }
 
 fn duration_text(minutes: Int) -> Text { "{minutes / 60}h {(minutes % 60).zero_pad(2)}m" }
