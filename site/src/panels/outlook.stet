@@ -16,7 +16,10 @@ pub view Outlook() {
     <dl class="sums">
       <div><dt>"Fees"</dt><dd>{pounds(books.fees)}</dd></div>
       <div><dt>"Wages"</dt><dd>{pounds(-books.wages)}</dd></div>
-      <div tabindex="0" data-tip="Rates, the guests' food, and running the machines">
+      <div
+        tabindex="0"
+        data-tip="Rates, the guests' food, running the machines, and {pounds(accounts.cost_of_missed_repair)} for each repair that's missed"
+      >
         <dt>"Upkeep"</dt><dd>{pounds(-books.upkeep)}</dd>
       </div>
       <div class="profit" class.loss={books.profit() < 0}>
@@ -96,7 +99,7 @@ view Answers(service: Service) {
     <p
       class="line answers"
       tabindex="0"
-      data-tip="The guests' bells in a week, apart from treats that they're trying for the first time. A bell is late after five minutes, and they give up after an hour."
+      data-tip="The guests' bells in a week, apart from treats that they're trying for the first time. A bell is late after five minutes, and they give up after an hour. Laundry is late after a day, and missed after two or when the week ends."
     >
       <strong>{service.bells().with_noun("bell", "bells")}</strong>
       <span>"{service.prompt.with_commas()} prompt"</span>
