@@ -144,6 +144,8 @@ pub fn Estate.run_week(self) -> Week {
 
 // How the year will go into the books, given its week.
 pub fn Estate.outlook(self, worked: Week) -> Year {
+  // The chart's hours are those of the whole staff.
+  claim result.hours == hours.tally(worked.sheets)
   claim result.visitors == @staying().map(guest => guest.name)
 
   errands = worked.errands()
@@ -237,6 +239,9 @@ pub fn Estate.close_year(edit self) {
   claim if not old @is_over() { @years == old @years + [old @outlook(@run_week())] }
 
   claim if not old @is_over() { @owned == old @owned + old @ordered and @ordered.is_empty() }
+
+  // The rest of the plan carries over, so the days off that were given are still honored.
+  claim @household == old @household and @fee == old @fee and @courtesies == old @courtesies
 
   // Each room has the same guest a year on, or else a newcomer who has only heard of the house.
   claim if not old @is_over() {

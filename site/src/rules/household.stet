@@ -12,6 +12,11 @@ pub type Household { pub readonly servants: List<Servant>, pub readonly has_shor
   claim @servants.size <= attic_beds
   // Whatever the house has promised, every servant gets.
   claim every servant in @servants { servant.has_second_day == @has_short_week }
+  // The player picks out a servant by name, so no two have the same one.
+  // allow(slow-guard): There are twenty at most.
+  claim every later in 0..@servants.size {
+    every earlier in 0..later { @servants[earlier].name != @servants[later].name }
+  }
 
 pub Household is Json
 
@@ -34,6 +39,13 @@ pub fn Household.wages(self, year: Int) -> Int {
 }
 
 pub fn Household.hire(edit self, role: Role) {
+  // Those who were here already keep their places and their days off.
+  claim @has_short_week == old @has_short_week
+  claim @servants == old @servants
+    or (@servants.last() is some(hired)
+      and hired.role == role
+      and @servants == old @servants + [hired])
+
   if @is_full() { return }
   name = cast.applicant(role, @servants.map(servant => servant.name)) else return
   @servants.push(Servant {
@@ -60,7 +72,15 @@ fn Household.away_on(self, day: Weekday) -> List<Servant> {
   @servants.filter(servant => servant.is_off_on(day))
 }
 
-pub fn Household.dismiss(edit self, name: Str) { @servants.retain(servant => servant.name != name) }
+pub fn Household.dismiss(edit self, name: Str) {
+  // Nobody else leaves, and those who stay keep their days off.
+  claim @has_short_week == old @has_short_week
+  claim every servant: Servant {
+    @servants.has(servant) == ((old @servants).has(servant) and servant.name != name)
+  }
+
+  @servants.retain(servant => servant.name != name)
+}
 
 pub fn Household.set_day_off(edit self, name: Str, day: Weekday) {
   // The day that the player chose is the one that's honored, and nobody else's is moved.
