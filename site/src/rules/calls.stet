@@ -8,7 +8,7 @@ import ./guests { Guest, years_to_settle }
 import ./inventions { Invention }
 
 pub fn of_guest(guest: Guest, on_offer: [Comfort], year: Int) -> List<Bell> {
-  claim every bell in result { is_reasonable(bell.cause, guest, on_offer) }
+  claim every bell in result { is_reasonable(bell, guest, on_offer) }
 
   var bells = List<Bell>()
   for comfort in Comfort.all {
@@ -26,11 +26,14 @@ pub fn of_guest(guest: Guest, on_offer: [Comfort], year: Int) -> List<Bell> {
   bells
 }
 
-// Guests expect only what they've experienced, and try only what the house offers.
-pub spec fn is_reasonable(cause: Cause, guest: Guest, on_offer: [Comfort]) -> Bool {
-  match cause {
-    :habit(room, comfort) => room == guest.room and guest.has_experienced(comfort)
-    :treat(room, comfort) => room == guest.room and on_offer.has(comfort)
+// Guests expect only what they've experienced, and try only what the house offers and they
+// haven't. The bell asks for that comfort's own work, or else for the towels after a daily bath.
+pub spec fn is_reasonable(bell: Bell, guest: Guest, on_offer: [Comfort]) -> Bool {
+  match bell.cause {
+    :habit(room, comfort) if room == guest.room and guest.has_experienced(comfort) =>
+      bell.chore == comfort.chore or (comfort == :daily_bath and bell.chore == :laundry)
+    :treat(room, comfort) if room == guest.room and not guest.has_experienced(comfort) =>
+      bell.chore == comfort.chore and on_offer.has(comfort)
     else => false
   }
 }
@@ -45,7 +48,8 @@ fn grown(weekly: Int, habit: Int) -> Int { (weekly * habit).ceil_div(years_to_se
 
 // Each cause has its own stream of random numbers, so that one purchase moves no other bell.
 fn spread(cause: Cause, chore: Chore, times: Int, year: Int) -> List<Bell> {
-  claim every bell in result { bell.cause == cause }
+  claim every bell in result { bell.cause == cause and bell.chore == chore }
+  claim result.size == max(times, 0)
 
   var rng = random.stream(year, stream_of(cause) * Chore.all.size + Int(chore))
   (from, to) = hours_of(cause, chore)

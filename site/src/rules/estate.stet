@@ -129,6 +129,12 @@ pub fn Estate.bells(self) -> List<Bell> {
     }
   }
 
+  // And whoever rings is staying this year, and asks for a habit or for something that's on offer.
+  claim every bell in result {
+    bell.cause is :machine(_)
+      or any guest in @staying() { calls.is_reasonable(bell, guest, @on_offer()) }
+  }
+
   if @is_over() { return [] }
   (on_offer, year) = (@on_offer(), @year())
   @staying().flat_map(guest => calls.of_guest(guest, on_offer, year))
