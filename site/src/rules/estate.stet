@@ -90,6 +90,8 @@ pub fn Estate.obstacle_to(self, invention: Invention) -> Obstacle? {
 pub fn Estate.order(edit self, invention: Invention) {
   // Nothing is bought on credit.
   claim @ordered == old @ordered or @in_hand() >= 0
+  claim @ordered
+    == old @ordered + (if old @obstacle_to(invention) is none { [invention] } else { [] })
 
   if @obstacle_to(invention) is none { @ordered.push(invention) }
 }

@@ -76,6 +76,25 @@ test "sending back the taps sends back the boiler too" {
   expect estate.ordered.is_empty() and estate.in_hand() == estate.cash
 }
 
+test "sending something back leaves every order that doesn't need it" {
+  played = with_cash(30_000)
+  idle = Year { ..played.years[0], books: Books { fees: 0, wages: 0, upkeep: 0, purchases: 0 } }
+  var estate = Estate { ..played, years: played.years + List.filled(35, idle) }
+  for invention in Invention.all { estate.order(invention) }
+  expect estate.ordered == Invention.all
+
+  returned = each(Invention.all)
+  dependents: List<Invention> = match returned {
+    :taps => [:boiler, :radiators]
+    :boiler => [:radiators]
+    :electric_light => [:telephones, :vacuum, :washer, :refrigerator]
+    else => []
+  }
+
+  estate.cancel_order(returned)
+  expect estate.ordered == Invention.all.filter(it => it != returned and not dependents.has(it))
+}
+
 test "a courtesy that's withdrawn is still rung for" {
   var estate = Estate()
   estate.set_offered(:flowers, true)
@@ -167,9 +186,13 @@ test "an estate reads back as it was saved" {
   expect json.decode<Estate>(json.encode(estate)) == estate
 }
 
-test "a save isn't read if two guests share a room, or an order is beyond the cash" {
+test "a save isn't read if a room or a servant's name is shared, or an order is beyond the cash" {
   saved = json.encode(Estate())
-  (sound, forged) = each((`"room":"wren"`, `"room":"lark"`), (`"ordered":[]`, `"ordered":["lift"]`))
+  (sound, forged) = each(
+    (`"room":"wren"`, `"room":"lark"`),
+    (`"ordered":[]`, `"ordered":["lift"]`),
+    (`"Bess"`, `"Ada"`),
+  )
   expect saved.contains(sound) and json.try_decode<Estate>(saved) is not none
   expect json.try_decode<Estate>(saved.replace(sound, forged)) is none
 }
