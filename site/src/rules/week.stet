@@ -161,7 +161,16 @@ fn send(
   proof fairness.sending_is_fair(pair, old ringing, sheets, old sheets, now, fitted)
 }
 
-pub fn Week.errands(self) -> List<Errand> { @sheets.flat_map(sheet => sheet.errands) }
+pub fn Week.errands(self) -> List<Errand> {
+  // The claims about what guests learn rest on this, so it mustn't lose or invent an errand.
+  claim every errand: Errand {
+    result.has(errand) == @sheets.any(sheet => sheet.errands.has(errand))
+  }
+
+  claim result.size == answered_count(@sheets)
+
+  @sheets.flat_map(sheet => sheet.errands)
+}
 
 // The bells for one chore that weren't answered promptly.
 pub data Shortfall { chore: Chore, late: Int, missed: Int }
