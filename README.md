@@ -8,17 +8,27 @@ It's a page of HTML and SVG, written in Stet. Stet's pages are experimental, and
     stet test
     stet prove
 
+## Questions for the owner
+
+The brief doesn't settle these. Each says what the game does today.
+
+1. **Should guests pay for a comfort that never comes?** They pay for whatever is on offer, if anyone on the staff does that work. A treat that's always missed costs no goodwill, and never loses its novelty. They could instead stop paying after a stay without it.
+2. **Should courtesies count against the inventions' savings?** The chart counts all new work, so a house that has walked lapdogs for years can show its first inventions as saving almost nothing. Courtesies could have a band of their own.
+3. **Should work be carried over from Sunday night?** It's missed, so a laundress with the weekend off loses Saturday's loads, though Monday is within their two days. The week could wrap round.
+4. **Which of two equally old bells comes first?** The rooms go in the order of the board, then repairs, then the player's own bells. Nothing checks this. The one with the nearer servant could go first.
+5. **Should the player be told when a save can't be read?** A new game begins without a word, and the old text is kept in the browser under `estate.unread`. The page could say so, and offer it as a file.
+
 ## How to play
 
 One week stands for each year. At the desk, buy inventions, offer courtesies, hire staff and set the fee. The same week is played again at once under the new plan, and the outlook shows how the year will end. Nothing is final until you **close the year**.
 
-Aim to retire with £30,000, five stars, and fifteen years of five-day weeks for the staff. The bank forecloses if you owe more than £1,000. The game is saved in the browser, and `?` lists the keys.
+Aim to retire with £30,000, five stars, and fifteen years of five-day weeks for the staff. The bank forecloses if you owe more than £1,000. The game is saved in the browser, and `?` lists the keys. If another tab changes the game while the page is asking whether to lose the house or start again, a yes does nothing.
 
 ## The rules, and how they're checked
 
 The rules are in site/src/rules, which has no vars or views. Every proof is about calls that return. The page hands those rules its plan and draws their answers, and that part is only tested.
 
-**The oldest unanswered bell goes to the nearest free servant able to handle it.** Able means that it's their kind of work, and that they can finish by ten at night. A bell that nobody free can handle doesn't hold up those behind it. Nearest is in minutes to the bell, and a tie goes to whoever has waited more that week. A guest gives up after an hour, and laundry and repairs wait for two days, or until the week ends.
+**The oldest unanswered bell goes to the nearest free servant able to handle it.** Able means that it's their kind of work, and that they can finish by ten at night. A bell that nobody free can handle doesn't hold up those behind it. Nearest is in minutes to the bell, and a tie goes to whoever has waited more that week. After that it goes by role and day off. A guest gives up after an hour, and laundry and repairs wait for two days, or until the week ends. The night isn't counted, so a bell that the player pulls just before ten is answered in the morning.
 
 - Proved of a finished week, for any staff, bells and inventions:
   - Each bell is answered or missed just once, and no errand begins before its bell rings or after it's given up on.
@@ -26,24 +36,24 @@ The rules are in site/src/rules, which has no vars or views. Every proof is abou
   - Nobody able who stood idle, or set out for a younger bell, was nearer than the servant who went, or as near and had waited more.
   - An errand begins where that servant's last one ended, and lasts as long as its route.
 - Only tested: what those proofs take as given, which is who does which work, where each servant starts the week, the length of each walk, and each errand's route and where it ends. Every walk in the house is compared with a step-by-step search. Whole weeks are also audited without the dispatcher, with up to twenty servants, 1,500 bells and either length of week, and in three years of a real game.
-- Also only tested: that the week on show is the planned one with the player's bells added. No rule says which of two equally old bells comes first.
+- Also only tested: that the week on show is the planned one with the player's bells added, and that a plan gives the same year in whatever order it was made.
 
 **Every working minute belongs to one errand or to waiting, and days off are honored.**
 
-- Proved: no two of a servant's errands overlap, and none touches a day off or runs through the night. Their errands and their waiting add up to exactly their minutes on duty, and the tally behind the chart has the same total. Moving a day off moves just that servant's, to the day chosen, and the five-day week is everyone's or nobody's.
-- Only tested: which of the chart's bands an errand goes in, and how long it would have taken by hand.
+- Proved: no two of a servant's errands overlap, and none touches a day off or runs through the night. Their errands and their waiting add up to exactly their minutes on duty, and the tally behind the chart has the same total. Moving a day off moves just that servant's, to the day chosen, and the five-day week is everyone's or nobody's. Hiring, dismissing and closing a year move nobody else's day off.
+- Only tested: which of the chart's bands an errand goes in, how long it would have taken by hand, and which day off a new hand is given.
 
 **Guests expect only comforts they have already experienced.** Everyone has had the comforts of 1890 at home. Anything else is at first a treat, which the guest doesn't miss if it never comes. Once it has been brought they expect it, even if it's withdrawn, and the habit grows for three years. Washing the towels isn't a bath.
 
-- Proved: each room has one regular, and every bell that they expect to have answered is for a comfort that they've experienced. When a year is closed:
+- Proved: each room has one regular, and every bell that they expect to have answered is for a comfort that they've experienced. Only guests who are staying ring, and only for that comfort's work, a daily bath's towels, or a treat that's on offer. Nobody gets cross over a treat, or writes about a year in which they stayed away. When a year is closed:
   - A guest who stayed gains a year's habit of just those comforts that the planned week's errands brought to their room. Their goodwill goes halfway to the marks for the stay, in which a missed treat doesn't count.
   - A guest who stayed away keeps their habits, and their goodwill goes a third of the way back to 70.
   - A newcomer has experienced only the old comforts, and their goodwill is the reputation that the year left.
 - Only tested: that guests do ring for their habits and how often, so that weekly baths become daily while the laundry doubles. So are what a guest will pay, how answers earn marks, how the reputation is worked out, and when a room changes hands.
 
-It's also proved that the cash is the inheritance plus the sum of the years' books, that the cash always covers what's on order, and that closing a year enters the outlook for its planned week. The amounts in the books, and all that the page draws, are only tested. Nothing checks how the bells sound.
+It's also proved that the cash is the inheritance plus the sum of the years' books, that the cash always covers what's on order, and that closing a year enters the outlook for its planned week. The amounts in the books, what goes back with an order, and all that the page draws, are only tested. Nothing checks how the bells sound.
 
-A saved game is checked at run time, as it's read. One whose cash, orders, rooms or five-day week break the rules above gives way to a new game.
+A saved game is checked at run time, as it's read. One whose cash, orders, rooms, servants' names or five-day week break the rules above gives way to a new game.
 
 ## Choices that the brief left open
 
@@ -59,4 +69,4 @@ A saved game is checked at run time, as it's read. One whose cash, orders, rooms
 - game.stet holds the saved game, and playback.stet the moment on show.
 - site/src/picture draws the house, and site/src/panels the rest.
 
-The page uses Stet's look, tabs, dialogs, tooltips, shortcuts, icons, data tables and zoomable frame. The staff list isn't a data table, since it's a form in a narrow column, and the timesheets are a drawing. Toasts were left out because the year's news should stay on the desk until it's been read. Stet has no part for charts here.
+The page uses Stet's look, tabs, dialogs, tooltips, shortcuts, icons, data tables and zoomable frame. The staff list isn't a data table, since it's a form in a narrow column, and the timesheets are a drawing, with the same errands listed under it for the keyboard. Toasts were left out because the year's news should stay on the desk until it's been read. Stet has no part for charts here.
