@@ -8,16 +8,6 @@ It's a page of HTML and SVG, written in Stet. Stet's pages are experimental, and
     stet test
     stet prove
 
-## Questions for the owner
-
-The brief doesn't settle these. Each says what the game does today.
-
-1. **Should guests pay for a comfort that never comes?** They pay for whatever is on offer, if anyone on the staff does that work. A treat that's always missed costs no goodwill, and never loses its novelty. They could instead stop paying after a stay without it.
-2. **Should courtesies count against the inventions' savings?** The chart counts all new work, so a house that has walked lapdogs for years can show its first inventions as saving almost nothing. Courtesies could have a band of their own.
-3. **Should work be carried over from Sunday night?** It's missed, so a laundress with the weekend off loses Saturday's loads, though Monday is within their two days. The week could wrap round.
-4. **Which of two equally old bells comes first?** The rooms go in the order of the board, then repairs, then the player's own bells. Nothing checks this. The one with the nearer servant could go first.
-5. **Should the player be told when a save can't be read?** A new game begins without a word, and the old text is kept in the browser under `estate.unread`. The page could say so, and offer it as a file.
-
 ## How to play
 
 One week stands for each year. At the desk, buy inventions, offer courtesies, hire staff and set the fee. The same week is played again at once under the new plan, and the outlook shows how the year will end. Nothing is final until you **close the year**.
@@ -30,6 +20,14 @@ The rules are in site/src/rules, which has no vars or views. Every proof is abou
 
 **The oldest unanswered bell goes to the nearest free servant able to handle it.** Able means that it's their kind of work, and that they can finish by ten at night. A bell that nobody free can handle doesn't hold up those behind it. Nearest is in minutes to the bell, and a tie goes to whoever has waited more that week. After that it goes by role and day off. A guest gives up after an hour, and laundry and repairs wait for two days, or until the week ends. The night isn't counted, so a bell that the player pulls just before ten is answered in the morning.
 
+Of bells rung in the same minute, the guests' go first, by room in the order of the board, then repairs, then the player's own. Laundry goes with the room that sent it.
+
+- One room's bells go in this order, whether they're habits or treats: a morning fire, washing water, breakfast, a swept room, trunks, lamps, an evening fire, a weekly bath, clean linen, flowers, boots, the newspaper, lapdogs, a wash before dinner, afternoon tea, a daily bath and then its towels, late suppers, shopping, every little thing, warmth just so, a spotless room, fresh sheets, cocktails.
+- The machines' bells go in the order in which the machines were bought, with this year's orders last.
+- The player's own go in the order in which they were pulled. Ringing every bell at once pulls them in the order of the board.
+
+How the rule is checked:
+
 - Proved of a finished week, for any staff, bells and inventions:
   - Each bell is answered or missed just once, and no errand begins before its bell rings or after it's given up on.
   - For as long as a bell waits, nobody able to handle it stands idle or sets out for a younger one. That goes for a missed bell too.
@@ -38,7 +36,7 @@ The rules are in site/src/rules, which has no vars or views. Every proof is abou
 - Only tested: what those proofs take as given, which is who does which work, where each servant starts the week, the length of each walk, and each errand's route and where it ends. Every walk in the house is compared with a step-by-step search. Whole weeks are also audited without the dispatcher, with up to twenty servants, 1,500 bells and either length of week, and in three years of a real game.
 - Also only tested: that the week on show is the planned one with the player's bells added, and that a plan gives the same year in whatever order it was made.
 
-**Every working minute belongs to one errand or to waiting, and days off are honored.**
+**Every working minute belongs to one errand or to waiting, and days off are honored.** Each minute on duty is in exactly one of the chart's bands. Every errand for flowers, boots, the newspaper or lapdogs is in Courtesies, whether it's a treat or a habit, on offer or withdrawn. No invention brought those, so they never count as new work.
 
 - Proved: no two of a servant's errands overlap, and none touches a day off or runs through the night. Their errands and their waiting add up to exactly their minutes on duty, and the tally behind the chart has the same total. Moving a day off moves just that servant's, to the day chosen, and the five-day week is everyone's or nobody's. Hiring, dismissing and closing a year move nobody else's day off.
 - Only tested: which of the chart's bands an errand goes in, how long it would have taken by hand, and which day off a new hand is given.
@@ -53,11 +51,14 @@ The rules are in site/src/rules, which has no vars or views. Every proof is abou
 
 It's also proved that the cash is the inheritance plus the sum of the years' books, that the cash always covers what's on order, and that closing a year enters the outlook for its planned week. The amounts in the books, what goes back with an order, and all that the page draws, are only tested. Nothing checks how the bells sound.
 
-A saved game is checked at run time, as it's read. One whose cash, orders, rooms, servants' names or five-day week break the rules above gives way to a new game.
+A saved game is checked at run time, as it's read. One whose cash, orders, rooms, servants' names or five-day week break the rules above gives way to a new game, as does any other that can't be read. The page says so until the player first changes the new game, and that change puts the old text under `estate.unread` in the browser.
 
 ## Choices that the brief left open
 
 - "Saved" hours are what the errands of 1890 would have taken by hand, less what they took. A bath that nobody used to take is new work, however quickly it's drawn.
+- The hours spent on courtesies have a line of their own in a year's account and in the ending, if there was any such errand, even one that rounds to 0 hours. Years that were closed before courtesies had a band keep the figures that they have, so their courtesies stay under New comforts and count as new work, in the ending too.
+- Guests pay for whatever is on offer, if anyone on the staff does that work. A treat that's always missed costs no goodwill, and never loses its novelty.
+- Work isn't carried over from Sunday night. It's missed, so a laundress with the weekend off loses Saturday's loads.
 - A bell that the player pulls is answered in the week on show, and never goes in the books.
 - Prices are in constant pounds, but wages and rates rise. A house that never changes is lost in the end.
 - There's no luck. The same plan always gives the same year.
