@@ -1,5 +1,5 @@
 import json
-import test_tabs { BrowserTab, css, wait }
+import test_tabs { BrowserTab, css, open_tab, wait }
 import ./rules/clock { minutes_a_day }
 import ./rules/estate { Estate }
 import ./rules/timesheet { Timesheet }
@@ -83,4 +83,34 @@ test "the player's bells are forgotten when the week comes round again" {
   tab.click("Bustle")
   wait(1s)
   expect tab.is_visible("Monday, minute by minute") and own_errands(tab) == 0
+}
+
+// It's 9:15 pm on Monday, and the player has rung every bell.
+fn ring_at_night(tab: BrowserTab) {
+  tab.type("Time of the week", "915")
+  tab.click("Ring every bell at once")
+}
+
+fn ask_to_start_again(tab: BrowserTab) {
+  tab.click("Aims")
+  tab.click("Start again from 1890")
+}
+
+test "starting again in 1890 opens the week afresh, without the player's bells" {
+  tab = open_tab("/")
+  ring_at_night(tab)
+  ask_to_start_again(tab)
+  tab.click("Yes, start again")
+  expect tab.texts(css(".time")) == ["Monday 6:55 am"] and tab.is_visible("3 bells waiting.")
+  expect tab.texts(css(".swinging .plate")) == ["Peacock", "Damask", "Rose"]
+  tab.type("Time of the week", "915")
+  expect tab.count(css(".swinging")) == 0
+}
+
+test "deciding not to start again leaves the clock and the player's bells" {
+  tab = open_tab("/")
+  ring_at_night(tab)
+  ask_to_start_again(tab)
+  tab.click("Cancel")
+  expect tab.texts(css(".time")) == ["Monday 9:15 pm"] and tab.is_visible("8 bells waiting.")
 }
