@@ -114,3 +114,54 @@ test "deciding not to start again leaves the clock and the player's bells" {
   tab.click("Cancel")
   expect tab.texts(css(".time")) == ["Monday 9:15 pm"] and tab.is_visible("8 bells waiting.")
 }
+
+// The clock, the board, and all of Monday's errands.
+fn week_on_show(tab: BrowserTab) -> List<Text> {
+  tab.texts(css(".time, .board .state, .ringing-count, .day-total"))
+}
+
+fn open_paused(browser: Str) -> BrowserTab {
+  tab = open_tab("/", browser: browser)
+  for step in ["Pause", "Timesheets"] { tab.click(step) }
+  tab
+}
+
+fn start_again(tab: BrowserTab) {
+  ask_to_start_again(tab)
+  tab.click("Yes, start again")
+}
+
+type GameEnd = started_again | started_again_elsewhere | save_spoiled | save_erased
+
+test "however a game ends, the next one's week is that of a first visit" {
+  set_time_limit(120s)
+  (tab, other) = (open_paused("shared"), open_paused("shared"))
+  first_visit = week_on_show(tab)
+  played: List<Text> = each(
+    ["Raise the fee", "Lower the fee"],
+    ["Buy Water taps"],
+    ["Close the year"],
+    ["Aims", "Start again from 1890", "Yes, start again"],
+  )
+
+  for step in played { tab.click(step) }
+  ring_at_night(tab)
+  expect own_errands(tab) > 0
+  match each(GameEnd.all) {
+    :started_again => start_again(tab)
+    :started_again_elsewhere => start_again(other)
+    :save_spoiled => tab.store(:local, "estate", "spoiled")
+    :save_erased => tab.store(:local, "estate", none)
+  }
+
+  expect week_on_show(tab) == first_visit and own_errands(tab) == 0
+}
+
+test "a change of plan in either tab leaves the clock and the player's bells" {
+  set_time_limit(120s)
+  (tab, other) = (open_paused("shared"), open_paused("shared"))
+  if each(false, true) { tab.store(:local, "estate", "spoiled") }
+  ring_at_night(tab)
+  each(tab, other).click("Raise the fee")
+  expect tab.texts(css(".time")) == ["Monday 9:15 pm"] and tab.is_visible("8 bells waiting.")
+}
