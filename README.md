@@ -59,7 +59,7 @@ A saved game is checked at run time, as it's read. One whose cash, orders, rooms
 - The hours spent on courtesies have a line of their own in a year's account and in the ending, if there was any such errand, even one that rounds to 0 hours. Years that were closed before courtesies had a band keep the figures that they have, so their courtesies stay under New comforts and count as new work, in the ending too.
 - Guests pay for whatever is on offer, if anyone on the staff does that work. A treat that's always missed costs no goodwill, and never loses its novelty.
 - Work isn't carried over from Sunday night. It's missed, so a laundress with the weekend off loses Saturday's loads.
-- A bell that the player pulls is answered in the week on show, and never goes in the books.
+- A bell that the player pulls is answered in the week on show, and never goes in the books. It's forgotten when the week comes round, the year is closed or a new game begins, in any tab. A new game opens its week where a first visit does.
 - Prices are in constant pounds, but wages and rates rise. A house that never changes is lost in the end.
 - There's no luck. The same plan always gives the same year.
 

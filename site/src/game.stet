@@ -7,9 +7,28 @@ import ./rules/inventions { Invention }
 import ./rules/staff { Role }
 import ./rules/week
 
-live saved = storage.slot("estate", Estate())
+live saved = storage.slot("estate", Estate(), on.outside_change: note_any_loss())
+
+// An open page goes on with its game when the save is spoiled, but a tab that's opened then begins
+// a new one. So whatever another tab saves next counts as a new game, as does an erased save.
+var was_spoiled = false
+var losses = 0
+
+task watch_for_spoiling {
+  restart on @saved.is_unreadable
+
+  @was_spoiled = @saved.is_unreadable and @saved.found is not none
+}
+
+fn note_any_loss() {
+  if @was_spoiled or @saved.found is none { @losses += 1 }
+}
 
 pub live current = @saved.value
+
+// This changes whenever one game gives way to another, in this tab or any other.
+pub live identity = (@current.restarts, @losses)
+
 pub live year = @current.year()
 pub live is_over = @current.is_over()
 pub live fitted = @current.fitted()
@@ -29,7 +48,7 @@ pub live history = if @is_over { @current.years } else { @current.years + [@outl
 // These two can't be undone. Each takes the game that the player saw when they decided, and does
 // nothing if another tab has changed it since.
 pub fn start_again(seen: Estate) {
-  @saved.change(it => if it == seen { it = Estate() })
+  @saved.change(it => if it == seen { it.start_again() })
 }
 
 pub fn close_year(seen: Estate) {

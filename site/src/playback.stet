@@ -49,9 +49,9 @@ fn start_week_at(target: Int) {
   go_to(target)
 }
 
-// Each year opens just before Monday's rush, where there's the most to see.
+// Each year of each game opens just before Monday's rush, where there's the most to see.
 task open_each_year {
-  restart on game.year
+  restart on game.identity, game.year
 
   start_week_at(max(board.monday_rush(game.planned_week) - 5, 0))
 }

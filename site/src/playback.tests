@@ -150,7 +150,10 @@ test "however a game ends, the next one's week is that of a first visit" {
   match each(GameEnd.all) {
     :started_again => start_again(tab)
     :started_again_elsewhere => start_again(other)
-    :save_spoiled => tab.store(:local, "estate", "spoiled")
+    :save_spoiled => {
+      tab.store(:local, "estate", "spoiled")
+      open_tab("/", browser: "shared").click("Lower the fee")
+    }
     :save_erased => tab.store(:local, "estate", none)
   }
 
@@ -160,8 +163,14 @@ test "however a game ends, the next one's week is that of a first visit" {
 test "a change of plan in either tab leaves the clock and the player's bells" {
   set_time_limit(120s)
   (tab, other) = (open_paused("shared"), open_paused("shared"))
-  if each(false, true) { tab.store(:local, "estate", "spoiled") }
   ring_at_night(tab)
+
+  // A page that's open goes on with its game even if the save is spoiled, and saves it again.
+  if each(false, true) {
+    tab.store(:local, "estate", "spoiled")
+    tab.click("Lower the fee")
+  }
+
   each(tab, other).click("Raise the fee")
   expect tab.texts(css(".time")) == ["Monday 9:15 pm"] and tab.is_visible("8 bells waiting.")
 }

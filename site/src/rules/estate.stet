@@ -22,6 +22,7 @@ pub const highest_fee = 60
 pub type Fee = Int where lowest_fee <= it <= highest_fee
 
 // What's `ordered` is at work already, but can be sent back until the year's books are closed.
+// `restarts` tells this game from the one before it, which may be alike in every other way.
 pub type Estate {
   pub fee: Fee,
   pub household: Household,
@@ -31,6 +32,7 @@ pub type Estate {
   pub readonly courtesies: List<Comfort>,
   pub readonly regulars: List<Guest>,
   pub readonly years: List<Year>,
+  pub readonly restarts: Int = 0,
 }
   // Every pound is accounted for.
   claim @cash
@@ -58,6 +60,12 @@ pub fn Estate.new() -> Estate {
     ),
     years: [],
   }
+}
+
+pub fn Estate.start_again(edit self) {
+  claim @restarts != old @restarts and Estate { ..self, restarts: 0 } == Estate()
+
+  self = Estate { ..Estate(), restarts: @restarts + 1 }
 }
 
 pub fn Estate.year(self) -> Int { first_year + @years.size }
