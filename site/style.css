@@ -58,6 +58,7 @@
 .use-more_laundry { --use: #4f9cc9 }
 .use-new_comforts { --use: #e2ab38 }
 .use-machines { --use: #8a63a8 }
+.use-courtesies { --use: #f08fb8 }
 .use-waiting { --use: #e6dcc3 }
 .use-spared { --use: #4c8068 }
 .use-extra { --use: #a8322a }

@@ -90,6 +90,13 @@ view Savings(year: Year, on.choose: Int) {
         }
       </ul>
     }
+    if year.hours.courtesies > 0 {
+      <p class="courtesy-hours use-courtesies">
+        <span>{Use.courtesies.label}</span>
+        <strong>"{spent.courtesies} h"</strong>
+        <small>"No invention brought these, so they aren't counted as new work."</small>
+      </p>
+    }
     <p class="waiting-hours">
       "The staff also spend {spent.waiting.with_noun("hour", "hours")} waiting for a bell."
     </p>

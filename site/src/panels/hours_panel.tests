@@ -116,3 +116,94 @@ test "each purchase's name is on the chart and clear of the others, however they
     expect not names[..index].any(other => other.overlaps(name))
   }
 }
+
+fn courtesy_line(tab: BrowserTab) -> List<Text> {
+  tab.texts(css(".courtesy-hours :is(span, strong)"))
+}
+
+fn expect_summary(tab: BrowserTab, summary: Str) {
+  expect tab.texts(css(".hours-link")) == ["Each week: {summary}. See the chart ↓"]
+}
+
+test "courtesies have a band and a line of their own, and leave the account alone" {
+  tab = open_after(Hours { ..busy_week, courtesies: 30 * 60 - 30 })
+  expect tab.texts(css(".share strong")) == ["50 h", "20 h", "40 h", "10 h", "80 h"]
+  expect courtesy_line(tab) == ["Courtesies", "30 h"]
+  expect tab.texts(css(".key .use-courtesies")) == ["Courtesies"]
+  expect first_column(tab, :courtesies, "y") == "170.0"
+  expect first_column(tab, :courtesies, "height") == "18.0"
+}
+
+test "the line for courtesies is there whenever there was such an errand" {
+  expect courtesy_line(open_after(busy_week)).is_empty()
+  expect courtesy_line(open_after(Hours { ..busy_week, courtesies: 29 })) == ["Courtesies", "0 h"]
+}
+
+fn after_three_years_of_courtesies() -> BrowserTab {
+  tab = open_tab("/")
+  for step in ["Courtesies", "Offer polished boots", "Offer lapdogs walked"] { tab.click(step) }
+  for _ in 0..3 { tab.click("Close the year") }
+  tab
+}
+
+fn expect_only_courtesies(tab: BrowserTab, hours: Str) {
+  expect tab.texts(css(".savings h2")) == ["In 1893, as planned"]
+  expect courtesy_line(tab) == ["Courtesies", hours]
+  expect_summary(tab, "0 h saved, 0 h of new work")
+  expect not tab.is_visible("More work than before")
+}
+
+test "a house with courtesies and no inventions has no new work" {
+  tab = after_three_years_of_courtesies()
+  expect_only_courtesies(tab, "69 h")
+  for _ in 0..3 { tab.click("Earlier year") }
+  expect tab.texts(css(".savings h2")) == ["In 1890"]
+    and courtesy_line(tab) == ["Courtesies", "13 h"]
+}
+
+test "the first inventions aren't blamed for years of courtesies" {
+  tab = after_three_years_of_courtesies()
+  for step in ["Inventions", "Buy Water taps", "Buy Dumbwaiter"] { tab.click(step) }
+  expect tab.has_text(css(".headline"), "Inventions save 87,") and tab.is_visible("Really saved")
+  expect tab.texts(css(".share strong")) == ["3 h", "0 h", "4 h", "3 h", "77 h"]
+  expect courtesy_line(tab) == ["Courtesies", "77 h"]
+  expect tab.is_visible("The staff also spend 250 hours waiting for a bell.")
+  expect_summary(tab, "87 h saved, 10 h of new work")
+}
+
+test "courtesies that are withdrawn stay in their band" {
+  tab = after_three_years_of_courtesies()
+  for step in ["Offer polished boots", "Offer lapdogs walked"] { tab.click(step) }
+  expect tab.is_visible("10 of 12 rooms let")
+  expect_only_courtesies(tab, "61 h")
+}
+
+test "a newspaper is a courtesy, and the player's own bell is a new comfort" {
+  tab = open_tab("/")
+  for step in ["Buy Water taps", "Courtesies", "Offer an ironed newspaper"] { tab.click(step) }
+  expect_summary(tab, "22 h saved, 4 h of new work")
+  expect tab.texts(css(".use-spared strong")) == ["18 h"]
+  expect courtesy_line(tab) == ["Courtesies", "4 h"]
+
+  tab.click("Timesheets")
+  tab.type("Time of the week", "915")
+  tab.click("Ring the Rose bell")
+  newspapers = tab.count(css(".errand[data-tip*=newspaper]"))
+  expect newspapers > 0 and tab.count(css(".errand.use-courtesies")) == newspapers
+  expect tab.count(css(".errand.use-courtesies[data-tip*=newspaper]")) == newspapers
+  expect tab.count(css(".errand.use-new_comforts[data-tip*='Your own bell']")) == 1
+  expect tab.texts(css(".key .use-courtesies")) == ["Courtesies"]
+}
+
+// The game wrote this after three years of boots and lapdogs, before courtesies had a band.
+const older_save: Str = embed "save_before_courtesies.json"
+
+test "an older save's closed years keep their figures, and its open year has the new band" {
+  tab = open_tab("/")
+  tab.store(:local, "estate", older_save)
+  tab.reload()
+  expect_only_courtesies(tab, "69 h")
+  tab.click("Earlier year")
+  expect tab.texts(css(".share strong")) == ["0 h", "0 h", "56 h", "0 h", "56 h"]
+  expect courtesy_line(tab).is_empty() and first_column(tab, :courtesies, "height") == "0.0"
+}

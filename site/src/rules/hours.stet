@@ -11,17 +11,20 @@ pub table Use  | label: Str {
   more_laundry | "Extra laundry"
   new_comforts | "New comforts"
   machines     | "Minding the machines"
+  courtesies   | "Courtesies"
   waiting      | "Waiting for a bell"
 }
 
 // All in minutes, until they're rounded. `by_hand` is how long the old errands would have taken
-// with no inventions.
+// with no inventions. A year that was closed before courtesies had a band has them in
+// `new_comforts`.
 pub data Hours {
   old_errands: Int = 0,
   more_often: Int = 0,
   more_laundry: Int = 0,
   new_comforts: Int = 0,
   machines: Int = 0,
+  courtesies: Int = 0,
   waiting: Int = 0,
   by_hand: Int = 0,
 }
@@ -35,13 +38,14 @@ pub fn Hours.spent_on(self, use: Use) -> Int {
     :more_laundry => @more_laundry
     :new_comforts => @new_comforts
     :machines => @machines
+    :courtesies => @courtesies
     :waiting => @waiting
   }
 }
 
 pub fn Hours.saved(self) -> Int { @by_hand - @old_errands }
 
-// The work that nobody asked for in 1890.
+// The work that nobody asked for in 1890, apart from the courtesies, which no invention brought.
 pub fn Hours.added(self) -> Int { @more_often + @more_laundry + @new_comforts + @machines }
 
 // What's left of the saving. It's negative when there's more work than there was before.
@@ -55,6 +59,7 @@ pub fn Hours.rounded(self) -> Hours {
     more_laundry: whole_hours(@more_laundry),
     new_comforts: whole_hours(@new_comforts),
     machines: whole_hours(@machines),
+    courtesies: whole_hours(@courtesies),
     waiting: whole_hours(@waiting),
     by_hand: whole_hours(@by_hand),
   }
@@ -69,6 +74,7 @@ pub fn use_of(bell: Bell) -> Use {
     :machine(_) => :machines
     :whim(_) => :new_comforts
     :habit(_, comfort) | :treat(_, comfort) if comfort.origin == :old => :old_errands
+    :habit(_, comfort) | :treat(_, comfort) if comfort.origin == :courtesy => :courtesies
     _ if bell.chore == :laundry => :more_laundry
     _ if Comfort.all.any(it => it.origin == :old and it.chore == bell.chore) => :more_often
     else => :new_comforts
@@ -91,6 +97,7 @@ spec fn total(hours: Hours) -> Int {
     + hours.more_laundry
     + hours.new_comforts
     + hours.machines
+    + hours.courtesies
     + hours.waiting
 }
 
@@ -115,6 +122,7 @@ fn Hours.add(edit self, use: Use, minutes: Int) {
     :more_laundry => @more_laundry += minutes
     :new_comforts => @new_comforts += minutes
     :machines => @machines += minutes
+    :courtesies => @courtesies += minutes
     :waiting => @waiting += minutes
   }
 }

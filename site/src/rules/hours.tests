@@ -31,3 +31,22 @@ test "towels, trays and repairs each have their own column" {
   expect hours_for(:maid, :tray, :treat(:swift, :afternoon_tea), [:dumbwaiter]).new_comforts == 28
   expect hours_for(:odd_man, :repair, :machine(:boiler), [:boiler]).machines == 53
 }
+
+test "every errand for a courtesy is in their own band, and isn't new work" {
+  (role, courtesy) = each(
+    (Role.maid, Comfort.flowers),
+    (Role.odd_man, Comfort.boots),
+    (Role.footman, Comfort.newspaper),
+    (Role.footman, Comfort.lapdogs),
+  )
+  cause = each(Cause.habit(:swift, courtesy), Cause.treat(:swift, courtesy))
+  hours = hours_for(role, courtesy.chore, cause, [:lift])
+  expect hours.courtesies > 0 and hours.added() == 0 and hours.spared() == 0
+  expect hours == Hours { courtesies: hours.courtesies, waiting: 5760 - hours.courtesies }
+}
+
+// From the servants' hall, a message for the Swift room takes 11 + 1 + 8 + 3 + 8 + 1 + 2 minutes.
+test "a message that isn't the newspaper is still a new comfort" {
+  cause = each(Cause.habit(:swift, :small_errands), Cause.whim(:swift))
+  expect hours_for(:maid, :message, cause, []) == Hours { new_comforts: 34, waiting: 5760 - 34 }
+}
