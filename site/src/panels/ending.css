@@ -12,6 +12,7 @@ h3 { margin: 0; color: inherit; font-size: 1.02rem; letter-spacing: 0 }
 h2 { margin: 0; color: var(--green); font-size: 2rem; font-style: italic; letter-spacing: 0; line-height: 1.1; text-align: center }
 dl { margin: 0; padding: 10px 0; border-block: 3px double var(--rule) }
 dl div { display: flex; align-items: baseline; justify-content: space-between; gap: 12px }
-dl div:last-child :is(dt, dd) { color: #8a3d22; font-weight: 700 }
+dl:not(.courtesy-total) div:last-child :is(dt, dd) { color: #8a3d22; font-weight: 700 }
+.courtesy-total { padding: 0; border: 0 }
 dt { color: inherit; font-size: 1rem }
 dd { margin: 0; font-size: 1.2rem; font-variant-numeric: lining-nums tabular-nums }

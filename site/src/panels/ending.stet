@@ -55,6 +55,11 @@ pub view Ending() {
         <dd>{(total.saved - total.added).abs().with_commas()}</dd>
       </div>
     </dl>
+    if total.courtesies > 0 {
+      <dl class="courtesy-total">
+        <div><dt>"Hours spent on courtesies"</dt><dd>{total.courtesies.with_commas()}</dd></div>
+      </dl>
+    }
     <AimList/>
     <p>"The chart below shows where the hours went."</p>
   </div>

@@ -1,4 +1,6 @@
 import test_tabs { css, open_tab }
+import ../rules/comforts { Comfort }
+import ../rules/estate { Estate }
 import ../saves { modernized_until, open_game }
 
 with test_tabs
@@ -24,16 +26,17 @@ test "the fortieth year ends the game, with a reckoning of the hours" {
   played.close_year()
 
   // Forty weeks of minutes are two thirds as many hours.
-  var saved = 0, added = 0
+  var saved = 0, added = 0, courtesies = 0
   for year in played.years {
     saved += year.hours.by_hand - year.hours.old_errands
     added += year.hours.more_often
       + year.hours.more_laundry
       + year.hours.new_comforts
       + year.hours.machines
+    courtesies += year.hours.courtesies
   }
 
-  figures = [saved * 2 / 3, added * 2 / 3, added * 2 / 3 - saved * 2 / 3]
+  figures = [saved * 2 / 3, added * 2 / 3, added * 2 / 3 - saved * 2 / 3, courtesies * 2 / 3]
   expect tab.texts(css(".ending dd")) == figures.map(figure => figure.with_commas())
   expect tab.is_visible("Hours more than if nothing had changed") and tab.is_visible("1890 to 1929")
   expect tab.texts(css(".met h3")) == ["A great name"] and tab.is_visible("Famous for comfort")
@@ -47,6 +50,7 @@ test "a lost house can be started again, after a question" {
   for _ in 0..3 { tab.click("Close the year") }
   tab.click("Lose the house")
   expect tab.is_visible("The bank takes the house") and tab.is_visible("1890 to 1892")
+  expect tab.texts(css(".ending dd")) == ["0", "0", "0"]
   tab.press("n")
   expect not tab.is_visible("The bank will foreclose")
   tab.click("Start again")
@@ -55,4 +59,18 @@ test "a lost house can be started again, after a question" {
   tab.click("Start again")
   tab.click("Yes, start again")
   expect tab.is_visible("Year 1 of 40") and tab.texts(css(".cash")) == ["£600"]
+}
+
+// A year of boots and lapdogs, and then nobody comes until the bank forecloses.
+test "the reckoning gives the courtesies apart from the inventions" {
+  var played = Estate()
+  for courtesy in [Comfort.boots, :lapdogs] { played.set_offered(courtesy, true) }
+  played.close_year()
+  minutes = played.years[0].hours.courtesies
+  played.fee = 60
+  while not played.is_over() { played.close_year() }
+
+  tab = open_game(played)
+  expect tab.texts(css(".ending dt"))[2..] == ["Hours really saved", "Hours spent on courtesies"]
+  expect tab.texts(css(".ending dd")) == ["0", "0", "0", "{minutes * 2 / 3}"]
 }

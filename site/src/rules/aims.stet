@@ -39,11 +39,12 @@ pub fn verdict(current: Estate) -> Str {
 }
 
 // Over all the years in the books, in hours.
-pub data Reckoning { saved: Int, added: Int }
+pub data Reckoning { saved: Int, added: Int, courtesies: Int }
 
 pub fn reckoning(current: Estate) -> Reckoning {
   Reckoning {
     saved: current.years.sum(year => year.hours.saved()) * accounts.weeks_open / 60,
     added: current.years.sum(year => year.hours.added()) * accounts.weeks_open / 60,
+    courtesies: current.years.sum(year => year.hours.courtesies) * accounts.weeks_open / 60,
   }
 }
