@@ -51,7 +51,7 @@ How the rule is checked:
 
 It's also proved that the cash is the inheritance plus the sum of the years' books, that the cash always covers what's on order, and that closing a year enters the outlook for its planned week. The amounts in the books, what goes back with an order, and all that the page draws, are only tested. Nothing checks how the bells sound.
 
-A saved game is checked at run time, as it's read. One whose cash, orders, rooms, servants' names or five-day week break the rules above gives way to a new game, as does any other that can't be read. The page says so until the player first changes the new game, and that change puts the old text under `estate.unread` in the browser.
+A saved game is checked at run time, as it's read. One whose cash, orders, rooms, servants' names or five-day week break the rules above gives way to a new game, as does any other that can't be read. The page says so until the player first changes the new game or starts again, and that change puts the old text under `estate.unread` in the browser. A page that's already open when the save is spoiled goes on with its own game, and has no notice.
 
 ## Choices that the brief left open
 
@@ -70,4 +70,4 @@ A saved game is checked at run time, as it's read. One whose cash, orders, rooms
 - game.stet holds the saved game, and playback.stet the moment on show.
 - site/src/picture draws the house, and site/src/panels the rest.
 
-The page uses Stet's look, tabs, dialogs, tooltips, shortcuts, icons, data tables and zoomable frame. The staff list isn't a data table, since it's a form in a narrow column, and the timesheets are a drawing, with the same errands listed under it for the keyboard. Toasts were left out because the year's news should stay on the desk until it's been read. Stet has no part for charts here.
+The page uses Stet's look, tabs, dialogs, tooltips, shortcuts, icons, data tables and zoomable frame. The staff list isn't a data table, since it's a form in a narrow column, and the timesheets are a drawing, with the same errands listed under it for the keyboard. Toasts were left out because the year's news should stay on the desk until it's been read, and the notice of a lost save has to go when the game is changed, which a toast can't be told to do. Stet has no part for charts here.

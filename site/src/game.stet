@@ -29,6 +29,9 @@ pub live current = @saved.value
 // This changes whenever one game gives way to another, in this tab or any other.
 pub live identity = (@current.restarts, @losses)
 
+// The save couldn't be read, and the player hasn't yet changed the game that took its place.
+pub live is_save_lost = @saved.is_unreadable and @saved.found is none
+
 pub live year = @current.year()
 pub live is_over = @current.is_over()
 pub live fitted = @current.fitted()

@@ -1,5 +1,5 @@
 import json
-import test_tabs { BrowserTab, css, open_tab }
+import test_tabs { BrowserTab, css, open_tab, role }
 import ../rules/accounts { Books }
 import ../rules/estate { Estate }
 import ../rules/inventions { Invention }
@@ -202,6 +202,7 @@ test "an older save's closed years keep their figures, and its open year has the
   tab = open_tab("/")
   tab.store(:local, "estate", older_save)
   tab.reload()
+  expect tab.count(role(:alert)) == 0
   expect_only_courtesies(tab, "69 h")
   tab.click("Earlier year")
   expect tab.texts(css(".share strong")) == ["0 h", "0 h", "56 h", "0 h", "56 h"]

@@ -20,6 +20,7 @@ dd { margin: 0; font-size: 1.35rem; font-weight: 700; line-height: 1.15; font-va
 .reputation { color: var(--brass); font-size: 1.2rem }
 .close-year { border-color: var(--brass); background: var(--brass); color: #22180c; font-size: 1.05rem; font-weight: 700 }
 .close-year:hover { background: #ecca73 }
+.lost-save { flex-basis: 100%; margin: 0; padding: 6px 12px }
 
 @media (max-width: 720px) {
   .masthead { top: -40px; gap: 4px 10px }

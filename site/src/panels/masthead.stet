@@ -35,6 +35,13 @@ pub view Masthead() {
         "Close the year"<Icon name={icons.arrow_right}/>
       </button>
     }
+
+    // The bar stays in sight, so this is seen even if a reload keeps the page scrolled down.
+    if game.is_save_lost {
+      <p class="alert warning lost-save" role="alert">
+        "Your saved game couldn't be read, so a new one has begun."
+      </p>
+    }
   </header>
 }
 

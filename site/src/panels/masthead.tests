@@ -1,0 +1,96 @@
+import test_tabs { BrowserTab, css, open_tab, role, wait }
+
+with test_tabs
+
+const notice = "Your saved game couldn't be read, so a new one has begun."
+
+fn alerts(tab: BrowserTab) -> List<Text> { tab.texts(role(:alert)) }
+
+fn open_with_save(text: Str) -> BrowserTab {
+  tab = open_tab("/")
+  tab.store(:local, "estate", text)
+  tab.reload()
+  tab
+}
+
+test "a lost game is announced until the new one is changed, and its text is kept" {
+  tab = open_tab("/")
+  tab.click("Close the year")
+  forged = (tab.stored(:local, "estate") else "").replace("1125", "99999")
+  tab.store(:local, "estate", forged)
+  for _ in 0..2 {
+    tab.reload()
+    expect tab.texts(css(".year, .cash")) == ["1890", "£600"] and alerts(tab) == [notice]
+  }
+
+  tab.click("Raise the fee")
+  expect alerts(tab).is_empty() and tab.stored(:local, "estate.unread") == forged
+  tab.reload()
+  expect alerts(tab).is_empty() and tab.value("Fee") == "11"
+}
+
+test "a first visit and a sound save have no notice" {
+  tab = open_tab("/")
+  expect alerts(tab).is_empty()
+  tab.click("Close the year")
+  tab.reload()
+  expect alerts(tab).is_empty() and tab.texts(css(".year")) == ["1891"]
+}
+
+test "watching the new game doesn't take the notice away" {
+  tab = open_with_save(each("", "spoiled", "null", `{"fee":10}`))
+  for step in ["Pause", "Ring every bell at once", "Aims", "Start again from 1890", "Cancel"] {
+    tab.click(step)
+  }
+
+  wait(10m)
+  expect alerts(tab) == [notice]
+}
+
+test "any change takes the notice away in every tab, and undoing it doesn't bring it back" {
+  set_time_limit(120s)
+  tab = open_with_save("spoiled")
+  other = open_tab("/")
+  expect alerts(other) == [notice]
+  steps: List<Text> = each(
+    ["Raise the fee", "Lower the fee"],
+    ["Buy Water taps", "Send back Water taps"],
+    ["Courtesies", "Offer fresh flowers"],
+    ["Staff", "Dismiss Ada"],
+    ["Close the year"],
+    ["Aims", "Start again from 1890", "Yes, start again"],
+  )
+
+  for step in steps { tab.click(step) }
+  expect alerts(tab).is_empty() and alerts(other).is_empty()
+  expect tab.stored(:local, "estate.unread") == "spoiled"
+}
+
+test "a change takes the notice away even if there's no room to save it" {
+  tab = open_with_save("spoiled")
+  tab.set_storage_full(true)
+  tab.click("Raise the fee")
+  expect not tab.is_visible(notice) and tab.stored(:local, "estate") == "spoiled"
+}
+
+test "there's no notice while the game on show goes on" {
+  tab = open_tab("/")
+  tab.click("Close the year")
+  tab.store(:local, "estate", "spoiled")
+  expect alerts(tab).is_empty() and tab.texts(css(".year")) == ["1891"]
+}
+
+test "the notice is in the window, however small that is and wherever it's scrolled to" {
+  set_time_limit(120s)
+  (width, height) = each((1280, 720), (390, 800), (320, 568))
+  tab = open_with_save("spoiled")
+  tab.resize(width, height)
+  for step in ["Pause", css(".hours-link")] {
+    tab.click(step)
+    box = tab.bounding_box(role(:alert))
+    expect box.x >= 0.0 and box.x + box.width <= F64(width)
+    expect box.y >= 0.0 and box.y + box.height <= F64(height)
+  }
+
+  expect tab.bounding_box(css(".stage")).y < 0.0
+}
