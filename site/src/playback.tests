@@ -2,6 +2,7 @@ import json
 import test_tabs { BrowserTab, css, open_tab, wait }
 import ./rules/clock { minutes_a_day }
 import ./rules/estate { Estate }
+import ./rules/household { Household }
 import ./rules/timesheet { Timesheet }
 import ./saves { modernized_until, open_game }
 
@@ -83,6 +84,36 @@ test "the player's bells are forgotten when the week comes round again" {
   tab.click("Bustle")
   wait(1s)
   expect tab.is_visible("Monday, minute by minute") and own_errands(tab) == 0
+}
+
+fn house_with_one_maid() -> Estate {
+  var played = Estate()
+  played.household = Household([:maid])
+  played
+}
+
+test "the player's bell goes after a guest's that's rung in the same minute" {
+  played = house_with_one_maid()
+  first = played.bells().filter(bell => bell.chore != :laundry).min_by(bell => bell.rung_at)
+  tab = open_timesheets(played, first?.rung_at else panic("nobody rings"))
+  tab.click("Ring the Regent bell")
+  expect tab.texts(css(".ringing-count")) == ["1 bell waiting."]
+  expect tab.texts(css(".board .state"))[0] == "0 min"
+}
+
+test "the player's bells of one minute go in the order that they were pulled" {
+  var played = house_with_one_maid()
+  played.fee = 60
+  tab = open_timesheets(played, 120)
+  for step in ["Ring the Swift bell", "Ring the Rose bell", "Ring every bell at once"] {
+    tab.click(step)
+  }
+
+  // Ada is on each errand for between 24 and 34 minutes, so she has time for three.
+  tab.press_in(css(".errand-list summary"), "enter")
+  listed = tab.texts(css(".errand-list li"))
+  expect listed.map(line => Room.all.first_where(room => line.contains(room.label)))
+    == [:swift, :rose, :regent]
 }
 
 // It's 9:15 pm on Monday, and the player has rung every bell.

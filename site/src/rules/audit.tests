@@ -1,7 +1,9 @@
-// Audits a finished week against the rules in README.md. It has its own hours, days off and
-// patience, and takes from the game only who does what and how long walks and errands are.
+// Audits a finished week against the rules in README.md. It has its own hours, days off,
+// patience and order of bells, and takes from the game only who does what and how long walks and
+// errands are.
 import ./bells { Bell, Errand }
-import ./house { Spot }
+import ./comforts { Comfort }
+import ./house { Room, Spot }
 import ./inventions { Invention }
 import ./routes
 import ./staff { Servant, can_do }
@@ -11,28 +13,66 @@ import ./week { Week }
 const day = 16 * 60
 const week_end = 7 * day
 
-// A minute in which a servant was on duty, and either waited or set out for a bell.
-data Opening { servant: Servant, spot: Spot, waited: Int, chose_bell_from: Int? }
+const board: List<Room> = [
+  :regent, :peacock, :damask, :admiral, :willow, :rose,
+  :amber, :lilac, :lark, :wren, :linnet, :swift,
+]
 
+const within_a_room: List<Comfort> = [
+  :morning_fire, :washing_water, :breakfast, :swept_room, :trunks, :lamps, :evening_fire,
+  :weekly_bath, :clean_linen, :flowers, :boots, :newspaper, :lapdogs, :evening_wash,
+  :afternoon_tea, :daily_bath, :late_supper, :shopping, :small_errands, :even_warmth,
+  :spotless_room, :fresh_sheets, :cocktails,
+]
+
+// A minute in which a servant was on duty, and either waited or set out for the bell with this
+// turn.
+data Opening { servant: Servant, spot: Spot, waited: Int, chose_turn: Int? }
+
+// A bell's place among all of the week's. One that was rung twice in a minute has more than one.
+data Turn { bell: Bell, first: Int, last: Int }
+
+// The machines are in the order that they were bought, and the player's bells as they were pulled.
 pub fn check(worked: Week, servants: [Servant], bells: [Bell], fitted: [Invention]) {
   expect worked.sheets.map(sheet => sheet.servant) == servants
   errands = worked.sheets.flat_map(sheet => sheet.errands)
   expect_same_bells(errands.map(errand => errand.bell) + worked.missed, bells)
 
-  diaries = worked.sheets.map(sheet => diary_of(sheet, fitted))
+  turns = turns_of(bells, fitted)
+  diaries = worked.sheets.map(sheet => diary_of(sheet, turns, fitted))
   for bell in worked.missed {
-    check_wait(diaries, bell, min(bell.rung_at + patience(bell), week_end), fitted)
+    check_wait(diaries, turns[bell], min(bell.rung_at + patience(bell), week_end), fitted)
   }
 
   for index, sheet in worked.sheets {
     for errand in sheet.errands {
       expect 0 <= errand.starts - errand.bell.rung_at < patience(errand.bell)
-      check_wait(diaries, errand.bell, errand.starts, fitted)
+      check_wait(diaries, turns[errand.bell], errand.starts, fitted)
       chosen = diaries[index][errand.starts] else panic("every errand has an opening")
-      check_nearest(diaries, chosen, errand, fitted)
+      check_nearest(diaries, chosen, turns[errand.bell], errand.starts, fitted)
     }
   }
 }
+
+fn turns_of(bells: [Bell], fitted: [Invention]) -> Map<Bell, Turn> {
+  var turns = Map<Bell, Turn>()
+  for place, bell in bells.sorted_by(bell => (bell.rung_at, precedence(bell, fitted))) {
+    turns.get_or_insert(bell, Turn { bell, first: place, last: place }).last = place
+  }
+
+  turns
+}
+
+fn precedence(bell: Bell, fitted: [Invention]) -> (Int, Int, Int, Bool) {
+  match bell.cause {
+    :habit(room, comfort) | :treat(room, comfort) =>
+      (0, place_in(board, room), place_in(within_a_room, comfort), bell.chore == :laundry)
+    :machine(invention) => (1, place_in(fitted, invention), 0, false)
+    :whim(_) => (2, 0, 0, false)
+  }
+}
+
+fn place_in<T: Equal>(order: [T], item: T) -> Int { order.find(item) else panic("it has no place") }
 
 fn patience(bell: Bell) -> Int {
   if bell.chore is :laundry | :repair { 2 * day } else { 60 }
@@ -51,7 +91,7 @@ fn is_off(servant: Servant, minute: Int) -> Bool {
 }
 
 // Follows a servant through every minute of the week, checking their timesheet on the way.
-fn diary_of(sheet: Timesheet, fitted: [Invention]) -> List<Opening?> {
+fn diary_of(sheet: Timesheet, turns: Map<Bell, Turn>, fitted: [Invention]) -> List<Opening?> {
   servant = sheet.servant
   var spot = if servant.role == :laundress { house.laundry } else { house.servants_hall }
   var diary = List<Opening?>(), waited = 0, done = 0
@@ -60,7 +100,7 @@ fn diary_of(sheet: Timesheet, fitted: [Invention]) -> List<Opening?> {
     if is_off(servant, minute) {
       diary.push(none)
     } else if sheet.errands.get(done) is some(errand) and errand.starts == minute {
-      opening = Opening { servant, spot, waited, chose_bell_from: errand.bell.rung_at }
+      opening = Opening { servant, spot, waited, chose_turn: turns[errand.bell].first }
       legs = routes.route(spot, errand.bell.spot(), errand.bell.chore, fitted)
       expect is_able(opening, errand.bell, minute, fitted)
       expect errand.from == spot and errand.legs == legs and errand.to == legs.last()?.to
@@ -70,7 +110,7 @@ fn diary_of(sheet: Timesheet, fitted: [Invention]) -> List<Opening?> {
       spot = errand.to
       done += 1
     } else {
-      diary.push(Opening { servant, spot, waited, chose_bell_from: none })
+      diary.push(Opening { servant, spot, waited, chose_turn: none })
       waited += 1
     }
   }
@@ -87,25 +127,31 @@ fn is_able(opening: Opening, bell: Bell, minute: Int, fitted: [Invention]) -> Bo
   minute % day + legs.sum(leg => leg.minutes) <= day
 }
 
-// Whether the servant could have gone to this bell, and waited or went to a younger one instead.
-fn passed_by(opening: Opening, bell: Bell, minute: Int, fitted: [Invention]) -> Bool {
-  if opening.chose_bell_from is some(rung_at) and rung_at <= bell.rung_at { return false }
-  is_able(opening, bell, minute, fitted)
+// Whether the servant could have gone to this bell, and waited or went to one behind it instead.
+fn passed_by(opening: Opening, turn: Turn, minute: Int, fitted: [Invention]) -> Bool {
+  if opening.chose_turn is some(chosen) and chosen <= turn.last { return false }
+  is_able(opening, turn.bell, minute, fitted)
 }
 
-fn check_wait(diaries: [List<Opening?>], bell: Bell, until: Int, fitted: [Invention]) {
+fn check_wait(diaries: [List<Opening?>], turn: Turn, until: Int, fitted: [Invention]) {
   for diary in diaries {
-    for minute in bell.rung_at..until {
-      if diary[minute] is some(opening) { expect not passed_by(opening, bell, minute, fitted) }
+    for minute in turn.bell.rung_at..until {
+      if diary[minute] is some(opening) { expect not passed_by(opening, turn, minute, fitted) }
     }
   }
 }
 
-fn check_nearest(diaries: [List<Opening?>], chosen: Opening, errand: Errand, fitted: [Invention]) {
+fn check_nearest(
+  diaries: [List<Opening?>],
+  chosen: Opening,
+  turn: Turn,
+  minute: Int,
+  fitted: [Invention],
+) {
   for diary in diaries {
-    other = diary[errand.starts] else continue
-    if passed_by(other, errand.bell, errand.starts, fitted) {
-      expect rank(chosen, errand.bell, fitted) <= rank(other, errand.bell, fitted)
+    other = diary[minute] else continue
+    if passed_by(other, turn, minute, fitted) {
+      expect rank(chosen, turn.bell, fitted) <= rank(other, turn.bell, fitted)
     }
   }
 }

@@ -253,6 +253,54 @@ test "the weeks of a real game keep the rules" {
   }
 }
 
+// Every machine, bought out of the catalog's order, with the last two still on order. Each guest
+// has every other comfort as a habit, and the rest as treats.
+fn crowded_house() -> Estate {
+  played = with_cash(30_000)
+  Estate {
+    ..played,
+    fee: lowest_fee,
+    household: Household(List.filled_by(attic_beds, i => Role.all[i % Role.all.size])),
+    owned: [:dumbwaiter, :electric_light, :taps, :lift, :boiler, :vacuum, :telephones, :radiators],
+    ordered: [:refrigerator, :washer],
+    courtesies: comforts.courtesies,
+    regulars: played.regulars.map(guest => {
+      var taught = guest
+      habits = Comfort.all.filter(comfort => (Int(comfort) + Int(guest.room)) % 2 == 0)
+      taught.remember_stay(habits.map(comfort => errand_bringing(comfort, guest.room)), [])
+      taught
+    }),
+  }
+}
+
+fn errand_bringing(comfort: Comfort, room: Room) -> Errand {
+  bell = Bell { rung_at: 0, chore: comfort.chore, cause: :treat(room, comfort) }
+  Errand { bell, starts: 0, ends: 1, from: room.spot(), to: room.spot(), legs: [] }
+}
+
+// Real weeks have few ties, so this moves each bell back to the start of its hour or its day.
+test "equally old bells go by room, then to repairs, and then to the player's own" {
+  set_time_limit(120s)
+  (estate, span) = (crowded_house(), each(60, clock.minutes_a_day))
+  pulled = [Room.swift, :regent, :rose].map(room => Bell {
+    rung_at: 180,
+    chore: :message,
+    cause: :whim(room),
+  })
+
+  rung = estate.bells() + pulled
+  bells = rung.map(bell => Bell { ..bell, rung_at: bell.rung_at / span * span })
+  (servants, bought) = (estate.household.servants, estate.owned + estate.ordered)
+  audit.check(week.run(servants, bells, estate.fitted()), servants, bells, bought)
+}
+
+// If repairs went before the guests' bells, one more would be late.
+test "the last year of a modernized house has 1,355 prompt bells and 34 late" {
+  set_time_limit(120s)
+  service = saves.modernized_until(1930).years[39].service
+  expect service.prompt == 1355 and service.late == 34
+}
+
 // A plan is how many there are of each role with each day off, and what's been bought.
 test "the same plan gives the same year, in whatever order it was made" {
   set_time_limit(120s)
