@@ -38,8 +38,8 @@ How the rule is checked:
 
 **Every working minute belongs to one errand or to waiting, and days off are honored.** Each minute on duty is in exactly one of the chart's bands. Every errand for flowers, boots, the newspaper or lapdogs is in Courtesies, whether it's a treat or a habit, on offer or withdrawn. No invention brought those, so they never count as new work.
 
-- Proved: no two of a servant's errands overlap, and none touches a day off or runs through the night. Their errands and their waiting add up to exactly their minutes on duty, and the tally behind the chart has the same total. Moving a day off moves just that servant's, to the day chosen, and the five-day week is everyone's or nobody's. Hiring, dismissing and closing a year move nobody else's day off.
-- Only tested: which of the chart's bands an errand goes in, how long it would have taken by hand, and which day off a new hand is given.
+- Proved: no two of a servant's errands overlap, and none touches a day off or runs through the night. Their errands and their waiting add up to exactly their minutes on duty, and the tally behind the chart has the same total. In that tally, Courtesies has just the minutes of the errands for those four, and new work has just those of repairs and of the comforts that inventions teach. Moving a day off moves just that servant's, to the day chosen, and the five-day week is everyone's or nobody's. Hiring, dismissing and closing a year move nobody else's day off.
+- Only tested: which band of new work an errand goes in, how long it would have taken by hand, the rounding to hours, the ending's totals, and which day off a new hand is given.
 
 **Guests expect only comforts they have already experienced.** Everyone has had the comforts of 1890 at home. Anything else is at first a treat, which the guest doesn't miss if it never comes. Once it has been brought they expect it, even if it's withdrawn, and the habit grows for three years. Washing the towels isn't a bath.
 

@@ -67,8 +67,31 @@ pub fn Hours.rounded(self) -> Hours {
 
 fn whole_hours(minutes: Int) -> Int { (minutes + 30) / 60 }
 
+// Whether it's a treat or a habit, and whether or not it's still on offer.
+spec fn is_courtesy(bell: Bell) -> Bool {
+  bell.cause is :habit(_, comfort) | :treat(_, comfort)
+    and comfort is :flowers | :boots | :newspaper | :lapdogs
+}
+
+// A repair, a bell that the player pulled, or a comfort that an invention teaches.
+spec fn is_new_work(bell: Bell) -> Bool {
+  match bell.cause {
+    :habit(_, comfort) | :treat(_, comfort) => comfort.origin == :novelty
+    :machine(_) | :whim(_) => true
+  }
+}
+
+spec fn minutes_of_courtesies(errands: [Errand]) -> Int {
+  errands.sum(it => if is_courtesy(it.bell) { it.ends - it.starts } else { 0 })
+}
+
+spec fn minutes_of_new_work(errands: [Errand]) -> Int {
+  errands.sum(it => if is_new_work(it.bell) { it.ends - it.starts } else { 0 })
+}
+
 pub fn use_of(bell: Bell) -> Use {
   claim result != :waiting
+  claim (result == :courtesies) == is_courtesy(bell)
 
   match bell.cause {
     :machine(_) => :machines
@@ -84,6 +107,10 @@ pub fn use_of(bell: Bell) -> Use {
 pub fn tally(sheets: [Timesheet]) -> Hours {
   // Every minute on duty is counted once.
   claim total(result) == sheets.sum(sheet => minutes_on_duty(sheet.servant, sheet.free_at))
+
+  // The courtesies' band has all of their minutes and no others, and none counts as new work.
+  claim result.courtesies == sheets.sum(sheet => minutes_of_courtesies(sheet.errands))
+  claim result.added() == sheets.sum(sheet => minutes_of_new_work(sheet.errands))
 
   var hours = Hours {}
   for sheet in sheets { hours.add_sheet(sheet) }
@@ -101,11 +128,19 @@ spec fn total(hours: Hours) -> Int {
     + hours.waiting
 }
 
+spec fn new_work(hours: Hours) -> Int {
+  hours.more_often + hours.more_laundry + hours.new_comforts + hours.machines
+}
+
 fn Hours.add_sheet(edit self, sheet: Timesheet) {
   claim total(self) == total(old self) + minutes_on_duty(sheet.servant, sheet.free_at)
+  claim @courtesies == old @courtesies + minutes_of_courtesies(sheet.errands)
+  claim new_work(self) == new_work(old self) + minutes_of_new_work(sheet.errands)
 
   for index, errand in sheet.errands {
     invariant total(self) == total(old self) + sheet.errands[..index].sum(it => it.ends - it.starts)
+    invariant @courtesies == old @courtesies + minutes_of_courtesies(sheet.errands[..index])
+    invariant new_work(self) == new_work(old self) + minutes_of_new_work(sheet.errands[..index])
 
     use = use_of(errand.bell)
     @add(use, errand.minutes())
