@@ -7,8 +7,11 @@ import ./comforts { Comfort }
 import ./guests { Guest, years_to_settle }
 import ./inventions { Invention }
 
+part proofs/calls
+
 pub fn of_guest(guest: Guest, on_offer: [Comfort], year: Int) -> List<Bell> {
   claim every bell in result { is_reasonable(bell, guest, on_offer) }
+  claim are_in_order(result, [])
 
   var bells = List<Bell>()
   for comfort in Comfort.all {
@@ -36,6 +39,32 @@ pub spec fn is_reasonable(bell: Bell, guest: Guest, on_offer: [Comfort]) -> Bool
       bell.chore == comfort.chore and on_offer.has(comfort)
     else => false
   }
+}
+
+// The order in which equally old bells are answered. The guests' go first, by room, and then the
+// machines', in the order that those were bought.
+pub spec fn are_in_order(bells: [Bell], bought: [Invention]) -> Bool {
+  every later in 0..bells.size {
+    every earlier in 0..later { may_precede(bells[earlier], bells[later], bought) }
+  }
+}
+
+spec fn may_precede(first: Bell, second: Bell, bought: [Invention]) -> Bool {
+  match (first.cause, second.cause) {
+    (:machine(one), :machine(other)) => one == other or appears_before(bought, one, other)
+    (:habit(_, _) | :treat(_, _), :machine(_)) => true
+    (
+      :habit(room, comfort) | :treat(room, comfort),
+      :habit(next_room, next) | :treat(next_room, next),
+    ) => Int(room) < Int(next_room)
+      or (room == next_room and place_in_room(first, comfort) <= place_in_room(second, next))
+    else => false
+  }
+}
+
+// One room's bells go in the order of the comforts, with a bath before its towels.
+spec fn place_in_room(bell: Bell, comfort: Comfort) -> Int {
+  2 * Int(comfort) + Int(bell.chore != comfort.chore)
 }
 
 pub fn of_machine(invention: Invention, year: Int) -> List<Bell> {

@@ -145,8 +145,12 @@ pub fn Estate.bells(self) -> List<Bell> {
       or any guest in @staying() { calls.is_reasonable(bell, guest, @on_offer()) }
   }
 
+  // Of those that are equally old, the week answers first whichever is first here.
+  claim calls.are_in_order(result, @owned + @ordered)
+
   if @is_over() { return [] }
   (on_offer, year) = (@on_offer(), @year())
+  proof calls.year_is_in_order(@staying(), on_offer, @fitted(), year)
   @staying().flat_map(guest => calls.of_guest(guest, on_offer, year))
     + @fitted().flat_map(invention => calls.of_machine(invention, year))
 }
