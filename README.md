@@ -30,11 +30,12 @@ How the rule is checked:
 
 - Proved of a finished week, for any staff, bells and inventions:
   - Each bell is answered or missed just once, and no errand begins before its bell rings or after it's given up on.
-  - For as long as a bell waits, nobody able to handle it stands idle or sets out for a younger one. That goes for a missed bell too.
-  - Nobody able who stood idle, or set out for a younger bell, was nearer than the servant who went, or as near and had waited more.
+  - For as long as a bell waits, nobody able to handle it stands idle or sets out for one behind it, which is one that's younger, or as old and later in the week's list of bells. That goes for a missed bell too.
+  - Nobody able who stood idle, or set out for a bell behind it, was nearer than the servant who went, or as near and had waited more.
   - An errand begins where that servant's last one ended, and lasts as long as its route.
-- Only tested: what those proofs take as given, which is who does which work, where each servant starts the week, the length of each walk, and each errand's route and where it ends. Every walk in the house is compared with a step-by-step search. Whole weeks are also audited without the dispatcher, with up to twenty servants, 1,500 bells and either length of week, and in three years of a real game.
-- Also only tested: that the week on show is the planned one with the player's bells added, and that a plan gives the same year in whatever order it was made.
+- Proved of a year's list of bells: the guests' and the machines' are in the order above.
+- Only tested: what those proofs take as given, which is the order of the tables of rooms and comforts, who does which work, where each servant starts the week, the length of each walk, and each errand's route and where it ends. Every walk in the house is compared with a step-by-step search. Whole weeks are also audited without the dispatcher, with up to twenty servants, 1,500 bells and either length of week, in three years of a real game, and in a house whose bells all ring on the hour. The audit has the order of equally old bells written out.
+- Also only tested: that the week on show is the planned one with the player's bells added last and as they were pulled, that none of them rings in the next game, and that a plan gives the same year in whatever order it was made.
 
 **Every working minute belongs to one errand or to waiting, and days off are honored.** Each minute on duty is in exactly one of the chart's bands. Every errand for flowers, boots, the newspaper or lapdogs is in Courtesies, whether it's a treat or a habit, on offer or withdrawn. No invention brought those, so they never count as new work.
 

@@ -111,7 +111,8 @@ pub spec fn is_nearest(
   }
 }
 
-// The house rule. A bell that no free servant can handle doesn't hold up the ones behind it.
+// The house rule. A bell that no free servant can handle doesn't hold up the ones behind it. Of
+// those that are equally old, the first in the list goes.
 pub spec fn is_fair(
   pair: Match,
   bells: [Bell],
@@ -124,7 +125,11 @@ pub spec fn is_fair(
     if is_answerable(other, sheets, now, fitted) { bell.rung_at <= other.rung_at }
   }
 
-  is_oldest and is_nearest(pair.offer, bell, sheets, now, fitted)
+  is_first_of_its_age = every other in bells[..pair.bell] {
+    if is_answerable(other, sheets, now, fitted) { bell.rung_at < other.rung_at }
+  }
+
+  is_oldest and is_first_of_its_age and is_nearest(pair.offer, bell, sheets, now, fitted)
 }
 
 pub fn next_match(bells: [Bell], sheets: [Timesheet], now: Int, fitted: [Invention]) -> Match? {

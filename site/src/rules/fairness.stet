@@ -1,5 +1,6 @@
-// The house rule, said of a finished week. It reads only what's written on the timesheets, and
-// knows nothing of the queue that the dispatcher saw. None of this file is ever run.
+// The house rule, said of a finished week. It reads only what's written on the timesheets and the
+// week's bells as they were `listed`, and knows nothing of the queue that the dispatcher saw. None
+// of this file is ever run.
 import ./bells { Bell, Errand }
 import ./clock { minutes_a_week }
 import ./dispatch { Match, is_able, may_go_first }
@@ -24,12 +25,24 @@ spec fn waited_by(sheet: Timesheet, minute: Int) -> Int {
     - errands_before(sheet, minute).sum(errand => errand.ends - errand.starts)
 }
 
-// Whether the servant could have gone to this bell, and waited or set out for a younger one
+// Whether a bell is younger than another, or as old and after it in the list of the week's bells.
+spec fn is_behind(bell: Bell, other: Bell, listed: [Bell]) -> Bool {
+  bell.rung_at > other.rung_at
+    or (bell.rung_at == other.rung_at and bell != other and not appears_before(listed, bell, other))
+}
+
+// Whether the servant could have gone to this bell, and waited or set out for one behind it
 // instead.
-spec fn passed_by(sheet: Timesheet, bell: Bell, minute: Int, fitted: [Invention]) -> Bool {
+spec fn passed_by(
+  sheet: Timesheet,
+  bell: Bell,
+  minute: Int,
+  listed: [Bell],
+  fitted: [Invention],
+) -> Bool {
   is_spare = every errand in sheet.errands {
     if errand.starts <= minute < errand.ends {
-      errand.starts == minute and errand.bell.rung_at > bell.rung_at
+      errand.starts == minute and is_behind(errand.bell, bell, listed)
     }
   }
 
@@ -37,9 +50,15 @@ spec fn passed_by(sheet: Timesheet, bell: Bell, minute: Int, fitted: [Invention]
 }
 
 // From when the bell was rung to just before `until`, nobody passed it by.
-pub spec fn had_to_wait(bell: Bell, until: Int, sheets: [Timesheet], fitted: [Invention]) -> Bool {
+pub spec fn had_to_wait(
+  bell: Bell,
+  until: Int,
+  sheets: [Timesheet],
+  listed: [Bell],
+  fitted: [Invention],
+) -> Bool {
   every minute in max(bell.rung_at, 0)..until {
-    every sheet in sheets { not passed_by(sheet, bell, minute, fitted) }
+    every sheet in sheets { not passed_by(sheet, bell, minute, listed, fitted) }
   }
 }
 
@@ -48,11 +67,12 @@ spec fn was_nearest(
   sheet: Timesheet,
   errand: Errand,
   sheets: [Timesheet],
+  listed: [Bell],
   fitted: [Invention],
 ) -> Bool {
   (bell, minute) = (errand.bell, errand.starts)
   every other in sheets {
-    if passed_by(other, bell, minute, fitted) {
+    if passed_by(other, bell, minute, listed, fitted) {
       lead = waited_by(sheet, minute) - waited_by(other, minute)
       may_go_first(spot_at(sheet, minute), spot_at(other, minute), lead, bell, fitted)
     }
@@ -63,17 +83,18 @@ spec fn was_fair(
   sheet: Timesheet,
   errand: Errand,
   sheets: [Timesheet],
+  listed: [Bell],
   fitted: [Invention],
 ) -> Bool {
   errand.bell.rung_at <= errand.starts < errand.bell.deadline()
     and errand.from == spot_at(sheet, errand.starts)
     and errand.ends == errand.starts + dispatch.minutes_needed(errand.from, errand.bell, fitted)
-    and had_to_wait(errand.bell, errand.starts, sheets, fitted)
-    and was_nearest(sheet, errand, sheets, fitted)
+    and had_to_wait(errand.bell, errand.starts, sheets, listed, fitted)
+    and was_nearest(sheet, errand, sheets, listed, fitted)
 }
 
-pub spec fn were_all_fair(sheets: [Timesheet], fitted: [Invention]) -> Bool {
+pub spec fn were_all_fair(sheets: [Timesheet], listed: [Bell], fitted: [Invention]) -> Bool {
   every sheet in sheets {
-    every errand in sheet.errands { was_fair(sheet, errand, sheets, fitted) }
+    every errand in sheet.errands { was_fair(sheet, errand, sheets, listed, fitted) }
   }
 }

@@ -11,6 +11,7 @@ import ./timesheet { Timesheet }
 // Each bell ends up in one errand on one timesheet, or else in `missed`.
 pub data Week { sheets: List<Timesheet>, missed: List<Bell> }
 
+// Bells that are equally old are answered in the order that they have in `bells`.
 pub fn run(servants: [Servant], bells: [Bell], fitted: [Invention]) -> Week {
   // Every servant's sheet is filled in to the end of the week, and no further.
   claim are_filled_to(minutes_a_week, result.sheets, servants)
@@ -23,12 +24,13 @@ pub fn run(servants: [Servant], bells: [Bell], fitted: [Invention]) -> Week {
   claim answered_count(result.sheets) + result.missed.size == bells.size
 
   // Every errand kept the house rule, and a bell was missed only if nobody could be spared for it.
-  claim fairness.were_all_fair(result.sheets, fitted)
+  claim fairness.were_all_fair(result.sheets, bells, fitted)
   claim every bell in result.missed {
-    fairness.had_to_wait(bell, min(bell.deadline(), minutes_a_week), result.sheets, fitted)
+    fairness.had_to_wait(bell, min(bell.deadline(), minutes_a_week), result.sheets, bells, fitted)
   }
 
   due = bells.sorted_by(bell => bell.rung_at)
+  prove fairness.is_queued(due, bells)
   var sheets = servants.map(servant => Timesheet(servant))
   var ringing = List<Bell>(), missed = List<Bell>(), rung = 0
   for now in 0..minutes_a_week {
@@ -40,23 +42,25 @@ pub fn run(servants: [Servant], bells: [Bell], fitted: [Invention]) -> Week {
       times_settled(bell, sheets, missed) + ringing.count_of(bell) == due[..rung].count_of(bell)
     }
 
-    invariant fairness.is_fair_until(now, ringing, missed, sheets, fitted)
+    invariant fairness.is_fair_until(now, ringing, missed, sheets, bells, fitted)
     invariant now == 0 or every i in rung..due.size { due[i].rung_at >= now }
+    invariant fairness.is_queued_before(ringing, due[rung..], bells)
 
     while rung < due.size and due[rung].rung_at <= now {
-      invariant every bell in ringing { fairness.has_rung(bell, now, sheets, fitted) }
+      invariant every bell in ringing { fairness.has_rung(bell, now, sheets, bells, fitted) }
+      invariant fairness.is_queued_before(ringing, due[rung..], bells)
 
       ringing.push(due[rung])
       rung += 1
     }
 
     give_up(edit ringing, edit missed, now)
-    proof fairness.minute_begins(ringing, sheets, now, fitted)
+    proof fairness.minute_begins(ringing, sheets, now, bells, fitted)
     spec unsent = sheets
-    answer_bells(edit ringing, edit sheets, now, fitted)
+    answer_bells(edit ringing, edit sheets, now, bells, fitted)
     spec sent = sheets
     pass_minute(edit sheets, now)
-    proof fairness.minute_ends(ringing, missed, unsent, sent, sheets, now, fitted)
+    proof fairness.minute_ends(ringing, missed, unsent, sent, sheets, now, bells, fitted)
   }
 
   Week { sheets, missed: missed + ringing + due[rung..] }
@@ -111,21 +115,30 @@ fn give_up(edit ringing: List<Bell>, edit missed: List<Bell>, now: Int) {
     (old missed).has(bell) or ((old ringing).has(bell) and bell.deadline() <= now)
   }
 
+  // Those that go on ringing keep their order.
+  claim every listed: List<Bell> {
+    if fairness.is_queued(old ringing, listed) { fairness.is_queued(ringing, listed) }
+  }
+
   missed.extend(ringing.filter(bell => now >= bell.gives_up_at()))
   ringing.retain(bell => now < bell.gives_up_at())
 }
 
 // Sends servants to bells by the house rule, until nobody who's free can answer any that are left.
+// `listed` is the whole week's bells, which only the proofs read.
 fn answer_bells(
   edit ringing: List<Bell>,
   edit sheets: List<Timesheet>,
   now: Int,
+  listed: [Bell],
   fitted: [Invention],
 ) {
   proved require 0 <= now < minutes_a_week
-  proved require fairness.is_fair_so_far(ringing, sheets, now, fitted)
-  claim fairness.is_fair_so_far(ringing, sheets, now, fitted)
+  proved require fairness.is_fair_so_far(ringing, sheets, now, listed, fitted)
+  proved require fairness.is_queued(ringing, listed)
+  claim fairness.is_fair_so_far(ringing, sheets, now, listed, fitted)
     and fairness.all_grew(sheets, old sheets, now)
+  claim fairness.is_queued(ringing, listed) and every bell in ringing { (old ringing).has(bell) }
   claim follow_on(sheets, old sheets)
   claim answered_count(sheets) + ringing.size == answered_count(old sheets) + (old ringing).size
   claim every bell: Bell {
@@ -136,10 +149,12 @@ fn answer_bells(
   claim every bell in ringing { not dispatch.is_answerable(bell, sheets, now, fitted) }
 
   while dispatch.next_match(ringing, sheets, now, fitted) is some(pair) {
-    invariant fairness.is_fair_so_far(ringing, sheets, now, fitted)
+    invariant fairness.is_fair_so_far(ringing, sheets, now, listed, fitted)
       and fairness.all_grew(sheets, old sheets, now)
+    invariant fairness.is_queued(ringing, listed)
+    invariant every bell in ringing { (old ringing).has(bell) }
 
-    send(edit ringing, edit sheets, pair, now, fitted)
+    send(edit ringing, edit sheets, pair, now, listed, fitted)
   }
 }
 
@@ -149,16 +164,19 @@ fn send(
   edit sheets: List<Timesheet>,
   pair: dispatch.Match,
   now: Int,
+  listed: [Bell],
   fitted: [Invention],
 ) {
   proved require dispatch.is_fair(pair, ringing, sheets, now, fitted)
   proved require 0 <= now < minutes_a_week
-  proved require fairness.is_fair_so_far(ringing, sheets, now, fitted)
-  claim fairness.is_fair_so_far(ringing, sheets, now, fitted)
+  proved require fairness.is_fair_so_far(ringing, sheets, now, listed, fitted)
+  proved require fairness.is_queued(ringing, listed)
+  claim fairness.is_fair_so_far(ringing, sheets, now, listed, fitted)
+  claim fairness.is_queued(ringing, listed)
 
   _ = ringing.remove(pair.bell)
   sheets[pair.offer.servant].begin(pair.offer.errand)
-  proof fairness.sending_is_fair(pair, old ringing, sheets, old sheets, now, fitted)
+  proof fairness.sending_is_fair(pair, old ringing, sheets, old sheets, now, listed, fitted)
 }
 
 pub fn Week.errands(self) -> List<Errand> {
