@@ -17,7 +17,6 @@ pub proof fn year_is_in_order(
 
   joined_in_order(staying, guest => of_guest(guest, on_offer, year), bought)
   joined_in_order(bought, invention => of_machine(invention, year), bought)
-  guests_then_machines(from_guests, from_machines, bought)
 }
 
 // Callers who are in order, and whose own bells are, give a list that's in order.
@@ -39,16 +38,7 @@ proof fn joined_in_order<T: Exact>(
     last = callers.size - 1
     joined_in_order(callers[..last], rung_by, bought)
     prove all_precede(callers[..last].flat_map(rung_by), rung_by(callers[last]), bought)
-    prove callers.flat_map(rung_by) == callers[..last].flat_map(rung_by) + rung_by(callers[last])
   }
-}
-
-// So do the guests' bells followed by the machines'.
-proof fn guests_then_machines(from_guests: [Bell], from_machines: [Bell], bought: [Invention]) {
-  require are_in_order(from_guests, bought) and are_in_order(from_machines, bought)
-  require every bell in from_guests { bell.cause is :habit(_, _) | :treat(_, _) }
-  require every bell in from_machines { bell.cause is :machine(_) }
-  claim are_in_order(from_guests + from_machines, bought)
 }
 
 spec fn all_precede(firsts: [Bell], seconds: [Bell], bought: [Invention]) -> Bool {
