@@ -39,7 +39,7 @@ How the rule is checked:
 
 **Every working minute belongs to one errand or to waiting, and days off are honored.** Each minute on duty is in exactly one of the chart's bands. Every errand for flowers, boots, the newspaper or lapdogs is in Courtesies, whether it's a treat or a habit, on offer or withdrawn. No invention brought those, so they never count as new work.
 
-- Proved: no two of a servant's errands overlap, and none touches a day off or runs through the night. Their errands and their waiting add up to exactly their minutes on duty, and the tally behind the chart has the same total. In that tally, Courtesies has just the minutes of the errands for those four, and new work has just those of repairs and of the comforts that inventions teach. Moving a day off moves just that servant's, to the day chosen, and the five-day week is everyone's or nobody's. Hiring, dismissing and closing a year move nobody else's day off.
+- Proved: no two of a servant's errands overlap, and none touches a day off or runs through the night. Their errands and their waiting add up to exactly their minutes on duty, and the tally behind the chart has the same total. In that tally, Courtesies has just the minutes of the errands for those four, and new work has just those of repairs, of the comforts that inventions teach, and of any bell that the player pulled, though the chart leaves those bells out. Moving a day off moves just that servant's, to the day chosen, and the five-day week is everyone's or nobody's. Hiring, dismissing and closing a year move nobody else's day off.
 - Only tested: which band of new work an errand goes in, how long it would have taken by hand, the rounding to hours, the ending's totals, and which day off a new hand is given.
 
 **Guests expect only comforts they have already experienced.** Everyone has had the comforts of 1890 at home. Anything else is at first a treat, which the guest doesn't miss if it never comes. Once it has been brought they expect it, even if it's withdrawn, and the habit grows for three years. Washing the towels isn't a bath.
@@ -52,7 +52,7 @@ How the rule is checked:
 
 It's also proved that the cash is the inheritance plus the sum of the years' books, that the cash always covers what's on order, and that closing a year enters the outlook for its planned week. The amounts in the books, what goes back with an order, and all that the page draws, are only tested. Nothing checks how the bells sound.
 
-A saved game is checked at run time, as it's read. One whose cash, orders, rooms, servants' names or five-day week break the rules above gives way to a new game, as does any other that can't be read. The page says so until the player first changes the new game or starts again, and that change puts the old text under `estate.unread` in the browser. A page that's already open when the save is spoiled goes on with its own game, and has no notice.
+A saved game is checked at run time, as it's read. One whose cash, orders, rooms, servants' names or five-day week break the rules above gives way to a new game, as does any other that can't be read. The page says so until the player first changes the new game or starts again, and that change puts the old text under `estate.unread` in the browser. A page that's already open when the save is spoiled goes on with its own game, and has no notice. If another tab then saves, it takes that as a new game.
 
 ## Choices that the brief left open
 

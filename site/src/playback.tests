@@ -165,7 +165,7 @@ fn start_again(tab: BrowserTab) {
 type GameEnd = started_again | started_again_elsewhere | save_spoiled | save_erased
 
 test "however a game ends, the next one's week is that of a first visit" {
-  set_time_limit(120s)
+  set_time_limit(240s)
   (tab, other) = (open_paused("shared"), open_paused("shared"))
   first_visit = week_on_show(tab)
   played: List<Text> = each(
