@@ -10,15 +10,15 @@ It's a page of HTML and SVG, written in Stet. Stet's pages are experimental, and
 
 ## How to play
 
-One week stands for each year. At the desk, buy inventions, offer courtesies, hire staff and set the fee. The same week is played again at once under the new plan, and the outlook shows how the year will end. Nothing is final until you **close the year**.
+One week stands for each year. At the desk, buy inventions, offer courtesies, hire staff, choose their shifts and set the fee. The same week is played again at once under the new plan, and the outlook shows how the year will end. Nothing is final until you **close the year**.
 
-Aim to retire with £30,000, five stars, and fifteen years of five-day weeks for the staff. The bank forecloses if you owe more than £1,000. The game is saved in the browser, and `?` lists the keys. If another tab changes the game while the page is asking whether to lose the house or start again, a yes does nothing.
+Aim to retire with £30,000, five stars, and fifteen years of five-day weeks that were hard for nobody. The bank forecloses if you owe more than £1,000. The game is saved in the browser, and `?` lists the keys. If another tab changes the game while the page is asking whether to lose the house or start again, a yes does nothing.
 
 ## The rules, and how they're checked
 
 The rules are in site/src/rules, which has no vars or views. Every proof is about calls that return. The page hands those rules its plan and draws their answers, and that part is only tested.
 
-**The oldest unanswered bell goes to the nearest free servant able to handle it.** Able means that it's their kind of work, and that they can finish by ten at night. A bell that nobody free can handle doesn't hold up those behind it. Nearest is in minutes to the bell, and a tie goes to whoever has waited more that week. After that it goes by role and day off. A guest gives up after an hour, and laundry and repairs wait for two days, or until the week ends. The night isn't counted, so a bell that the player pulls just before ten is answered in the morning.
+**The oldest unanswered bell goes to the nearest free servant able to handle it.** Able means that it's their kind of work, and that they can finish within their present stretch of duty. A bell that nobody free can handle doesn't hold up those behind it. Nearest is in minutes to the bell, and a tie goes to whoever has waited more that week. After that it goes by role, by day off, by shift in the order of the table below, and last to whoever was hired first. Whoever is on duty, a guest gives up after an hour, and laundry and repairs wait for two days, or until the week ends. The night isn't counted, so a bell that the player pulls just before ten is answered in the morning.
 
 Of bells rung in the same minute, the guests' go first, by room in the order of the board, then repairs, then the player's own. Laundry goes with the room that sent it.
 
@@ -37,10 +37,23 @@ How the rule is checked:
 - Only tested: what those proofs take as given, which is the order of the tables of rooms and comforts, who does which work, where each servant starts the week, the length of each walk, and each errand's route and where it ends. Every walk in the house is compared with a step-by-step search. Whole weeks are also audited without the dispatcher, with up to twenty servants, 1,500 bells and either length of week, in three years of a real game, and in a house whose bells all ring on the hour. The audit has the order of equally old bells written out.
 - Also only tested: that the week on show is the planned one with the player's bells added last and as they were pulled, that none of them rings in the next game, and that a plan gives the same year in whatever order it was made.
 
-**Every working minute belongs to one errand or to waiting, and days off are honored.** Each minute on duty is in exactly one of the chart's bands. Every errand for flowers, boots, the newspaper or lapdogs is in Courtesies, whether it's a treat or a habit, on offer or withdrawn. No invention brought those, so they never count as new work.
+**Nobody works or waits outside their shift or on a day off, and every minute on duty belongs to one errand or to waiting.** Each servant has one shift, which is kept from year to year, and a new hand starts on All day. Pay is the shift's share of the All day wage, rounded down. After time off, a servant resumes where they stopped.
+
+| Shift | On duty | Pay |
+|-|-|-|
+| All day | 6am–10pm | 100% |
+| Early | 6am–2pm | 60% |
+| Late | 2pm–10pm | 60% |
+| Split | 6–11am, 3–8pm | 80% |
+
+Each minute on duty is in exactly one of the chart's bands. Every errand for flowers, boots, the newspaper or lapdogs is in Courtesies, whether it's a treat or a habit, on offer or withdrawn. No invention brought those, so they never count as new work.
 
 - Proved: no two of a servant's errands overlap, and none touches a day off or runs through the night. Their errands and their waiting add up to exactly their minutes on duty, and the tally behind the chart has the same total. In that tally, Courtesies has just the minutes of the errands for those four, and new work has just those of repairs, of the comforts that inventions teach, and of any bell that the player pulled, though the chart leaves those bells out. Moving a day off moves just that servant's, to the day chosen, and the five-day week is everyone's or nobody's. Hiring, dismissing and closing a year move nobody else's day off.
 - Only tested: which band of new work an errand goes in, how long it would have taken by hand, the rounding to hours, the ending's totals, and which day off a new hand is given.
+
+**A servant leaves unasked exactly when two years running were hard for them, and the outlook said so beforehand.** A load is the planned week's minutes on duty plus its minutes on errands, in hours rounded down. The limit is 160 in 1890 and falls by 2 each year, and a load above it makes the year hard. When a year is closed, whoever had a hard one gives notice, or leaves if they're under notice already. Everyone else's notice is withdrawn.
+
+**Hiring first takes back last year's staff.** Whoever was dismissed from that role most recently this year returns, for no fee, with their name, shift, day off, notice and place in the order of hiring. Anyone else is a new hand, who never has the name of someone who worked last year. From 1891, each new hand who's still there when the year is closed adds an agency fee to its wages, which is that year's All day, six-day wage for their role. There are twenty beds.
 
 **Guests expect only comforts they have already experienced.** Everyone has had the comforts of 1890 at home. Anything else is at first a treat, which the guest doesn't miss if it never comes. Once it has been brought they expect it, even if it's withdrawn, and the habit grows for three years. Washing the towels isn't a bath.
 
@@ -54,11 +67,16 @@ It's also proved that the cash is the inheritance plus the sum of the years' boo
 
 A saved game is checked at run time, as it's read. One whose cash, orders, rooms, servants' names or five-day week break the rules above gives way to a new game, as does any other that can't be read. The page says so until the player first changes the new game or starts again, and that change puts the old text under `estate.unread` in the browser. A page that's already open when the save is spoiled goes on with its own game, and has no notice. If another tab then saves, it takes that as a new game.
 
+A game that was saved before there were shifts opens with everyone on All day, under no notice and owing no fee. Its closed years keep their figures, and count as hard for nobody.
+
 ## Choices that the brief left open
 
 - "Saved" hours are what the errands of 1890 would have taken by hand, less what they took. A bath that nobody used to take is new work, however quickly it's drawn.
 - The hours spent on courtesies have a line of their own in a year's account and in the ending, if there was any such errand, even one that rounds to 0 hours. Years that were closed before courtesies had a band keep the figures that they have, so their courtesies stay under New comforts and count as new work, in the ending too.
-- Guests pay for whatever is on offer, if anyone on the staff does that work. A treat that's always missed costs no goodwill, and never loses its novelty.
+- A new game has no last year, so nobody is taken back in 1890, and a name that's freed then can be given again. In an older save, whoever is on the staff as it opens counts as last year's.
+- Closing the last year, or the one that loses the house, is like closing any other, so those who leave then are in the ending's count.
+- The late and missed bells by the hour are the outlook's, so they leave out treats, repairs and the player's own.
+- Guests pay for whatever is on offer, if someone who does that work has a shift that overlaps the hours when it's rung for. For laundry, any shift will do. A treat that's always missed costs no goodwill, and never loses its novelty.
 - Work isn't carried over from Sunday night. It's missed, so a laundress with the weekend off loses Saturday's loads.
 - A bell that the player pulls is answered in the week on show, and never goes in the books. It's forgotten when the week comes round, the year is closed or a new game begins, in any tab. A new game opens its week where a first visit does.
 - Prices are in constant pounds, but wages and rates rise. A house that never changes is lost in the end.
