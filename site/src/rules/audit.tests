@@ -1,4 +1,4 @@
-// Audits a finished week against the rules in README.md. It has its own hours, days off,
+// Audits a finished week against the rules in README.md. It has its own shifts, days off,
 // patience and order of bells, and takes from the game only who does what and how long walks and
 // errands are.
 import ./bells { Bell, Errand }
@@ -6,6 +6,7 @@ import ./comforts { Comfort }
 import ./house { Room, Spot }
 import ./inventions { Invention }
 import ./routes
+import ./shifts { Shift }
 import ./staff { Servant, can_do }
 import ./timesheet { Timesheet }
 import ./week { Week }
@@ -25,9 +26,17 @@ const within_a_room: List<Comfort> = [
   :spotless_room, :fresh_sheets, :cocktails,
 ]
 
+// Each shift's stretches of duty, by the clock, in the order that settles ties.
+const rota: List<(Shift, List<(Int, Int)>)> = [
+  (:all_day, [(6, 22)]),
+  (:early, [(6, 14)]),
+  (:late, [(14, 22)]),
+  (:split, [(6, 11), (15, 20)]),
+]
+
 // A minute in which a servant was on duty, and either waited or set out for the bell with this
 // turn.
-data Opening { servant: Servant, spot: Spot, waited: Int, chose_turn: Int? }
+data Opening { servant: Servant, hired: Int, spot: Spot, waited: Int, chose_turn: Int? }
 
 // A bell's place among all of the week's. One that was rung twice in a minute has more than one.
 data Turn { bell: Bell, first: Int, last: Int }
@@ -39,7 +48,7 @@ pub fn check(worked: Week, servants: [Servant], bells: [Bell], fitted: [Inventio
   expect_same_bells(errands.map(errand => errand.bell) + worked.missed, bells)
 
   turns = turns_of(bells, fitted)
-  diaries = worked.sheets.map(sheet => diary_of(sheet, turns, fitted))
+  diaries = List.filled_by(servants.size, i => diary_of(worked.sheets[i], i, turns, fitted))
   for bell in worked.missed {
     check_wait(diaries, turns[bell], min(bell.rung_at + patience(bell), week_end), fitted)
   }
@@ -87,11 +96,27 @@ fn expect_same_bells(settled: [Bell], rung: [Bell]) {
 
 fn is_off(servant: Servant, minute: Int) -> Bool {
   days_since = (minute / day - Int(servant.day_off)).floor_mod(7)
-  days_since == 0 or (days_since == 1 and servant.has_second_day)
+  days_since == 0
+    or (days_since == 1 and servant.has_second_day)
+    or not is_in_one_stretch(servant.shift, minute, 1)
+}
+
+fn place_in_rota(shift: Shift) -> Int {
+  rota.find_where(row => row.0 == shift) else panic("it has no place")
+}
+
+fn is_in_one_stretch(shift: Shift, starts: Int, minutes: Int) -> Bool {
+  time = 6 * 60 + starts % day
+  rota[place_in_rota(shift)].1.any(((from, to)) => from * 60 <= time and time + minutes <= to * 60)
 }
 
 // Follows a servant through every minute of the week, checking their timesheet on the way.
-fn diary_of(sheet: Timesheet, turns: Map<Bell, Turn>, fitted: [Invention]) -> List<Opening?> {
+fn diary_of(
+  sheet: Timesheet,
+  hired: Int,
+  turns: Map<Bell, Turn>,
+  fitted: [Invention],
+) -> List<Opening?> {
   servant = sheet.servant
   var spot = if servant.role == :laundress { house.laundry } else { house.servants_hall }
   var diary = List<Opening?>(), waited = 0, done = 0
@@ -100,7 +125,7 @@ fn diary_of(sheet: Timesheet, turns: Map<Bell, Turn>, fitted: [Invention]) -> Li
     if is_off(servant, minute) {
       diary.push(none)
     } else if sheet.errands.get(done) is some(errand) and errand.starts == minute {
-      opening = Opening { servant, spot, waited, chose_turn: turns[errand.bell].first }
+      opening = Opening { servant, hired, spot, waited, chose_turn: turns[errand.bell].first }
       legs = routes.route(spot, errand.bell.spot(), errand.bell.chore, fitted)
       expect is_able(opening, errand.bell, minute, fitted)
       expect errand.from == spot and errand.legs == legs and errand.to == legs.last()?.to
@@ -110,21 +135,23 @@ fn diary_of(sheet: Timesheet, turns: Map<Bell, Turn>, fitted: [Invention]) -> Li
       spot = errand.to
       done += 1
     } else {
-      diary.push(Opening { servant, spot, waited, chose_turn: none })
+      diary.push(Opening { servant, hired, spot, waited, chose_turn: none })
       waited += 1
     }
   }
 
   expect done == sheet.errands.size and waited == sheet.waited
   days_on = if servant.has_second_day { 5 } else { 6 }
-  expect sheet.errands.sum(errand => errand.ends - errand.starts) + waited == days_on * day
+  hours_a_day = rota[place_in_rota(servant.shift)].1.sum(((from, to)) => to - from)
+  expect sheet.errands.sum(errand => errand.ends - errand.starts) + waited
+    == days_on * hours_a_day * 60
   diary
 }
 
 fn is_able(opening: Opening, bell: Bell, minute: Int, fitted: [Invention]) -> Bool {
   if not can_do(opening.servant.role, bell.chore) { return false }
   legs = routes.route(opening.spot, bell.spot(), bell.chore, fitted)
-  minute % day + legs.sum(leg => leg.minutes) <= day
+  is_in_one_stretch(opening.servant.shift, minute, legs.sum(leg => leg.minutes))
 }
 
 // Whether the servant could have gone to this bell, and waited or went to one behind it instead.
@@ -156,7 +183,10 @@ fn check_nearest(
   }
 }
 
-// The nearest comes first, and then whoever has waited the most.
-fn rank(opening: Opening, bell: Bell, fitted: [Invention]) -> (Int, Int) {
-  (house.minutes_between(opening.spot, bell.spot(), fitted.has(:lift)), -opening.waited)
+// The nearest comes first, and then whoever has waited the most. After that it goes by role, by the
+// latest day off, by shift and by the order of hiring.
+fn rank(opening: Opening, bell: Bell, fitted: [Invention]) -> (Int, Int, (Int, Int, Int, Int)) {
+  servant = opening.servant
+  ties = (Int(servant.role), -Int(servant.day_off), place_in_rota(servant.shift), opening.hired)
+  (house.minutes_between(opening.spot, bell.spot(), fitted.has(:lift)), -opening.waited, ties)
 }

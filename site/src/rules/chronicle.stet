@@ -1,5 +1,5 @@
 // What the world outside does to the house, from 1890 to 1929.
-import ./staff { Role }
+import ./staff { Role, Servant }
 
 pub const first_year = 1890
 pub const last_year = 1929
@@ -20,6 +20,10 @@ pub fn wage(role: Role, year: Int, has_second_day: Bool) -> Int {
   drift = 100 + 3 * (year - first_year)
   shortage = if year >= 1919 { 60 } else if year >= 1914 { 30 } else { 0 }
   role.wage * (drift + shortage) * (if has_second_day { 90 } else { 100 }) / 10_000
+}
+
+pub fn pay(servant: Servant, year: Int) -> Int {
+  wage(servant.role, year, servant.has_second_day) * servant.shift.pay / 100
 }
 
 // Rates, roof and garden, in pounds a year.

@@ -24,6 +24,9 @@ pub fn weekday_of(minute: Int) -> Weekday {
 
 pub fn start_of_day(minute: Int) -> Int { minute - minute.floor_mod(minutes_a_day) }
 
+// By the twenty-four hour clock.
+pub fn hour_of(minute: Int) -> Int { first_hour + minute.floor_mod(minutes_a_day) / 60 }
+
 // The minute at which the clock strikes this hour on this day.
 pub fn at(day: Weekday, hour: Int) -> Int { Int(day) * minutes_a_day + (hour - first_hour) * 60 }
 
@@ -38,4 +41,5 @@ expect time_text(0) == "6:00 am"
 expect time_text(at(:friday, 12) + 5) == "12:05 pm"
 expect time_text(minutes_a_week - 1) == "9:59 pm"
 expect weekday_of(minutes_a_day - 1) == :monday and weekday_of(minutes_a_day) == :tuesday
+expect [0, 59, 60, 959, 960].map(minute => hour_of(minute)) == [6, 6, 7, 21, 6]
 expect Weekday.sunday.next() == :monday

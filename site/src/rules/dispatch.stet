@@ -3,6 +3,7 @@ import ./bells { Bell, Errand }
 import ./house { Spot }
 import ./inventions { Invention }
 import ./routes
+import ./shifts
 import ./staff { Servant, can_do }
 import ./timesheet { Timesheet }
 
@@ -34,18 +35,20 @@ fn errand_for(sheet: Timesheet, bell: Bell, now: Int, fitted: [Invention]) -> Er
   if sheet.can_take(errand) { errand } else { none }
 }
 
-// The lowest goes: the nearest, and then whoever has had more rest. Role and day off settle what's
-// left, so that a week doesn't depend on the order in which the staff were hired.
-fn rank(sheet: Timesheet, bell: Bell, fitted: [Invention]) -> (Int, Int, Int, Int) {
+// The lowest goes: the nearest, and then whoever has had more rest. Role, day off and shift come
+// next, so that the order of hiring only decides between servants who are alike in all three.
+fn rank(sheet: Timesheet, bell: Bell, fitted: [Invention]) -> (Int, Int, Int, Int, Int) {
   distance = house.minutes_between(sheet.spot, bell.spot(), fitted.has(:lift))
-  (distance, -sheet.waited, Int(sheet.servant.role), -Int(sheet.servant.day_off))
+  servant = sheet.servant
+  (distance, -sheet.waited, Int(servant.role), -Int(servant.day_off), Int(servant.shift))
 }
 
 pub spec fn minutes_needed(from: Spot, bell: Bell, fitted: [Invention]) -> Int {
   routes.route(from, bell.spot(), bell.chore, fitted).sum(leg => leg.minutes)
 }
 
-// Whether a servant who stands at `spot` is on duty, does this work, and would be done by ten.
+// Whether a servant who stands at `spot` is on duty, does this work, and would be done within their
+// present stretch of duty.
 pub spec fn is_able(
   servant: Servant,
   spot: Spot,
@@ -55,7 +58,7 @@ pub spec fn is_able(
 ) -> Bool {
   servant.works_at(now)
     and can_do(servant.role, bell.chore)
-    and now % (16 * 60) + minutes_needed(spot, bell, fitted) <= 16 * 60
+    and shifts.fits(servant.shift, now, minutes_needed(spot, bell, fitted))
 }
 
 pub spec fn can_answer(sheet: Timesheet, bell: Bell, now: Int, fitted: [Invention]) -> Bool {

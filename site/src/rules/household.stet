@@ -1,9 +1,10 @@
-// The staff as a whole: hiring, dismissing and days off.
+// The staff as a whole: hiring, dismissing, shifts and days off.
 import json { Json }
 import ./cast
 import ./chores { Chore }
 import ./chronicle
 import ./clock { Weekday }
+import ./shifts { Shift }
 import ./staff { Role, Servant }
 
 pub const attic_beds = 20
@@ -35,7 +36,7 @@ pub fn Household.can_do(self, chore: Chore) -> Bool {
 }
 
 pub fn Household.wages(self, year: Int) -> Int {
-  @servants.sum(servant => chronicle.wage(servant.role, year, servant.has_second_day))
+  @servants.sum(servant => chronicle.pay(servant, year))
 }
 
 pub fn Household.hire(edit self, role: Role) {
@@ -96,6 +97,20 @@ pub fn Household.set_day_off(edit self, name: Str, day: Weekday) {
   })
 }
 
+pub fn Household.set_shift(edit self, name: Str, shift: Shift) {
+  // The shift that the player chose is the one that's worked, and nobody else's is changed.
+  claim @servants.size == (old @servants).size and every i, before in old @servants {
+    @servants[i]
+      == Servant { ..before, shift: if before.name == name { shift } else { before.shift } }
+  }
+
+  @servants = @servants.map(servant => if servant.name == name {
+    Servant { ..servant, shift }
+  } else {
+    servant
+  })
+}
+
 pub fn Household.set_short_week(edit self, is_short: Bool) {
   claim @has_short_week == is_short
   claim @servants.size == (old @servants).size and every i, before in old @servants {
@@ -110,6 +125,15 @@ test "new hands take their days off when the fewest are away" {
   household = Household([:maid, :maid, :footman])
   expect household.servants.map(servant => servant.day_off) == [:sunday, :saturday, :friday]
   expect household.wages(1890) == 70 + 70 + 90
+}
+
+// The odd man's £75 is £67 for five days, and that's rounded down again.
+test "a shift is paid its share of the wage, rounded down" {
+  var household = Household([:odd_man])
+  household.set_short_week(true)
+  (shift, pay) = each((Shift.all_day, 67), (Shift.early, 40), (Shift.late, 40), (Shift.split, 53))
+  household.set_shift("Albert", shift)
+  expect household.wages(1890) == pay
 }
 
 test "the attic sleeps twenty, and no two have the same name" {

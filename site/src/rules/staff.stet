@@ -2,6 +2,7 @@
 import json { Json }
 import ./chores { Chore }
 import ./clock { Weekday }
+import ./shifts { Shift }
 
 // A wage is in pounds a year, with board, as it stood in 1890.
 pub table Role | label: Str  | wage: Int {
@@ -31,7 +32,13 @@ pub fn who_can_do(chore: Chore) -> Text {
 }
 
 // With a second day off, which follows the first, a servant works a five-day week.
-pub data Servant { name: Text, role: Role, day_off: Weekday, has_second_day: Bool = false }
+pub data Servant {
+  name: Text,
+  role: Role,
+  day_off: Weekday,
+  has_second_day: Bool = false,
+  shift: Shift = :all_day,
+}
 
 pub Servant is Json
 
@@ -43,9 +50,9 @@ pub fn Servant.works_at(self, minute: Int) -> Bool {
   // This says which minutes those are without the calendar's help, in case that's wrong.
   spec day = minute / (16 * 60) % 7
   spec is_off = day == Int(@day_off) or (@has_second_day and day == (Int(@day_off) + 1) % 7)
-  claim if minute >= 0 { result == not is_off }
+  claim if minute >= 0 { result == (not is_off and shifts.fits(@shift, minute, 1)) }
 
-  not @is_off_on(clock.weekday_of(minute))
+  not @is_off_on(clock.weekday_of(minute)) and @shift.covers(clock.hour_of(minute))
 }
 
 test "a day off runs from its first minute to its last" {

@@ -21,7 +21,7 @@ pub type Timesheet {
   claim every later in 0..@errands.size {
     every earlier in 0..later { @errands[earlier].ends <= @errands[later].starts }
   }
-  // No errand touches a day off or runs on through the night, and each is the servant's own work.
+  // No errand touches time off or runs on through the night, and each is the servant's own work.
   claim every errand in @errands {
     every minute in errand.starts..errand.ends { @servant.works_at(minute) }
   }
@@ -58,12 +58,13 @@ pub fn first_post(servant: Servant) -> Spot {
 
 pub fn Timesheet.is_free(self, now: Int) -> Bool { @free_at == now and @servant.works_at(now) }
 
-// Whether the servant is free, does this kind of work, and would be done by bedtime.
+// Whether the servant is free, does this kind of work, and would be done within their present
+// stretch of duty.
 pub fn Timesheet.can_take(self, errand: Errand) -> Bool {
   @is_free(errand.starts)
     and can_do(@servant.role, errand.bell.chore)
     and errand.starts < errand.ends
-    and errand.starts / minutes_a_day == (errand.ends - 1) / minutes_a_day
+    and errand.ends - errand.starts <= @servant.shift.minutes_left(errand.starts)
 }
 
 pub fn Timesheet.begin(edit self, take errand: Errand) {

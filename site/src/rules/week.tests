@@ -3,6 +3,7 @@ import ./audit
 import ./chores { Chore }
 import ./clock { Weekday }
 import ./house { Room, Spot }
+import ./shifts { Shift }
 import ./staff { Role }
 
 const ada = Servant { name: "Ada", role: :maid, day_off: :tuesday }
@@ -34,6 +35,25 @@ test "of two who are equally near, the one who has waited more goes" {
     expect rooms_visited(run([ada, bea], bells, []).sheets[first])
       == [Room.peacock.spot(), Room.rose.spot()]
   }
+}
+
+// They come on duty together, in the same spot and with no waiting behind them.
+test "a tie after role and day off goes by shift, and then to whoever was hired first" {
+  for (first, second, goes) in [
+    (Shift.early, Shift.all_day, 1),
+    (Shift.split, Shift.early, 1),
+    (Shift.early, Shift.split, 0),
+    (Shift.split, Shift.split, 0),
+  ] {
+    maids = [Servant { ..bea, shift: first }, Servant { ..ada, shift: second }]
+    expect run(maids, [ring(:rose, :coal, 0)], []).sheets[goes].errands.size == 1
+  }
+}
+
+test "after a break, a servant sets out from where they stopped" {
+  bells = [ring(:lark, :coal, clock.at(:monday, 10)), ring(:rose, :coal, clock.at(:monday, 15))]
+  errands = run([Servant { ..ada, shift: :split }], bells, []).errands()
+  expect errands.map(errand => errand.from) == [house.servants_hall, Room.lark.spot().landing()]
 }
 
 test "a bell that nobody can handle doesn't hold up the next" {
@@ -91,17 +111,31 @@ test "a finished week keeps the rules" (roles: Roles, calls: Calls, fitted: List
   audit.check(run(servants, bells, fitted), servants, bells, fitted)
 }
 
+type Posts = List<(Role, Shift)> where it.size <= 5
+
+// The bells crowd round the hours when a stretch of duty begins or ends.
+test "a week of shifts keeps the rules" (posts: Posts, calls: Calls, fitted: List<Invention>) {
+  set_time_limit(120s)
+  servants = posts.map(((role, shift)) => Servant { name: "", role, day_off: :sunday, shift })
+  bells = calls.flat_map(((room, chore, minute)) => {
+    [11, 14, 20].map(hour => ring(room, chore, clock.at(:monday, hour) - 128 + Int(minute)))
+  })
+
+  audit.check(run(servants, bells, fitted), servants, bells, fitted)
+}
+
 // Generated lists are short, so this draws its own: up to twenty servants and 1,500 bells.
-test "a crowded week keeps the rules, at any hour and with any days off" {
+test "a crowded week keeps the rules, at any hour and with any days off and shifts" {
   set_time_limit(120s)
   (staff_size, bell_count) = each((2, 200), (3, 1500), (6, 700), (12, 1500), (20, 1500))
-  has_second_day = each(false, true)
+  (has_second_day, has_shifts) = (each(false, true), each(false, true))
   var rng = random.new(2 * staff_size + Int(has_second_day))
   servants = List.filled_by(staff_size, i => Servant {
     name: "{i}",
     role: Role.all[i % Role.all.size],
     day_off: Weekday.all[rng.below(7)],
     has_second_day,
+    shift: if has_shifts { Shift.all[rng.below(Shift.all.size)] } else { :all_day },
   })
 
   // Ringing only on the five minutes makes many bells equally old.
