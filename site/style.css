@@ -11,6 +11,7 @@
   --green: #1f4034;
   --brass: #d9b458;
   --red: #a8322a;
+  --time-off: repeating-linear-gradient(-45deg, #c3d8ab 0 4px, #f3f6e8 4px 8px);
   --font-heading: "Iowan Old Style", "Palatino Linotype", Palatino, "Book Antiqua", Georgia, "Liberation Serif", serif;
   --font-sans: var(--font-heading);
   --font-size: 16px;

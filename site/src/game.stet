@@ -4,6 +4,7 @@ import ./rules/clock { Weekday }
 import ./rules/comforts { Comfort }
 import ./rules/estate { Estate, Fee }
 import ./rules/inventions { Invention }
+import ./rules/shifts { Shift }
 import ./rules/staff { Role }
 import ./rules/week
 
@@ -78,6 +79,10 @@ pub fn dismiss(name: Str) { @saved.change(it => it.household.dismiss(name)) }
 
 pub fn set_day_off(name: Str, day: Weekday) {
   @saved.change(it => it.household.set_day_off(name, day))
+}
+
+pub fn set_shift(name: Str, shift: Shift) {
+  @saved.change(it => it.household.set_shift(name, shift))
 }
 
 pub fn set_short_week(is_short: Bool) { @saved.change(it => it.household.set_short_week(is_short)) }

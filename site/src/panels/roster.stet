@@ -1,4 +1,4 @@
-// The staff: hiring, dismissing and days off.
+// The staff: hiring, dismissing, shifts and days off.
 import icons { Icon }
 import ../game
 import ../picture/servants { Figure }
@@ -6,6 +6,7 @@ import ../rules/accounts { pounds }
 import ../rules/chores { Chore }
 import ../rules/chronicle
 import ../rules/clock { Weekday }
+import ../rules/shifts { Shift }
 import ../rules/staff { Role }
 import ../rules/timesheet { Timesheet }
 
@@ -63,8 +64,20 @@ view ServantRow(sheet: Timesheet) {
   name = sheet.servant.name
 
   <li>
-    <span class="name">{name}</span>
-    <span class="busy">"{sheet.percent_busy()}% busy"</span>
+    <div class="about">
+      <span class="name">{name}</span>
+      <span class="busy">"{sheet.percent_busy()}% busy"</span>
+      <span class="pay">{pounds(chronicle.pay(sheet.servant, game.year))}</span>
+    </div>
+    <select
+      aria-label="{name}'s shift"
+      value={sheet.servant.shift}
+      on.change={game.set_shift(name, value)}
+    >
+      for shift in Shift.all {
+        <option value={shift.name}>"{shift.label}, {shift.hours}"</option>
+      }
+    </select>
     <select
       aria-label="{name}'s day off"
       value={sheet.servant.day_off}

@@ -4,8 +4,9 @@ h2 { margin: 0; font-size: 1.25rem; letter-spacing: 0 }
 .hour-marks { display: grid; grid-column: 2; grid-template-columns: repeat(4, 1fr); color: var(--faded); font-size: 0.8rem }
 .hour-marks span { padding-inline-start: 4px; border-left: 1px solid #b7a57d }
 .who { grid-column: 1 }
-.strip { width: 100%; height: 24px; border-radius: 3px; background: #e6dcc3 }
-.strip.off { background: repeating-linear-gradient(-45deg, #dfe9d0 0 6px, #f3f6e8 6px 12px) }
+.strip { width: 100%; height: 24px; border-radius: 3px; background: var(--time-off) }
+.duty { fill: #e6dcc3; shape-rendering: crispEdges }
+.time-off { --use: var(--time-off) }
 .errand { fill: var(--use); stroke: var(--card-paper); vector-effect: non-scaling-stroke }
 .now { stroke: var(--red); stroke-width: 2; vector-effect: non-scaling-stroke }
 .day-total { color: var(--faded); font-size: 0.875rem; font-variant-numeric: tabular-nums }

@@ -1,4 +1,4 @@
-// The day on show as a strip for each servant, in which every minute is an errand or waiting.
+// The day on show as a strip for each servant, in which every minute is an errand, waiting or time off.
 import ../playback
 import ../rules/bells { Errand }
 import ../rules/clock { minutes_a_day }
@@ -21,7 +21,7 @@ pub view Timesheets() {
         <Strip sheet={sheet} dawn={@dawn}/>
       }
     </div>
-    <Key uses={Use.all}></Key>
+    <Key uses={Use.all}><li class="time-off">"Time off"</li></Key>
     <details class="errand-list">
       <summary>"List the day's errands"</summary>
       <div>
@@ -36,16 +36,20 @@ pub view Timesheets() {
 view Strip(sheet: Timesheet, dawn: Int) {
   live errands = errands_of_day(sheet, dawn)
   live worked = @errands.sum(errand => errand.minutes())
-  live is_on_duty = sheet.servant.works_at(dawn)
+
+  // Shifts change on the hour. These are the minutes of the day at which each hour on duty begins.
+  live duty = List.filled_by(minutes_a_day / 60, i => i * 60).filter(offset => sheet.servant.works_at(dawn + offset))
+  live on_duty = @duty.size * 60
 
   <p class="who">{sheet.servant.name}<small>" {sheet.servant.role.label.lower_ascii()}"</small></p>
   <svg
     class="strip"
-    class.off={not @is_on_duty}
+    class.off={@on_duty == 0}
     viewBox="0 0 {minutes_a_day} 1"
     preserveAspectRatio="none"
     aria-hidden="true"
   >
+    for offset in @duty { <rect class="duty" x={offset} width="60" height="1"/> }
     for errand in @errands key errand.starts {
       <rect
         class="errand use-{hours.use_of(errand.bell).name}"
@@ -58,8 +62,9 @@ view Strip(sheet: Timesheet, dawn: Int) {
     <path class="now" d="M{playback.minute - dawn} 0v1"/>
   </svg>
   <p class="day-total">
-    if @is_on_duty {
-      "{duration_text(@worked)} on errands, {duration_text(minutes_a_day - @worked)} waiting"
+    if @on_duty > 0 {
+      "{duration_text(@worked)} on errands, {duration_text(@on_duty - @worked)} waiting"
+      if @on_duty < minutes_a_day { ", {duration_text(minutes_a_day - @on_duty)} off" }
     } else {
       "Day off"
     }
