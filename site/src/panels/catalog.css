@@ -11,3 +11,4 @@ h3 { margin: 0; font-size: 1.02rem; letter-spacing: 0 }
 .lesson { color: #8a3d22; font-style: italic }
 .terms { color: var(--faded); font-size: 0.875rem }
 .advice { margin: 0; padding: 8px 14px; border-bottom: 1px solid #ece2ca; color: var(--faded); font-size: 0.875rem; line-height: 1.3 }
+.unprovided { color: var(--red); font-weight: 700 }

@@ -3,6 +3,7 @@ import icons { Icon }
 import ../game
 import ../picture/props { Prop }
 import ../rules/accounts { pounds }
+import ../rules/clock
 import ../rules/comforts { Comfort }
 import ../rules/inventions { Invention, Trade }
 import ../rules/staff
@@ -55,6 +56,7 @@ view InventionRow(invention: Invention) {
           "They'll learn to want {invention.teaches.label.lower_ascii()}, and pay {invention.teaches.worth} pence more while it's new."
         }
       </p>
+      <Unprovided comfort={invention.teaches}/>
     }
   </li>
 }
@@ -83,6 +85,18 @@ view Purchase(invention: Invention) {
       }
     </span>
   }
+}
+
+// Nothing else on the page says when a comfort is rung for, or why the guests won't pay for it.
+view Unprovided(comfort: Comfort) {
+  if game.current.household.can_provide(comfort) { return }
+  <p class="unprovided">
+    "Guests won't pay for this, as there's no {staff.who_can_do(comfort.chore)}"
+    if comfort.chore != :laundry {
+      " on duty between {clock.hour_text(comfort.from)} and {clock.hour_text(comfort.to)}"
+    }
+    "."
+  </p>
 }
 
 fn expectation(comfort: Comfort) -> Text {
@@ -119,5 +133,6 @@ view CourtesyRow(courtesy: Comfort) {
       "Adds {courtesy.worth} pence a night while it's new, and in time {courtesy.weekly} bells a week from each guest."
     </p>
     <p class="lesson">"Work for any {staff.who_can_do(courtesy.chore)}; {expectation(courtesy)}"</p>
+    <Unprovided comfort={courtesy}/>
   </li>
 }

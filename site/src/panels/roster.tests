@@ -120,3 +120,21 @@ test "the house and the timesheets show the hours outside a shift as time off" {
     expect tab.count(css(".servant.resting")) == resting
   }
 }
+
+test "guests pay for flowers only if a housemaid is on duty when they're rung for" {
+  tab = open_tab("/")
+  for step in ["Courtesies", "Offer fresh flowers"] { tab.click(step) }
+  tab.type("Fee", "11")
+  expect tab.is_visible("11 of 12 rooms let") and tab.count(css(".unprovided")) == 0
+
+  tab.click("Staff")
+  for name in ["Ada", "Bess", "Clara"] { tab.type("{name}'s shift", late) }
+  expect tab.is_visible("9 of 12 rooms let")
+  tab.click("Courtesies")
+  expect tab.texts(css(".unprovided"))
+    == ["Guests won't pay for this, as there's no housemaid on duty between 10 am and 2 pm."]
+
+  tab.click("Staff")
+  tab.type("Ada's shift", split)
+  expect tab.is_visible("11 of 12 rooms let")
+}

@@ -37,6 +37,9 @@ pub fn time_text(minute: Int) -> Text {
   "{(hour + 11) % 12 + 1}:{(since_midnight % 60).zero_pad(2)} {half}"
 }
 
+pub fn hour_text(hour: Int) -> Text { time_text(at(:monday, hour)).replace(":00", "") }
+
+expect [6, 12, 21].map(hour => hour_text(hour)) == ["6 am", "12 pm", "9 pm"]
 expect time_text(0) == "6:00 am"
 expect time_text(at(:friday, 12) + 5) == "12:05 pm"
 expect time_text(minutes_a_week - 1) == "9:59 pm"

@@ -122,7 +122,7 @@ pub fn Estate.on_offer(self) -> List<Comfort> {
 
 // Nobody pays for a comfort that none of the staff can provide.
 pub fn Estate.most_paid_by(self, guest: Guest) -> Int {
-  advertised = @on_offer().filter(comfort => @household.can_do(comfort.chore))
+  advertised = @on_offer().filter(comfort => @household.can_provide(comfort))
   guest.would_pay(advertised, chronicle.prosperity(@year()))
 }
 

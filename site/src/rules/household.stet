@@ -1,9 +1,9 @@
 // The staff as a whole: hiring, dismissing, shifts and days off.
 import json { Json }
 import ./cast
-import ./chores { Chore }
 import ./chronicle
 import ./clock { Weekday }
+import ./comforts { Comfort }
 import ./shifts { Shift }
 import ./staff { Role, Servant }
 
@@ -31,8 +31,21 @@ pub fn Household.is_full(self) -> Bool { @servants.size >= attic_beds }
 
 pub fn Household.count(self, role: Role) -> Int { @servants.count(servant => servant.role == role) }
 
-pub fn Household.can_do(self, chore: Chore) -> Bool {
-  @servants.any(servant => staff.can_do(servant.role, chore))
+// Someone has to do that work, and be on duty for some of the hours when it's rung for. Laundry
+// waits for whoever comes on, so any shift will do.
+pub fn Household.can_provide(self, comfort: Comfort) -> Bool {
+  claim result == any servant in @servants {
+    is_there = any hour in comfort.from..comfort.to {
+      shifts.fits(servant.shift, (hour - 6) * 60, 60)
+    }
+
+    staff.can_do(servant.role, comfort.chore) and (comfort.chore == :laundry or is_there)
+  }
+
+  @servants.any(
+    servant => staff.can_do(servant.role, comfort.chore)
+      and (comfort.chore == :laundry or servant.shift.overlaps(comfort.from, comfort.to))
+  )
 }
 
 pub fn Household.wages(self, year: Int) -> Int {
@@ -134,6 +147,23 @@ test "a shift is paid its share of the wage, rounded down" {
   (shift, pay) = each((Shift.all_day, 67), (Shift.early, 40), (Shift.late, 40), (Shift.split, 53))
   household.set_shift("Albert", shift)
   expect household.wages(1890) == pay
+}
+
+test "a comfort needs a shift that overlaps its hours, unless it's laundry" {
+  (role, comfort, enough): (Role, Comfort, List<Shift>) = each(
+    (:maid, :flowers, [:all_day, :early, :split]),
+    (:maid, :afternoon_tea, [:all_day, :late, :split]),
+    (:footman, :lapdogs, [:all_day, :early, :late, :split]),
+    (:laundress, :fresh_sheets, [:all_day, :early, :late, :split]),
+    (:laundress, :flowers, []),
+  )
+
+  var household = Household([role])
+  name = copy household.servants[0].name
+  for shift in Shift.all {
+    household.set_shift(name, shift)
+    expect household.can_provide(comfort) == enough.has(shift)
+  }
 }
 
 test "the attic sleeps twenty, and no two have the same name" {

@@ -21,6 +21,15 @@ table end_of_stretch(shift: Shift, hour: Int) -> Int? {
 
 pub fn Shift.covers(self, hour: Int) -> Bool { end_of_stretch(self, hour) is not none }
 
+// Whether any hour from `from` to just before `to` is on duty.
+pub fn Shift.overlaps(self, from: Int, to: Int) -> Bool {
+  for hour in from..to {
+    if @covers(hour) { return true }
+  }
+
+  false
+}
+
 // What's left of the present stretch of duty, which is nothing in time off.
 pub fn Shift.minutes_left(self, minute: Int) -> Int {
   ends = end_of_stretch(self, clock.hour_of(minute)) else return 0
