@@ -18,7 +18,7 @@ input { display: block; width: 100%; height: 18px; min-height: 0; margin: 0 }
 .late-count { color: #85590a }
 .missed-count, .loss { color: var(--red) }
 
-.hours-link { margin-top: -4px; font-size: 0.875rem; line-height: 1.2 }
+.agency, .hours-link { margin: -4px 0 0; font-size: 0.875rem; line-height: 1.2 }
 
 .sums { display: flex; justify-content: space-between; margin: 0 }
 dt { color: var(--faded); font-size: 0.8rem; line-height: 1.2 }

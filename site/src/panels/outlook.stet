@@ -9,6 +9,7 @@ import ../rules/house { Room }
 
 pub view Outlook() {
   books = game.outlook.books
+  agency_fees = game.current.household.agency_fees(game.year)
 
   <section class="outlook" aria-label="This year's outlook">
     <FeeSlider/>
@@ -29,6 +30,9 @@ pub view Outlook() {
         <dd>{pounds(books.profit())}</dd>
       </div>
     </dl>
+    if agency_fees > 0 {
+      <p class="agency">"Of the wages, {pounds(agency_fees)} is the agency's."</p>
+    }
     <a class="hours-link" href="#records">{hours_summary(game.outlook.hours.rounded())}</a>
   </section>
 }

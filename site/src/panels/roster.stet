@@ -45,10 +45,11 @@ view RoleGroup(role: Role) {
     <button
       class="small"
       aria-label="Hire: {role.label}"
+      aria-describedby="terms-{role.name}"
       disabled={household.is_full()}
       on.click={game.hire(role)}
     >
-      if household.is_full() { "No beds left" } else { "Hire" }
+      <span id="terms-{role.name}" class="terms">{hiring_terms(role)}</span>
     </button>
     <p>"Does {duties.join(", ")}."</p>
     <ul tabindex="-1">
@@ -58,6 +59,14 @@ view RoleGroup(role: Role) {
       }
     </ul>
   </section>
+}
+
+fn hiring_terms(role: Role) -> Text {
+  household = game.current.household
+  if household.is_full() { return "No beds left" }
+  if household.next_to_return(role) is some(servant) { return "Hire {servant.name} back" }
+  fee = chronicle.agency_fee(role, game.year)
+  if fee == 0 { "Hire, no fee" } else { "Hire, {pounds(fee)} fee" }
 }
 
 view ServantRow(sheet: Timesheet) {

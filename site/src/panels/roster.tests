@@ -138,3 +138,20 @@ test "guests pay for flowers only if a housemaid is on duty when they're rung fo
   tab.type("Ada's shift", split)
   expect tab.is_visible("11 of 12 rooms let")
 }
+
+fn hire_buttons(tab: BrowserTab) -> List<Text> { tab.texts(css(".role .terms")) }
+
+test "the Hire button shows the fee or who would return, and the outlook shows the agency's share" {
+  tab = open_staff()
+  tab.click("Hire: Laundress")
+  expect hire_buttons(tab) == List.filled(4, "Hire, no fee") and tab.count(css(".agency")) == 0
+
+  tab.click("Close the year")
+  tab.click("Dismiss Bess")
+  tab.reload()
+  tab.click("Staff")
+  expect hire_buttons(tab) == ["Hire Bess back", "Hire, £92 fee", "Hire, £61 fee", "Hire, £77 fee"]
+  for role in ["Housemaid", "Footman", "Odd man"] { tab.click("Hire: {role}") }
+  expect tab.texts(css(".agency")) == ["Of the wages, £{92 + 77} is the agency's."]
+  expect wages(tab) == "−£{3 * 72 + 2 * (92 + 61 + 77) + 92 + 77}"
+}

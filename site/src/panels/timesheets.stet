@@ -1,4 +1,5 @@
-// The day on show as a strip for each servant, in which every minute is an errand, waiting or time off.
+// The day on show as a strip for each servant, in which every minute is an errand, waiting or time
+// off.
 import ../playback
 import ../rules/bells { Errand }
 import ../rules/clock { minutes_a_day }
@@ -38,7 +39,9 @@ view Strip(sheet: Timesheet, dawn: Int) {
   live worked = @errands.sum(errand => errand.minutes())
 
   // Shifts change on the hour. These are the minutes of the day at which each hour on duty begins.
-  live duty = List.filled_by(minutes_a_day / 60, i => i * 60).filter(offset => sheet.servant.works_at(dawn + offset))
+  live duty = List
+    .filled_by(minutes_a_day / 60, i => i * 60)
+    .filter(offset => sheet.servant.works_at(dawn + offset))
   live on_duty = @duty.size * 60
 
   <p class="who">{sheet.servant.name}<small>" {sheet.servant.role.label.lower_ascii()}"</small></p>

@@ -18,14 +18,19 @@ const guest_names: List<Text> = [
   "Mr Underhill", "Miss Verity", "Mr Wooldridge", "Captain Zouche",
 ]
 
+// Each list has enough for a full attic of new hands, after a full attic last year.
 const women: List<Text> = [
   "Ada", "Bess", "Clara", "Dot", "Edith", "Flo", "Gwen", "Hetty", "Ivy", "Jane",
   "Kitty", "Lily", "Mabel", "Nell", "Olive", "Polly", "Queenie", "Ruby", "Sal", "Tilly",
+  "Una", "Violet", "Winnie", "Agnes", "Beryl", "Cissie", "Daisy", "Elsie", "Fanny", "Grace",
+  "Hilda", "Ida", "Jessie", "Lottie", "Maud", "Nora", "Peggy", "Rosa", "Susan", "Vera",
 ]
 
 const men: List<Text> = [
   "Albert", "Bert", "Cyril", "Dick", "Ernest", "Fred", "George", "Harry", "Isaac", "Jack",
   "Kit", "Len", "Monty", "Ned", "Oswald", "Percy", "Reg", "Sid", "Tom", "Wilf",
+  "Alf", "Basil", "Cecil", "Dan", "Edgar", "Frank", "Gus", "Horace", "Ivor", "Joe",
+  "Lionel", "Mick", "Norman", "Owen", "Philip", "Ralph", "Stan", "Ted", "Victor", "Walter",
 ]
 
 // The rooms change hands in different years, so that the house never forgets everything at once.
@@ -34,7 +39,7 @@ pub fn regular(room: Room, year: Int) -> Text {
   guest_names[(generation * Room.all.size + Int(room)).floor_mod(guest_names.size)]
 }
 
-// The first name for this role that nobody in the house has.
+// The first name for this role that isn't taken.
 pub fn applicant(role: Role, taken: [Text]) -> Text? {
   names = if role is :maid | :laundress { women } else { men }
   names.first_where(name => not taken.has(name))

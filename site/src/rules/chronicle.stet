@@ -26,6 +26,11 @@ pub fn pay(servant: Servant, year: Int) -> Int {
   wage(servant.role, year, servant.has_second_day) * servant.shift.pay / 100
 }
 
+// For a new hand, once, whatever their shift and the length of their week.
+pub fn agency_fee(role: Role, year: Int) -> Int {
+  if year > first_year { wage(role, year, false) } else { 0 }
+}
+
 // Rates, roof and garden, in pounds a year.
 pub fn rates(year: Int) -> Int { 300 + 10 * (year - first_year) }
 

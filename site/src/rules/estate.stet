@@ -261,7 +261,9 @@ pub fn Estate.close_year(edit self) {
   claim if not old @is_over() { @owned == old @owned + old @ordered and @ordered.is_empty() }
 
   // The rest of the plan carries over, so the days off that were given are still honored.
-  claim @household == old @household and @fee == old @fee and @courtesies == old @courtesies
+  claim @household.servants == old @household.servants
+    and @household.has_short_week == old @household.has_short_week
+  claim @fee == old @fee and @courtesies == old @courtesies
 
   // Each room has the same guest a year on, or else a newcomer who has only heard of the house.
   claim if not old @is_over() {
@@ -285,6 +287,7 @@ pub fn Estate.close_year(edit self) {
   worked = @run_week()
   year = @outlook(worked)
   @regulars = @regulars_after(worked.errands(), worked.missed).map(guest => successor(guest, year))
+  @household.close_year()
   @owned = @fitted()
   @ordered = []
   @cash += year.books.profit() - year.books.purchases

@@ -9,7 +9,15 @@ import ./staff { Role, Servant }
 
 pub const attic_beds = 20
 
-pub type Household { pub readonly servants: List<Servant>, pub readonly has_short_week: Bool }
+// `servants` is in the order of hiring, and so is `roll`, which names those who worked last year.
+// An older save has no roll until its staff changes, and all of them count as last year's.
+// `dismissed` has those on the roll who can still be taken back, with the latest last.
+pub type Household {
+  pub readonly servants: List<Servant>,
+  pub readonly has_short_week: Bool,
+  pub readonly roll: List<Text>? = none,
+  pub readonly dismissed: List<Servant> = [],
+}
   claim @servants.size <= attic_beds
   // Whatever the house has promised, every servant gets.
   claim every servant in @servants { servant.has_second_day == @has_short_week }
@@ -18,11 +26,27 @@ pub type Household { pub readonly servants: List<Servant>, pub readonly has_shor
   claim every later in 0..@servants.size {
     every earlier in 0..later { @servants[earlier].name != @servants[later].name }
   }
+  // Only last year's staff can be taken back, and none of them twice.
+  // allow(slow-guard): There are twenty at most.
+  claim every gone in @dismissed {
+    @roll is some(roll)
+      and roll.has(gone.name)
+      and every servant in @servants { servant.name != gone.name }
+  }
+  // However they're dismissed and taken back, they keep their places in the order of hiring.
+  // allow(slow-guard): There are twenty at most.
+  claim if @roll is some(roll) {
+    every later in 0..@servants.size {
+      every earlier in 0..later {
+        seniority(@servants[earlier].name, roll) <= seniority(@servants[later].name, roll)
+      }
+    }
+  }
 
 pub Household is Json
 
 pub fn Household.new(roles: [Role]) -> Household {
-  var household = Household { servants: [], has_short_week: false }
+  var household = Household { servants: [], has_short_week: false, roll: some([]) }
   for role in roles { household.hire(role) }
   household
 }
@@ -48,26 +72,75 @@ pub fn Household.can_provide(self, comfort: Comfort) -> Bool {
   )
 }
 
+pub fn Household.last_years_staff(self) -> List<Text> { @roll else names_of(@servants) }
+
+fn names_of(servants: [Servant]) -> List<Text> { servants.map(servant => servant.name) }
+
+// Last year's staff rank as they were hired, and every new hand comes after them.
+fn seniority(name: Str, roll: [Text]) -> Int { roll.find(name) else roll.size }
+
+// What's owed for this year's new hands. It's only for those who are still here.
+pub fn Household.agency_fees(self, year: Int) -> Int {
+  roll = @last_years_staff()
+  @servants.sum(servant => if roll.has(servant.name) {
+    0
+  } else {
+    chronicle.agency_fee(servant.role, year)
+  })
+}
+
 pub fn Household.wages(self, year: Int) -> Int {
-  @servants.sum(servant => chronicle.pay(servant, year))
+  @servants.sum(servant => chronicle.pay(servant, year)) + @agency_fees(year)
+}
+
+// Who would come back, if someone were hired for this role now.
+pub fn Household.next_to_return(self, role: Role) -> Servant? {
+  @dismissed.last_where(servant => servant.role == role)
 }
 
 pub fn Household.hire(edit self, role: Role) {
-  // Those who were here already keep their places and their days off.
-  claim @has_short_week == old @has_short_week
-  claim @servants == old @servants
-    or (@servants.last() is some(hired)
-      and hired.role == role
-      and @servants == old @servants + [hired])
+  claim @has_short_week == old @has_short_week and @last_years_staff() == old @last_years_staff()
+  claim if old @is_full() { identical(self, old self) }
+
+  // Those who were here already keep their order, their shifts and their days off. So does whoever
+  // comes back, and the type's claims put them in their old place.
+  claim if not old @is_full() and old @next_to_return(role) is some(back) {
+    @dismissed == (old @dismissed).filter(servant => servant.name != back.name)
+      and any place in 0..@servants.size {
+        @servants[place] == Servant { ..back, has_second_day: @has_short_week }
+          and @servants[..place] + @servants[place + 1..] == old @servants
+      }
+  }
+
+  // Anyone else is a new hand, who didn't work here last year.
+  claim if old @next_to_return(role) is none {
+    @dismissed == old @dismissed
+      and (@servants == old @servants
+        or (@servants.last() is some(hired)
+          and hired.role == role
+          and hired.shift == :all_day
+          and not @last_years_staff().has(hired.name)
+          and @servants == old @servants + [hired]))
+  }
 
   if @is_full() { return }
-  name = cast.applicant(role, @servants.map(servant => servant.name)) else return
-  @servants.push(Servant {
-    name,
-    role,
-    day_off: @quietest_day(role),
-    has_second_day: @has_short_week,
-  })
+  roll = @last_years_staff()
+  if @next_to_return(role) is some(back) {
+    place = @servants.find_where(it => seniority(it.name, roll) > seniority(back.name, roll))
+      else @servants.size
+    @servants.insert(place, Servant { ..back, has_second_day: @has_short_week })
+    @dismissed.retain(servant => servant.name != back.name)
+  } else {
+    name = cast.applicant(role, names_of(@servants) + roll) else return
+    @servants.push(Servant {
+      name,
+      role,
+      day_off: @quietest_day(role),
+      has_second_day: @has_short_week,
+    })
+  }
+
+  @roll = roll
 }
 
 // The day on which the fewest of the same role are away, and then the fewest of all. On a five-day
@@ -93,7 +166,25 @@ pub fn Household.dismiss(edit self, name: Str) {
     @servants.has(servant) == ((old @servants).has(servant) and servant.name != name)
   }
 
+  // One of last year's staff is kept just as they were, and a new hand is forgotten.
+  claim @last_years_staff() == old @last_years_staff()
+  claim @dismissed
+    == old @dismissed
+      + (old @servants).filter(servant => servant.name == name and @last_years_staff().has(name))
+
+  roll = @last_years_staff()
+  @dismissed.extend(@servants.filter(servant => servant.name == name and roll.has(name)))
   @servants.retain(servant => servant.name != name)
+  @roll = roll
+}
+
+pub fn Household.close_year(edit self) {
+  claim @servants == old @servants and @has_short_week == old @has_short_week
+  claim @last_years_staff() == (old @servants).map(servant => servant.name)
+    and @dismissed.is_empty()
+
+  @roll = names_of(@servants)
+  @dismissed = []
 }
 
 pub fn Household.set_day_off(edit self, name: Str, day: Weekday) {
@@ -206,4 +297,58 @@ test "a new hand shares as few days off with their own role as they can" (
   })
 
   expect clashes[Int(hired.day_off)] == clashes.min()
+}
+
+fn a_year_on(roles: [Role]) -> Household {
+  var household = Household(roles)
+  household.close_year()
+  household
+}
+
+test "a new hand costs a year's full wage, once, and nothing if they're dismissed again" {
+  var household = a_year_on([:maid])
+  household.set_short_week(true)
+  household.hire(:footman)
+  household.set_shift("Albert", :early)
+  expect household.agency_fees(1900) == 117 and household.wages(1900) == 81 + 63 + 117
+
+  var regretted = copy household
+  regretted.dismiss("Albert")
+  expect regretted.wages(1900) == 81 and regretted.next_to_return(:footman) is none
+  household.close_year()
+  expect household.agency_fees(1901) == 0
+}
+
+test "last year's staff come back latest first, to their own role, shift and place" {
+  var household = a_year_on([:maid, :footman, :maid, :maid])
+  household.set_shift("Bess", :late)
+  household.set_day_off("Bess", :monday)
+  before = household.servants
+  for name in ["Bess", "Albert", "Ada"] { household.dismiss(name) }
+  household.hire(:laundress)
+  household.set_short_week(true)
+
+  household.hire(:maid)
+  expect names_of(household.servants) == ["Ada", "Clara", "Dot"]
+  for role in [Role.maid, :footman] { household.hire(role) }
+  expect household.servants[..4] == before.map(it => Servant { ..it, has_second_day: true })
+  expect household.agency_fees(1891) == 61
+}
+
+test "nobody is taken back into a full attic, or once the year is closed" {
+  var household = a_year_on(List.filled(attic_beds, Role.maid))
+  household.dismiss("Ada")
+  for role in [Role.footman, :maid] { household.hire(role) }
+  expect household.count(:maid) == 19 and household.next_to_return(:maid)?.name == "Ada"
+  household.close_year()
+  expect household.next_to_return(:maid) is none
+}
+
+test "there are new names enough to replace a full attic" {
+  (dismissed, hired) = each((Role.maid, Role.laundress), (Role.footman, Role.odd_man))
+  var household = a_year_on(List.filled(attic_beds, dismissed))
+  last_year = names_of(household.servants)
+  for name in last_year { household.dismiss(name) }
+  for _ in 0..attic_beds { household.hire(hired) }
+  expect household.count(hired) == 20 and not household.servants.any(it => last_year.has(it.name))
 }
