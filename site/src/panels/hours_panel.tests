@@ -139,10 +139,14 @@ test "the line for courtesies is there whenever there was such an errand" {
   expect courtesy_line(open_after(Hours { ..busy_week, courtesies: 29 })) == ["Courtesies", "0 h"]
 }
 
+// The work drives Albert away, so he's replaced.
 fn after_three_years_of_courtesies() -> BrowserTab {
   tab = open_tab("/")
   for step in ["Courtesies", "Offer polished boots", "Offer lapdogs walked"] { tab.click(step) }
   for _ in 0..3 { tab.click("Close the year") }
+  tab.click("Staff")
+  expect tab.texts(css(".role .name")) == ["Ada", "Bess", "Clara", "Dot", "Bert"]
+  for step in ["Hire: Footman", "Courtesies"] { tab.click(step) }
   tab
 }
 

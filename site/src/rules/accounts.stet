@@ -4,6 +4,7 @@ import ./comforts { Comfort }
 import ./guests { Goodwill, Service }
 import ./hours { Hours }
 import ./inventions { Invention }
+import ./notice { Notices }
 
 pub const weeks_open = 40
 
@@ -26,6 +27,7 @@ pub fn Books.profit(self) -> Int { @fees - @wages - @upkeep }
 
 // `learned` has the comforts that someone first experienced this year, when no regular had before.
 // `visitors` names the guests who stayed, and is empty in a year that was saved without them.
+// A year that was saved without `notices` was hard for nobody.
 pub data Year {
   key number: Int,
   fee: Int,
@@ -39,6 +41,7 @@ pub data Year {
   bought: List<Invention>,
   learned: List<Comfort>,
   visitors: List<Text> = [],
+  notices: Notices = Notices {},
 }
 
 pub Year is Json

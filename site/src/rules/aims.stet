@@ -12,7 +12,7 @@ pub fn Aim.description(self) -> Text {
   match self {
     :fortune => "Retire with {pounds(@target)}."
     :renown => "End with five stars, for a reputation of {@target}."
-    :rest => "Give the staff a five-day week for {@target} years."
+    :rest => "Give the staff a five-day week for {@target} years that are hard for nobody."
   }
 }
 
@@ -20,7 +20,9 @@ pub fn Aim.progress(self, current: Estate) -> Int {
   match self {
     :fortune => current.in_hand()
     :renown => current.reputation()
-    :rest => current.years.count(year => year.had_short_week and year.servants > 0)
+    :rest => current.years.count(
+      year => year.had_short_week and year.servants > 0 and not year.notices.was_hard_for_anyone()
+    )
   }
 }
 
@@ -38,13 +40,15 @@ pub fn verdict(current: Estate) -> Str {
   }
 }
 
-// Over all the years in the books, in hours.
-pub data Reckoning { saved: Int, added: Int, courtesies: Int }
+// Over all the years in the books. `left` counts the servants who went of their own accord, and the
+// rest are in hours.
+pub data Reckoning { saved: Int, added: Int, courtesies: Int, left: Int }
 
 pub fn reckoning(current: Estate) -> Reckoning {
   Reckoning {
     saved: current.years.sum(year => year.hours.saved()) * accounts.weeks_open / 60,
     added: current.years.sum(year => year.hours.added()) * accounts.weeks_open / 60,
     courtesies: current.years.sum(year => year.hours.courtesies) * accounts.weeks_open / 60,
+    left: current.years.sum(year => year.notices.left.size),
   }
 }

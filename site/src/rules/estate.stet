@@ -11,6 +11,8 @@ import ./hours
 import ./house { Room }
 import ./household { Household }
 import ./inventions { Invention, prerequisite }
+import ./notice
+import ./staff { Servant }
 import ./week { Week }
 
 pub const inheritance = 600
@@ -166,6 +168,7 @@ pub fn Estate.run_week(self) -> Week {
 pub fn Estate.outlook(self, worked: Week) -> Year {
   // The chart's hours are those of the whole staff.
   claim result.hours == hours.tally(worked.sheets)
+  claim result.notices == notice.of_year(worked.sheets, @year())
   claim result.visitors == @staying().map(guest => guest.name)
 
   errands = worked.errands()
@@ -190,6 +193,7 @@ pub fn Estate.outlook(self, worked: Week) -> Year {
       comfort => is_known(comfort, after) and not is_known(comfort, @regulars)
     ),
     visitors: @staying().map(guest => guest.name),
+    notices: notice.of_year(worked.sheets, @year()),
   }
 }
 
@@ -260,10 +264,27 @@ pub fn Estate.close_year(edit self) {
 
   claim if not old @is_over() { @owned == old @owned + old @ordered and @ordered.is_empty() }
 
-  // The rest of the plan carries over, so the days off that were given are still honored.
-  claim @household.servants == old @household.servants
-    and @household.has_short_week == old @household.has_short_week
+  // The rest of the plan carries over.
   claim @fee == old @fee and @courtesies == old @courtesies
+  claim @household.has_short_week == old @household.has_short_week
+
+  // Just those leave whose year was hard while they were under notice. The rest keep their order,
+  // shifts and days off, and are under notice just if this year was hard for them.
+  claim if not old @is_over() {
+    (sheets, closed) = (old @run_week().sheets, old @year())
+    @household.servants
+      == sheets
+        .filter(sheet => not (notice.was_hard(sheet, closed) and sheet.servant.is_under_notice))
+        .map(sheet => Servant { ..sheet.servant, is_under_notice: notice.was_hard(sheet, closed) })
+  }
+
+  // Nobody goes without warning, and nobody stays whom the outlook said would go.
+  claim if not old @is_over() {
+    warned = (old @outlook(@run_week())).notices
+    every before in old @household.servants {
+      warned.left.has(before.name) == not @household.servants.any(it => it.name == before.name)
+    }
+  }
 
   // Each room has the same guest a year on, or else a newcomer who has only heard of the house.
   claim if not old @is_over() {
@@ -287,7 +308,7 @@ pub fn Estate.close_year(edit self) {
   worked = @run_week()
   year = @outlook(worked)
   @regulars = @regulars_after(worked.errands(), worked.missed).map(guest => successor(guest, year))
-  @household.close_year()
+  @household.close_year(year.notices)
   @owned = @fitted()
   @ordered = []
   @cash += year.books.profit() - year.books.purchases

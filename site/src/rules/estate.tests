@@ -5,6 +5,8 @@ import ./audit
 import ./clock { Weekday }
 import ../saves
 import ./household { attic_beds }
+import ./notice { Notices }
+import ./shifts { Shift }
 import ./staff { Role }
 
 // An estate in which nobody will pay the fee, so that its years pass quickly.
@@ -208,11 +210,11 @@ fn keen_fee(estate: Estate) -> Fee {
 test "forty years of buying everything save most of the old work, and leave more work than before" {
   set_time_limit(120s)
   var estate = Estate()
-  for role in [Role.maid, :maid, :footman] { estate.household.hire(role) }
 
   // This keeps its own record of what each guest has been brought.
   var brought = Set<(Text, Comfort)>()
   while not estate.is_over() {
+    saves.keep_nine_servants(edit estate)
     for invention in Invention.all { estate.order(invention) }
     estate.set_offered(:boots, estate.year() % 7 < 3)
     estate.fee = keen_fee(estate)
@@ -294,20 +296,26 @@ test "equally old bells go by room, then to repairs, and then to the player's ow
   audit.check(week.run(servants, bells, estate.fitted()), servants, bells, bought)
 }
 
-// If repairs went before the guests' bells, one more would be late.
-test "the last year of a modernized house has 1,355 prompt bells and 34 late" {
+test "a modernized house that keeps everyone on all day loses 91 servants before its last year" {
   set_time_limit(120s)
-  service = saves.modernized_until(1930).years[39].service
-  expect service.prompt == 1355 and service.late == 34
+  played = saves.modernized_until(1930)
+  expect played.years[..39].sum(year => year.notices.left.size) == 91
+  expect played.years[39].service == Service { prompt: 1353, late: 35, missed: 1 }
+  expect played.cash == 7837 and played.reputation() == 94
 }
 
-// A plan is how many there are of each role with each day off, and what's been bought.
+// A plan is how many there are of each role with each day off and shift, and what's been bought.
+// Only the names depend on the order.
 test "the same plan gives the same year, in whatever order it was made" {
   set_time_limit(120s)
   var rng = random.new(each(0..4))
   start = with_cash(5000)
   var posts = List.filled_by(4 + rng.below(12), _ => {
-    (Role.all[rng.below(Role.all.size)], Weekday.all[rng.below(7)])
+    (
+      Role.all[rng.below(Role.all.size)],
+      Weekday.all[rng.below(7)],
+      Shift.all[rng.below(Shift.all.size)],
+    )
   })
 
   var purchases: List<Invention> = [:taps, :dumbwaiter]
@@ -319,9 +327,13 @@ test "the same plan gives the same year, in whatever order it was made" {
       estate.household.hire(post.0)
       name = copy estate.household.servants[index].name
       estate.household.set_day_off(name, post.1)
+      estate.household.set_shift(name, post.2)
     }
 
-    outlooks.push(Year { ..estate.outlook(estate.run_week()), bought: [] })
+    outlook = estate.outlook(estate.run_week())
+    hard = estate.household.servants.filter(it => outlook.notices.given.has(it.name))
+    given = hard.map(it => "{it.role.name} {it.day_off.name} {it.shift.name}").sorted()
+    outlooks.push(Year { ..outlook, bought: [], notices: Notices { ..outlook.notices, given } })
     rng.shuffle(edit posts)
     purchases.reverse()
   }

@@ -4,6 +4,7 @@ import ./cast
 import ./chronicle
 import ./clock { Weekday }
 import ./comforts { Comfort }
+import ./notice { Notices }
 import ./shifts { Shift }
 import ./staff { Role, Servant }
 
@@ -119,6 +120,7 @@ pub fn Household.hire(edit self, role: Role) {
         or (@servants.last() is some(hired)
           and hired.role == role
           and hired.shift == :all_day
+          and not hired.is_under_notice
           and not @last_years_staff().has(hired.name)
           and @servants == old @servants + [hired]))
   }
@@ -178,13 +180,15 @@ pub fn Household.dismiss(edit self, name: Str) {
   @roll = roll
 }
 
-pub fn Household.close_year(edit self) {
-  claim @servants == old @servants and @has_short_week == old @has_short_week
+pub fn Household.close_year(edit self, notices: Notices) {
+  claim @has_short_week == old @has_short_week and @dismissed.is_empty()
   claim @last_years_staff() == (old @servants).map(servant => servant.name)
-    and @dismissed.is_empty()
 
   @roll = names_of(@servants)
   @dismissed = []
+  @servants = @servants
+    .filter(servant => not notices.left.has(servant.name))
+    .map(servant => Servant { ..servant, is_under_notice: notices.given.has(servant.name) })
 }
 
 pub fn Household.set_day_off(edit self, name: Str, day: Weekday) {
@@ -301,7 +305,7 @@ test "a new hand shares as few days off with their own role as they can" (
 
 fn a_year_on(roles: [Role]) -> Household {
   var household = Household(roles)
-  household.close_year()
+  household.close_year(Notices {})
   household
 }
 
@@ -315,7 +319,7 @@ test "a new hand costs a year's full wage, once, and nothing if they're dismisse
   var regretted = copy household
   regretted.dismiss("Albert")
   expect regretted.wages(1900) == 81 and regretted.next_to_return(:footman) is none
-  household.close_year()
+  household.close_year(Notices {})
   expect household.agency_fees(1901) == 0
 }
 
@@ -340,7 +344,7 @@ test "nobody is taken back into a full attic, or once the year is closed" {
   household.dismiss("Ada")
   for role in [Role.footman, :maid] { household.hire(role) }
   expect household.count(:maid) == 19 and household.next_to_return(:maid)?.name == "Ada"
-  household.close_year()
+  household.close_year(Notices {})
   expect household.next_to_return(:maid) is none
 }
 

@@ -38,6 +38,7 @@ pub data Servant {
   day_off: Weekday,
   has_second_day: Bool = false,
   shift: Shift = :all_day,
+  is_under_notice: Bool = false,
 }
 
 pub Servant is Json

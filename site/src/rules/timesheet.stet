@@ -94,6 +94,11 @@ pub fn Timesheet.percent_busy(self) -> Int {
   100 * worked / max(worked + @waited, 1)
 }
 
+// The time on duty plus the time on errands, in whole hours, so that an errand counts twice.
+pub fn Timesheet.load(self) -> Int {
+  (2 * @errands.sum(errand => errand.minutes()) + @waited) / 60
+}
+
 // The last errand that had begun by this minute.
 pub fn Timesheet.latest_errand(self, minute: Int) -> read Errand? {
   @errands.get(@errands.partition_point(errand => errand.starts <= minute) - 1)

@@ -1,0 +1,55 @@
+// Whose year is hard, and who gives notice, withdraws it or leaves when the year is closed.
+import json { Json }
+import ./chronicle
+import ./timesheet { Timesheet, minutes_on_duty }
+
+// Each is a list of names, in the order of hiring.
+pub data Notices { given: List<Text> = [], withdrawn: List<Text> = [], left: List<Text> = [] }
+
+pub Notices is Json
+
+pub fn Notices.was_hard_for_anyone(self) -> Bool { not @given.is_empty() or not @left.is_empty() }
+
+// The rule for a whole week's timesheet, in figures of its own, for the claims.
+pub spec fn was_hard(sheet: Timesheet, year: Int) -> Bool {
+  on_errands = sheet.errands.sum(errand => errand.ends - errand.starts)
+  (minutes_on_duty(sheet.servant, sheet.free_at) + on_errands) / 60 > 160 - 2 * (year - 1890)
+}
+
+pub fn is_hard(sheet: Timesheet, year: Int) -> Bool {
+  claim result == was_hard(sheet, year)
+
+  sheet.load() > chronicle.load_limit(year)
+}
+
+pub fn of_year(sheets: [Timesheet], year: Int) -> Notices {
+  claim result.was_hard_for_anyone() == any sheet in sheets { was_hard(sheet, year) }
+  claim are_named(result.given, sheets, year, true, false)
+  claim are_named(result.withdrawn, sheets, year, false, true)
+  claim are_named(result.left, sheets, year, true, true)
+
+  hard = sheets.filter(sheet => is_hard(sheet, year)).map(sheet => sheet.servant)
+  easy = sheets.filter(sheet => not is_hard(sheet, year)).map(sheet => sheet.servant)
+  Notices {
+    given: hard.filter(servant => not servant.is_under_notice).map(servant => servant.name),
+    withdrawn: easy.filter(servant => servant.is_under_notice).map(servant => servant.name),
+    left: hard.filter(servant => servant.is_under_notice).map(servant => servant.name),
+  }
+}
+
+// The names are just those of the servants who had this kind of year, with or without notice.
+spec fn are_named(
+  names: [Text],
+  sheets: [Timesheet],
+  year: Int,
+  had_hard_year: Bool,
+  had_notice: Bool,
+) -> Bool {
+  every name: Text {
+    names.has(name) == any sheet in sheets {
+      sheet.servant.name == name
+        and was_hard(sheet, year) == had_hard_year
+        and sheet.servant.is_under_notice == had_notice
+    }
+  }
+}
