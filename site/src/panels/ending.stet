@@ -60,6 +60,10 @@ pub view Ending() {
         <div><dt>"Hours spent on courtesies"</dt><dd>{total.courtesies.with_commas()}</dd></div>
       </dl>
     }
+    <p class="leavers">
+      if total.left == 0 { "Nobody" } else { "{total.left.with_noun("servant", "servants")}" }
+      " left of their own accord."
+    </p>
     <AimList/>
     <p>"The chart below shows where the hours went."</p>
   </div>

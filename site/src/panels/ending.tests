@@ -40,6 +40,9 @@ test "the fortieth year ends the game, with a reckoning of the hours" {
   expect tab.texts(css(".ending dd")) == figures.map(figure => figure.with_commas())
   expect tab.is_visible("Hours more than if nothing had changed") and tab.is_visible("1890 to 1929")
   expect tab.texts(css(".met h3")) == ["A great name"] and tab.is_visible("Famous for comfort")
+  expect tab.is_visible(
+    "{91 + played.years[39].notices.left.size} servants left of their own accord."
+  )
   expect tab.count(css(".column")) == 40 and tab.count(css(".lodger")) == 0
   expect tab.count("Close the year") == 0 and tab.is_visible("No bell is waiting.")
 }
@@ -51,6 +54,7 @@ test "a lost house can be started again, after a question" {
   tab.click("Lose the house")
   expect tab.is_visible("The bank takes the house") and tab.is_visible("1890 to 1892")
   expect tab.texts(css(".ending dd")) == ["0", "0", "0"]
+  expect tab.is_visible("Nobody left of their own accord.")
   tab.press("n")
   expect not tab.is_visible("The bank will foreclose")
   tab.click("Start again")

@@ -5,6 +5,7 @@ import ../chimes
 import ../game
 import ../playback
 import ../rules/house { Room }
+import ../rules/shifts { Shift }
 import ./masthead
 
 type Shortcut = close_year | raise_fee | lower_fee | pause | ring | sound | help
@@ -39,6 +40,10 @@ pub fn handle_key(event: KeyEvent) {
   }
 }
 
+fn shift_terms() -> Text {
+  Shift.all.map(shift => "{shift.label} is {shift.hours}, for {shift.pay}% pay.").join(" ")
+}
+
 pub view Help() {
   if not @is_open { return }
   <dialog.Dialog class="help" aria-label="How to play" on.close={@is_open = false}>
@@ -57,7 +62,19 @@ pub view Help() {
       </li>
       <li>
         <strong>"The staff."</strong>
-        " The oldest bell goes to the nearest free servant who does that work and can finish by ten at night. Nobody works on a day off, and wages keep rising."
+        " The oldest bell goes to the nearest free servant who does that work and can finish before going off duty. Nobody works on a day off, and wages keep rising."
+      </li>
+      <li>
+        <strong>"Shifts."</strong>
+        " {shift_terms()} Guests pay for a comfort only if someone who does that work is on duty for some of the hours when it's rung for, though any shift will do for laundry. The staff list shows the hours in which bells are late or missed."
+      </li>
+      <li>
+        <strong>"Hard years."</strong>
+        " A servant's load is the week's hours on duty plus the hours on errands. The limit is 160 in 1890 and falls by 2 each year, and a load above it makes the year hard. After a hard year a servant gives notice, and after two running they leave. A year that isn't hard withdraws the notice. The outlook warns who will give notice or leave. A five-day year counts toward your aim only if it's hard for nobody."
+      </li>
+      <li>
+        <strong>"Hiring."</strong>
+        " From 1891 the agency charges a year's All day, six-day wage for each new hand, once, unless you dismiss them in the same year. If you've dismissed any of last year's staff from that role this year, they come back first, latest first, for no fee and just as they were. There are twenty beds."
       </li>
     </ul>
     <shortcuts.Sheet commands={commands} class="keys"/>

@@ -40,3 +40,10 @@ test "the bells can be rung with the sound on" {
   expect tab.attribute(role(:button, "Sound"), "aria-pressed") == "true"
     and tab.count(css(".swinging")) >= 12
 }
+
+test "the help explains shifts, hard years and hiring" {
+  tab = open_tab("/")
+  tab.press("?")
+  expect tab.texts(css(".help li strong"))[3..] == ["Shifts.", "Hard years.", "Hiring."]
+  expect tab.has_text(css(".help"), "Split is 6–11am, 3–8pm, for 80% pay.")
+}

@@ -24,3 +24,7 @@ input { display: block; width: 100%; height: 18px; min-height: 0; margin: 0 }
 dt { color: var(--faded); font-size: 0.8rem; line-height: 1.2 }
 dd { margin: 0; font-size: 1.05rem; font-variant-numeric: lining-nums tabular-nums }
 .profit { font-weight: 700; text-align: end }
+
+/* It's there even when it's empty, so that a screen reader hears when it changes. */
+.staff-warning:not(:has(p)) { position: absolute }
+.staff-warning p { display: flex; gap: 6px; margin: 0; color: var(--red); font-size: 0.875rem; font-weight: 700; line-height: 1.2 }

@@ -9,9 +9,13 @@ import ../rules/house { Room }
 
 pub view Outlook() {
   books = game.outlook.books
+  warnings = game.outlook.notices.warnings()
   agency_fees = game.current.household.agency_fees(game.year)
 
   <section class="outlook" aria-label="This year's outlook">
+    <div class="staff-warning" role="status">
+      if not warnings.is_empty() { <p><Icon name={icons.triangle_alert}/>{warnings.join(" ")}</p> }
+    </div>
     <FeeSlider/>
     <Answers service={game.outlook.service}/>
     <dl class="sums">

@@ -9,7 +9,9 @@ ul { grid-column: 1 / -1; margin: 0; padding: 0 }
 li { display: grid; grid-template-columns: minmax(0, 4fr) minmax(0, 3fr) auto; align-items: center; gap: 0 6px; margin: 4px 0 0 }
 .about { display: flex; flex-wrap: wrap; grid-column: 1 / -1; align-items: baseline; gap: 0 10px; line-height: 1.3 }
 .name { font-weight: 700 }
-.busy { margin-inline-start: auto }
+.under-notice { padding: 0 5px; border-radius: 3px; background: var(--red); color: #fff; font-size: 0.8rem }
+.burden { margin-inline-start: auto; font-size: 0.875rem; font-variant-numeric: tabular-nums }
+.hard { color: var(--red); font-weight: 700 }
 .busy, .pay { color: var(--faded); font-size: 0.875rem; font-variant-numeric: tabular-nums }
 select { width: 100%; height: 26px; min-height: 0; padding-block: 0; font-size: 0.875rem }
 .short-week { display: flex; gap: 10px; padding: 10px 14px; border-top: 1px solid #ece2ca; font-size: 0.9rem; font-weight: 400; line-height: 1.3 }

@@ -6,6 +6,7 @@ import ../rules/accounts { pounds }
 import ../rules/chores { Chore }
 import ../rules/chronicle
 import ../rules/clock { Weekday }
+import ../rules/notice
 import ../rules/shifts { Shift }
 import ../rules/staff { Role }
 import ../rules/timesheet { Timesheet }
@@ -71,10 +72,16 @@ fn hiring_terms(role: Role) -> Text {
 
 view ServantRow(sheet: Timesheet) {
   name = sheet.servant.name
+  is_hard = notice.is_hard(sheet, game.year)
 
   <li>
     <div class="about">
       <span class="name">{name}</span>
+      if sheet.servant.is_under_notice { <span class="under-notice">"Under notice"</span> }
+      <span class="burden" class.hard={is_hard}>
+        if is_hard { "Hard: load " } else { "Load " }
+        <span class="load">"{sheet.load()} of {chronicle.load_limit(game.year)}"</span>
+      </span>
       <span class="busy">"{sheet.percent_busy()}% busy"</span>
       <span class="pay">{pounds(chronicle.pay(sheet.servant, game.year))}</span>
     </div>

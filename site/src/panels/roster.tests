@@ -64,6 +64,22 @@ fn wages(tab: BrowserTab) -> Text { tab.texts(css(".sums dd"))[1] }
 
 fn answers(tab: BrowserTab) -> List<Text> { tab.texts(css(".answers > span")) }
 
+fn warning(tab: BrowserTab) -> List<Text> { tab.texts(css(".staff-warning p")) }
+
+fn expect_loads(tab: BrowserTab, loads: [Int], limit: Int) {
+  expect tab.texts(css(".role .load")) == loads.map(load => "{load} of {limit}")
+}
+
+test "1890 is hard for nobody, whatever the player rings" {
+  tab = open_staff()
+  for _ in 0..2 {
+    expect answers(tab) == ["309 prompt", "197 late", "10 missed"] and wages(tab) == "−£435"
+    expect_loads(tab, [154, 153, 152, 149, 144, 143], 160)
+    expect warning(tab).is_empty() and tab.count(css(".burden.hard")) == 0
+    tab.click("Ring every bell at once")
+  }
+}
+
 test "shifts change the pay, the waiting and the service, and are kept from year to year" {
   tab = open_staff()
   for (name, shift) in [("Ada", early), ("Bess", late), ("Clara", split)] {
@@ -74,6 +90,9 @@ test "shifts change the pay, the waiting and the service, and are kept from year
   expect tab.texts(css(".role .pay")) == ["£42", "£42", "£56", "£90", "£60", "£75"]
   expect tab.is_visible("The staff also spend 143 hours waiting for a bell.")
   expect answers(tab) == ["178 prompt", "288 late", "50 missed"]
+  expect_loads(tab, [89, 80, 113, 165, 144, 151], 160)
+  expect tab.texts(css(".burden.hard")) == ["Hard: load 165 of 160"]
+  expect warning(tab) == ["Albert will give notice."]
 
   tab.click("Close the year")
   tab.reload()
@@ -154,4 +173,90 @@ test "the Hire button shows the fee or who would return, and the outlook shows t
   for role in ["Housemaid", "Footman", "Odd man"] { tab.click("Hire: {role}") }
   expect tab.texts(css(".agency")) == ["Of the wages, £{92 + 77} is the agency's."]
   expect wages(tab) == "−£{3 * 72 + 2 * (92 + 61 + 77) + 92 + 77}"
+}
+
+fn names(tab: BrowserTab) -> List<Text> { tab.texts(css(".role .name")) }
+
+fn under_notice(tab: BrowserTab) -> List<Text> { tab.texts(css(".about:has(.under-notice) .name")) }
+
+fn rest_aim(tab: BrowserTab) -> Text {
+  tab.click("Aims")
+  tab.texts(css(".aim strong"))[2]
+}
+
+test "the housemaids give notice after 1894, and leave after 1895" {
+  set_time_limit(120s)
+  tab = open_staff()
+  for _ in 0..4 { tab.click("Close the year") }
+  expect_loads(tab, [153, 153, 154, 150, 144, 144], 152)
+  expect warning(tab) == ["Ada, Bess and Clara will give notice."] and under_notice(tab).is_empty()
+
+  tab.click("Close the year")
+  expect tab.has_text(css(".news"), "Ada, Bess and Clara gave notice.")
+  expect under_notice(tab) == ["Ada", "Bess", "Clara"]
+  expect_loads(tab, [153, 153, 154, 150, 144, 141], 150)
+  expect warning(tab) == ["Ada, Bess and Clara will leave."]
+
+  tab.click("Close the year")
+  expect tab.has_text(css(".news"), "Ada, Bess and Clara left.")
+  expect names(tab) == ["Albert", "Dot", "Bert"] and under_notice(tab).is_empty()
+  expect tab.texts(css(".cash")) == ["£3,415"] and hire_buttons(tab)[0] == "Hire, £82 fee"
+
+  tab.click("Five-day week")
+  expect tab.texts(css(".role .load"))[0] == "149 of 148"
+  tab.click("Close the year")
+  expect rest_aim(tab) == "0 of 15"
+}
+
+test "dismissing doesn't clear a notice, but a fourth housemaid does" {
+  set_time_limit(120s)
+  tab = open_staff()
+  for _ in 0..5 { tab.click("Close the year") }
+  before = tab.texts(css(".outlook"))
+  for step in ["Dismiss Ada", "Dismiss Bess", "Hire: Housemaid"] { tab.click(step) }
+  expect under_notice(tab) == ["Bess", "Clara"] and hire_buttons(tab)[0] == "Hire Ada back"
+  tab.click("Hire: Housemaid")
+  expect under_notice(tab) == ["Ada", "Bess", "Clara"]
+  expect tab.texts(css(".outlook")) == before and wages(tab) == "−£498"
+
+  tab.click("Hire: Housemaid")
+  expect tab.value("Edith's day off") == "monday" and tab.value("Edith's shift") == "all_day"
+  tab.type("Edith's shift", early)
+  expect wages(tab) == "−£626" and tab.is_visible("Of the wages, £80 is the agency's.")
+  expect_loads(tab, [148, 150, 149, 72, 146, 144, 138], 150)
+  expect warning(tab).is_empty()
+
+  tab.click("Close the year")
+  expect tab.has_text(css(".news"), "Ada, Bess and Clara withdrew notice.")
+  expect under_notice(tab).is_empty() and tab.texts(css(".cash")) == ["£3,287"]
+  expect wages(tab) == "−£559" and tab.count(css(".agency")) == 0
+}
+
+// The game wrote this after three years of boots and lapdogs, before there were shifts.
+const older_save: Str = embed "save_before_shifts.json"
+
+fn open_older_save(text: Str = older_save) -> BrowserTab {
+  tab = open_tab("/")
+  tab.store(:local, "estate", text)
+  tab.reload()
+  tab.click("Staff")
+  tab
+}
+
+test "an older save has everyone on all day, with no notice and no fee" {
+  tab = open_older_save()
+  expect tab.texts(css(".year, .cash")) == ["1893", "£2,110"]
+  expect under_notice(tab).is_empty() and wages(tab) == "−£472"
+  expect_loads(tab, [158, 158, 158, 169, 144, 165], 154)
+  tab.click("Five-day week")
+  expect_loads(tab, [134, 137, 137, 146, 125, 141], 154)
+  tab.click("Close the year")
+  expect rest_aim(tab) == "1 of 15"
+}
+
+test "an older save's staff can be taken back, and its five-day years still count" {
+  tab = open_older_save(older_save.replace(`"had_short_week":false`, `"had_short_week":true`))
+  for step in ["Dismiss Ada", "Hire: Laundress", "Hire: Housemaid"] { tab.click(step) }
+  expect names(tab) == ["Ada", "Bess", "Clara", "Albert", "Dot", "Edith", "Bert"]
+  expect tab.is_visible("Of the wages, £65 is the agency's.") and rest_aim(tab) == "3 of 15"
 }

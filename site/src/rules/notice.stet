@@ -10,6 +10,29 @@ pub Notices is Json
 
 pub fn Notices.was_hard_for_anyone(self) -> Bool { not @given.is_empty() or not @left.is_empty() }
 
+// What the outlook says will happen, with the worst first.
+pub fn Notices.warnings(self) -> List<Text> {
+  sentences([(@left, "will leave"), (@given, "will give notice")])
+}
+
+// What the next year's news says did happen.
+pub fn Notices.news(self) -> List<Text> {
+  sentences([(@left, "left"), (@given, "gave notice"), (@withdrawn, "withdrew notice")])
+}
+
+fn sentences(events: [(List<Text>, Str)]) -> List<Text> {
+  events.filter(event => not event.0.is_empty()).map(((names, deed)) => "{who(names)} {deed}.")
+}
+
+fn who(names: [Text]) -> Text {
+  match names {
+    [only] => only
+    [first, second] => "{first} and {second}"
+    [first, second, third] => "{first}, {second} and {third}"
+    else => "{names.size} servants"
+  }
+}
+
 // The rule for a whole week's timesheet, in figures of its own, for the claims.
 pub spec fn was_hard(sheet: Timesheet, year: Int) -> Bool {
   on_errands = sheet.errands.sum(errand => errand.ends - errand.starts)

@@ -15,6 +15,13 @@ test "a load at the limit isn't hard, and one above it is" {
   expect of_year(sheets, 1923) == Notices { given: ["Ada"], left: ["Bess"] }
 }
 
+test "up to three servants are named, and more are counted" {
+  notices = Notices { given: ["A", "B", "C", "D"], withdrawn: ["E"], left: ["F", "G"] }
+  expect notices.warnings() == ["F and G will leave.", "4 servants will give notice."]
+  expect notices.news() == ["F and G left.", "4 servants gave notice.", "E withdrew notice."]
+  expect Notices { withdrawn: ["E"] }.warnings().is_empty() and Notices {}.news().is_empty()
+}
+
 test "a five-day year counts only if nobody gave notice or left" {
   var played = Estate()
   played.household.set_short_week(true)

@@ -20,6 +20,8 @@ pub fn headlines(current: Estate) -> List<Text> {
     )
   }
 
+  if current.years.last() is some(last) { lines.append(last.notices.news()) }
+
   for invention in Invention.all {
     if invention.year == year {
       lines.push("New in the catalog: {invention.label.lower_ascii()}.")
