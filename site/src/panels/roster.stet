@@ -10,9 +10,11 @@ import ../rules/notice
 import ../rules/shifts { Shift }
 import ../rules/staff { Role }
 import ../rules/timesheet { Timesheet }
+import ./rush_hours { RushHours }
 
 pub view Roster() {
   <p class="housekeeper">{advice()}</p>
+  <RushHours/>
   for role in Role.all { <RoleGroup role={role}/> }
   <label class="short-week">
     <input

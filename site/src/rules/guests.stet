@@ -1,6 +1,7 @@
 // The regular guests: what each has experienced, thinks of the house, and will pay.
 import json { Json }
 import ./bells { Bell, Errand }
+import ./clock
 import ./comforts { Comfort }
 import ./house { Room }
 
@@ -78,6 +79,20 @@ pub fn service_for(room: Room, errands: [Errand], missed: [Bell]) -> Service {
     late: errands.count(errand => errand.bell.is_expected_by(room) and not errand.is_prompt()),
     missed: missed.count(bell => bell.is_expected_by(room)),
   }
+}
+
+// The same for all the rooms, but only of the bells that were rung in this hour of any day.
+pub fn service_at(hour: Int, errands: [Errand], missed: [Bell]) -> Service {
+  answered = errands.filter(errand => is_expected_at(hour, errand.bell))
+  Service {
+    prompt: answered.count(errand => errand.is_prompt()),
+    late: answered.count(errand => not errand.is_prompt()),
+    missed: missed.count(bell => is_expected_at(hour, bell)),
+  }
+}
+
+fn is_expected_at(hour: Int, bell: Bell) -> Bool {
+  bell.cause is :habit(_, _) and clock.hour_of(bell.rung_at) == hour
 }
 
 pub fn Service.bells(self) -> Int { @prompt + @late + @missed }
