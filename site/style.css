@@ -17,9 +17,13 @@
   --font-size: 16px;
   --radius: 6px;
 
-  /* The page is only as wide as lets the house and its bells fit in the window's height. */
-  --margin: max(14px, 50vw - max(600px, 81dvh + 10px));
+  /* The house is only as wide as lets it and its bells fit in the window's height. In a short
+     window the desk takes the width that's left, and spreads out to make up for its lost height. */
+  --house-width: max(560px, 1.62 * (100dvh - var(--lost-save-height, 0px)) - 380px);
+  --margin: max(14px, 50vw - max(670px, var(--house-width) / 2 + 209px));
 }
+
+:root:has(.lost-save) { --lost-save-height: 44px }
 
 /* The picture of the house. */
 .mansion { position: relative; width: 100vw; max-width: 100%; overflow: hidden; border-radius: 10px 10px 0 0 }

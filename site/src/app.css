@@ -2,7 +2,7 @@
 
 main {
   display: grid;
-  grid-template-columns: minmax(0, 1fr) 400px;
+  grid-template-columns: min(var(--house-width), 100% - 418px) minmax(0, 1fr);
   gap: 18px;
   padding: 0 var(--margin) 40px;
 }

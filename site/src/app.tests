@@ -1,4 +1,7 @@
+import json
 import test_tabs { css, open_tab, wait }
+import ./rules/estate { Estate }
+import ./saves { modernized_until, open_game }
 
 test "the house opens with all twelve rooms let" with test_tabs {
   tab = open_tab("/")
@@ -115,4 +118,57 @@ test "the keyboard can reach every tooltip" with test_tabs {
     tab.click(panel)
     expect tab.count(css("[data-tip]")) > 0 and tab.count(unreachable) == 0
   }
+}
+
+// Twenty servants in 1914, with much news, a warning and an agency's fee.
+fn full_house() -> Estate {
+  var played = modernized_until(1914)
+  while not played.household.is_full() { played.household.hire(:odd_man) }
+  played.fee = 5
+  played
+}
+
+test "the profit and the whole board are in sight at 1366 by 650" with test_tabs {
+  set_time_limit(120s)
+  tab = open_tab("/")
+  save: Text? = each(none, "spoiled", json.encode(full_house()))
+  tab.store(:local, "estate", save)
+  tab.reload()
+  tab.resize(1366, 650)
+  for drawer in ["Staff", "Inventions"] {
+    tab.click(drawer)
+    expect tab.bounding_box(css("main")).y > 0.0 and not tab.overflows_horizontally(css("html"))
+    for part in [".board", ".profit", ".outlook", ".desk"] {
+      box = tab.bounding_box(css(part))
+      expect box.y + box.height <= 650.0
+    }
+  }
+}
+
+test "twenty servants fit a phone" with test_tabs {
+  set_time_limit(120s)
+  tab = open_game(full_house())
+  tab.resize(each(320, 390), 700)
+  for name in ["Timesheets", "Staff"] { tab.click(name) }
+  expect tab.count(css(".role li")) == 20 and tab.count(css(".staff-warning p, .agency")) == 2
+  for part in ["html", ".drawer", ".outlook"] { expect not tab.overflows_horizontally(css(part)) }
+}
+
+test "the keyboard reaches each of twenty servants' shifts, and keeps its place" with test_tabs {
+  set_time_limit(120s)
+  played = full_house()
+  tab = open_game(played)
+  for step in ["Pause", "Staff"] { tab.click(step) }
+  for servant in played.household.servants.sorted_by(it => Int(it.role)) {
+    shift = "{servant.name}'s shift"
+    for _ in 0..4 {
+      if not tab.is_focused(shift) { tab.press("tab") }
+    }
+
+    expect tab.is_focused(shift)
+  }
+
+  last = "{played.household.servants[19].name}'s shift"
+  tab.type(last, "Early, 6am–2pm")
+  expect tab.value(last) == "early" and tab.is_focused(last)
 }

@@ -7,10 +7,10 @@
   color: #f3e6c8;
 }
 
-.bells { contain: layout; display: grid; grid-template-columns: repeat(14, minmax(0, 1fr)); gap: 2px }
+.bells { contain: layout; container-type: inline-size; display: grid; grid-template-columns: repeat(14, minmax(0, 1fr)); gap: 2px }
 .bells > button { display: block; width: 100%; padding: 0; border-radius: 6px; color: inherit }
 .bells > button:hover { background: #ffffff14 }
-.bell { display: grid; justify-items: center; font-size: 0.75rem; line-height: 1.35 }
+.bell { display: grid; justify-items: center; font-size: min(0.75rem, 1.85cqi); line-height: 1.35 }
 .bell svg { width: 100%; max-width: 52px; height: auto; overflow: visible }
 .swing { fill: #a9853c; transform-origin: 0 9px }
 .swinging .swing { fill: #ffd45e; filter: drop-shadow(0 0 4px #ffcf4d) }
@@ -20,6 +20,7 @@
 
 footer { display: flex; flex-wrap: wrap; align-items: center; gap: 2px 10px; font-size: 0.875rem }
 footer p { margin: 0 }
+.rule { flex: 1 1 14em; line-height: 1.1 }
 .ringing-count { min-width: 8em; color: #ffd45e; font-weight: 700 }
 footer button { margin-inline-start: auto; border-color: var(--brass); background: var(--brass); color: #2b1a10 }
 
@@ -31,4 +32,5 @@ footer button { margin-inline-start: auto; border-color: var(--brass); backgroun
 
 @media (max-width: 720px) {
   .bells { grid-template-columns: repeat(7, minmax(0, 1fr)) }
+  .bell { font-size: 0.75rem }
 }

@@ -32,7 +32,7 @@ pub view BellBoard() {
           "{@ringing.with_noun("bell", "bells")} waiting."
         }
       </p>
-      <p>"The oldest goes to the nearest free servant who can do the job."</p>
+      <p class="rule">"The oldest goes to the nearest free servant who can do the job."</p>
       <button
         class="small"
         data-tip="Your own ringing never goes in the books."

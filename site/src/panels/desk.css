@@ -3,7 +3,8 @@
   display: flex;
   flex-direction: column;
   contain: size;
-  min-height: 640px;
+  container-type: inline-size;
+  min-height: clamp(480px, 100dvh - 124px, 640px);
   margin-top: 12px;
   overflow: hidden;
   border: 1px solid var(--rule);

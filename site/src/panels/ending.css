@@ -6,7 +6,7 @@ ul { margin: 0 0 14px; padding: 0; list-style: none }
 .met { color: #2c6a4c }
 h3 { margin: 0; color: inherit; font-size: 1.02rem; letter-spacing: 0 }
 
-.ending { display: grid; flex: 1; align-content: safe center; gap: 14px; padding: 20px 26px; overflow-y: auto }
+.ending { display: grid; flex: 1; align-content: safe center; gap: 10px; padding: 14px 26px; overflow-y: auto }
 .ending > p { margin: 0; text-align: center }
 .dates { color: var(--faded); letter-spacing: 0.12em }
 h2 { margin: 0; color: var(--green); font-size: 2rem; font-style: italic; letter-spacing: 0; line-height: 1.1; text-align: center }

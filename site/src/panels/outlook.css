@@ -28,3 +28,13 @@ dd { margin: 0; font-size: 1.05rem; font-variant-numeric: lining-nums tabular-nu
 /* It's there even when it's empty, so that a screen reader hears when it changes. */
 .staff-warning:not(:has(p)) { position: absolute }
 .staff-warning p { display: flex; gap: 6px; margin: 0; color: var(--red); font-size: 0.875rem; font-weight: 700; line-height: 1.2 }
+
+@container (min-width: 600px) {
+  .outlook { grid-template-columns: minmax(0, 11fr) minmax(0, 10fr); gap: 6px 24px; padding-block: 8px }
+  .staff-warning { grid-column: 1 / -1 }
+  .pricing { grid-row: span 2 }
+  .line { flex-wrap: wrap; gap: 0 8px }
+  .agency, .hours-link { margin-top: -2px }
+  .agency { grid-column: 2; order: 1 }
+  .hours-link { font-size: 0.8rem }
+}

@@ -50,7 +50,7 @@ view FeeSlider() {
   live limits = game.current.regulars.map(guest => game.current.most_paid_by(guest))
   fee = game.current.fee
 
-  <div>
+  <div class="pricing">
     <p class="line">
       <strong class="fee">"{fee} shillings a night"</strong>
       <span class="rooms-let">"{game.staying.size} of {Room.all.size} rooms let"</span>

@@ -4,3 +4,7 @@ p { margin: 0; font-size: 0.92rem; line-height: 1.22 }
 .news { color: var(--green); font-weight: 700 }
 q { font-style: italic }
 cite { color: var(--faded); font-style: normal; white-space: nowrap }
+
+@container (min-width: 600px) {
+  .post { height: 5.4rem }
+}

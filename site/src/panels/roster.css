@@ -15,3 +15,15 @@ li { display: grid; grid-template-columns: minmax(0, 4fr) minmax(0, 3fr) auto; a
 .busy, .pay { color: var(--faded); font-size: 0.875rem; font-variant-numeric: tabular-nums }
 select { width: 100%; height: 26px; min-height: 0; padding-block: 0; font-size: 0.875rem }
 .short-week { display: flex; gap: 10px; padding: 10px 14px; border-top: 1px solid #ece2ca; font-size: 0.9rem; font-weight: 400; line-height: 1.3 }
+
+@container (max-width: 380px) {
+  .role { padding-inline: 8px }
+  li { grid-template-columns: minmax(0, 5fr) minmax(0, 4fr) auto; column-gap: 4px }
+  select { padding-inline-start: 5px; font-size: 0.8rem }
+}
+
+@container (min-width: 600px) {
+  .housekeeper { min-height: 0; padding-bottom: 4px }
+  li { grid-template-columns: minmax(0, 1fr) 12.4em 9.4em auto; font-size: 0.875rem }
+  .about { grid-column: auto; column-gap: 8px }
+}

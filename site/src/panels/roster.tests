@@ -128,7 +128,7 @@ test "the house and the timesheets show the hours outside a shift as time off" {
   tab.type("Ada's shift", split)
   for step in ["Pause", "Timesheets"] { tab.click(step) }
   expect tab.texts(css(".day-total"))[..2]
-    == ["0h 00m on errands, 10h 00m waiting, 6h 00m off", "0h 00m on errands, 16h 00m waiting"]
+    == ["0h 00m on errands, 10h 00m waiting, 6h off", "0h 00m on errands, 16h 00m waiting"]
   drawn = [0, 240, 300, 480, 540, 780, 840].map(
     x => tab.count(css(".strip:nth-of-type(1) .duty[x='{x}']"))
   )

@@ -38,7 +38,12 @@ view Hour(hour: Int, service: Service, tallest: Int) {
       </span>
       <span class="late figure-late" class.none={service.late == 0}>{service.late}</span>
       <span class="missed figure-missed" class.none={service.missed == 0}>{service.missed}</span>
-      <span class="hour">{clock.hour_text(hour).replace(" ", "").replace("m", "")}</span>
+      <span class="hour">{hour_mark(hour)}</span>
     </div>
   </li>
+}
+
+// There's only room to say am or pm where the Early and Late shifts begin.
+fn hour_mark(hour: Int) -> Text {
+  if hour is 6 | 14 { clock.hour_text(hour).replace(" ", "") } else { "{(hour - 1) % 12 + 1}" }
 }

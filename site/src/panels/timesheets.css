@@ -6,7 +6,7 @@ h2 { margin: 0; font-size: 1.25rem; letter-spacing: 0 }
 .who { grid-column: 1 }
 .strip { width: 100%; height: 24px; border-radius: 3px; background: var(--time-off) }
 .duty { fill: #e6dcc3; shape-rendering: crispEdges }
-.time-off { --use: var(--time-off) }
+.time-off::before { content: ""; display: inline-block; width: 20px; height: 12px; margin-inline-end: 6px; border-radius: 2px; background: var(--time-off); vertical-align: -1px }
 .errand { fill: var(--use); stroke: var(--card-paper); vector-effect: non-scaling-stroke }
 .now { stroke: var(--red); stroke-width: 2; vector-effect: non-scaling-stroke }
 .day-total { color: var(--faded); font-size: 0.875rem; font-variant-numeric: tabular-nums }

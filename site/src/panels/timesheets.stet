@@ -67,7 +67,7 @@ view Strip(sheet: Timesheet, dawn: Int) {
   <p class="day-total">
     if @on_duty > 0 {
       "{duration_text(@worked)} on errands, {duration_text(@on_duty - @worked)} waiting"
-      if @on_duty < minutes_a_day { ", {duration_text(minutes_a_day - @on_duty)} off" }
+      if @on_duty < minutes_a_day { ", {(minutes_a_day - @on_duty) / 60}h off" }
     } else {
       "Day off"
     }
