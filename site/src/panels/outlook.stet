@@ -14,7 +14,9 @@ pub view Outlook() {
 
   <section class="outlook" aria-label="This year's outlook">
     <div class="staff-warning" role="status">
-      if not warnings.is_empty() { <p><Icon name={icons.triangle_alert}/>{warnings.join(" ")}</p> }
+      if not warnings.is_empty() {
+        <p><Icon name={icons.triangle_alert}/>{warnings.join(" ")}</p>
+      }
     </div>
     <FeeSlider/>
     <Answers service={game.outlook.service}/>

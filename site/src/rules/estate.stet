@@ -12,7 +12,6 @@ import ./house { Room }
 import ./household { Household }
 import ./inventions { Invention, prerequisite }
 import ./notice
-import ./staff { Servant }
 import ./week { Week }
 
 pub const inheritance = 600
@@ -268,14 +267,9 @@ pub fn Estate.close_year(edit self) {
   claim @fee == old @fee and @courtesies == old @courtesies
   claim @household.has_short_week == old @household.has_short_week
 
-  // Just those leave whose year was hard while they were under notice. The rest keep their order,
-  // shifts and days off, and are under notice just if this year was hard for them.
+  // Who stays, and who is under notice, follows from the loads of the planned week.
   claim if not old @is_over() {
-    (sheets, closed) = (old @run_week().sheets, old @year())
-    @household.servants
-      == sheets
-        .filter(sheet => not (notice.was_hard(sheet, closed) and sheet.servant.is_under_notice))
-        .map(sheet => Servant { ..sheet.servant, is_under_notice: notice.was_hard(sheet, closed) })
+    @household.servants == household.staff_after(old @run_week().sheets, old @year())
   }
 
   // Nobody goes without warning, and nobody stays whom the outlook said would go.
@@ -308,6 +302,7 @@ pub fn Estate.close_year(edit self) {
   worked = @run_week()
   year = @outlook(worked)
   @regulars = @regulars_after(worked.errands(), worked.missed).map(guest => successor(guest, year))
+  proof household.notices_reach_their_servants(@household, worked.sheets, @year(), year.notices)
   @household.close_year(year.notices)
   @owned = @fitted()
   @ordered = []

@@ -7,6 +7,9 @@ import ./comforts { Comfort }
 import ./notice { Notices }
 import ./shifts { Shift }
 import ./staff { Role, Servant }
+import ./timesheet { Timesheet }
+
+part proofs/household
 
 pub const attic_beds = 20
 
@@ -183,6 +186,7 @@ pub fn Household.dismiss(edit self, name: Str) {
 pub fn Household.close_year(edit self, notices: Notices) {
   claim @has_short_week == old @has_short_week and @dismissed.is_empty()
   claim @last_years_staff() == (old @servants).map(servant => servant.name)
+  claim @servants == staying_on(old @servants, notices)
 
   @roll = names_of(@servants)
   @dismissed = []
@@ -191,7 +195,23 @@ pub fn Household.close_year(edit self, notices: Notices) {
     .map(servant => Servant { ..servant, is_under_notice: notices.given.has(servant.name) })
 }
 
+spec fn staying_on(servants: [Servant], notices: Notices) -> [Servant] {
+  servants
+    .filter(servant => not notices.left.has(servant.name))
+    .map(servant => Servant { ..servant, is_under_notice: notices.given.has(servant.name) })
+}
+
+// Just those leave whose year was hard while they were under notice. The rest keep their order,
+// shifts and days off, and are under notice just if this year was hard for them.
+pub spec fn staff_after(sheets: [Timesheet], year: Int) -> [Servant] {
+  sheets
+    .filter(sheet => not (notice.was_hard(sheet, year) and sheet.servant.is_under_notice))
+    .map(sheet => Servant { ..sheet.servant, is_under_notice: notice.was_hard(sheet, year) })
+}
+
 pub fn Household.set_day_off(edit self, name: Str, day: Weekday) {
+  claim @dismissed == old @dismissed and @roll == old @roll
+
   // The day that the player chose is the one that's honored, and nobody else's is moved.
   claim @servants.size == (old @servants).size and every i, before in old @servants {
     @servants[i]
@@ -206,6 +226,8 @@ pub fn Household.set_day_off(edit self, name: Str, day: Weekday) {
 }
 
 pub fn Household.set_shift(edit self, name: Str, shift: Shift) {
+  claim @dismissed == old @dismissed and @roll == old @roll
+
   // The shift that the player chose is the one that's worked, and nobody else's is changed.
   claim @servants.size == (old @servants).size and every i, before in old @servants {
     @servants[i]
@@ -220,7 +242,7 @@ pub fn Household.set_shift(edit self, name: Str, shift: Shift) {
 }
 
 pub fn Household.set_short_week(edit self, is_short: Bool) {
-  claim @has_short_week == is_short
+  claim @has_short_week == is_short and @dismissed == old @dismissed and @roll == old @roll
   claim @servants.size == (old @servants).size and every i, before in old @servants {
     @servants[i] == Servant { ..before, has_second_day: is_short }
   }

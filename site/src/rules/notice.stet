@@ -61,7 +61,7 @@ pub fn of_year(sheets: [Timesheet], year: Int) -> Notices {
 }
 
 // The names are just those of the servants who had this kind of year, with or without notice.
-spec fn are_named(
+pub spec fn are_named(
   names: [Text],
   sheets: [Timesheet],
   year: Int,
