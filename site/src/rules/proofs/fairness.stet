@@ -162,6 +162,8 @@ proof fn errand_stands(
 
   (bell, minute) = (errand.bell, errand.starts)
   wait_stands(bell, minute, later, earlier, now, listed, fitted)
+
+  // This is why the servant who went is still the nearest.
   past_is_fixed(later[at], earlier[at], now, bell, minute, listed, fitted)
   prove every i in 0..later.size {
     if passed_by(later[i], bell, minute, listed, fitted) {

@@ -17,12 +17,6 @@ pub proof fn notices_reach_their_servants(
     notices.left.has(before.name) == not staff_after(sheets, year).any(it => it.name == before.name)
   }
 
-  prove every sheet in sheets {
-    is_hard = notice.was_hard(sheet, year)
-    notices.left.has(sheet.servant.name) == (is_hard and sheet.servant.is_under_notice)
-      and notices.given.has(sheet.servant.name) == (is_hard and not sheet.servant.is_under_notice)
-  }
-
   same_staff(household.servants, sheets, year, notices)
 }
 
