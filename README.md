@@ -34,8 +34,8 @@ How the rule is checked:
   - Nobody able who stood idle, or set out for a bell behind it, was nearer than the servant who went, or as near and had waited more.
   - An errand begins where that servant's last one ended, and lasts as long as its route.
 - Proved of a year's list of bells: the guests' and the machines' are in the order above.
-- Only tested: what those proofs take as given, which is the order of the tables of rooms and comforts, who does which work, where each servant starts the week, the length of each walk, and each errand's route and where it ends. Every walk in the house is compared with a step-by-step search. Whole weeks are also audited without the dispatcher, with up to twenty servants, 1,500 bells and either length of week, in three years of a real game, and in a house whose bells all ring on the hour. The audit has the order of equally old bells written out.
-- Also only tested: that the week on show is the planned one with the player's bells added last and as they were pulled, that none of them rings in the next game, and that a plan gives the same year in whatever order it was made.
+- Only tested: what those proofs take as given, which is the order of the tables of rooms and comforts, who does which work, where each servant starts the week, the length of each walk, and each errand's route and where it ends. So are the ties that are left after waiting. Every walk in the house is compared with a step-by-step search. Whole weeks are also audited without the dispatcher, with up to twenty servants, 1,500 bells, any shifts and either length of week, in three years of a real game, and in a house whose bells all ring on the hour. The audit has the shifts and the order of equally old bells written out.
+- Also only tested: that the week on show is the planned one with the player's bells added last and as they were pulled, that none of them rings in the next game, and that a plan gives the same year in whatever order it was made, apart from who has which name.
 
 **Nobody works or waits outside their shift or on a day off, and every minute on duty belongs to one errand or to waiting.** Each servant has one shift, which is kept from year to year, and a new hand starts on All day. Pay is the shift's share of the All day wage, rounded down. After time off, a servant resumes where they stopped.
 
@@ -48,12 +48,18 @@ How the rule is checked:
 
 Each minute on duty is in exactly one of the chart's bands. Every errand for flowers, boots, the newspaper or lapdogs is in Courtesies, whether it's a treat or a habit, on offer or withdrawn. No invention brought those, so they never count as new work.
 
-- Proved: no two of a servant's errands overlap, and none touches a day off or runs through the night. Their errands and their waiting add up to exactly their minutes on duty, and the tally behind the chart has the same total. In that tally, Courtesies has just the minutes of the errands for those four, and new work has just those of repairs, of the comforts that inventions teach, and of any bell that the player pulled, though the chart leaves those bells out. Moving a day off moves just that servant's, to the day chosen, and the five-day week is everyone's or nobody's. Hiring, dismissing and closing a year move nobody else's day off.
-- Only tested: which band of new work an errand goes in, how long it would have taken by hand, the rounding to hours, the ending's totals, and which day off a new hand is given.
+- Proved: no two of a servant's errands overlap, and none touches a day off or a minute outside their shift, or runs through the night. Their errands and their waiting add up to exactly their minutes on duty, by the hours in the table, and the tally behind the chart has the same total. In that tally, Courtesies has just the minutes of the errands for those four, and new work has just those of repairs, of the comforts that inventions teach, and of any bell that the player pulled, though the chart leaves those bells out. Choosing a day off or a shift changes just that servant's, to the one chosen, and the five-day week is everyone's or nobody's. Hiring, dismissing and closing a year move nobody else's day off or shift.
+- Only tested: which band of new work an errand goes in, how long it would have taken by hand, the rounding to hours, the ending's totals, the pay, the late and missed bells by the hour, and which day off a new hand is given.
 
 **A servant leaves unasked exactly when two years running were hard for them, and the outlook said so beforehand.** A load is the planned week's minutes on duty plus its minutes on errands, in hours rounded down. The limit is 160 in 1890 and falls by 2 each year, and a load above it makes the year hard. When a year is closed, whoever had a hard one gives notice, or leaves if they're under notice already. Everyone else's notice is withdrawn.
 
+- Proved: when a year is closed, just those leave whose load in the planned week is above the limit while they're under notice, and they're the very ones that the outlook has as leaving. Those who stay are under notice just if the year was hard for them. No change of day off, shift or length of week, and no hiring or dismissing, gives anyone notice or takes it away. The year goes into the books as hard for nobody just if it was.
+- Only tested: the words of the warning and the news, the count in the ending, and that the aim leaves out hard years. Three whole games of random hiring, dismissing and shifts are also compared with a model that remembers each servant's hard years.
+
 **Hiring first takes back last year's staff.** Whoever was dismissed from that role most recently this year returns, for no fee, with their name, shift, day off, notice and place in the order of hiring. Anyone else is a new hand, who never has the name of someone who worked last year. From 1891, each new hand who's still there when the year is closed adds an agency fee to its wages, which is that year's All day, six-day wage for their role. There are twenty beds.
+
+- Proved: if there's a bed, whoever is next to return does, just as they were but for the length of the week, and last year's staff always stand in the order in which they were hired, ahead of any new hand. A new hand is on All day, isn't under notice, and has no name that was on the staff when last year was closed. There are never more than twenty.
+- Only tested: that the next to return is the latest dismissed from that role, that there's always a name for a new hand, and the fees.
 
 **Guests expect only comforts they have already experienced.** Everyone has had the comforts of 1890 at home. Anything else is at first a treat, which the guest doesn't miss if it never comes. Once it has been brought they expect it, even if it's withdrawn, and the habit grows for three years. Washing the towels isn't a bath.
 
@@ -61,11 +67,11 @@ Each minute on duty is in exactly one of the chart's bands. Every errand for flo
   - A guest who stayed gains a year's habit of just those comforts that the planned week's errands brought to their room. Their goodwill goes halfway to the marks for the stay, in which a missed treat doesn't count.
   - A guest who stayed away keeps their habits, and their goodwill goes a third of the way back to 70.
   - A newcomer has experienced only the old comforts, and their goodwill is the reputation that the year left.
-- Only tested: that guests do ring for their habits and how often, so that weekly baths become daily while the laundry doubles. So are what a guest will pay, how answers earn marks, how the reputation is worked out, and when a room changes hands.
+- Only tested: that guests do ring for their habits and how often, so that weekly baths become daily while the laundry doubles. So are what a guest will pay (though it's proved which comforts the staff's shifts can provide), how answers earn marks, how the reputation is worked out, and when a room changes hands.
 
 It's also proved that the cash is the inheritance plus the sum of the years' books, that the cash always covers what's on order, and that closing a year enters the outlook for its planned week. The amounts in the books, what goes back with an order, and all that the page draws, are only tested. Nothing checks how the bells sound.
 
-A saved game is checked at run time, as it's read. One whose cash, orders, rooms, servants' names or five-day week break the rules above gives way to a new game, as does any other that can't be read. The page says so until the player first changes the new game or starts again, and that change puts the old text under `estate.unread` in the browser. A page that's already open when the save is spoiled goes on with its own game, and has no notice. If another tab then saves, it takes that as a new game.
+A saved game is checked at run time, as it's read. One whose cash, orders, rooms, servants' names, order of hiring or five-day week break the rules above gives way to a new game, as does any other that can't be read. The page says so until the player first changes the new game or starts again, and that change puts the old text under `estate.unread` in the browser. A page that's already open when the save is spoiled goes on with its own game, and has no notice. If another tab then saves, it takes that as a new game.
 
 A game that was saved before there were shifts opens with everyone on All day, under no notice and owing no fee. Its closed years keep their figures, and count as hard for nobody.
 
@@ -76,7 +82,7 @@ A game that was saved before there were shifts opens with everyone on All day, u
 - A new game has no last year, so nobody is taken back in 1890, and a name that's freed then can be given again. In an older save, whoever is on the staff as it opens counts as last year's.
 - Closing the last year, or the one that loses the house, is like closing any other, so those who leave then are in the ending's count.
 - The late and missed bells by the hour are the outlook's, so they leave out treats, repairs and the player's own.
-- Guests pay for whatever is on offer, if someone who does that work has a shift that overlaps the hours when it's rung for. For laundry, any shift will do. A treat that's always missed costs no goodwill, and never loses its novelty.
+- Guests pay for whatever is on offer, if someone who does that work has a shift that overlaps the hours when it's rung for. For laundry, any shift will do. The catalog says when nobody is there for a comfort. A treat that's always missed costs no goodwill, and never loses its novelty.
 - Work isn't carried over from Sunday night. It's missed, so a laundress with the weekend off loses Saturday's loads.
 - A bell that the player pulls is answered in the week on show, and never goes in the books. It's forgotten when the week comes round, the year is closed or a new game begins, in any tab. A new game opens its week where a first visit does.
 - Prices are in constant pounds, but wages and rates rise. A house that never changes is lost in the end.
@@ -84,9 +90,9 @@ A game that was saved before there were shifts opens with everyone on All day, u
 
 ## The code
 
-- site/src/rules has the game. Start with dispatch.stet, timesheet.stet and guests.stet. week.stet works out a whole week in advance, and estate.stet goes from year to year.
+- site/src/rules has the game. Start with dispatch.stet, timesheet.stet, notice.stet and guests.stet. week.stet works out a whole week in advance, and estate.stet goes from year to year.
 - fairness.stet there says what a fair week is, for the proofs, and audit.tests says it again for the tests. Neither may be merged with the dispatcher, which they check.
 - game.stet holds the saved game, and playback.stet the moment on show.
 - site/src/picture draws the house, and site/src/panels the rest.
 
-The page uses Stet's look, tabs, dialogs, tooltips, shortcuts, icons, data tables and zoomable frame. The staff list isn't a data table, since it's a form in a narrow column, and the timesheets are a drawing, with the same errands listed under it for the keyboard. Toasts were left out because the year's news should stay on the desk until it's been read, and the notice of a lost save has to go when the game is changed, which a toast can't be told to do. Stet has no part for charts here.
+The page uses Stet's look, tabs, dialogs, tooltips, shortcuts, icons, data tables and zoomable frame. The staff list isn't a data table, since it's a form in a narrow column, and the timesheets are a drawing, with the same errands listed under it for the keyboard. Toasts were left out because the year's news should stay on the desk until it's been read, and the notice of a lost save has to go when the game is changed, which a toast can't be told to do. Stet has no part for charts here, so the late and missed bells by the hour are a small one of our own, which a screen reader hears as a list.
