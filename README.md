@@ -10,7 +10,7 @@ It's a page of HTML and SVG, written in Stet. Stet's pages are experimental, and
 
 ## How to play
 
-One week stands for each year. At the desk, buy inventions, offer courtesies, hire staff, choose their shifts and set the fee. The same week is played again at once under the new plan, and the outlook shows how the year will end. Nothing is final until you **close the year**.
+One week stands for each year. At the desk, buy inventions, offer courtesies, boast of one comfort in the brochure, hire staff, choose their shifts and set the fee. The same week is played again at once under the new plan, and the outlook shows how the year will end. Nothing is final until you **close the year**.
 
 Aim to retire with £30,000, five stars, and fifteen years of five-day weeks that were hard for nobody. The bank forecloses if you owe more than £1,000. The game is saved in the browser, and `?` lists the keys. If another tab changes the game while the page is asking whether to lose the house or start again, a yes does nothing.
 
@@ -61,7 +61,7 @@ Each minute on duty is in exactly one of the chart's bands. Every errand for flo
 - Proved: if there's a bed, whoever is next to return does, just as they were but for the length of the week, and last year's staff always stand in the order in which they were hired, ahead of any new hand. A new hand is on All day, isn't under notice, and has no name that was on the staff when last year was closed. There are never more than twenty.
 - Only tested: that the next to return is the latest dismissed from that role, that there's always a name for a new hand, and the fees.
 
-**Guests expect only comforts they have already experienced.** Everyone has had the comforts of 1890 at home. Anything else is at first a treat, which the guest doesn't miss if it never comes. Once it has been brought they expect it, even if it's withdrawn, and the habit grows for three years. Washing the towels isn't a bath.
+**Guests expect only comforts they have already experienced.** Everyone has had the comforts of 1890 at home. Anything else is at first a treat, which the guest doesn't miss if it never comes. Once it has been brought they expect it, even if it's withdrawn, and the habit grows for three years, unless a brochure settles it sooner. Washing the towels isn't a bath.
 
 - Proved: each room has one regular, and every bell that they expect to have answered is for a comfort that they've experienced. Only guests who are staying ring, and only for that comfort's work, a daily bath's towels, or a treat that's on offer. Nobody gets cross over a treat, or writes about a year in which they stayed away. When a year is closed:
   - A guest who stayed gains a year's habit of just those comforts that the planned week's errands brought to their room. Their goodwill goes halfway to the marks for the stay, in which a missed treat doesn't count.
@@ -69,14 +69,19 @@ Each minute on duty is in exactly one of the chart's bands. Every errand for flo
   - A newcomer has experienced only the old comforts, and their goodwill is the reputation that the year left.
 - Only tested: that guests do ring for their habits and how often, so that weekly baths become daily while the laundry doubles. So are what a guest will pay (though it's proved which comforts the staff's shifts can provide), how answers earn marks, how the reputation is worked out, and when a room changes hands.
 
+**At most one comfort is in the brochure, and it's always one that's on offer.** That's a courtesy, or the comfort of an invention that's fitted or on order. Choosing another replaces it. Withdrawing the courtesy or sending back the invention takes it out, and bringing that back doesn't restore it. Each year opens with no brochure.
+
+A brochure adds £50 to the year's upkeep. That year its comfort adds twice its pence for a guest whose habit isn't settled, and the usual half for the rest, or nothing if the staff's shifts can't provide it. A guest who stays rings no differently. When the year is closed, the habit is settled at once in each guest who stayed and has had the comfort, that year or before. Those who stayed away keep the habits they had.
+
 It's also proved that the cash is the inheritance plus the sum of the years' books, that the cash always covers what's on order, and that closing a year enters the outlook for its planned week. The amounts in the books, what goes back with an order, and all that the page draws, are only tested. Nothing checks how the bells sound.
 
 A saved game is checked at run time, as it's read. One whose cash, orders, rooms, servants' names, order of hiring or five-day week break the rules above gives way to a new game, as does any other that can't be read. The page says so until the player first changes the new game or starts again, and that change puts the old text under `estate.unread` in the browser. A page that's already open when the save is spoiled goes on with its own game, and has no notice. If another tab then saves, it takes that as a new game.
 
-A game that was saved before there were shifts opens with everyone on All day, under no notice and owing no fee. Its closed years keep their figures, and count as hard for nobody.
+A game that was saved before there were shifts opens with everyone on All day, under no notice and owing no fee. Its closed years keep their figures, and count as hard for nobody. One that was saved before there were brochures opens with none.
 
 ## Choices that the brief left open
 
+- **A question for the owner.** The brochure was to settle the habit of all the season's guests, but the brief says that guests expect only comforts they have already experienced. The two clash for a guest who stayed and has never been brought the comfort, and there the brief wins: they gain no habit, and it's still a treat next year. So a comfort that's always missed can be boasted of, at twice its pence, year after year. Should guests pay for a boast that isn't kept?
 - "Saved" hours are what the errands of 1890 would have taken by hand, less what they took. A bath that nobody used to take is new work, however quickly it's drawn.
 - The hours spent on courtesies have a line of their own in a year's account and in the ending, if there was any such errand, even one that rounds to 0 hours. Years that were closed before courtesies had a band keep the figures that they have, so their courtesies stay under New comforts and count as new work, in the ending too.
 - A new game has no last year, so nobody is taken back in 1890, and a name that's freed then can be given again. In an older save, whoever is on the staff as it opens counts as last year's.
