@@ -340,3 +340,39 @@ test "the same plan gives the same year, in whatever order it was made" {
 
   expect outlooks[1] == outlooks[0] and outlooks[2] == outlooks[0]
 }
+
+// Courtesies come and go, orders are sent back, and the fee keeps some of the guests away.
+fn change_plan_at_random(edit estate: Estate, edit rng: random.Rng) {
+  courtesy = comforts.courtesies[rng.below(comforts.courtesies.size)]
+  invention = Invention.all[rng.below(Invention.all.size)]
+  servant = copy estate.household.servants[rng.below(estate.household.servants.size)]
+  match rng.below(6) {
+    0 => estate.set_offered(courtesy, rng.below(2) == 0)
+    1 | 2 => estate.order(invention)
+    3 => estate.cancel_order(invention)
+    4 => estate.household.set_shift(servant.name, Shift.all[rng.below(Shift.all.size)])
+    else => {
+      guest = estate.regulars[rng.below(estate.regulars.size)]
+      estate.fee = estate.most_paid_by(guest).clamp(lowest_fee, highest_fee)
+    }
+  }
+}
+
+// The game gave these figures before there were brochures.
+test "a game without brochures has the figures that it always had" {
+  set_time_limit(120s)
+  (seed, figures) = each((0, [188_660, 287, 28_014, 3229]), (1, [181_571, 248, 22_961, 3178]))
+  var rng = random.new(seed), estate = with_cash(200_000)
+  while not estate.is_over() {
+    saves.keep_nine_servants(edit estate)
+    for _ in 0..12 { change_plan_at_random(edit estate, edit rng) }
+    estate.close_year()
+  }
+
+  expect figures == [
+    estate.cash,
+    estate.years.sum(year => year.guests),
+    estate.years.sum(year => year.service.bells()),
+    estate.years.sum(year => year.reputation),
+  ]
+}
