@@ -15,9 +15,10 @@ pub fn Notices.warnings(self) -> List<Text> {
   sentences([(@left, "will leave"), (@given, "will give notice")])
 }
 
-// What the next year's news says did happen.
+// What the next year's news says did happen. "5 servants left" would read as if five remained.
 pub fn Notices.news(self) -> List<Text> {
-  sentences([(@left, "left"), (@given, "gave notice"), (@withdrawn, "withdrew notice")])
+  went = if @left.size > 3 { "have left" } else { "left" }
+  sentences([(@left, went), (@given, "gave notice"), (@withdrawn, "withdrew notice")])
 }
 
 fn sentences(events: [(List<Text>, Str)]) -> List<Text> {

@@ -22,6 +22,11 @@ test "up to three servants are named, and more are counted" {
   expect Notices { withdrawn: ["E"] }.warnings().is_empty() and Notices {}.news().is_empty()
 }
 
+test "the news says that servants have left, when it counts them" {
+  expect Notices { left: ["A", "B", "C"] }.news() == ["A, B and C left."]
+  expect Notices { left: ["A", "B", "C", "D"] }.news() == ["4 servants have left."]
+}
+
 test "a five-day year counts only if nobody gave notice or left" {
   var played = Estate()
   played.household.set_short_week(true)
