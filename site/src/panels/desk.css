@@ -1,8 +1,8 @@
-/* The desk is as tall as the house beside it, and scrolls inside. */
+/* The desk is as tall as the house beside it, and scrolls inside. It's only taller if the post and
+   the outlook would leave no room for the drawer. */
 .desk {
   display: flex;
   flex-direction: column;
-  contain: size;
   container-type: inline-size;
   min-height: clamp(480px, 100dvh - 124px, 640px);
   margin-top: 12px;
@@ -13,10 +13,12 @@
 }
 
 .drawers { flex: none; margin: 0; padding-inline: 14px }
-.drawer { flex: 1; min-height: 0; margin: 0; padding: 0; overflow-y: auto }
+.drawer { flex: 1; min-height: 7rem; margin: 0; padding: 0; overflow-y: auto }
+.drawer, .desk.over { contain: size }
 
 @media (max-width: 1000px) {
-  .desk { contain: none; min-height: 0; margin-top: 0 }
+  .drawer, .desk.over { contain: none }
+  .desk { min-height: 0; margin-top: 0 }
   .desk.over { order: -1; margin-top: 12px }
   .drawer { flex: none; max-height: 420px }
 }

@@ -5,7 +5,7 @@ import ../rules/post
 pub view PostCard() {
   live headlines = post.headlines(game.current).join(" ")
 
-  <section class="post" aria-label="The post" aria-live="polite" tabindex="0">
+  <section class="post" aria-label="The post" aria-live="polite">
     if not @headlines.is_empty() { <p class="news">{@headlines}</p> }
     if post.letter(game.current) is some(letter) {
       <p class="letter"><q>{letter.words}</q>" "<cite>"— {letter.from}"</cite></p>

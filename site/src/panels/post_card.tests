@@ -1,6 +1,7 @@
 import json
 import test_tabs { css, open_tab }
 import ../rules/estate { Estate }
+import ../saves { modernized_until, open_game }
 
 with test_tabs
 
@@ -56,4 +57,19 @@ test "a game that was saved without its visitors goes on, and misses just one le
   expect tab.texts(css(".year")) == ["1891"] and tab.texts(css(".post p")).is_empty()
   tab.click("Close the year")
   expect tab.count(css(".letter")) == 1
+}
+
+test "in a year with much news, the letter is whole and the rest of the desk can be used" {
+  set_time_limit(120s)
+  tab = open_game(modernized_until(1919))
+  expect tab.has_text(css(".news"), "5 servants have left. 4 servants gave notice.")
+  for (width, height) in [(1440, 900), (1366, 650), (1024, 560), (390, 800), (320, 700)] {
+    tab.resize(width, height)
+    for (part, whole) in [(".news", ".post"), (".letter", ".post"), (".outlook", ".desk")] {
+      (inner, outer) = (tab.bounding_box(css(part)), tab.bounding_box(css(whole)))
+      expect outer.y <= inner.y and inner.y + inner.height <= outer.y + outer.height
+    }
+
+    expect tab.bounding_box(css(".drawer")).height >= 112.0
+  }
 }
