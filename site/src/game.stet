@@ -73,6 +73,8 @@ pub fn set_offered(courtesy: Comfort, is_offered: Bool) {
   @saved.change(it => it.set_offered(courtesy, is_offered))
 }
 
+pub fn set_brochure(choice: Comfort?) { @saved.change(it => it.set_brochure(choice)) }
+
 pub fn hire(role: Role) { @saved.change(it => it.household.hire(role)) }
 
 pub fn dismiss(name: Str) { @saved.change(it => it.household.dismiss(name)) }

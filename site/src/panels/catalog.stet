@@ -1,4 +1,4 @@
-// The inventions that can be bought, and the courtesies that can be offered.
+// The inventions that can be bought, the courtesies that can be offered, and the brochure.
 import icons { Icon }
 import ../game
 import ../picture/props { Prop }
@@ -57,6 +57,7 @@ view InventionRow(invention: Invention) {
         }
       </p>
       <Unprovided comfort={invention.teaches}/>
+      <Boast comfort={invention.teaches}/>
     }
   </li>
 }
@@ -99,6 +100,22 @@ view Unprovided(comfort: Comfort) {
   </p>
 }
 
+view Boast(comfort: Comfort) {
+  if not game.current.on_offer().has(comfort) { return }
+  <div class="boast">
+    <label>
+      <input
+        type="checkbox"
+        aria-describedby="boast-{comfort.name}"
+        checked={game.current.brochure == comfort}
+        on.change={game.set_brochure(if checked { comfort } else { none })}
+      />
+      "Put {comfort.label.lower_ascii()} in the brochure"
+    </label>
+    <p id="boast-{comfort.name}">"It costs {pounds(accounts.cost_of_brochure)}."</p>
+  </div>
+}
+
 fn expectation(comfort: Comfort) -> Text {
   count = game.current.expecting(comfort)
   if count == 0 { return "nobody expects it yet." }
@@ -134,5 +151,6 @@ view CourtesyRow(courtesy: Comfort) {
     </p>
     <p class="lesson">"Work for any {staff.who_can_do(courtesy.chore)}; {expectation(courtesy)}"</p>
     <Unprovided comfort={courtesy}/>
+    <Boast comfort={courtesy}/>
   </li>
 }

@@ -18,7 +18,7 @@ input { display: block; width: 100%; height: 18px; min-height: 0; margin: 0 }
 .late-count { color: #85590a }
 .missed-count, .loss { color: var(--red) }
 
-.agency, .hours-link { margin: -4px 0 0; font-size: 0.875rem; line-height: 1.2 }
+.agency, .brochure, .hours-link { margin: -4px 0 0; font-size: 0.875rem; line-height: 1.2 }
 
 .sums { display: flex; justify-content: space-between; margin: 0 }
 dt { color: var(--faded); font-size: 0.8rem; line-height: 1.2 }
@@ -34,7 +34,8 @@ dd { margin: 0; font-size: 1.05rem; font-variant-numeric: lining-nums tabular-nu
   .staff-warning { grid-column: 1 / -1 }
   .pricing { grid-row: span 2 }
   .line { flex-wrap: wrap; gap: 0 8px }
-  .agency, .hours-link { margin-top: -2px }
+  .agency, .brochure, .hours-link { margin-top: -2px }
   .agency { grid-column: 2; order: 1 }
+  .brochure { grid-column: 1 / -1; order: 2 }
   .hours-link { font-size: 0.8rem }
 }

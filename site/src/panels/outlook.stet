@@ -25,7 +25,7 @@ pub view Outlook() {
       <div><dt>"Wages"</dt><dd>{pounds(-books.wages)}</dd></div>
       <div
         tabindex="0"
-        data-tip="Rates, the guests' food, running the machines, and {pounds(accounts.cost_of_missed_repair)} for each repair that's missed"
+        data-tip="Rates, the guests' food, running the machines, any brochure, and {pounds(accounts.cost_of_missed_repair)} for each repair that's missed"
       >
         <dt>"Upkeep"</dt><dd>{pounds(-books.upkeep)}</dd>
       </div>
@@ -38,6 +38,11 @@ pub view Outlook() {
     </dl>
     if agency_fees > 0 {
       <p class="agency">"Of the wages, {pounds(agency_fees)} is the agency's."</p>
+    }
+    if game.current.brochure is some(comfort) {
+      <p class="brochure">
+        "Of the upkeep, {pounds(accounts.cost_of_brochure)} is for a brochure that boasts of {comfort.label.lower_ascii()}."
+      </p>
     }
     <a class="hours-link" href="#records">{hours_summary(game.outlook.hours.rounded())}</a>
   </section>

@@ -17,9 +17,11 @@ pub const board_per_guest = 35
 // A repair that's left undone each week means calling in a man from town.
 pub const cost_of_missed_repair = 30
 
+pub const cost_of_brochure = 50
+
 pub fn takings(fee: Int, guests: Int) -> Int { fee * pounds_a_year_per_shilling * guests }
 
-// In pounds. Upkeep is the rates, the guests' food and the running of the machines.
+// In pounds. Upkeep is the rates, the guests' food, the running of the machines and any brochure.
 pub data Books { fees: Int, wages: Int, upkeep: Int, purchases: Int }
 
 // Before any purchases.

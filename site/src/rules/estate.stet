@@ -23,6 +23,7 @@ pub const highest_fee = 60
 pub type Fee = Int where lowest_fee <= it <= highest_fee
 
 // What's `ordered` is at work already, but can be sent back until the year's books are closed.
+// `brochure` is the comfort that the house boasts of this year.
 // `restarts` tells this game from the one before it, which may be alike in every other way.
 pub type Estate {
   pub fee: Fee,
@@ -34,6 +35,7 @@ pub type Estate {
   pub readonly regulars: List<Guest>,
   pub readonly years: List<Year>,
   pub readonly restarts: Int = 0,
+  pub readonly brochure: Comfort? = none,
 }
   // Every pound is accounted for.
   claim @cash
@@ -45,6 +47,10 @@ pub type Estate {
   claim @regulars.size == Room.all.size and every i, guest in @regulars { Int(guest.room) == i }
   // Nothing is ever on order that the cash won't cover.
   claim @ordered.is_empty() or @ordered.sum(invention => invention.price) <= @cash
+  // The house boasts only of what's on offer.
+  claim if @brochure is some(comfort) {
+    @courtesies.has(comfort) or any invention in @owned + @ordered { invention.teaches == comfort }
+  }
 
 pub Estate is Json
 
@@ -108,17 +114,27 @@ pub fn Estate.order(edit self, invention: Invention) {
 // Anything that was ordered on the strength of this invention goes back with it.
 pub fn Estate.cancel_order(edit self, invention: Invention) {
   others = @ordered.filter(other => other != invention)
+  boasted = @brochure.take()
   @ordered = []
   for other in others { @order(other) }
+  @set_brochure(boasted)
 }
 
 pub fn Estate.set_offered(edit self, courtesy: Comfort, is_offered: Bool) {
+  boasted = @brochure.take()
   @courtesies =
     comforts.courtesies.filter(it => if it == courtesy { is_offered } else { @courtesies.has(it) })
+  @set_brochure(boasted)
 }
 
 pub fn Estate.on_offer(self) -> List<Comfort> {
   @courtesies + @fitted().map(invention => invention.teaches)
+}
+
+// A comfort that isn't on offer is refused.
+pub fn Estate.set_brochure(edit self, choice: Comfort?) {
+  if choice is some(comfort) and not @on_offer().has(comfort) { return }
+  @brochure = choice
 }
 
 // Nobody pays for a comfort that none of the staff can provide.
@@ -204,10 +220,15 @@ fn Estate.books(self, worked: Week) -> Books {
   staying = @staying().size
   running = @fitted().sum(invention => invention.running_cost())
   call_outs = worked.missed.count(bell => bell.chore == :repair) * accounts.cost_of_missed_repair
+  printing = if @brochure is none { 0 } else { accounts.cost_of_brochure }
   Books {
     fees: accounts.takings(@fee, staying),
     wages: @household.wages(@year()),
-    upkeep: chronicle.rates(@year()) + staying * accounts.board_per_guest + running + call_outs,
+    upkeep: chronicle.rates(@year())
+      + staying * accounts.board_per_guest
+      + running
+      + call_outs
+      + printing,
     purchases: @ordered.sum(invention => invention.price),
   }
 }
@@ -304,6 +325,7 @@ pub fn Estate.close_year(edit self) {
   @regulars = @regulars_after(worked.errands(), worked.missed).map(guest => successor(guest, year))
   proof household.notices_reach_their_servants(@household, worked.sheets, @year(), year.notices)
   @household.close_year(year.notices)
+  @brochure = none
   @owned = @fitted()
   @ordered = []
   @cash += year.books.profit() - year.books.purchases

@@ -376,3 +376,32 @@ test "a game without brochures has the figures that it always had" {
     estate.years.sum(year => year.reputation),
   ]
 }
+
+test "only what's on offer goes in the brochure" {
+  var estate = Estate()
+  estate.order(:taps)
+  estate.set_offered(:boots, true)
+  estate.set_brochure(:boots)
+  comfort = each(Comfort.all)
+  estate.set_brochure(comfort)
+  expect estate.brochure == if comfort == :evening_wash { comfort } else { Comfort.boots }
+}
+
+test "sending back the taps takes the boiler's daily bath out of the brochure" {
+  var estate = with_cash(5000)
+  for _ in 0..2 { estate.close_year() }
+  for invention in [Invention.taps, :boiler] { estate.order(invention) }
+  estate.set_brochure(:daily_bath)
+  expect estate.brochure == :daily_bath
+  estate.cancel_order(:taps)
+  expect estate.brochure is none
+}
+
+test "a save isn't read if its brochure boasts of what isn't on offer" {
+  var estate = Estate()
+  estate.set_offered(:boots, true)
+  estate.set_brochure(:boots)
+  saved = json.encode(estate)
+  expect json.try_decode<Estate>(saved) == estate
+  expect json.try_decode<Estate>(saved.replace(`["boots"]`, `["flowers"]`)) is none
+}
