@@ -1,4 +1,6 @@
+import json
 import test_tabs { BrowserTab, css, open_tab }
+import ../rules/estate { Estate }
 
 with test_tabs
 
@@ -12,6 +14,23 @@ fn boast(comfort: Str) -> Text { "Put {comfort} in the brochure" }
 
 fn upkeep(tab: BrowserTab) -> Text { tab.texts(css(".sums dd"))[2] }
 
+fn rooms_let(tab: BrowserTab) -> Text { tab.texts(css(".rooms-let"))[0] }
+
+// A column of the visitors' book, from Regent to Swift.
+fn visitors(tab: BrowserTab, column: Int) -> List<Text> {
+  tab.click("Visitors' book")
+  tab.texts(css("tbody td:nth-child({column})"))
+}
+
+fn will_pay(tab: BrowserTab) -> Text { visitors(tab, 4).join(" ") }
+
+fn bells(tab: BrowserTab) -> Text { visitors(tab, 6).join(" ") }
+
+fn next_year_at_ten(tab: BrowserTab) {
+  tab.click("Close the year")
+  tab.type("Fee", "10")
+}
+
 // The outlook has to name it, and no other entry in the open drawer may be ticked.
 fn expect_brochure(tab: BrowserTab, comfort: Str) {
   expect tab.texts(css(".brochure"))
@@ -20,6 +39,85 @@ fn expect_brochure(tab: BrowserTab, comfort: Str) {
 }
 
 fn expect_no_brochure(tab: BrowserTab) { expect tab.count(css(".brochure, .boast :checked")) == 0 }
+
+fn lapdogs_at_thirteen() -> BrowserTab {
+  tab = play(["Courtesies", "Offer lapdogs walked"])
+  tab.type("Fee", "13")
+  tab
+}
+
+test "a brochure fills the house, survives a reload, and can be given up" {
+  tab = lapdogs_at_thirteen()
+  expect rooms_let(tab) == "8 of 12 rooms let"
+  tab.click(boast("lapdogs walked"))
+  for _ in 0..2 {
+    expect_brochure(tab, "lapdogs walked")
+    expect rooms_let(tab) == "12 of 12 rooms let"
+    expect will_pay(tab) == "17s 16s 16s 17s 15s 15s 14s 15s 14s 13s 13s 14s"
+    expect tab.texts(css(".sums dd"))[2..] == ["−£770", "£979"]
+    expect tab.texts(css(".answers span")) == ["307 prompt", "198 late", "11 missed"]
+    tab.reload()
+    tab.click("Courtesies")
+  }
+
+  tab.click(boast("lapdogs walked"))
+  expect_no_brochure(tab)
+  expect rooms_let(tab) == "8 of 12 rooms let" and upkeep(tab) == "−£580"
+}
+
+test "the next year, the guests ring in full and pay half, even with another brochure" {
+  tab = lapdogs_at_thirteen()
+  tab.click(boast("lapdogs walked"))
+  next_year_at_ten(tab)
+  expect_no_brochure(tab)
+  expect tab.texts(css(".cash")) == ["£1,579"] and upkeep(tab) == "−£730"
+  expect bells(tab) == "50 50 50 50 50 50 50 50 50 50 50 50"
+  settled = "14s 13s 13s 14s 13s 12s 12s 13s 12s 11s 11s 11s"
+  expect will_pay(tab) == settled
+  tab.click(boast("lapdogs walked"))
+  expect will_pay(tab) == settled and upkeep(tab) == "−£780"
+}
+
+test "without a brochure, the same year leaves only the start of a habit" {
+  tab = play(["Courtesies", "Offer lapdogs walked", "Close the year"])
+  expect bells(tab) == "46 46 46 46 46 46 46 46 46 46 46 46"
+}
+
+test "a brochure settles nothing in those who stayed away, or in a newcomer" {
+  tab = play(["Courtesies", "Offer fresh flowers", "Close the year", boast("fresh flowers")])
+  tab.type("Fee", "13")
+  expect visitors(tab, 5) == List<Text>.filled(9, "Staying") + List<Text>.filled(3, "Too dear")
+  expect tab.texts(css(".profit dd")) == ["£517"]
+  next_year_at_ten(tab)
+  expect tab.texts(css(".cash")) == ["£1,642"]
+  expect bells(tab) == "47 47 47 47 47 47 47 43 47 45 45 45"
+}
+
+test "a daily bath in the brochure brings all its baths and towels the next year" {
+  tab = play(["Buy Water taps"])
+  for _ in 0..4 { tab.click("Close the year") }
+  tab.click("Buy Hot-water boiler")
+  expect visitors(tab, 4)[0] == "18s"
+  tab.click(boast("a daily bath"))
+  expect visitors(tab, 4)[0] == "21s"
+  tab.click("Close the year")
+  expect tab.texts(css(".year, .cash")) == ["1895", "£363"] and visitors(tab, 6)[0] == "59"
+  expect tab.texts(css(".answers span")) == ["326 prompt", "344 late", "16 missed"]
+
+  saved = json.decode<Estate>(tab.stored(:local, "estate") else "")
+  regents = saved.bells().filter(bell => bell.is_expected_by(:regent))
+  expect regents.count(bell => bell.chore == :bath and bell.cause is :habit(_, :daily_bath)) == 6
+  expect regents.count(bell => bell.chore == :laundry) == 6
+}
+
+test "a brochure adds nothing but its cost if no shift can provide its comfort" {
+  tab = play(["Courtesies", "Offer fresh flowers", "Close the year", "Staff"])
+  tab.type("Fee", "13")
+  for maid in ["Ada", "Bess", "Clara"] { tab.type("{maid}'s shift", "Late, 2pm–10pm") }
+  expect rooms_let(tab) == "2 of 12 rooms let" and upkeep(tab) == "−£380"
+  for step in ["Courtesies", boast("fresh flowers")] { tab.click(step) }
+  expect rooms_let(tab) == "2 of 12 rooms let" and upkeep(tab) == "−£430"
+}
 
 test "one comfort replaces another, and goes out of the brochure for good when it's taken away" {
   tab = play(["Courtesies", "Offer polished boots", "Close the year", "Close the year"])

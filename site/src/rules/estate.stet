@@ -140,7 +140,7 @@ pub fn Estate.set_brochure(edit self, choice: Comfort?) {
 // Nobody pays for a comfort that none of the staff can provide.
 pub fn Estate.most_paid_by(self, guest: Guest) -> Int {
   advertised = @on_offer().filter(comfort => @household.can_provide(comfort))
-  guest.would_pay(advertised, chronicle.prosperity(@year()))
+  guest.would_pay(advertised, chronicle.prosperity(@year()), brochure: @brochure)
 }
 
 // A regular comes if the house is open, and worth its fee to them this year.
@@ -240,14 +240,20 @@ fn Estate.regulars_after(self, errands: [Errand], missed: [Bell]) -> List<Guest>
 
   @regulars.map(guest => {
     var changed = guest
-    if @is_staying(guest) { changed.remember_stay(errands, missed) } else { changed.stay_away() }
+    if @is_staying(guest) {
+      changed.remember_stay(errands, missed)
+      if @brochure is some(comfort) { changed.take_for_granted(comfort) }
+    } else {
+      changed.stay_away()
+    }
 
     changed
   })
 }
 
-// A stay grows the habits that were brought, and takes goodwill halfway to its marks. A year away
-// changes no habit, and takes goodwill a third of the way back to 70, whatever the service was.
+// A stay grows the habits that were brought, settles the brochure's if the guest has ever had it,
+// and takes goodwill halfway to its marks. A year away changes no habit, and takes goodwill a third
+// of the way back to 70, whatever the service was.
 spec fn Estate.is_a_year_on(
   self,
   now: Guest,
@@ -263,7 +269,9 @@ spec fn Estate.is_a_year_on(
   marks = guests.service_for(before.room, errands, missed).marks()
   now.goodwill == (before.goodwill + marks + 1) / 2 and every comfort: Comfort {
     is_brought = errands.any(errand => errand.brings(comfort, before.room))
-    now.habit(comfort) == min(before.habit(comfort) + Int(is_brought), 3)
+    is_settled = @brochure == comfort and (is_brought or before.has_experienced(comfort))
+    now.habit(comfort)
+      == if is_settled { 3 } else { min(before.habit(comfort) + Int(is_brought), 3) }
   }
 }
 

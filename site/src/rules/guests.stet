@@ -16,7 +16,8 @@ pub const neutral_goodwill = 70
 
 pub type Goodwill = Int where 0 <= it <= 100
 
-// `enjoyed` has a comfort once for each year in which it was brought, until it has settled.
+// `enjoyed` has a comfort once for each year in which it was brought, until it has settled. A
+// brochure makes up the years that are missing.
 pub type Guest {
   pub readonly name: Text,
   pub readonly room: Room,
@@ -50,14 +51,21 @@ pub fn Guest.habit(self, comfort: Comfort) -> Int {
 // The comforts that the guest has learned to expect here.
 pub fn Guest.learned(self) -> List<Comfort> { Comfort.all.filter(comfort => @enjoyed.has(comfort)) }
 
-// A comfort that's taken for granted is worth only half as much as one that's still new.
-fn Guest.worth_of(self, comfort: Comfort) -> Int {
-  if @habit(comfort) < years_to_settle { comfort.worth } else { comfort.worth / 2 }
+// A comfort that's taken for granted is worth only half as much as one that's still new. The
+// brochure doubles just the new.
+fn Guest.worth_of(self, comfort: Comfort, brochure: Comfort?) -> Int {
+  if @habit(comfort) >= years_to_settle { return comfort.worth / 2 }
+  if brochure == comfort { 2 * comfort.worth } else { comfort.worth }
 }
 
 // In shillings a night. A comfort that's been withdrawn is still rung for, but isn't paid for.
-pub fn Guest.would_pay(self, on_offer: [Comfort], prosperity: Int = 100) -> Int {
-  extras = on_offer.sum(comfort => @worth_of(comfort))
+pub fn Guest.would_pay(
+  self,
+  on_offer: [Comfort],
+  prosperity: Int = 100,
+  brochure: Comfort? = none,
+) -> Int {
+  extras = on_offer.sum(comfort => @worth_of(comfort, brochure))
   pence = (room_worth + extras) * @room.purse * (40 + @goodwill) / (100 * 120)
   pence * prosperity / 100 / 12
 }
@@ -126,6 +134,13 @@ pub fn Guest.remember_stay(edit self, errands: [Errand], missed: [Bell]) {
   brought = Comfort.all.filter(comfort => errands.any(errand => errand.brings(comfort, @room)))
   @enjoyed.extend(brought.filter(comfort => @habit(comfort) < years_to_settle))
   @goodwill = (@goodwill + service_for(@room, errands, missed).marks() + 1) / 2
+}
+
+// A brochure settles a habit at once. It can't start one, so a guest who has only read of the
+// comfort still doesn't expect it.
+pub fn Guest.take_for_granted(edit self, comfort: Comfort) {
+  if not @has_experienced(comfort) { return }
+  @enjoyed.extend(List.filled(years_to_settle - @habit(comfort), comfort))
 }
 
 // Feelings fade in a year away, but habits don't.

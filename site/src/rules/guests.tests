@@ -83,6 +83,14 @@ test "a guest pays half as much for a comfort once it's a settled habit" {
   expect Guest { ..after_baths(3), goodwill: 80 }.would_pay([]) == 12
 }
 
+// With the bath in the brochure, the Lark room comes to (144 + 2 * 36 + 10) * 1.02 = 230 pence.
+test "the brochure doubles what its comfort adds, until the habit is settled" {
+  guests = [0, 1, 2, 3].map(years => Guest { ..after_baths(years), goodwill: 80 })
+  on_offer = [Comfort.daily_bath, :evening_wash]
+  expect guests.map(guest => guest.would_pay(on_offer, brochure: :daily_bath)) == [19, 19, 19, 14]
+  expect guests.map(guest => guest.would_pay(on_offer, brochure: :evening_wash)) == [17, 17, 17, 15]
+}
+
 test "an answer is prompt for five minutes" {
   coal = Cause.habit(:lark, :morning_fire)
   errands = [answer(coal, :coal, delay: 5), answer(coal, :coal, delay: 6), answer(coal, :coal)]
