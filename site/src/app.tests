@@ -120,11 +120,12 @@ test "the keyboard can reach every tooltip" with test_tabs {
   }
 }
 
-// Twenty servants in 1914, with much news, a warning and an agency's fee.
+// Twenty servants in 1914, with much news, a warning, an agency's fee and a brochure.
 fn full_house() -> Estate {
   var played = modernized_until(1914)
   while not played.household.is_full() { played.household.hire(:odd_man) }
   played.fee = 5
+  played.set_brochure(:evening_wash)
   played
 }
 
@@ -150,7 +151,8 @@ test "twenty servants fit a phone" with test_tabs {
   tab = open_game(full_house())
   tab.resize(each(320, 390), 700)
   for name in ["Timesheets", "Staff"] { tab.click(name) }
-  expect tab.count(css(".role li")) == 20 and tab.count(css(".staff-warning p, .agency")) == 2
+  expect tab.count(css(".role li")) == 20
+    and tab.count(css(".staff-warning p, .agency, .brochure")) == 3
   for part in ["html", ".drawer", ".outlook"] { expect not tab.overflows_horizontally(css(part)) }
 }
 

@@ -1,5 +1,5 @@
 import json
-import test_tabs { BrowserTab, css, open_tab }
+import test_tabs { BrowserTab, css, open_blank_tab, open_tab }
 import ../rules/estate { Estate }
 
 with test_tabs
@@ -33,8 +33,7 @@ fn next_year_at_ten(tab: BrowserTab) {
 
 // The outlook has to name it, and no other entry in the open drawer may be ticked.
 fn expect_brochure(tab: BrowserTab, comfort: Str) {
-  expect tab.texts(css(".brochure"))
-    == ["Of the upkeep, £50 is for a brochure that boasts of {comfort}."]
+  expect tab.texts(css(".brochure")) == ["Brochure: {comfort}, for £50 of the upkeep."]
   expect tab.is_checked(boast(comfort)) and tab.count(css(".boast :checked")) == 1
 }
 
@@ -154,6 +153,35 @@ test "the choice is beside just the comforts that are on offer" {
   expect tab.texts(css(".invention.fitted .boast label")) == [boast("a wash before dinner")]
   for step in ["Courtesies", "Offer lapdogs walked"] { tab.click(step) }
   expect tab.texts(css(".boast label")) == [boast("lapdogs walked")]
+}
+
+test "the terms are given before the choice is made" {
+  tab = play(["Courtesies", "Offer lapdogs walked"])
+  terms = tab.attribute(boast("lapdogs walked"), "aria-describedby") else ""
+  expect tab.texts(css("[id='{terms}']")) == [
+    "For £50, it adds 44 pence this year, not 22, for each guest whose habit isn't settled. Then it's settled for all who stay and have had it, so they'll ring for it in full and pay half.",
+  ]
+}
+
+test "the keyboard puts a comfort in the brochure and takes it out, and keeps its place" {
+  tab = open_tab("/")
+  tab.focus("Buy Water taps")
+  for key in ["enter", "tab", "space"] { tab.press(key) }
+  expect_brochure(tab, "a wash before dinner")
+  tab.press("space")
+  expect_no_brochure(tab)
+  expect tab.is_focused(boast("a wash before dinner"))
+}
+
+test "the brochure can be chosen on a phone" {
+  tab = open_blank_tab()
+  tab.add_touch_screen()
+  tab.resize(each(320, 390), 700)
+  tab.visit("/")
+  for step in ["Buy Water taps", boast("a wash before dinner")] { tab.tap(step) }
+  expect_brochure(tab, "a wash before dinner")
+  expect tab.bounding_box(css(".boast label")).height >= 24.0
+  for part in ["html", ".drawer", ".outlook"] { expect not tab.overflows_horizontally(css(part)) }
 }
 
 test "two tabs share one brochure" {

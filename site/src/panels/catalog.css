@@ -14,4 +14,5 @@ h3 { margin: 0; font-size: 1.02rem; letter-spacing: 0 }
 .unprovided { color: var(--red); font-weight: 700 }
 .boast { grid-column: 2 / -1; margin-top: 2px }
 .boast label { display: flex; align-items: center; gap: 8px; width: fit-content; min-height: 28px; color: var(--green); font-size: 0.875rem; font-weight: 700; line-height: 1.2 }
+.boast input { margin: 0 }
 .boast p { color: var(--faded); font-size: 0.8rem; line-height: 1.25 }

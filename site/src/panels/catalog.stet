@@ -113,7 +113,7 @@ view Boast(comfort: Comfort) {
       "Put {comfort.label.lower_ascii()} in the brochure"
     </label>
     <p id="boast-{comfort.name}">
-      "For {pounds(accounts.cost_of_brochure)}, it adds {2 * comfort.worth} pence this year for each guest whose habit isn't settled. Next year, those who stayed and have had it ring for it in full, and pay half."
+      "For {pounds(accounts.cost_of_brochure)}, it adds {2 * comfort.worth} pence this year, not {comfort.worth}, for each guest whose habit isn't settled. Then it's settled for all who stay and have had it, so they'll ring for it in full and pay half."
     </p>
   </div>
 }

@@ -61,6 +61,10 @@ pub view Help() {
         " Each dot above its slider is a guest, at the most they'll pay. Comforts and prompt service raise that, but a comfort that's three years old is worth half as much."
       </li>
       <li>
+        <strong>"The brochure."</strong>
+        " Each year you may boast of one comfort that's on offer, for £50 of upkeep. Tick it beside its courtesy or invention. That year it adds twice its pence for each guest whose habit isn't settled yet, and the usual half for the rest, so long as the staff can provide it. When you close the year, those who stayed and have had it take it for granted. Their habit is settled without the usual three years, so they ring for it as often as they ever will, and pay half. Withdrawing the courtesy or sending back the invention takes it out, and each year opens with no brochure."
+      </li>
+      <li>
         <strong>"The staff."</strong>
         " The oldest bell goes to the nearest free servant who does that work and can finish before going off duty. Nobody works on a day off, and wages keep rising."
       </li>

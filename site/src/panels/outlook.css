@@ -35,7 +35,6 @@ dd { margin: 0; font-size: 1.05rem; font-variant-numeric: lining-nums tabular-nu
   .pricing { grid-row: span 2 }
   .line { flex-wrap: wrap; gap: 0 8px }
   .agency, .brochure, .hours-link { margin-top: -2px }
-  .agency { grid-column: 2; order: 1 }
-  .brochure { grid-column: 1 / -1; order: 2 }
+  .agency, .brochure { grid-column: 2; order: 1 }
   .hours-link { font-size: 0.8rem }
 }

@@ -41,7 +41,7 @@ pub view Outlook() {
     }
     if game.current.brochure is some(comfort) {
       <p class="brochure">
-        "Of the upkeep, {pounds(accounts.cost_of_brochure)} is for a brochure that boasts of {comfort.label.lower_ascii()}."
+        "Brochure: {comfort.label.lower_ascii()}, for {pounds(accounts.cost_of_brochure)} of the upkeep."
       </p>
     }
     <a class="hours-link" href="#records">{hours_summary(game.outlook.hours.rounded())}</a>

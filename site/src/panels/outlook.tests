@@ -81,6 +81,7 @@ test "the outlook explains what it counts as late, and all that's in the upkeep"
   for step in ["Buy Water taps", "Staff", "Dismiss Bert"] { tab.click(step) }
   expect tab.texts(css(".sums dd"))[2] == "−£{300 + 12 * 35 + 10 + 30}"
   expect (tab.attribute(css(".sums [data-tip]"), "data-tip") else "").contains("£30 for each")
+  expect (tab.attribute(css(".sums [data-tip]"), "data-tip") else "").contains("any brochure")
   expect (tab.attribute(css(".answers"), "data-tip") else "").contains(
     "Laundry is late after a day"
   )
