@@ -107,12 +107,15 @@ pub fn Estate.order(edit self, invention: Invention) {
   claim @ordered == old @ordered or @in_hand() >= 0
   claim @ordered
     == old @ordered + (if old @obstacle_to(invention) is none { [invention] } else { [] })
+  claim @brochure == old @brochure
 
   if @obstacle_to(invention) is none { @ordered.push(invention) }
 }
 
 // Anything that was ordered on the strength of this invention goes back with it.
 pub fn Estate.cancel_order(edit self, invention: Invention) {
+  claim @brochure == if_on_offer(old @brochure, @on_offer())
+
   others = @ordered.filter(other => other != invention)
   boasted = @brochure.take()
   @ordered = []
@@ -121,6 +124,8 @@ pub fn Estate.cancel_order(edit self, invention: Invention) {
 }
 
 pub fn Estate.set_offered(edit self, courtesy: Comfort, is_offered: Bool) {
+  claim @brochure == if_on_offer(old @brochure, @on_offer())
+
   boasted = @brochure.take()
   @courtesies =
     comforts.courtesies.filter(it => if it == courtesy { is_offered } else { @courtesies.has(it) })
@@ -133,14 +138,31 @@ pub fn Estate.on_offer(self) -> List<Comfort> {
 
 // A comfort that isn't on offer is refused.
 pub fn Estate.set_brochure(edit self, choice: Comfort?) {
+  claim @brochure == if choice == if_on_offer(choice, @on_offer()) { choice } else { old @brochure }
+  claim self == Estate { ..old self, brochure: @brochure }
+
   if choice is some(comfort) and not @on_offer().has(comfort) { return }
   @brochure = choice
+}
+
+spec fn if_on_offer(brochure: Comfort?, on_offer: [Comfort]) -> Comfort? {
+  if brochure is some(comfort) and on_offer.has(comfort) { brochure } else { none }
 }
 
 // Nobody pays for a comfort that none of the staff can provide.
 pub fn Estate.most_paid_by(self, guest: Guest) -> Int {
   advertised = @on_offer().filter(comfort => @household.can_provide(comfort))
   guest.would_pay(advertised, chronicle.prosperity(@year()), brochure: @brochure)
+}
+
+// A brochure gets nothing from a guest who already takes its comfort for granted, or from anyone
+// if the staff can't provide it.
+pub proof fn empty_boasts_earn_nothing(estate: Estate, guest: Guest) {
+  spec without = Estate { ..estate, brochure: none }.most_paid_by(guest)
+  claim if estate.brochure is some(comfort)
+      and (guest.habit(comfort) == 3 or not estate.household.can_provide(comfort)) {
+    estate.most_paid_by(guest) == without
+  }
 }
 
 // A regular comes if the house is open, and worth its fee to them this year.
@@ -291,6 +313,7 @@ pub fn Estate.close_year(edit self) {
   claim if not old @is_over() { @years == old @years + [old @outlook(@run_week())] }
 
   claim if not old @is_over() { @owned == old @owned + old @ordered and @ordered.is_empty() }
+  claim if not old @is_over() { @brochure is none }
 
   // The rest of the plan carries over.
   claim @fee == old @fee and @courtesies == old @courtesies

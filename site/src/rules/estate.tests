@@ -397,6 +397,13 @@ test "sending back the taps takes the boiler's daily bath out of the brochure" {
   expect estate.brochure is none
 }
 
+test "guests who stay ring no differently in the year of a brochure" {
+  var estate = crowded_house()
+  before = estate.bells()
+  estate.set_brochure(each(estate.on_offer()))
+  expect estate.brochure is not none and estate.bells() == before
+}
+
 test "a save isn't read if its brochure boasts of what isn't on offer" {
   var estate = Estate()
   estate.set_offered(:boots, true)

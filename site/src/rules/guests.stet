@@ -1,6 +1,7 @@
 // The regular guests: what each has experienced, thinks of the house, and will pay.
 import json { Json }
 import ./bells { Bell, Errand }
+import ./chronicle
 import ./clock
 import ./comforts { Comfort }
 import ./house { Room }
@@ -54,6 +55,12 @@ pub fn Guest.learned(self) -> List<Comfort> { Comfort.all.filter(comfort => @enj
 // A comfort that's taken for granted is worth only half as much as one that's still new. The
 // brochure doubles just the new.
 fn Guest.worth_of(self, comfort: Comfort, brochure: Comfort?) -> Int {
+  claim if @habit(comfort) == 3 {
+    result == comfort.worth / 2
+  } else {
+    result == comfort.worth * (1 + Int(brochure == comfort))
+  }
+
   if @habit(comfort) >= years_to_settle { return comfort.worth / 2 }
   if brochure == comfort { 2 * comfort.worth } else { comfort.worth }
 }
@@ -68,6 +75,18 @@ pub fn Guest.would_pay(
   extras = on_offer.sum(comfort => @worth_of(comfort, brochure))
   pence = (room_worth + extras) * @room.purse * (40 + @goodwill) / (100 * 120)
   pence * prosperity / 100 / 12
+}
+
+// However a guest feels, and in any year, a boast never lowers what they'll pay.
+pub proof fn brochure_puts_nobody_off(
+  guest: Guest,
+  on_offer: [Comfort],
+  year: Int,
+  boast: Comfort,
+) {
+  spec prosperity = chronicle.prosperity(year)
+  claim guest.would_pay(on_offer, prosperity, brochure: boast)
+    >= guest.would_pay(on_offer, prosperity)
 }
 
 // How the bells that a guest expected to have answered were answered. Treats don't count.
@@ -139,6 +158,13 @@ pub fn Guest.remember_stay(edit self, errands: [Errand], missed: [Bell]) {
 // A brochure settles a habit at once. It can't start one, so a guest who has only read of the
 // comfort still doesn't expect it.
 pub fn Guest.take_for_granted(edit self, comfort: Comfort) {
+  claim @name == old @name and @room == old @room and @goodwill == old @goodwill
+  claim every other: Comfort { @has_experienced(other) == old @has_experienced(other) }
+  claim every other: Comfort {
+    @habit(other)
+      == if other == comfort and @has_experienced(comfort) { 3 } else { old @habit(other) }
+  }
+
   if not @has_experienced(comfort) { return }
   @enjoyed.extend(List.filled(years_to_settle - @habit(comfort), comfort))
 }
