@@ -64,7 +64,7 @@ Each minute on duty is in exactly one of the chart's bands. Every errand for flo
 **Guests expect only comforts they have already experienced.** Everyone has had the comforts of 1890 at home. Anything else is at first a treat, which the guest doesn't miss if it never comes. Once it has been brought they expect it, even if it's withdrawn, and the habit grows for three years, unless a brochure settles it sooner. Washing the towels isn't a bath.
 
 - Proved: each room has one regular, and every bell that they expect to have answered is for a comfort that they've experienced. Only guests who are staying ring, and only for that comfort's work, a daily bath's towels, or a treat that's on offer. Nobody gets cross over a treat, or writes about a year in which they stayed away. When a year is closed:
-  - A guest who stayed gains a year's habit of just those comforts that the planned week's errands brought to their room. Their goodwill goes halfway to the marks for the stay, in which a missed treat doesn't count.
+  - A guest who stayed gains a year's habit of just those comforts that the planned week's errands brought to their room, and the brochure's is settled if they've ever had it. Their goodwill goes halfway to the marks for the stay, in which a missed treat doesn't count.
   - A guest who stayed away keeps their habits, and their goodwill goes a third of the way back to 70.
   - A newcomer has experienced only the old comforts, and their goodwill is the reputation that the year left.
 - Only tested: that guests do ring for their habits and how often, so that weekly baths become daily while the laundry doubles. So are what a guest will pay (though it's proved which comforts the staff's shifts can provide), how answers earn marks, how the reputation is worked out, and when a room changes hands.
@@ -73,9 +73,12 @@ Each minute on duty is in exactly one of the chart's bands. Every errand for flo
 
 A brochure adds £50 to the year's upkeep. That year its comfort adds twice its pence for a guest whose habit isn't settled, and the usual half for the rest, or nothing if the staff's shifts can't provide it. A guest who stays rings no differently. When the year is closed, the habit is settled at once in each guest who stayed and has had the comfort, that year or before. Those who stayed away keep the habits they had.
 
+- Proved: the brochure's comfort is always on offer. Choosing one that's on offer, or none, puts just that in the brochure and changes nothing else. Offering, withdrawing, ordering and sending back never put a comfort in, and take it out just if it's no longer on offer. Closing a year leaves no brochure, and settles habits as above. A comfort's pence are doubled just if it's in the brochure and the guest's habit isn't settled. For the same comforts, a brochure never lowers what a guest will pay, and it doesn't change that if their habit is settled or the staff can't provide it.
+- Only tested: the £50, how pence become the most that a guest will pay, what's still on offer after withdrawing or sending back, that a guest who stays rings no differently, and that the choice survives a reload. Three whole games of random brochures are compared with a model of prices and habits, and two without any have the cash, guests, bells and reputation that they had before there were brochures.
+
 It's also proved that the cash is the inheritance plus the sum of the years' books, that the cash always covers what's on order, and that closing a year enters the outlook for its planned week. The amounts in the books, what goes back with an order, and all that the page draws, are only tested. Nothing checks how the bells sound.
 
-A saved game is checked at run time, as it's read. One whose cash, orders, rooms, servants' names, order of hiring or five-day week break the rules above gives way to a new game, as does any other that can't be read. The page says so until the player first changes the new game or starts again, and that change puts the old text under `estate.unread` in the browser. A page that's already open when the save is spoiled goes on with its own game, and has no notice. If another tab then saves, it takes that as a new game.
+A saved game is checked at run time, as it's read. One whose cash, orders, brochure, rooms, servants' names, order of hiring or five-day week break the rules above gives way to a new game, as does any other that can't be read. The page says so until the player first changes the new game or starts again, and that change puts the old text under `estate.unread` in the browser. A page that's already open when the save is spoiled goes on with its own game, and has no notice. If another tab then saves, it takes that as a new game.
 
 A game that was saved before there were shifts opens with everyone on All day, under no notice and owing no fee. Its closed years keep their figures, and count as hard for nobody. One that was saved before there were brochures opens with none.
 
@@ -90,6 +93,7 @@ A game that was saved before there were shifts opens with everyone on All day, u
 - Guests pay for whatever is on offer, if someone who does that work has a shift that overlaps the hours when it's rung for. For laundry, any shift will do. The catalog says when nobody is there for a comfort. A treat that's always missed costs no goodwill, and never loses its novelty.
 - Work isn't carried over from Sunday night. It's missed, so a laundress with the weekend off loses Saturday's loads.
 - A bell that the player pulls is answered in the week on show, and never goes in the books. It's forgotten when the week comes round, the year is closed or a new game begins, in any tab. A new game opens its week where a first visit does.
+- The post card grows when there's much news, so the desk's tabs then sit a little lower.
 - Prices are in constant pounds, but wages and rates rise. A house that never changes is lost in the end.
 - There's no luck. The same plan always gives the same year.
 

@@ -117,6 +117,8 @@ pub fn Estate.cancel_order(edit self, invention: Invention) {
   claim @brochure == if_on_offer(old @brochure, @on_offer())
 
   others = @ordered.filter(other => other != invention)
+
+  // The boast is set aside while the offer changes, and is refused if its comfort has gone.
   boasted = @brochure.take()
   @ordered = []
   for other in others { @order(other) }
