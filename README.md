@@ -16,7 +16,11 @@ Aim to retire with £30,000, five stars, and fifteen years of five-day weeks tha
 
 ## The rules, and how they're checked
 
-The rules are in site/src/rules, which has no vars or views. Every proof is about calls that return. The page hands those rules its plan and draws their answers, and that part is only tested.
+The rules are in site/src/rules, which has no vars or views. Every proof is about calls that return. Three jobs that several rules rely on are only tested:
+
+- Handing the page's plan to the rules, and drawing their answers.
+- Working out which comforts are on offer. It isn't proved that every courtesy offered, and every invention fitted or on order, is counted.
+- Working out the most that a guest will pay, which decides who stays. It isn't proved that a brochure raises it at all.
 
 **The oldest unanswered bell goes to the nearest free servant able to handle it.** Able means that it's their kind of work, and that they can finish within their present stretch of duty. A bell that nobody free can handle doesn't hold up those behind it. Nearest is in minutes to the bell, and a tie goes to whoever has waited more that week. After that it goes by role, by day off, by shift in the order of the table below, and last to whoever was hired first. Whoever is on duty, a guest gives up after an hour, and laundry and repairs wait for two days, or until the week ends. The night isn't counted, so a bell that the player pulls just before ten is answered in the morning.
 
@@ -30,12 +34,16 @@ How the rule is checked:
 
 - Proved of a finished week, for any staff, bells and inventions:
   - Each bell is answered or missed just once, and no errand begins before its bell rings or after it's given up on.
-  - For as long as a bell waits, nobody able to handle it stands idle or sets out for one behind it, which is one that's younger, or as old and later in the week's list of bells. That goes for a missed bell too.
-  - Nobody able who stood idle, or set out for a bell behind it, was nearer than the servant who went, or as near and had waited more.
+  - While a bell waits, nobody able to handle it stands idle or sets out for a later bell, even if it's missed in the end. A later bell is a younger one, or one of the same minute that's further down the week's list.
+  - The servant who goes is the nearest of those who are free and able, and aren't sent to an earlier bell. If several are as near, none of them has waited more.
   - An errand begins where that servant's last one ended, and lasts as long as its route.
 - Proved of a year's list of bells: the guests' and the machines' are in the order above.
-- Only tested: what those proofs take as given, which is the order of the tables of rooms and comforts, who does which work, where each servant starts the week, the length of each walk, and each errand's route and where it ends. So are the ties that are left after waiting. Every walk in the house is compared with a step-by-step search. Whole weeks are also audited without the dispatcher, with up to twenty servants, 1,500 bells, any shifts and either length of week, in three years of a real game, and in a house whose bells all ring on the hour. The audit has the shifts and the order of equally old bells written out.
-- Also only tested: that the week on show is the planned one with the player's bells added last and as they were pulled, that none of them rings in the next game, and that a plan gives the same year in whatever order it was made, apart from who has which name.
+- Only tested: the ties that are left after waiting, and the facts that those proofs start from. Those are the order of the rooms and comforts, who does which work, where each servant starts the week, the length of each walk, and each errand's route and where it ends.
+  - Every walk in the house is compared with a step-by-step search.
+  - Whole weeks are audited without the dispatcher, with up to twenty servants, 1,500 bells, any shifts and either length of week. So are three years of a real game, and a house whose bells all ring on the hour. The audit has its own copy of the shifts, and of the order of equally old bells.
+- Also only tested:
+  - The week on show is the planned one, with the player's bells added last, in the order pulled. None of the player's bells rings in the next game.
+  - A plan gives the same year in whatever order it was made, apart from who has which name.
 
 **Nobody works or waits outside their shift or on a day off, and every minute on duty belongs to one errand or to waiting.** Each servant has one shift, which is kept from year to year, and a new hand starts on All day. Pay is the shift's share of the All day wage, rounded down. After time off, a servant resumes where they stopped.
 
@@ -48,33 +56,54 @@ How the rule is checked:
 
 Each minute on duty is in exactly one of the chart's bands. Every errand for flowers, boots, the newspaper or lapdogs is in Courtesies, whether it's a treat or a habit, on offer or withdrawn. No invention brought those, so they never count as new work.
 
-- Proved: no two of a servant's errands overlap, and none touches a day off or a minute outside their shift, or runs through the night. Their errands and their waiting add up to exactly their minutes on duty, by the hours in the table, and the tally behind the chart has the same total. In that tally, Courtesies has just the minutes of the errands for those four, and new work has just those of repairs, of the comforts that inventions teach, and of any bell that the player pulled, though the chart leaves those bells out. Choosing a day off or a shift changes just that servant's, to the one chosen, and the five-day week is everyone's or nobody's. Hiring, dismissing and closing a year move nobody else's day off or shift.
+- Proved:
+  - No two of a servant's errands overlap. None touches a day off or a minute outside their shift, or runs through the night.
+  - A servant's errands and waiting add up to exactly their minutes on duty, by the hours in the table. The minutes behind the chart have the same total for the whole staff.
+  - Courtesies has just the minutes of the errands for those four. New work has just those of repairs, of the comforts that inventions teach, and of the player's own bells, though those bells never reach the chart.
+  - Choosing a day off or a shift gives it to that servant, and changes nobody else's. Hiring, dismissing and closing a year leave everyone else's as they were. The five-day week is everyone's or nobody's.
 - Only tested: which band of new work an errand goes in, how long it would have taken by hand, the rounding to hours, the ending's totals, the pay, the late and missed bells by the hour, and which day off a new hand is given.
 
 **A servant leaves unasked exactly when two years running were hard for them, and the outlook said so beforehand.** A load is the planned week's minutes on duty plus its minutes on errands, in hours rounded down. The limit is 160 in 1890 and falls by 2 each year, and a load above it makes the year hard. When a year is closed, whoever had a hard one gives notice, or leaves if they're under notice already. Everyone else's notice is withdrawn.
 
-- Proved: when a year is closed, just those leave whose load in the planned week is above the limit while they're under notice, and they're the very ones that the outlook has as leaving. Those who stay are under notice just if the year was hard for them. No change of day off, shift or length of week, and no hiring or dismissing, gives anyone notice or takes it away. The year goes into the books as hard for nobody just if it was.
+- Proved:
+  - When a year is closed, a servant leaves exactly if they're under notice and the planned week is hard for them. The outlook has the same servants as leaving.
+  - Of those who stay, just the ones who had a hard year are under notice.
+  - Hiring, dismissing, and changing a day off, a shift or the length of the week never give anyone notice or take it away.
+  - The books call a year hard for nobody exactly when it was.
 - Only tested: the words of the warning and the news, the count in the ending, and that the aim leaves out hard years. Three whole games of random hiring, dismissing and shifts are also compared with a model that remembers each servant's hard years.
 
 **Hiring first takes back last year's staff.** Whoever was dismissed from that role most recently this year returns, for no fee, with their name, shift, day off, notice and place in the order of hiring. Anyone else is a new hand, who never has the name of someone who worked last year. From 1891, each new hand who's still there when the year is closed adds an agency fee to its wages, which is that year's All day, six-day wage for their role. There are twenty beds.
 
-- Proved: if there's a bed, whoever is next to return does, just as they were but for the length of the week, and last year's staff always stand in the order in which they were hired, ahead of any new hand. A new hand is on All day, isn't under notice, and has no name that was on the staff when last year was closed. There are never more than twenty.
-- Only tested: that the next to return is the latest dismissed from that role, that there's always a name for a new hand, and the fees.
+- Proved:
+  - If there's a bed, whoever is next to return does, just as they were but for the length of the week.
+  - Last year's staff always stand in the order in which they were hired, ahead of any new hand.
+  - A new hand is on All day, isn't under notice, and has no name that was on the staff when last year was closed.
+  - There are never more than twenty servants.
+- Only tested: that the next to return is the latest dismissed from that role, that a new hand can always be hired if there's a bed, and the fees.
 
 **Guests expect only comforts they have already experienced.** Everyone has had the comforts of 1890 at home. Anything else is at first a treat, which the guest doesn't miss if it never comes. Once it has been brought they expect it, even if it's withdrawn, and the habit grows for three years, unless a brochure settles it sooner. Washing the towels isn't a bath.
 
-- Proved: each room has one regular, and every bell that they expect to have answered is for a comfort that they've experienced. Only guests who are staying ring, and only for that comfort's work, a daily bath's towels, or a treat that's on offer. Nobody gets cross over a treat, or writes about a year in which they stayed away. When a year is closed:
-  - A guest who stayed gains a year's habit of just those comforts that the planned week's errands brought to their room, and the brochure's is settled if they've ever had it. Their goodwill goes halfway to the marks for the stay, in which a missed treat doesn't count.
+- Proved:
+  - Each room has one regular, and every bell that they expect to have answered is for a comfort that they've experienced.
+  - Only guests who are staying ring. They ring only for a comfort that they've experienced, a daily bath's towels, or a treat that's on offer.
+  - A treat alone never makes a guest cross, and nobody writes about a year in which they stayed away.
+- Proved when a year is closed:
+  - A guest who stayed gains a year's habit of just the comforts that were brought to their room in the planned week. The brochure's habit is settled if they've ever had its comfort. Their goodwill goes halfway to the marks for the stay, in which a missed treat doesn't count.
   - A guest who stayed away keeps their habits, and their goodwill goes a third of the way back to 70.
   - A newcomer has experienced only the old comforts, and their goodwill is the reputation that the year left.
-- Only tested: that guests do ring for their habits and how often, so that weekly baths become daily while the laundry doubles. So are what a guest will pay (though it's proved which comforts the staff's shifts can provide), how answers earn marks, how the reputation is worked out, and when a room changes hands.
+- Only tested: that guests do ring for their habits and how often, so that weekly baths become daily while the laundry doubles. So are how answers earn marks, how the reputation is worked out, and when a room changes hands.
 
 **At most one comfort is in the brochure, and it's always one that's on offer.** That's a courtesy, or the comfort of an invention that's fitted or on order. Choosing another replaces it. Withdrawing the courtesy or sending back the invention takes it out, and bringing that back doesn't restore it. Each year opens with no brochure.
 
 A brochure adds £50 to the year's upkeep. That year its comfort adds twice its pence for a guest whose habit isn't settled, and the usual half for the rest, or nothing if the staff's shifts can't provide it. A guest who stays rings no differently. When the year is closed, the habit is settled at once in each guest who stayed and has had the comfort, that year or before. Those who stayed away keep the habits they had.
 
-- Proved: the brochure's comfort is always on offer. Choosing one that's on offer, or none, puts just that in the brochure and changes nothing else. Offering, withdrawing, ordering and sending back never put a comfort in, and take it out just if it's no longer on offer. Closing a year leaves no brochure, and settles habits as above. A comfort's pence are doubled just if it's in the brochure and the guest's habit isn't settled. For the same comforts, a brochure never lowers what a guest will pay, and it doesn't change that if their habit is settled or the staff can't provide it.
-- Only tested: the £50, how pence become the most that a guest will pay, what's still on offer after withdrawing or sending back, that a guest who stays rings no differently, and that the choice survives a reload. Three whole games of random brochures are compared with a model of prices and habits, and two without any have the cash, guests, bells and reputation that they had before there were brochures.
+- Proved:
+  - The brochure's comfort is always on offer, and closing a year leaves no brochure.
+  - Choosing a comfort that's on offer, or none, changes the brochure to that and changes nothing else.
+  - Offering, withdrawing, ordering and sending back never put a comfort in. They take it out exactly when it's no longer on offer.
+  - A brochure makes no difference to what a guest will pay if their habit is settled, or if the staff can't provide its comfort. Which comforts the staff's shifts can provide is proved too.
+  - In the sum that prices a guest's comforts, a comfort's pence are doubled exactly if it's the one boasted of and the habit isn't settled. A boast never lowers that price.
+- Only tested: that this year's brochure and comforts are the ones put into that sum, the £50, that a guest who stays rings no differently, and that the choice survives a reload. Three whole games of random brochures are compared with a model of prices and habits. Two games without any have the cash, guests, bells and reputation that they had before there were brochures.
 
 It's also proved that the cash is the inheritance plus the sum of the years' books, that the cash always covers what's on order, and that closing a year enters the outlook for its planned week. The amounts in the books, what goes back with an order, and all that the page draws, are only tested. Nothing checks how the bells sound.
 
