@@ -1,6 +1,6 @@
 // Games in progress, for page tests to begin from.
 import json
-import test_tabs { BrowserTab, open_tab }
+import test_tabs { BrowserTab, open_blank_tab, open_tab }
 import ./rules/estate { Estate }
 import ./rules/inventions { Invention }
 import ./rules/staff { Role }
@@ -35,5 +35,14 @@ pub fn keep_nine_servants(edit played: Estate) {
 pub fn open_game(saved: Estate) -> BrowserTab {
   tab = open_tab("/")
   tab.store(:local, "estate", json.encode(saved))
+  tab
+}
+
+// A first visit, on a touch screen.
+pub fn open_phone() -> BrowserTab {
+  tab = open_blank_tab()
+  tab.add_touch_screen()
+  tab.resize(390, 800)
+  tab.visit("/")
   tab
 }

@@ -1,4 +1,5 @@
 import test_tabs { BrowserTab, css, open_tab, role, wait }
+import ../saves { open_phone }
 
 with test_tabs
 
@@ -93,4 +94,30 @@ test "the notice is in the window, however small that is and wherever it's scrol
   }
 
   expect tab.bounding_box(css(".stage")).y < 0.0
+}
+
+fn year_and_cash(tab: BrowserTab) -> List<Text> { tab.texts(css(".year, .cash")) }
+
+test "a double click closes one year, and leaves its warning to be read" {
+  tab = open_tab("/")
+  for step in ["Staff", "Dismiss Ada", "Lower the fee"] { tab.click(step) }
+  tab.double_click("Close the year")
+  expect year_and_cash(tab) == ["1891", "£1,027"]
+  expect tab.texts(css(".staff-warning p")) == ["Bess, Clara and Albert will leave."]
+  wait(1s)
+  tab.click("Close the year")
+  expect year_and_cash(tab) == ["1892", "£1,435"] and tab.texts(css(".name")) == ["Dot", "Bert"]
+}
+
+test "a double tap closes one year" {
+  tab = open_phone()
+  for _ in 0..2 { tab.tap("Close the year") }
+  expect year_and_cash(tab) == ["1891", "£1,125"]
+}
+
+test "each press of a key closes a year, with no pause between them" {
+  tab = open_tab("/")
+  key = each("n", "enter", "space")
+  for _ in 0..2 { tab.press_in("Close the year", key) }
+  expect year_and_cash(tab) == ["1892", "£1,629"]
 }
