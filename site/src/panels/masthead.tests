@@ -1,5 +1,8 @@
+import json
+import random
 import test_tabs { BrowserTab, css, open_tab, role, wait }
-import ../saves { open_phone }
+import ../rules/estate { Estate }
+import ../saves { modernized_until, open_game, open_phone }
 
 with test_tabs
 
@@ -120,4 +123,38 @@ test "each press of a key closes a year, with no pause between them" {
   key = each("n", "enter", "space")
   for _ in 0..2 { tab.press_in("Close the year", key) }
   expect year_and_cash(tab) == ["1892", "£1,629"]
+}
+
+// A gesture is a press, and then another after each of these gaps. A second's pause follows it.
+// It has to close one year, as a single press would, and ask nothing.
+fn expect_one_year(tab: BrowserTab, edit played: Estate, is_touch: Bool, gaps_ms: [Int]) {
+  for gap in [0] + gaps_ms {
+    wait(Duration.from_ms(gap))
+    if is_touch { tab.tap(css(".close-year")) } else { tab.click(css(".close-year")) }
+  }
+
+  wait(1s)
+  played.close_year()
+  expect tab.texts(css(".year")) == ["{played.year()}"] and tab.count(css("dialog")) == 0
+  expect tab.stored(:local, "estate") == json.encode(played)
+}
+
+test "each gesture closes just one year, whatever its rhythm" {
+  set_time_limit(120s)
+  var rng = random.new(each(1, 2, 3)), played = Estate()
+  tab = open_game(played)
+  tab.click("Pause")
+  for _ in 0..6 {
+    gaps_ms = List.filled_by(rng.below(5), _ => rng.below(900))
+    expect_one_year(tab, edit played, rng.below(2) == 0, gaps_ms)
+  }
+}
+
+test "the rest of a gesture doesn't ask about losing the house, or starting again" {
+  set_time_limit(120s)
+  var nearly_lost = Estate()
+  nearly_lost.fee = 60
+  nearly_lost.close_year()
+  var played = if each(false, true) { modernized_until(1929) } else { nearly_lost }
+  expect_one_year(open_game(played), edit played, each(false, true), [150])
 }
