@@ -14,6 +14,12 @@ One week stands for each year. At the desk, buy inventions, offer courtesies, bo
 
 Aim to retire with £30,000, five stars, and fifteen years of five-day weeks that were hard for nobody. The bank forecloses if you owe more than £1,000. The game is saved in the browser, and `?` lists the keys. If another tab changes the game while the page is asking whether to lose the house or start again, a yes does nothing.
 
+## The controls
+
+These rules are only tested, and only in Chromium or a simulated browser.
+
+**One gesture closes one year at most.** A click or a tap on Close the year, or on the Start again that takes its place, does nothing if it comes less than 0.9 seconds after the one before, whether or not that one did anything. So a double or triple press closes one year, and presses a second apart close one each. Each press of `n`, or of Enter or Space on the button, closes a year, and a key that's held down counts once.
+
 ## The rules, and how they're checked
 
 The rules are in site/src/rules, which has no vars or views. Every proof is about calls that return. Three jobs that several rules rely on are only tested:

@@ -1,7 +1,7 @@
 import json
 import test_tabs { css, open_tab, wait }
 import ./rules/estate { Estate }
-import ./saves { modernized_until, open_game }
+import ./saves { close_year, modernized_until, open_game }
 
 test "the house opens with all twelve rooms let" with test_tabs {
   tab = open_tab("/")
@@ -66,11 +66,13 @@ test "nothing goes wrong when the controls are used at random" with test_tabs {
 test "a yes counts only for the game that the question was about" with test_tabs {
   set_time_limit(120s)
   (tab, other) = (open_tab("/"), open_tab("/"))
+  for watched in [tab, other] { watched.click("Pause") }
   tab.type("Fee", "60")
-  for _ in 0..2 { tab.click("Close the year") }
+  for _ in 0..2 { close_year(tab) }
   tab.click("Aims")
   (asks, agrees) =
     each(("Close the year", "Lose the house"), ("Start again from 1890", "Yes, start again"))
+  wait(1s)
   tab.click(asks)
 
   meanwhile: List<Text> = each(
@@ -80,7 +82,11 @@ test "a yes counts only for the game that the question was about" with test_tabs
     ["Close the year", "Lose the house", "Start again", "Yes, start again", "Close the year"],
   )
 
-  for step in meanwhile { other.click(step) }
+  for step in meanwhile {
+    wait(1s)
+    other.click(step)
+  }
+
   before = other.stored(:local, "estate")
   tab.click(agrees)
   expect (other.stored(:local, "estate") != before) == meanwhile.is_empty()
@@ -89,10 +95,10 @@ test "a yes counts only for the game that the question was about" with test_tabs
 test "the game goes on when the browser has no room to save it" with test_tabs {
   tab = open_tab("/")
   tab.set_storage_full(true)
-  for _ in 0..2 { tab.click("Close the year") }
+  for _ in 0..2 { close_year(tab) }
   expect tab.texts(css(".year")) == ["1892"]
   tab.set_storage_full(false)
-  tab.click("Close the year")
+  close_year(tab)
   tab.reload()
   expect tab.texts(css(".year")) == ["1893"]
 }

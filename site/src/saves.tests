@@ -1,6 +1,6 @@
 // Games in progress, for page tests to begin from.
 import json
-import test_tabs { BrowserTab, open_blank_tab, open_tab }
+import test_tabs { BrowserTab, open_blank_tab, open_tab, wait }
 import ./rules/estate { Estate }
 import ./rules/inventions { Invention }
 import ./rules/staff { Role }
@@ -45,4 +45,10 @@ pub fn open_phone() -> BrowserTab {
   tab.resize(390, 800)
   tab.visit("/")
   tab
+}
+
+// Without the pause, this and an earlier click would be a double click.
+pub fn close_year(tab: BrowserTab) {
+  wait(1s)
+  tab.click("Close the year")
 }

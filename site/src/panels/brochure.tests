@@ -1,6 +1,7 @@
 import json
 import test_tabs { BrowserTab, css, open_blank_tab, open_tab }
 import ../rules/estate { Estate }
+import ../saves { close_year }
 
 with test_tabs
 
@@ -27,7 +28,7 @@ fn will_pay(tab: BrowserTab) -> Text { visitors(tab, 4).join(" ") }
 fn bells(tab: BrowserTab) -> Text { visitors(tab, 6).join(" ") }
 
 fn next_year_at_ten(tab: BrowserTab) {
-  tab.click("Close the year")
+  close_year(tab)
   tab.type("Fee", "10")
 }
 
@@ -94,12 +95,12 @@ test "a brochure settles nothing in those who stayed away, or in a newcomer" {
 
 test "a daily bath in the brochure brings all its baths and towels the next year" {
   tab = play(["Buy Water taps"])
-  for _ in 0..4 { tab.click("Close the year") }
+  for _ in 0..4 { close_year(tab) }
   tab.click("Buy Hot-water boiler")
   expect visitors(tab, 4)[0] == "18s"
   tab.click(boast("a daily bath"))
   expect visitors(tab, 4)[0] == "21s"
-  tab.click("Close the year")
+  close_year(tab)
   expect tab.texts(css(".year, .cash")) == ["1895", "£363"] and visitors(tab, 6)[0] == "59"
   expect tab.texts(css(".answers span")) == ["326 prompt", "344 late", "16 missed"]
 
@@ -119,7 +120,8 @@ test "a brochure adds nothing but its cost if no shift can provide its comfort" 
 }
 
 test "one comfort replaces another, and goes out of the brochure for good when it's taken away" {
-  tab = play(["Courtesies", "Offer polished boots", "Close the year", "Close the year"])
+  tab = play(["Courtesies", "Offer polished boots"])
+  for _ in 0..2 { close_year(tab) }
   for step in ["Inventions", "Buy Water taps", "Buy Dumbwaiter"] { tab.click(step) }
   expect upkeep(tab) == "−£768"
   for step in ["Courtesies", boast("polished boots")] { tab.click(step) }

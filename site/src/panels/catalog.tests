@@ -1,4 +1,5 @@
 import test_tabs { css, open_tab }
+import ../saves { close_year }
 
 with test_tabs
 
@@ -19,7 +20,7 @@ test "an invention is fitted at once, and can be sent back until the year is clo
 test "the boiler waits for its year, and for the taps" {
   tab = open_tab("/")
   expect tab.is_visible("£2,000, from 1893")
-  for _ in 0..3 { tab.click("Close the year") }
+  for _ in 0..3 { close_year(tab) }
   expect tab.is_visible("Needs water taps")
 }
 

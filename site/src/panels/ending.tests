@@ -1,7 +1,7 @@
-import test_tabs { css, open_tab }
+import test_tabs { css, open_tab, wait }
 import ../rules/comforts { Comfort }
 import ../rules/estate { Estate }
-import ../saves { modernized_until, open_game }
+import ../saves { close_year, modernized_until, open_game }
 
 with test_tabs
 
@@ -50,16 +50,18 @@ test "the fortieth year ends the game, with a reckoning of the hours" {
 test "a lost house can be started again, after a question" {
   tab = open_tab("/")
   tab.type("Fee", "60")
-  for _ in 0..3 { tab.click("Close the year") }
+  for _ in 0..3 { close_year(tab) }
   tab.click("Lose the house")
   expect tab.is_visible("The bank takes the house") and tab.is_visible("1890 to 1892")
   expect tab.texts(css(".ending dd")) == ["0", "0", "0"]
   expect tab.is_visible("Nobody left of their own accord.")
   tab.press("n")
   expect not tab.is_visible("The bank will foreclose")
+  wait(1s)
   tab.click("Start again")
   tab.click("Cancel")
   expect tab.is_visible("The bank takes the house")
+  wait(1s)
   tab.click("Start again")
   tab.click("Yes, start again")
   expect tab.is_visible("Year 1 of 40") and tab.texts(css(".cash")) == ["£600"]

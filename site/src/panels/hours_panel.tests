@@ -4,7 +4,7 @@ import ../rules/accounts { Books }
 import ../rules/estate { Estate }
 import ../rules/inventions { Invention }
 import ../rules/week
-import ../saves { open_game }
+import ../saves { close_year, open_game }
 
 with test_tabs
 
@@ -67,9 +67,9 @@ test "the chart starts with this year's plan, and follows the game" {
   tab = open_tab("/")
   expect tab.has_text(css(".headline"), "No invention saves any")
     and tab.is_disabled("Earlier year")
-  tab.click("Close the year")
+  close_year(tab)
   tab.click("Earlier year")
-  tab.click("Close the year")
+  close_year(tab)
   expect tab.texts(css(".savings h2")) == ["In 1892, as planned"] and tab.count(css(".column")) == 3
 }
 
@@ -143,7 +143,7 @@ test "the line for courtesies is there whenever there was such an errand" {
 fn after_three_years_of_courtesies() -> BrowserTab {
   tab = open_tab("/")
   for step in ["Courtesies", "Offer polished boots", "Offer lapdogs walked"] { tab.click(step) }
-  for _ in 0..3 { tab.click("Close the year") }
+  for _ in 0..3 { close_year(tab) }
   tab.click("Staff")
   expect tab.texts(css(".role .name")) == ["Ada", "Bess", "Clara", "Dot", "Bert"]
   for step in ["Hire: Footman", "Courtesies"] { tab.click(step) }

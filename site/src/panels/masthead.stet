@@ -8,7 +8,23 @@ import ../rules/estate { overdraft_limit }
 import ../rules/guests { Goodwill }
 import ./ending
 
+// Presses closer than this are one gesture. The browser's own count of clicks won't do, since it
+// can take a double tap for two single ones.
+const double_press_ms = 900.0
+
 pub view Masthead() {
+  var pressed_at: F64? = none
+
+  // Enter and Space send a click whose count is 0, and each of those stands alone.
+  fn move_on(press: PointerEvent) {
+    if press.click_count > 0 {
+      previous = replace(edit @pressed_at, press.time_stamp)
+      if previous is some(time) and press.time_stamp - time < double_press_ms { return }
+    }
+
+    if game.is_over { ending.start_again() } else { close_year() }
+  }
+
   <header class="masthead">
     <h1><Icon name={icons.bell_ring}/>"Every Bell at Once"</h1>
     <dl>
@@ -29,9 +45,9 @@ pub view Masthead() {
       </div>
     </dl>
     if game.is_over {
-      <button class="close-year" on.click={ending.start_again()}>"Start again"</button>
+      <button class="close-year" on.click={move_on(event)}>"Start again"</button>
     } else {
-      <button class="close-year" on.click={close_year()}>
+      <button class="close-year" on.click={move_on(event)}>
         "Close the year"<Icon name={icons.arrow_right}/>
       </button>
     }

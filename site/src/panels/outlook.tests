@@ -1,4 +1,5 @@
 import test_tabs { css, open_tab }
+import ../saves { close_year }
 
 with test_tabs
 
@@ -40,9 +41,9 @@ test "the game is kept through a reload, and is the same in another tab" {
 test "there's a warning before the year that loses the house" {
   tab = open_tab("/")
   tab.type("Fee", "60")
-  for _ in 0..2 { tab.click("Close the year") }
+  for _ in 0..2 { close_year(tab) }
   expect tab.texts(css(".cash")) == ["−£891"]
-  tab.click("Close the year")
+  close_year(tab)
   expect tab.is_visible("The bank will foreclose")
   tab.click("Think again")
   expect tab.texts(css(".year")) == ["1892"]
@@ -69,7 +70,7 @@ test "a guest's dot stands over the most that they'll pay" {
 test "a warning that was left open doesn't close a later year" {
   (tab, other) = (open_tab("/"), open_tab("/"))
   tab.type("Fee", "60")
-  for _ in 0..3 { tab.click("Close the year") }
+  for _ in 0..3 { close_year(tab) }
   other.type("Fee", "10")
   other.click("Close the year")
   tab.click("Lose the house")

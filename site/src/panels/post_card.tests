@@ -1,7 +1,7 @@
 import json
 import test_tabs { css, open_tab }
 import ../rules/estate { Estate }
-import ../saves { modernized_until, open_game }
+import ../saves { close_year, modernized_until, open_game }
 
 with test_tabs
 
@@ -9,11 +9,11 @@ test "a guest writes about a new habit, and the news names what's new" {
   tab = open_tab("/")
   expect tab.texts(css(".news")) == ["Aunt Honoria has left you the house, its staff and £600."]
   tab.click("Buy Water taps")
-  tab.click("Close the year")
+  close_year(tab)
   expect tab.has_text(css(".letter"), "slovenly not to wash before dinner")
-  tab.click("Close the year")
+  close_year(tab)
   expect tab.has_text(css(".news"), "Mrs Tremlett takes over the Lilac room")
-  tab.click("Close the year")
+  close_year(tab)
   expect tab.has_text(css(".news"), "New in the catalog: hot-water boiler.")
 }
 
@@ -39,10 +39,10 @@ test "a guest who stayed away doesn't write about the service" {
   tab = open_tab("/")
   tab.click("Staff")
   for name in ["Dot", "Ada"] { tab.click("Dismiss {name}") }
-  tab.click("Close the year")
+  close_year(tab)
   expect tab.texts(css(".letter cite")) == ["— Miss Fanshawe"]
   expect tab.count(css(".purse.away[data-tip^='Miss Fanshawe']")) == 1
-  tab.click("Close the year")
+  close_year(tab)
   expect tab.has_text(css(".letter"), "Is the bell connected to anything?")
   expect tab.texts(css(".letter cite")) != ["— Miss Fanshawe"]
 }

@@ -1,4 +1,5 @@
 import test_tabs { css, in_row, open_tab, role, wait }
+import ../saves { close_year }
 
 with test_tabs
 
@@ -39,9 +40,9 @@ test "the account book has a line for each year, with the latest first" {
   tab = open_tab("/")
   tab.click("Account book")
   expect tab.is_visible("The first entry is written when you close 1890.")
-  tab.click("Close the year")
+  close_year(tab)
   tab.click("Buy Water taps")
-  tab.click("Close the year")
+  close_year(tab)
   cells = tab.texts(css("tbody td"))
   expect cells[0] == "1891" and cells[6..8] == ["£{1680 - 446 - 740}", "£500"]
   expect cells[9..] == ["1890", "10s", "12", "6", "516", "10", "£525", "£0", "71"]

@@ -1,4 +1,5 @@
 import test_tabs { BrowserTab, css, open_tab }
+import ../saves { close_year }
 
 with test_tabs
 
@@ -187,31 +188,31 @@ fn rest_aim(tab: BrowserTab) -> Text {
 test "the housemaids give notice after 1894, and leave after 1895" {
   set_time_limit(120s)
   tab = open_staff()
-  for _ in 0..4 { tab.click("Close the year") }
+  for _ in 0..4 { close_year(tab) }
   expect_loads(tab, [153, 153, 154, 150, 144, 144], 152)
   expect warning(tab) == ["Ada, Bess and Clara will give notice."] and under_notice(tab).is_empty()
 
-  tab.click("Close the year")
+  close_year(tab)
   expect tab.has_text(css(".news"), "Ada, Bess and Clara gave notice.")
   expect under_notice(tab) == ["Ada", "Bess", "Clara"]
   expect_loads(tab, [153, 153, 154, 150, 144, 141], 150)
   expect warning(tab) == ["Ada, Bess and Clara will leave."]
 
-  tab.click("Close the year")
+  close_year(tab)
   expect tab.has_text(css(".news"), "Ada, Bess and Clara left.")
   expect names(tab) == ["Albert", "Dot", "Bert"] and under_notice(tab).is_empty()
   expect tab.texts(css(".cash")) == ["£3,415"] and hire_buttons(tab)[0] == "Hire, £82 fee"
 
   tab.click("Five-day week")
   expect tab.texts(css(".role .load"))[0] == "149 of 148"
-  tab.click("Close the year")
+  close_year(tab)
   expect rest_aim(tab) == "0 of 15"
 }
 
 test "dismissing doesn't clear a notice, but a fourth housemaid does" {
   set_time_limit(120s)
   tab = open_staff()
-  for _ in 0..5 { tab.click("Close the year") }
+  for _ in 0..5 { close_year(tab) }
   before = tab.texts(css(".outlook"))
   for step in ["Dismiss Ada", "Dismiss Bess", "Hire: Housemaid"] { tab.click(step) }
   expect under_notice(tab) == ["Bess", "Clara"] and hire_buttons(tab)[0] == "Hire Ada back"
@@ -226,7 +227,7 @@ test "dismissing doesn't clear a notice, but a fourth housemaid does" {
   expect_loads(tab, [148, 150, 149, 72, 146, 144, 138], 150)
   expect warning(tab).is_empty()
 
-  tab.click("Close the year")
+  close_year(tab)
   expect tab.has_text(css(".news"), "Ada, Bess and Clara withdrew notice.")
   expect under_notice(tab).is_empty() and tab.texts(css(".cash")) == ["£3,287"]
   expect wages(tab) == "−£559" and tab.count(css(".agency")) == 0
