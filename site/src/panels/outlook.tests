@@ -1,5 +1,5 @@
-import test_tabs { css, open_tab }
-import ../saves { close_year }
+import test_tabs { BrowserTab, css, open_tab }
+import ../saves { close_year, open_phone }
 
 with test_tabs
 
@@ -86,4 +86,42 @@ test "the outlook explains what it counts as late, and all that's in the upkeep"
   expect (tab.attribute(css(".answers"), "data-tip") else "").contains(
     "Laundry is late after a day"
   )
+}
+
+fn fee_and_rooms(tab: BrowserTab) -> List<Text> {
+  [tab.value("Fee")] + tab.texts(css(".fee, .rooms-let"))
+}
+
+test "a swipe up from the fee's slider scrolls the page, and leaves the fee" {
+  tab = open_phone()
+  tab.focus("Fee")
+  box = tab.bounding_box("Fee")
+  tab.finger_down("Fee", box.width / 2.0, box.height / 2.0)
+  tab.finger_move("Fee", box.width / 2.0, box.height / 2.0 - 160.0)
+  tab.finger_up()
+  expect tab.bounding_box("Fee").y < box.y - 100.0
+  for _ in 0..2 {
+    expect fee_and_rooms(tab) == ["10", "10 shillings a night", "12 of 12 rooms let"]
+    tab.reload()
+  }
+}
+
+// The knob is an eleventh of the way along at 10 shillings.
+test "a finger drags the fee's knob, and the outlook follows before it's lifted" {
+  tab = open_phone()
+  box = tab.bounding_box("Fee")
+  tab.finger_down("Fee", 8.0 + (box.width - 16.0) / 11.0, box.height / 2.0)
+  tab.finger_move("Fee", box.width, box.height / 2.0)
+  expect fee_and_rooms(tab) == ["60", "60 shillings a night", "0 of 12 rooms let"]
+  tab.finger_up()
+  tab.tap("Lower the fee")
+  expect fee_and_rooms(tab) == ["59", "59 shillings a night", "0 of 12 rooms let"]
+}
+
+test "a tap or a click on the fee's slider sets it, and so do its keys" {
+  tab = open_phone()
+  if each(false, true) { tab.tap("Fee") } else { tab.click("Fee") }
+  expect fee_and_rooms(tab) == ["33", "33 shillings a night", "0 of 12 rooms let"]
+  for key in ["home", "right"] { tab.press_in("Fee", key) }
+  expect fee_and_rooms(tab) == ["6", "6 shillings a night", "12 of 12 rooms let"]
 }
