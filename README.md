@@ -20,6 +20,8 @@ These rules are only tested, and only in Chromium or a simulated browser.
 
 **One gesture closes one year at most.** A click or a tap on Close the year, or on the Start again that takes its place, does nothing if it comes less than 0.9 seconds after the one before, whether or not that one did anything. So a double or triple press closes one year, and presses a second apart close one each. Each press of `n`, or of Enter or Space on the button, closes a year, and a key that's held down counts once.
 
+**Scrolling never changes the plan.** A finger moves a slider, the fee's or the week's, by dragging it sideways, or by a tap, which counts when the finger is lifted. A touch that scrolls the page leaves the slider as it was. So does one that stops a gliding page, though that has only been tried by hand.
+
 ## The rules, and how they're checked
 
 The rules are in site/src/rules, which has no vars or views. Every proof is about calls that return. Three jobs that several rules rely on are only tested:

@@ -4,6 +4,7 @@ import ../chimes
 import ../playback { Speed }
 import ../rules/clock { Weekday, minutes_a_week }
 import ./help
+import ./slider { Slider }
 
 pub view Controls() {
   live when = "{clock.weekday_of(playback.minute).label} {clock.time_text(playback.minute)}"
@@ -18,14 +19,13 @@ pub view Controls() {
     </button>
     <p class="time">{@when}</p>
     <div class="scrubber">
-      <input
-        type="range"
+      <Slider
         aria-label="Time of the week"
         aria-valuetext={@when}
-        min="0"
+        min={0}
         max={minutes_a_week - 1}
-        value={playback.minute}
-        on.input={playback.go_to(value)}
+        position={playback.minute}
+        on.slide={playback.go_to(value)}
       />
       <div class="days" aria-hidden="true">
         for day in Weekday.all { <span>{day.label.first_bytes(3)}</span> }

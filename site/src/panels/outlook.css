@@ -9,7 +9,6 @@
 .purse.away { border-color: var(--red); background: #fff }
 .slider { display: grid; grid-template-columns: 28px 1fr 28px; align-items: center; gap: 6px }
 .slider button { width: 28px; min-width: 0; height: 28px; min-height: 0; border: 1px solid var(--rule); background: var(--card-paper) }
-input { display: block; width: 100%; height: 18px; min-height: 0; margin: 0 }
 
 .meter { display: flex; height: 8px; overflow: hidden; border-radius: 4px; background: var(--rule) }
 .prompt { background: #4c8068 }

@@ -6,6 +6,7 @@ import ../rules/estate { highest_fee, lowest_fee }
 import ../rules/guests { Service }
 import ../rules/hours { Hours }
 import ../rules/house { Room }
+import ./slider { Slider }
 
 pub view Outlook() {
   books = game.outlook.books
@@ -85,13 +86,12 @@ view FeeSlider() {
       >
         <Icon name={icons.minus}/>
       </button>
-      <input
-        type="range"
+      <Slider
         aria-label="Fee"
         min={lowest_fee}
         max={highest_fee}
-        value={fee}
-        on.input={game.set_fee(value)}
+        position={fee}
+        on.slide={game.set_fee(value)}
       />
       <button
         class="small icon"

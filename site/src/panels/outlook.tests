@@ -125,3 +125,13 @@ test "a tap or a click on the fee's slider sets it, and so do its keys" {
   for key in ["home", "right"] { tab.press_in("Fee", key) }
   expect fee_and_rooms(tab) == ["6", "6 shillings a night", "12 of 12 rooms let"]
 }
+
+test "a drag that the browser takes away puts the fee back, and the keys still work" {
+  tab = open_phone()
+  tab.finger_down("Fee", 30.0, 9.0)
+  tab.finger_move("Fee", tab.bounding_box("Fee").width, 9.0)
+  expect tab.value("Fee") == "60"
+  tab.cancel_touch()
+  tab.press_in("Fee", "right")
+  expect fee_and_rooms(tab)[..2] == ["11", "11 shillings a night"]
+}
