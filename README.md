@@ -22,6 +22,8 @@ These rules are only tested, and only in Chromium or a simulated browser.
 
 **Scrolling never changes the plan.** A finger moves a slider, the fee's or the week's, by dragging it sideways, or by a tap, which counts when the finger is lifted. A touch that scrolls the page leaves the slider as it was. So does one that stops a gliding page, though that has only been tried by hand.
 
+**The control that the keyboard is on can be seen.** One that's tabbed to is wholly in sight, clear of the top bar, and a panel at least partly. It's kept there if a change of plan moves it, unless the player has scrolled it out of the window. In a window that's 250 pixels high or less, the bar scrolls away with the page.
+
 ## The rules, and how they're checked
 
 The rules are in site/src/rules, which has no vars or views. Every proof is about calls that return. Three jobs that several rules rely on are only tested:

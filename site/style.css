@@ -25,6 +25,9 @@
 
 :root:has(.lost-save) { --lost-save-height: 44px }
 
+/* This leaves room for the focus ring when a control is scrolled into sight. */
+main :focus-visible { scroll-margin: 6px }
+
 /* The picture of the house. */
 .mansion { position: relative; width: 100vw; max-width: 100%; overflow: hidden; border-radius: 10px 10px 0 0 }
 .mansion svg { display: block; width: 100% }

@@ -8,11 +8,12 @@ import ./panels/help { Help }
 import ./panels/masthead { Masthead }
 import ./panels/records { Records }
 import ./picture/mansion { Mansion }
+import ./sight
 
 view Page() {
   <div class="page light" on.keydown={help.handle_key(event)}>
     <Masthead/>
-    <main>
+    <main on.focusin={sight.follow_focus()}>
       <div class="stage">
         <Controls/>
         <Zoomable label="The house" class="zoom" most={4.0}><Mansion/></Zoomable>

@@ -29,3 +29,8 @@ dd { margin: 0; font-size: 1.35rem; font-weight: 700; line-height: 1.15; font-va
   dd, .reputation { font-size: 0.95rem }
   .close-year { padding-inline: 8px; font-size: 0.9rem }
 }
+
+/* In a window this short, the bar would leave no room for a control. */
+@media (max-height: 250px) {
+  .masthead { position: static }
+}
