@@ -1,4 +1,4 @@
-import test_tabs { css, in_row, open_tab, role, wait }
+import test_tabs { BrowserTab, css, in_row, open_tab, role, wait }
 import ../saves { close_year }
 
 with test_tabs
@@ -95,4 +95,35 @@ test "the keyboard can read each errand on a timesheet" {
   listed = tab.texts(css(".errand-list li"))
   expect listed.size == tab.count(css(".errand"))
   expect listed.has(tab.attribute(css(".errand[data-tip*='Your own bell']"), "data-tip") else "")
+}
+
+fn open_record(tab: BrowserTab) -> List<Text> { tab.texts(css(".records [aria-selected='true']")) }
+
+// The tabs have to be clear of the bar, and the chart wholly in the window.
+fn expect_chart_in_sight(tab: BrowserTab, height: Int) {
+  expect open_record(tab) == ["Where the hours went"]
+  bar = tab.bounding_box(css(".masthead"))
+  chart = tab.bounding_box(css(".chart svg"))
+  expect tab.bounding_box(css(".records [role='tablist']")).y >= bar.y + bar.height
+  expect chart.y + chart.height <= F64(height)
+}
+
+test "the outlook's link shows the chart, whichever record was open" {
+  tab = open_tab("/")
+  for record in ["Account book", "Timesheets"] {
+    for step in [record, css(".hours-link")] { tab.click(step) }
+    expect_chart_in_sight(tab, 800)
+  }
+}
+
+test "the ending leaves the record open, and has a link to the chart" {
+  tab = open_tab("/")
+  tab.type("Fee", "60")
+  tab.click("Account book")
+  for _ in 0..3 { close_year(tab) }
+  tab.click("Lose the house")
+  expect tab.texts(css(".cash")) == ["−£1,670"] and open_record(tab) == ["Account book"]
+  expect not tab.has_text(css(".ending"), "below")
+  tab.click(role(:link, "See the chart"))
+  expect_chart_in_sight(tab, 800)
 }
