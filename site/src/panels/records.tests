@@ -1,5 +1,6 @@
+import json
 import test_tabs { BrowserTab, css, in_row, open_tab, role, wait }
-import ../saves { close_year }
+import ../saves { close_year, modernized_until }
 
 with test_tabs
 
@@ -126,4 +127,27 @@ test "the ending leaves the record open, and has a link to the chart" {
   expect not tab.has_text(css(".ending"), "below")
   tab.click(role(:link, "See the chart"))
   expect_chart_in_sight(tab, 800)
+}
+
+test "whatever speaks of the chart leads to it, from any record and in any window, every time" {
+  set_time_limit(120s)
+  (width, height) = each((1366, 650), (390, 600), (320, 600))
+  tab = open_tab("/")
+  tab.resize(width, height)
+  tab.store(:local, "estate", each("spoiled", json.encode(modernized_until(1930))))
+  tab.reload()
+  tab.click("Pause")
+  link = css(".desk a", showing: "chart")
+  expect tab.count(link) == 1 and tab.count(css(".desk p:not(:has(a))", showing: "chart")) == 0
+  for record in Record.all {
+    for by_key in [false, true] {
+      tab.click(record.label)
+      if by_key { tab.press_in(link, "enter") } else { tab.click(link) }
+      expect_chart_in_sight(tab, height)
+    }
+  }
+
+  // The keyboard goes on from the records.
+  tab.press("tab")
+  expect tab.is_focused(Record.hours.label)
 }
