@@ -24,6 +24,8 @@ These rules are only tested, and only in Chromium or a simulated browser.
 
 **The control that the keyboard is on can be seen.** One that's tabbed to is wholly in sight, clear of the top bar, and a panel at least partly. It's kept there if a change of plan moves it, unless the player has scrolled it out of the window. In a window that's 250 pixels high or less, the bar scrolls away with the page.
 
+**"See the chart" shows the chart.** That link, in the outlook or the ending, opens "Where the hours went" and scrolls to it, with its tabs clear of the bar. Closing a year leaves the same record open.
+
 ## The rules, and how they're checked
 
 The rules are in site/src/rules, which has no vars or views. Every proof is about calls that return. Three jobs that several rules rely on are only tested:

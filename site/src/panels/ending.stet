@@ -4,6 +4,7 @@ import widgets/dialog
 import ../game
 import ../rules/accounts { pounds }
 import ../rules/aims { Aim }
+import ./records { ChartLink }
 
 pub view Aims() {
   <div class="sheet">
@@ -65,7 +66,7 @@ pub view Ending() {
       " left of their own accord."
     </p>
     <AimList/>
-    <p>"The chart below shows where the hours went."</p>
+    <p><ChartLink>"See the chart"</ChartLink></p>
   </div>
 }
 

@@ -6,6 +6,7 @@ import ../rules/estate { highest_fee, lowest_fee }
 import ../rules/guests { Service }
 import ../rules/hours { Hours }
 import ../rules/house { Room }
+import ./records { ChartLink }
 import ./slider { Slider }
 
 pub view Outlook() {
@@ -45,7 +46,7 @@ pub view Outlook() {
         "Brochure: {comfort.label.lower_ascii()}, for {pounds(accounts.cost_of_brochure)} of the upkeep."
       </p>
     }
-    <a class="hours-link" href="#records">{hours_summary(game.outlook.hours.rounded())}</a>
+    <ChartLink class="hours-link">{hours_summary(game.outlook.hours.rounded())}</ChartLink>
   </section>
 }
 

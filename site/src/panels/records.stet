@@ -1,5 +1,6 @@
 // The records under the house: the chart, the timesheets and the books.
 import widgets/tabs
+import ../sight
 import ./books { AccountBook, VisitorsBook }
 import ./hours_panel { HoursPanel }
 import ./timesheets { Timesheets }
@@ -11,10 +12,23 @@ table Record | label: Str {
   accounts   | "Account book"
 }
 
-pub view Records() {
-  var shown = Record.hours
+var shown = Record.hours
 
-  <section id="records" class="records">
+// How far down the window a link to the records puts them. It begins with room for the usual bar,
+// since the page may be opened at that address.
+var landing = 76.0
+
+pub view ChartLink(children: view(), ...a) {
+  fn open_chart() {
+    @shown = :hours
+    @landing = sight.clear_top()
+  }
+
+  <a href="#records" on.click={open_chart()} ...>children()</a>
+}
+
+pub view Records() {
+  <section id="records" class="records" style.scroll-margin-top="{@landing}px">
     <tabs.Tabs
       id="record"
       aria-label="Records"
