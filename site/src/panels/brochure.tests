@@ -206,3 +206,34 @@ test "an older save opens with no brochure" {
   expect tab.texts(css(".year")) == ["1893"] and tab.count(css(".boast")) == 2
   expect_no_brochure(tab)
 }
+
+fn terms_of(tab: BrowserTab, comfort: Str) -> Text {
+  id = tab.attribute(boast(comfort), "aria-describedby") else ""
+  tab.texts(css("[id='{id}']"))[0]
+}
+
+fn set_shifts(tab: BrowserTab, names: [Str], shift: Str, back_to: Str) {
+  tab.click("Staff")
+  for name in names { tab.type("{name}'s shift", shift) }
+  tab.click(back_to)
+}
+
+const empty_terms = "For £50, it adds nothing this year, as the staff can't provide it. It still settles the habit of all who stay and have had it, so they'll ring for it in full and pay half."
+
+test "a courtesy's terms promise nothing while no shift can provide it, ticked or not" {
+  tab = play(["Courtesies", "Offer fresh flowers"])
+  set_shifts(tab, ["Ada", "Bess", "Clara"], "Late, 2pm–10pm", "Courtesies")
+  expect terms_of(tab, "fresh flowers") == empty_terms and tab.texts(css(".profit dd")) == ["£609"]
+  tab.click(boast("fresh flowers"))
+  expect terms_of(tab, "fresh flowers") == empty_terms and tab.texts(css(".profit dd")) == ["£559"]
+  set_shifts(tab, ["Clara"], "All day, 6am–10pm", "Courtesies")
+  expect terms_of(tab, "fresh flowers").starts_with("For £50, it adds 24 pence this year")
+}
+
+test "an invention's terms promise nothing while no shift can provide its comfort" {
+  tab = play(["Buy Water taps"])
+  set_shifts(tab, ["Ada", "Bess", "Clara", "Bert"], "Early, 6am–2pm", "Inventions")
+  expect terms_of(tab, "a wash before dinner") == empty_terms
+  set_shifts(tab, ["Ada"], "All day, 6am–10pm", "Inventions")
+  expect terms_of(tab, "a wash before dinner").starts_with("For £50, it adds 20 pence this year")
+}
