@@ -1,7 +1,12 @@
 import json
+import random
 import test_tabs { BrowserTab, css, open_blank_tab, open_tab }
+import ../rules/comforts { Comfort }
 import ../rules/estate { Estate }
-import ../saves { close_year }
+import ../rules/guests { Guest }
+import ../rules/house { Room }
+import ../rules/shifts { Shift }
+import ../saves { close_year, modernized_until, open_game }
 
 with test_tabs
 
@@ -236,4 +241,41 @@ test "an invention's terms promise nothing while no shift can provide its comfor
   expect terms_of(tab, "a wash before dinner") == empty_terms
   set_shifts(tab, ["Ada"], "All day, 6am–10pm", "Inventions")
   expect terms_of(tab, "a wash before dinner").starts_with("For £50, it adds 20 pence this year")
+}
+
+// Newcomers have no settled habits, so the terms' pence are for each of them.
+fn does_boast_pay(take played: Estate, comfort: Comfort) -> Bool {
+  newcomers = Room.all.map(room => Guest("A newcomer", room, 70))
+  played.set_brochure(none)
+  without = newcomers.sum(guest => played.most_paid_by(guest))
+  played.set_brochure(comfort)
+  newcomers.sum(guest => played.most_paid_by(guest)) > without
+}
+
+test "every comfort's terms name pence exactly when boasting of it would bring some in" {
+  set_time_limit(120s)
+  var rng = random.new(1), everything = modernized_until(1928), answers = Set<Bool>()
+  for courtesy in comforts.courtesies { everything.set_offered(courtesy, true) }
+  tab = open_game(everything)
+  for _ in 0..8 {
+    var played = everything
+    for servant in everything.household.servants {
+      played.household.set_shift(servant.name, Shift.all[rng.below(Shift.all.size)])
+      if rng.below(3) > 0 { played.household.dismiss(servant.name) }
+    }
+
+    offered = played.on_offer()
+    played.set_brochure(offered[rng.below(offered.size)])
+    tab.store(:local, "estate", json.encode(played))
+    for comfort in offered {
+      tab.click(if comfort.origin == :courtesy { "Courtesies" } else { "Inventions" })
+      terms = terms_of(tab, comfort.label.lower_ascii())
+      pays = does_boast_pay(played, comfort)
+      expect terms.contains("pence") == pays and terms.contains("adds nothing") != pays
+      expect terms.contains("£50") and terms.contains("settle")
+      answers.add(pays)
+    }
+  }
+
+  expect answers.size == 2 and everything.on_offer().size == 14
 }
