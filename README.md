@@ -107,7 +107,7 @@ Each minute on duty is in exactly one of the chart's bands. Every errand for flo
 
 **At most one comfort is in the brochure, and it's always one that's on offer.** That's a courtesy, or the comfort of an invention that's fitted or on order. Choosing another replaces it. Withdrawing the courtesy or sending back the invention takes it out, and bringing that back doesn't restore it. Each year opens with no brochure.
 
-A brochure adds £50 to the year's upkeep. That year its comfort adds twice its pence for a guest whose habit isn't settled, and the usual half for the rest, or nothing if the staff's shifts can't provide it. A guest who stays rings no differently. When the year is closed, the habit is settled at once in each guest who stayed and has had the comfort, that year or before. Those who stayed away keep the habits they had.
+A brochure adds £50 to the year's upkeep. That year its comfort adds twice its pence for a guest whose habit isn't settled, and the usual half for the rest, or nothing if the staff's shifts can't provide it, in which case its terms say so and name no pence. A guest who stays rings no differently. When the year is closed, the habit is settled at once in each guest who stayed and has had the comfort, that year or before. Those who stayed away keep the habits they had.
 
 - Proved:
   - The brochure's comfort is always on offer, and closing a year leaves no brochure.
@@ -115,7 +115,7 @@ A brochure adds £50 to the year's upkeep. That year its comfort adds twice its 
   - Offering, withdrawing, ordering and sending back never put a comfort in. They take it out exactly when it's no longer on offer.
   - A brochure makes no difference to what a guest will pay if their habit is settled, or if the staff can't provide its comfort. Which comforts the staff's shifts can provide is proved too.
   - In the sum that prices a guest's comforts, a comfort's pence are doubled exactly if it's the one boasted of and the habit isn't settled. A boast never lowers that price.
-- Only tested: that this year's brochure and comforts are the ones put into that sum, the £50, that a guest who stays rings no differently, and that the choice survives a reload. Three whole games of random brochures are compared with a model of prices and habits. Two games without any have the cash, guests, bells and reputation that they had before there were brochures.
+- Only tested: that this year's brochure and comforts are the ones put into that sum, the £50, the words of the terms, that a guest who stays rings no differently, and that the choice survives a reload. Three whole games of random brochures are compared with a model of prices and habits. Two games without any have the cash, guests, bells and reputation that they had before there were brochures.
 
 It's also proved that the cash is the inheritance plus the sum of the years' books, that the cash always covers what's on order, and that closing a year enters the outlook for its planned week. The amounts in the books, what goes back with an order, and all that the page draws, are only tested. Nothing checks how the bells sound.
 

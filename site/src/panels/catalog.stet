@@ -113,7 +113,13 @@ view Boast(comfort: Comfort) {
       "Put {comfort.label.lower_ascii()} in the brochure"
     </label>
     <p id="boast-{comfort.name}">
-      "For {pounds(accounts.cost_of_brochure)}, it adds {2 * comfort.worth} pence this year, not {comfort.worth}, for each guest whose habit isn't settled. Then it's settled for all who stay and have had it, so they'll ring for it in full and pay half."
+      "For {pounds(accounts.cost_of_brochure)}, "
+      if game.current.household.can_provide(comfort) {
+        "it adds {2 * comfort.worth} pence this year, not {comfort.worth}, for each guest whose habit isn't settled. Then it's settled for"
+      } else {
+        "it adds nothing this year, as the staff can't provide it. It still settles the habit of"
+      }
+      " all who stay and have had it, so they'll ring for it in full and pay half."
     </p>
   </div>
 }
