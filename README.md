@@ -109,6 +109,8 @@ Each minute on duty is in exactly one of the chart's bands. Every errand for flo
 
 A brochure adds £50 to the year's upkeep. That year its comfort adds twice its pence for a guest whose habit isn't settled, and the usual half for the rest, or nothing if the staff's shifts can't provide it, in which case its terms say so and name no pence. A guest who stays rings no differently. When the year is closed, the habit is settled at once in each guest who stayed and has had the comfort, that year or before. Those who stayed away keep the habits they had.
 
+Guests pay for a boast even if it isn't kept, as they pay for whatever is on offer and staffed. A guest who has never been brought the comfort gains no habit, and it's still a treat next year. So a comfort that's always missed can be boasted of, at twice its pence, year after year.
+
 - Proved:
   - The brochure's comfort is always on offer, and closing a year leaves no brochure.
   - Choosing a comfort that's on offer, or none, changes the brochure to that and changes nothing else.
@@ -125,7 +127,6 @@ A game that was saved before there were shifts opens with everyone on All day, u
 
 ## Choices that the brief left open
 
-- **A question for the owner.** The brochure was to settle the habit of all the season's guests, but the brief says that guests expect only comforts they have already experienced. The two clash for a guest who stayed and has never been brought the comfort, and there the brief wins: they gain no habit, and it's still a treat next year. So a comfort that's always missed can be boasted of, at twice its pence, year after year. Should guests pay for a boast that isn't kept?
 - "Saved" hours are what the errands of 1890 would have taken by hand, less what they took. A bath that nobody used to take is new work, however quickly it's drawn.
 - The hours spent on courtesies have a line of their own in a year's account and in the ending, if there was any such errand, even one that rounds to 0 hours. Years that were closed before courtesies had a band keep the figures that they have, so their courtesies stay under New comforts and count as new work, in the ending too.
 - A new game has no last year, so nobody is taken back in 1890, and a name that's freed then can be given again. In an older save, whoever is on the staff as it opens counts as last year's.
