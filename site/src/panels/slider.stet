@@ -26,6 +26,12 @@ pub view Slider(position: Int, min: Int, max: Int, on.slide: Int, ...input) {
     if @finger is :away | :dragging(_) { on.slide(wanted) }
   }
 
+  // A swipe up or down isn't a tap, even if the page didn't scroll.
+  fn lift(event: PointerEvent) {
+    wanted = @tapped.take() else return
+    if (event.client_y - @landed_at.1).abs() <= event.height { on.slide(wanted) }
+  }
+
   // The browser has taken the touch to scroll with, though it may go on moving the knob.
   fn give_way() {
     if @finger is :dragging(from) and from != position { on.slide(from) }
@@ -41,7 +47,7 @@ pub view Slider(position: Int, min: Int, max: Int, on.slide: Int, ...input) {
     on.input={move_knob(value)}
     on.pointerdown={@landed_at = (event.client_x, event.client_y)}
     on.pointermove={follow(event)}
-    on.pointerup={if @tapped.take() is some(wanted) { on.slide(wanted) }}
+    on.pointerup={lift(event)}
     on.pointercancel={give_way()}
     on.touchstart={land(event.handle)}
     on.touchend={@finger = :away}
