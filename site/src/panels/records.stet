@@ -22,6 +22,9 @@ pub view ChartLink(children: view(), ...a) {
   fn open_chart() {
     @shown = :hours
     @landing = sight.clear_top()
+
+    // On a phone the row of tabs scrolls sideways, and the chart's is the first.
+    Window.scroll("record", 0, 0)
   }
 
   <a href="#records" on.click={open_chart()} ...>children()</a>

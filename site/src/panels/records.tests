@@ -106,6 +106,7 @@ fn expect_chart_in_sight(tab: BrowserTab, height: Int) {
   bar = tab.bounding_box(css(".masthead"))
   chart = tab.bounding_box(css(".chart svg"))
   expect tab.bounding_box(css(".records [role='tablist']")).y >= bar.y + bar.height
+  expect tab.bounding_box(Record.hours.label).x >= 0.0
   expect chart.y + chart.height <= F64(height)
 }
 
