@@ -143,7 +143,7 @@ A game that was saved before there were shifts opens with everyone on All day, u
 
 - site/src/rules has the game. Start with dispatch.stet, timesheet.stet, notice.stet and guests.stet. week.stet works out a whole week in advance, and estate.stet goes from year to year.
 - fairness.stet there says what a fair week is, for the proofs, and audit.tests says it again for the tests. Neither may be merged with the dispatcher, which they check.
-- game.stet holds the saved game, and playback.stet the moment on show.
+- game.stet holds the saved game, and playback.stet the moment on show. sight.stet keeps the focus clear of the bar.
 - site/src/picture draws the house, and site/src/panels the rest.
 
-The page uses Stet's look, tabs, dialogs, tooltips, shortcuts, icons, data tables and zoomable frame. The staff list isn't a data table, since it's a form in a narrow column, and the timesheets are a drawing, with the same errands listed under it for the keyboard. Toasts were left out because the year's news should stay on the desk until it's been read, and the notice of a lost save has to go when the game is changed, which a toast can't be told to do. Stet has no part for charts here, so the late and missed bells by the hour are a small one of our own, which a screen reader hears as a list.
+The page uses Stet's look, tabs, dialogs, tooltips, shortcuts, icons, data tables and zoomable frame. The staff list isn't a data table, since it's a form in a narrow column, and the timesheets are a drawing, with the same errands listed under it for the keyboard. Toasts were left out because the year's news should stay on the desk until it's been read, and the notice of a lost save has to go when the game is changed, which a toast can't be told to do. The sliders are the browser's, wrapped in panels/slider.stet for touch, since Stet's has two thumbs. Stet has no part for charts here, so the late and missed bells by the hour are a small one of our own, which a screen reader hears as a list.
