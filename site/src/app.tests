@@ -1,7 +1,8 @@
 import json
 import test_tabs { css, open_tab, wait }
 import ./rules/estate { Estate }
-import ./saves { close_year, modernized_until, open_game }
+import ./rules/managers { modernized_until }
+import ./saves { close_year, open_game }
 
 test "the house opens with all twelve rooms let" with test_tabs {
   tab = open_tab("/")

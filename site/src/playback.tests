@@ -4,7 +4,8 @@ import ./rules/clock { minutes_a_day }
 import ./rules/estate { Estate }
 import ./rules/household { Household }
 import ./rules/timesheet { Timesheet }
-import ./saves { modernized_until, open_game }
+import ./rules/managers { modernized_until }
+import ./saves { open_game }
 
 with test_tabs
 

@@ -6,7 +6,8 @@ import ../rules/estate { Estate }
 import ../rules/guests { Guest }
 import ../rules/house { Room }
 import ../rules/shifts { Shift }
-import ../saves { close_year, modernized_until, open_game }
+import ../rules/managers { modernized_until }
+import ../saves { close_year, open_game }
 
 with test_tabs
 

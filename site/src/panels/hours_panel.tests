@@ -1,9 +1,6 @@
-import json
 import test_tabs { BrowserTab, css, open_tab, role }
-import ../rules/accounts { Books }
-import ../rules/estate { Estate }
+import ../rules/estate { Estate, idle_year, with_years }
 import ../rules/inventions { Invention }
-import ../rules/week
 import ../saves { close_year, open_game }
 
 with test_tabs
@@ -13,8 +10,7 @@ fn open_after(spent: Hours) -> BrowserTab {
   var played = Estate()
   played.order(:taps)
   played.close_year()
-  text = json.encode(played).replace(json.encode(played.years[0].hours), json.encode(spent))
-  tab = open_game(json.decode<Estate>(text))
+  tab = open_game(with_years(played, [Year { ..played.years[0], hours: spent }]))
   tab.click("Earlier year")
   tab
 }
@@ -87,16 +83,12 @@ test "the desk's summary of the hours agrees with the account" {
 
 // A game in 1929, which bought these inventions in these years and did nothing else.
 fn open_with_purchases(purchases: [(Int, Invention)]) -> BrowserTab {
-  idle = Estate().outlook(week.run([], [], []))
   years = List.filled_by(39, index => Year {
-    ..idle,
-    number: 1890 + index,
-    books: Books { fees: 0, wages: 0, upkeep: 0, purchases: 0 },
+    ..idle_year(1890 + index),
     bought: purchases.filter(it => it.0 == 1890 + index).map(it => it.1),
   })
 
-  text = json.encode(Estate()).replace(`"years":[]`, `"years":` + json.encode(years))
-  open_game(json.decode<Estate>(text))
+  open_game(with_years(Estate(), years))
 }
 
 test "six purchases in one year can all be read on the chart" {

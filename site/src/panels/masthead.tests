@@ -2,7 +2,8 @@ import json
 import random
 import test_tabs { BrowserTab, css, open_tab, role, wait }
 import ../rules/estate { Estate }
-import ../saves { modernized_until, open_game, open_phone }
+import ../rules/managers { modernized_until }
+import ../saves { open_game, open_phone }
 
 with test_tabs
 

@@ -1,7 +1,8 @@
 import json
 import test_tabs { css, open_tab }
 import ../rules/estate { Estate }
-import ../saves { close_year, modernized_until, open_game }
+import ../rules/managers { modernized_until }
+import ../saves { close_year, open_game }
 
 with test_tabs
 

@@ -1,6 +1,7 @@
 import json
 import test_tabs { BrowserTab, css, in_row, open_tab, role, wait }
-import ../saves { close_year, modernized_until }
+import ../rules/managers { modernized_until }
+import ../saves { close_year }
 
 with test_tabs
 

@@ -3,17 +3,36 @@ import random
 import ./aims { Aim }
 import ./audit
 import ./clock { Weekday }
-import ../saves
 import ./household { attic_beds }
+import ./managers { change_plan_at_random, keen_fee, keep_nine_servants, modernized_until }
 import ./notice { Notices }
 import ./shifts { Shift }
 import ./staff { Role }
 
 // An estate in which nobody will pay the fee, so that its years pass quickly.
-fn shuttered(years: Int) -> Estate {
+pub fn shuttered(years: Int) -> Estate {
   var estate = Estate { ..Estate(), fee: highest_fee, household: Household([]) }
   for _ in 0..years { estate.close_year() }
   estate
+}
+
+// The same house with these years in its books, and the cash that they leave.
+pub fn with_years(played: Estate, years: [Year]) -> Estate {
+  cash = inheritance + years.sum(year => year.books.profit() - year.books.purchases)
+  Estate { ..played, years, cash }
+}
+
+// The same game with this much cash. The difference goes into its first year's fees.
+pub fn with_cash(played: Estate, cash: Int) -> Estate {
+  var years = played.years
+  years[0].books.fees += cash - played.cash
+  with_years(played, years)
+}
+
+// A year in which nobody worked, and no money came or went.
+pub fn idle_year(number: Int) -> Year {
+  books = Books { fees: 0, wages: 0, upkeep: 0, purchases: 0 }
+  Year { ..Estate().outlook(Week { sheets: [], missed: [] }), number, books }
 }
 
 test "the first year's books" {
@@ -38,16 +57,9 @@ test "an invention has to exist, have what it needs, and be paid for" {
   expect shuttered(3).obstacle_to(:boiler) == :needs(:taps)
 }
 
-// An estate whose only year so far has left it with this much.
-fn with_cash(cash: Int) -> Estate {
-  played = shuttered(1)
-  books = Books { fees: cash, wages: inheritance, upkeep: 0, purchases: 0 }
-  Estate { ..played, cash, years: [Year { ..played.years[0], books }] }
-}
-
 test "the last pound can be spent, but not one more" {
-  expect with_cash(500).obstacle_to(:taps) is none
-  expect with_cash(499).obstacle_to(:taps) == :short_by(1)
+  expect with_cash(shuttered(1), 500).obstacle_to(:taps) is none
+  expect with_cash(shuttered(1), 499).obstacle_to(:taps) == :short_by(1)
 }
 
 test "radiators need the boiler, and what runs on current needs the electric light" {
@@ -59,7 +71,8 @@ test "radiators need the boiler, and what runs on current needs the electric lig
 }
 
 test "a fortune is thirty thousand pounds, and a five-day week counts only if someone has it" {
-  expect Aim.fortune.is_met(with_cash(30_000)) and not Aim.fortune.is_met(with_cash(29_999))
+  expect Aim.fortune.is_met(with_cash(shuttered(1), 30_000))
+    and not Aim.fortune.is_met(with_cash(shuttered(1), 29_999))
   var estate = shuttered(0)
   estate.household.set_short_week(true)
   estate.close_year()
@@ -79,9 +92,8 @@ test "sending back the taps sends back the boiler too" {
 }
 
 test "sending something back leaves every order that doesn't need it" {
-  played = with_cash(30_000)
-  idle = Year { ..played.years[0], books: Books { fees: 0, wages: 0, upkeep: 0, purchases: 0 } }
-  var estate = Estate { ..played, years: played.years + List.filled(35, idle) }
+  years = List.filled_by(36, index => idle_year(1890 + index))
+  var estate = with_cash(with_years(shuttered(0), years), 30_000)
   for invention in Invention.all { estate.order(invention) }
   expect estate.ordered == Invention.all
 
@@ -199,14 +211,6 @@ test "a save isn't read if a room or a servant's name is shared, or an order is 
   expect json.try_decode<Estate>(saved.replace(sound, forged)) is none
 }
 
-// The fee that fills at least ten rooms.
-fn keen_fee(estate: Estate) -> Fee {
-  estate.regulars
-    .map(guest => estate.most_paid_by(guest))
-    .sorted()[2]
-    .clamp(lowest_fee, highest_fee)
-}
-
 test "forty years of buying everything save most of the old work, and leave more work than before" {
   set_time_limit(120s)
   var estate = Estate()
@@ -214,7 +218,7 @@ test "forty years of buying everything save most of the old work, and leave more
   // This keeps its own record of what each guest has been brought.
   var brought = Set<(Text, Comfort)>()
   while not estate.is_over() {
-    saves.keep_nine_servants(edit estate)
+    keep_nine_servants(edit estate)
     for invention in Invention.all { estate.order(invention) }
     estate.set_offered(:boots, estate.year() % 7 < 3)
     estate.fee = keen_fee(estate)
@@ -241,7 +245,7 @@ test "forty years of buying everything save most of the old work, and leave more
 // The last of these years has every invention and courtesy, and over a thousand bells.
 test "the weeks of a real game keep the rules" {
   set_time_limit(120s)
-  var estate = saves.modernized_until(each(1890, 1903, 1928))
+  var estate = modernized_until(each(1890, 1903, 1928))
   for courtesy in comforts.courtesies { estate.set_offered(courtesy, true) }
   estate.fee = lowest_fee
   if estate.year() == 1928 {
@@ -258,7 +262,7 @@ test "the weeks of a real game keep the rules" {
 // Every machine, bought out of the catalog's order, with the last two still on order. Each guest
 // has every other comfort as a habit, and the rest as treats.
 fn crowded_house() -> Estate {
-  played = with_cash(30_000)
+  played = with_cash(shuttered(1), 30_000)
   Estate {
     ..played,
     fee: lowest_fee,
@@ -298,7 +302,7 @@ test "equally old bells go by room, then to repairs, and then to the player's ow
 
 test "a modernized house that keeps everyone on all day loses 91 servants before its last year" {
   set_time_limit(120s)
-  played = saves.modernized_until(1930)
+  played = modernized_until(1930)
   expect played.years[..39].sum(year => year.notices.left.size) == 91
   expect played.years[39].service == Service { prompt: 1353, late: 35, missed: 1 }
   expect played.cash == 7837 and played.reputation() == 94
@@ -309,7 +313,7 @@ test "a modernized house that keeps everyone on all day loses 91 servants before
 test "the same plan gives the same year, in whatever order it was made" {
   set_time_limit(120s)
   var rng = random.new(each(0..4))
-  start = with_cash(5000)
+  start = with_cash(shuttered(1), 5000)
   var posts = List.filled_by(4 + rng.below(12), _ => {
     (
       Role.all[rng.below(Role.all.size)],
@@ -341,30 +345,13 @@ test "the same plan gives the same year, in whatever order it was made" {
   expect outlooks[1] == outlooks[0] and outlooks[2] == outlooks[0]
 }
 
-// Courtesies come and go, orders are sent back, and the fee keeps some of the guests away.
-fn change_plan_at_random(edit estate: Estate, edit rng: random.Rng) {
-  courtesy = comforts.courtesies[rng.below(comforts.courtesies.size)]
-  invention = Invention.all[rng.below(Invention.all.size)]
-  servant = copy estate.household.servants[rng.below(estate.household.servants.size)]
-  match rng.below(6) {
-    0 => estate.set_offered(courtesy, rng.below(2) == 0)
-    1 | 2 => estate.order(invention)
-    3 => estate.cancel_order(invention)
-    4 => estate.household.set_shift(servant.name, Shift.all[rng.below(Shift.all.size)])
-    else => {
-      guest = estate.regulars[rng.below(estate.regulars.size)]
-      estate.fee = estate.most_paid_by(guest).clamp(lowest_fee, highest_fee)
-    }
-  }
-}
-
 // The game gave these figures before there were brochures.
 test "a game without brochures has the figures that it always had" {
   set_time_limit(120s)
   (seed, figures) = each((0, [188_660, 287, 28_014, 3229]), (1, [181_571, 248, 22_961, 3178]))
-  var rng = random.new(seed), estate = with_cash(200_000)
+  var rng = random.new(seed), estate = with_cash(shuttered(1), 200_000)
   while not estate.is_over() {
-    saves.keep_nine_servants(edit estate)
+    keep_nine_servants(edit estate)
     for _ in 0..12 { change_plan_at_random(edit estate, edit rng) }
     estate.close_year()
   }
@@ -388,7 +375,7 @@ test "only what's on offer goes in the brochure" {
 }
 
 test "sending back the taps takes the boiler's daily bath out of the brochure" {
-  var estate = with_cash(5000)
+  var estate = with_cash(shuttered(1), 5000)
   for _ in 0..2 { estate.close_year() }
   for invention in [Invention.taps, :boiler] { estate.order(invention) }
   estate.set_brochure(:daily_bath)
@@ -446,10 +433,10 @@ fn model_price(
 
 test "whatever goes in the brochure, guests pay and learn as a model says" {
   set_time_limit(120s)
-  var rng = random.new(each(0..3)), estate = with_cash(200_000)
+  var rng = random.new(each(0..3)), estate = with_cash(shuttered(1), 200_000)
   var years = Map<(Text, Comfort), Int>(), settled_early = 0, never_came = 0
   while not estate.is_over() {
-    saves.keep_nine_servants(edit estate)
+    keep_nine_servants(edit estate)
     var boast: Comfort? = none
     for _ in 0..12 {
       change_plan_at_random(edit estate, edit rng)

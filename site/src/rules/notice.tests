@@ -2,7 +2,7 @@ import json
 import random
 import ./aims { Aim }
 import ./clock { Weekday }
-import ./estate { Estate }
+import ./estate { Estate, with_cash }
 import ./shifts { Shift }
 import ./staff { Role, Servant }
 import ./week
@@ -132,8 +132,7 @@ fn Model.close_year(edit self, edit played: Estate) {
 fn rich_estate() -> Estate {
   var played = Estate()
   played.close_year()
-  text = json.encode(played).replace(`"cash":1125`, `"cash":1001125`)
-  json.decode<Estate>(text.replace(`"fees":1680`, `"fees":1001680`))
+  with_cash(played, played.cash + 1_000_000)
 }
 
 test "whatever is done to the staff, they leave after just two hard years running" {
