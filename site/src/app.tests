@@ -1,8 +1,8 @@
 import json
 import test_tabs { css, open_tab, wait }
+import ./player { close_year, open_game, open_page, read_save }
 import ./rules/estate { Estate }
 import ./rules/managers { modernized_until }
-import ./saves { close_year, open_game }
 
 test "the house opens with all twelve rooms let" with test_tabs {
   tab = open_tab("/")
@@ -46,15 +46,6 @@ test "the page fits a phone" with test_tabs {
   }
 }
 
-test "a save that can't be read gives a new game" with test_tabs {
-  tab = open_tab("/")
-  tab.click("Close the year")
-  forged = (tab.stored(:local, "estate") else "").replace("1125", "99999")
-  tab.store(:local, "estate", forged)
-  tab.reload()
-  expect tab.texts(css(".cash")) == ["£600"]
-}
-
 test "nothing goes wrong when the controls are used at random" with test_tabs {
   set_time_limit(180s)
   tab = open_tab("/")
@@ -88,9 +79,9 @@ test "a yes counts only for the game that the question was about" with test_tabs
     other.click(step)
   }
 
-  before = other.stored(:local, "estate")
+  before = read_save(other)
   tab.click(agrees)
-  expect (other.stored(:local, "estate") != before) == meanwhile.is_empty()
+  expect (read_save(other) != before) == meanwhile.is_empty()
 }
 
 test "the game goes on when the browser has no room to save it" with test_tabs {
@@ -138,11 +129,8 @@ fn full_house() -> Estate {
 
 test "the profit and the whole board are in sight at 1366 by 650" with test_tabs {
   set_time_limit(120s)
-  tab = open_tab("/")
   save: Text? = each(none, "spoiled", json.encode(full_house()))
-  tab.store(:local, "estate", save)
-  tab.reload()
-  tab.resize(1366, 650)
+  tab = open_page(save, size: (1366, 650))
   for drawer in ["Staff", "Inventions"] {
     tab.click(drawer)
     expect tab.bounding_box(css("main")).y > 0.0 and not tab.overflows_horizontally(css("html"))

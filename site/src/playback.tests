@@ -1,11 +1,11 @@
 import json
 import test_tabs { BrowserTab, css, open_tab, wait }
+import ./player { open_game, read_save, write_save }
 import ./rules/clock { minutes_a_day }
 import ./rules/estate { Estate }
 import ./rules/household { Household }
-import ./rules/timesheet { Timesheet }
 import ./rules/managers { modernized_until }
-import ./saves { open_game }
+import ./rules/timesheet { Timesheet }
 
 with test_tabs
 
@@ -73,7 +73,7 @@ test "the player's bells are in neither the closed year nor the next" {
   expect own_errands(tab) > 0
   tab.click("Close the year")
   played.close_year()
-  expect json.decode<Estate>(tab.stored(:local, "estate") else "") == played
+  expect json.decode<Estate>(read_save(tab)) == played
   expect own_errands(tab) == 0
 }
 
@@ -152,10 +152,14 @@ fn week_on_show(tab: BrowserTab) -> List<Text> {
   tab.texts(css(".time, .board .state, .ringing-count, .day-total"))
 }
 
-fn open_paused(browser: Str) -> BrowserTab {
-  tab = open_tab("/", browser: browser)
-  for step in ["Pause", "Timesheets"] { tab.click(step) }
-  tab
+// Two tabs of one browser, each paused on its timesheets.
+fn open_two_tabs() -> (BrowserTab, BrowserTab) {
+  (tab, other) = (open_tab("/"), open_tab("/"))
+  for watched in [tab, other] {
+    for step in ["Pause", "Timesheets"] { watched.click(step) }
+  }
+
+  (tab, other)
 }
 
 fn start_again(tab: BrowserTab) {
@@ -167,7 +171,7 @@ type GameEnd = started_again | started_again_elsewhere | save_spoiled | save_era
 
 test "however a game ends, the next one's week is that of a first visit" {
   set_time_limit(240s)
-  (tab, other) = (open_paused("shared"), open_paused("shared"))
+  (tab, other) = open_two_tabs()
   first_visit = week_on_show(tab)
   played: List<Text> = each(
     ["Raise the fee", "Lower the fee"],
@@ -183,10 +187,10 @@ test "however a game ends, the next one's week is that of a first visit" {
     :started_again => start_again(tab)
     :started_again_elsewhere => start_again(other)
     :save_spoiled => {
-      tab.store(:local, "estate", "spoiled")
-      open_tab("/", browser: "shared").click("Lower the fee")
+      write_save(tab, "spoiled")
+      open_tab("/").click("Lower the fee")
     }
-    :save_erased => tab.store(:local, "estate", none)
+    :save_erased => write_save(tab, none)
   }
 
   expect week_on_show(tab) == first_visit and own_errands(tab) == 0
@@ -194,12 +198,12 @@ test "however a game ends, the next one's week is that of a first visit" {
 
 test "a change of plan in either tab leaves the clock and the player's bells" {
   set_time_limit(120s)
-  (tab, other) = (open_paused("shared"), open_paused("shared"))
+  (tab, other) = open_two_tabs()
   ring_at_night(tab)
 
   // A page that's open goes on with its game even if the save is spoiled, and saves it again.
   if each(false, true) {
-    tab.store(:local, "estate", "spoiled")
+    write_save(tab, "spoiled")
     tab.click("Lower the fee")
   }
 

@@ -1,21 +1,19 @@
 // A touch that scrolls changes nothing, wherever it lands.
 import test_tabs { BrowserTab, css }
-import ./saves { open_phone }
+import ./player { open_phone, read_save }
 
 with test_tabs
 
 // The save stays spoiled until the plan is first changed, so even a change that's undone shows.
-fn open_paused() -> BrowserTab {
-  tab = open_phone()
-  tab.store(:local, "estate", "spoiled")
-  tab.reload()
+fn open_spoiled_phone() -> BrowserTab {
+  tab = open_phone("spoiled")
   tab.click("Pause")
   tab
 }
 
 fn state(tab: BrowserTab) -> List<Text> {
-  saved = tab.stored(:local, "estate") else ""
-  [saved, tab.value("Fee"), tab.value("Time of the week")] + tab.texts(css(".outlook, .time"))
+  [read_save(tab), tab.value("Fee"), tab.value("Time of the week")]
+    + tab.texts(css(".outlook, .time"))
 }
 
 // The finger lands this share of the way across the target, and then makes each move in turn.
@@ -35,7 +33,7 @@ const diagonal: List<(F64, F64)> = [(24.0, -24.0)]
 
 test "a swipe from any part of a slider, at any slant that scrolls, changes nothing" {
   set_time_limit(120s)
-  tab = open_paused()
+  tab = open_spoiled_phone()
   slider = each("Fee", "Time of the week")
   for share in [0.03, 0.12, 0.5, 0.9] {
     for moves in [
@@ -58,7 +56,7 @@ test "a swipe from any part of a slider, at any slant that scrolls, changes noth
 
 test "a swipe from any control on the desk changes nothing" {
   set_time_limit(120s)
-  tab = open_paused()
+  tab = open_spoiled_phone()
   before = state(tab)
   tab.click(each("Inventions", "Courtesies", "Staff", "Aims"))
   while tab.count(css(".desk :focus")) == 1 {

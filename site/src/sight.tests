@@ -1,10 +1,10 @@
-import test_tabs { BrowserTab, css, open_tab }
+import test_tabs { BrowserTab, css }
+import ./player { open_page }
 
 with test_tabs
 
-fn open_sized(width: Int, height: Int) -> BrowserTab {
-  tab = open_tab("/")
-  tab.resize(width, height)
+fn open_sized(width: Int, height: Int, save: Str? = none) -> BrowserTab {
+  tab = open_page(save, size: (width, height))
   tab.click("Pause")
   tab
 }
@@ -64,12 +64,8 @@ test "every stop of the Tab key is in sight, forwards and back, in any window" {
     (320, 160, true, "Aims", "Account book"),
   )
 
-  tab = open_sized(width, height)
-  if is_save_lost {
-    tab.store(:local, "estate", "spoiled")
-    tab.reload()
-    tab.click("Pause")
-  } else {
+  tab = open_sized(width, height, save: if is_save_lost { "spoiled" } else { none })
+  if not is_save_lost {
     for step in ["Buy Water taps", "Courtesies", "Offer fresh flowers"] { tab.click(step) }
     tab.press("n")
   }

@@ -1,13 +1,13 @@
 import json
 import random
-import test_tabs { BrowserTab, css, open_blank_tab, open_tab }
+import test_tabs { BrowserTab, css, open_tab }
+import ../player { close_year, open_game, open_page, read_save, save_before_shifts, write_save }
 import ../rules/comforts { Comfort }
 import ../rules/estate { Estate }
 import ../rules/guests { Guest }
 import ../rules/house { Room }
-import ../rules/shifts { Shift }
 import ../rules/managers { modernized_until }
-import ../saves { close_year, open_game }
+import ../rules/shifts { Shift }
 
 with test_tabs
 
@@ -110,7 +110,7 @@ test "a daily bath in the brochure brings all its baths and towels the next year
   expect tab.texts(css(".year, .cash")) == ["1895", "£363"] and visitors(tab, 6)[0] == "59"
   expect tab.texts(css(".answers span")) == ["326 prompt", "344 late", "16 missed"]
 
-  saved = json.decode<Estate>(tab.stored(:local, "estate") else "")
+  saved = json.decode<Estate>(read_save(tab))
   regents = saved.bells().filter(bell => bell.is_expected_by(:regent))
   expect regents.count(bell => bell.chore == :bath and bell.cause is :habit(_, :daily_bath)) == 6
   expect regents.count(bell => bell.chore == :laundry) == 6
@@ -182,10 +182,7 @@ test "the keyboard puts a comfort in the brochure and takes it out, and keeps it
 }
 
 test "the brochure can be chosen on a phone" {
-  tab = open_blank_tab()
-  tab.add_touch_screen()
-  tab.resize(each(320, 390), 700)
-  tab.visit("/")
+  tab = open_page(size: (each(320, 390), 700), is_touch: true)
   for step in ["Buy Water taps", boast("a wash before dinner")] { tab.tap(step) }
   expect_brochure(tab, "a wash before dinner")
   expect tab.bounding_box(css(".boast label")).height >= 24.0
@@ -202,12 +199,8 @@ test "two tabs share one brochure" {
   expect_no_brochure(other)
 }
 
-const older_save: Str = embed "save_before_shifts.json"
-
 test "an older save opens with no brochure" {
-  tab = open_tab("/")
-  tab.store(:local, "estate", older_save)
-  tab.reload()
+  tab = open_page(save_before_shifts)
   tab.click("Courtesies")
   expect tab.texts(css(".year")) == ["1893"] and tab.count(css(".boast")) == 2
   expect_no_brochure(tab)
@@ -267,7 +260,7 @@ test "every comfort's terms name pence exactly when boasting of it would bring s
 
     offered = played.on_offer()
     played.set_brochure(offered[rng.below(offered.size)])
-    tab.store(:local, "estate", json.encode(played))
+    write_save(tab, json.encode(played))
     for comfort in offered {
       tab.click(if comfort.origin == :courtesy { "Courtesies" } else { "Inventions" })
       terms = terms_of(tab, comfort.label.lower_ascii())

@@ -1,5 +1,5 @@
 import test_tabs { css, open_tab }
-import ../saves { close_year }
+import ../player { close_year }
 
 with test_tabs
 

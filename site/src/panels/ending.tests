@@ -1,8 +1,8 @@
 import test_tabs { css, open_tab, wait }
+import ../player { close_year, open_game }
 import ../rules/comforts { Comfort }
 import ../rules/estate { Estate }
 import ../rules/managers { modernized_until }
-import ../saves { close_year, open_game }
 
 with test_tabs
 

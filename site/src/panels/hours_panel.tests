@@ -1,7 +1,7 @@
 import test_tabs { BrowserTab, css, open_tab, role }
+import ../player { close_year, open_game, open_page, save_before_courtesies }
 import ../rules/estate { Estate, idle_year, with_years }
 import ../rules/inventions { Invention }
-import ../saves { close_year, open_game }
 
 with test_tabs
 
@@ -191,13 +191,8 @@ test "a newspaper is a courtesy, and the player's own bell is a new comfort" {
   expect tab.texts(css(".key .use-courtesies")) == ["Courtesies"]
 }
 
-// The game wrote this after three years of boots and lapdogs, before courtesies had a band.
-const older_save: Str = embed "save_before_courtesies.json"
-
 test "an older save's closed years keep their figures, and its open year has the new band" {
-  tab = open_tab("/")
-  tab.store(:local, "estate", older_save)
-  tab.reload()
+  tab = open_page(save_before_courtesies)
   expect tab.count(role(:alert)) == 0
   expect_only_courtesies(tab, "69 h")
   tab.click("Earlier year")

@@ -1,9 +1,9 @@
 import json
 import random
 import test_tabs { BrowserTab, css, open_tab, role, wait }
+import ../player { open_game, open_page, open_phone, read_save, write_save }
 import ../rules/estate { Estate }
 import ../rules/managers { modernized_until }
-import ../saves { open_game, open_phone }
 
 with test_tabs
 
@@ -11,18 +11,11 @@ const notice = "Your saved game couldn't be read, so a new one has begun."
 
 fn alerts(tab: BrowserTab) -> List<Text> { tab.texts(role(:alert)) }
 
-fn open_with_save(text: Str) -> BrowserTab {
-  tab = open_tab("/")
-  tab.store(:local, "estate", text)
-  tab.reload()
-  tab
-}
-
 test "a lost game is announced until the new one is changed, and its text is kept" {
   tab = open_tab("/")
   tab.click("Close the year")
-  forged = (tab.stored(:local, "estate") else "").replace("1125", "99999")
-  tab.store(:local, "estate", forged)
+  forged = read_save(tab).replace("1125", "99999")
+  write_save(tab, forged)
   for _ in 0..2 {
     tab.reload()
     expect tab.texts(css(".year, .cash")) == ["1890", "£600"] and alerts(tab) == [notice]
@@ -43,7 +36,7 @@ test "a first visit and a sound save have no notice" {
 }
 
 test "watching the new game doesn't take the notice away" {
-  tab = open_with_save(each("", "spoiled", "null", `{"fee":10}`))
+  tab = open_page(each("", "spoiled", "null", `{"fee":10}`))
   for step in ["Pause", "Ring every bell at once", "Aims", "Start again from 1890", "Cancel"] {
     tab.click(step)
   }
@@ -54,7 +47,7 @@ test "watching the new game doesn't take the notice away" {
 
 test "any change takes the notice away in every tab, and undoing it doesn't bring it back" {
   set_time_limit(120s)
-  tab = open_with_save("spoiled")
+  tab = open_page("spoiled")
   other = open_tab("/")
   expect alerts(other) == [notice]
   steps: List<Text> = each(
@@ -72,23 +65,23 @@ test "any change takes the notice away in every tab, and undoing it doesn't brin
 }
 
 test "a change takes the notice away even if there's no room to save it" {
-  tab = open_with_save("spoiled")
+  tab = open_page("spoiled")
   tab.set_storage_full(true)
   tab.click("Raise the fee")
-  expect not tab.is_visible(notice) and tab.stored(:local, "estate") == "spoiled"
+  expect not tab.is_visible(notice) and read_save(tab) == "spoiled"
 }
 
 test "there's no notice while the game on show goes on" {
   tab = open_tab("/")
   tab.click("Close the year")
-  tab.store(:local, "estate", "spoiled")
+  write_save(tab, "spoiled")
   expect alerts(tab).is_empty() and tab.texts(css(".year")) == ["1891"]
 }
 
 test "the notice is in the window, however small that is and wherever it's scrolled to" {
   set_time_limit(120s)
   (width, height) = each((1280, 720), (390, 800), (320, 568))
-  tab = open_with_save("spoiled")
+  tab = open_page("spoiled")
   tab.resize(width, height)
   for step in ["Pause", css(".hours-link")] {
     tab.click(step)
@@ -137,7 +130,7 @@ fn expect_one_year(tab: BrowserTab, edit played: Estate, is_touch: Bool, gaps_ms
   wait(1s)
   played.close_year()
   expect tab.texts(css(".year")) == ["{played.year()}"] and tab.count(css("dialog")) == 0
-  expect tab.stored(:local, "estate") == json.encode(played)
+  expect read_save(tab) == json.encode(played)
 }
 
 test "each gesture closes just one year, whatever its rhythm" {

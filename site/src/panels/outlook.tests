@@ -1,5 +1,5 @@
 import test_tabs { BrowserTab, css, open_tab }
-import ../saves { close_year, open_phone }
+import ../player { close_year, open_phone }
 
 with test_tabs
 

@@ -1,8 +1,8 @@
 import json
 import test_tabs { css, open_tab }
+import ../player { close_year, open_game, write_save }
 import ../rules/estate { Estate }
 import ../rules/managers { modernized_until }
-import ../saves { close_year, open_game }
 
 with test_tabs
 
@@ -54,7 +54,7 @@ test "a game that was saved without its visitors goes on, and misses just one le
   visitors = `,"visitors":` + json.encode(played.years[0].visitors)
   tab = open_tab("/")
   expect tab.has_text(css(".post"), "Spend it")
-  tab.store(:local, "estate", json.encode(played).replace(visitors, ""))
+  write_save(tab, json.encode(played).replace(visitors, ""))
   expect tab.texts(css(".year")) == ["1891"] and tab.texts(css(".post p")).is_empty()
   tab.click("Close the year")
   expect tab.count(css(".letter")) == 1

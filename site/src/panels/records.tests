@@ -1,7 +1,7 @@
 import json
 import test_tabs { BrowserTab, css, in_row, open_tab, role, wait }
+import ../player { close_year, open_page }
 import ../rules/managers { modernized_until }
-import ../saves { close_year }
 
 with test_tabs
 
@@ -134,10 +134,8 @@ test "the ending leaves the record open, and has a link to the chart" {
 test "whatever speaks of the chart leads to it, from any record and in any window, every time" {
   set_time_limit(120s)
   (width, height) = each((1366, 650), (390, 600), (320, 600))
-  tab = open_tab("/")
-  tab.resize(width, height)
-  tab.store(:local, "estate", each("spoiled", json.encode(modernized_until(1930))))
-  tab.reload()
+  save: Text = each("spoiled", json.encode(modernized_until(1930)))
+  tab = open_page(save, size: (width, height))
   tab.click("Pause")
   link = css(".desk a", showing: "chart")
   expect tab.count(link) == 1 and tab.count(css(".desk p:not(:has(a))", showing: "chart")) == 0

@@ -1,5 +1,5 @@
 import test_tabs { BrowserTab, css, open_tab }
-import ../saves { close_year }
+import ../player { close_year, open_page, save_before_shifts }
 
 with test_tabs
 
@@ -55,8 +55,8 @@ test "dismissing someone and hiring them back leaves the year as it was" {
   expect tab.texts(css(".answers > *")) == before
 }
 
-fn open_staff() -> BrowserTab {
-  tab = open_tab("/")
+fn open_staff(save: Str? = none) -> BrowserTab {
+  tab = open_page(save)
   tab.click("Staff")
   tab
 }
@@ -233,19 +233,8 @@ test "dismissing doesn't clear a notice, but a fourth housemaid does" {
   expect wages(tab) == "−£559" and tab.count(css(".agency")) == 0
 }
 
-// The game wrote this after three years of boots and lapdogs, before there were shifts.
-const older_save: Str = embed "save_before_shifts.json"
-
-fn open_older_save(text: Str = older_save) -> BrowserTab {
-  tab = open_tab("/")
-  tab.store(:local, "estate", text)
-  tab.reload()
-  tab.click("Staff")
-  tab
-}
-
 test "an older save has everyone on all day, with no notice and no fee" {
-  tab = open_older_save()
+  tab = open_staff(save_before_shifts)
   expect tab.texts(css(".year, .cash")) == ["1893", "£2,110"]
   expect under_notice(tab).is_empty() and wages(tab) == "−£472"
   expect_loads(tab, [158, 158, 158, 169, 144, 165], 154)
@@ -256,7 +245,7 @@ test "an older save has everyone on all day, with no notice and no fee" {
 }
 
 test "an older save's staff can be taken back, and its five-day years still count" {
-  tab = open_older_save(older_save.replace(`"had_short_week":false`, `"had_short_week":true`))
+  tab = open_staff(save_before_shifts.replace(`"had_short_week":false`, `"had_short_week":true`))
   for step in ["Dismiss Ada", "Hire: Laundress", "Hire: Housemaid"] { tab.click(step) }
   expect names(tab) == ["Ada", "Bess", "Clara", "Albert", "Dot", "Edith", "Bert"]
   expect tab.is_visible("Of the wages, £65 is the agency's.") and rest_aim(tab) == "3 of 15"
