@@ -1,6 +1,6 @@
 import json
 import test_tabs { css, open_tab, wait }
-import ./player { close_year, open_game, open_page, read_save }
+import ./player { click_through, close_year, open_game, open_page, read_save }
 import ./rules/estate { Estate }
 import ./rules/managers { modernized_until }
 
@@ -64,8 +64,7 @@ test "a yes counts only for the game that the question was about" with test_tabs
   tab.click("Aims")
   (asks, agrees) =
     each(("Close the year", "Lose the house"), ("Start again from 1890", "Yes, start again"))
-  wait(1s)
-  tab.click(asks)
+  click_through(tab, [asks])
 
   meanwhile: List<Text> = each(
     [],
@@ -74,11 +73,7 @@ test "a yes counts only for the game that the question was about" with test_tabs
     ["Close the year", "Lose the house", "Start again", "Yes, start again", "Close the year"],
   )
 
-  for step in meanwhile {
-    wait(1s)
-    other.click(step)
-  }
-
+  click_through(other, meanwhile)
   before = read_save(other)
   tab.click(agrees)
   expect (read_save(other) != before) == meanwhile.is_empty()
@@ -108,7 +103,7 @@ const told_elsewhere = [
 
 test "the keyboard can reach every tooltip" with test_tabs {
   tab = open_tab("/")
-  for step in ["Buy Water taps", "Close the year"] { tab.click(step) }
+  click_through(tab, ["Buy Water taps", "Close the year"])
   unreachable = css("[data-tip]:not(button, [tabindex='0'], {told_elsewhere.join(", ")})")
   for panel in [
     "Inventions", "Courtesies", "Staff", "Aims", "Timesheets", "Visitors' book", "Account book",
@@ -155,7 +150,7 @@ test "the keyboard reaches each of twenty servants' shifts, and keeps its place"
   set_time_limit(120s)
   played = full_house()
   tab = open_game(played)
-  for step in ["Pause", "Staff"] { tab.click(step) }
+  click_through(tab, ["Pause", "Staff"])
   for servant in played.household.servants.sorted_by(it => Int(it.role)) {
     shift = "{servant.name}'s shift"
     for _ in 0..4 {

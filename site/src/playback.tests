@@ -1,6 +1,6 @@
 import json
 import test_tabs { BrowserTab, css, open_tab, wait }
-import ./player { open_game, read_save, write_save }
+import ./player { click_through, close_year, open_game, read_save, write_save }
 import ./rules/clock { minutes_a_day }
 import ./rules/estate { Estate }
 import ./rules/household { Household }
@@ -71,7 +71,7 @@ test "the player's bells are in neither the closed year nor the next" {
   tab = open_timesheets(played, 120)
   tab.click("Ring every bell at once")
   expect own_errands(tab) > 0
-  tab.click("Close the year")
+  close_year(tab)
   played.close_year()
   expect json.decode<Estate>(read_save(tab)) == played
   expect own_errands(tab) == 0
@@ -106,9 +106,7 @@ test "the player's bells of one minute go in the order that they were pulled" {
   var played = house_with_one_maid()
   played.fee = 60
   tab = open_timesheets(played, 120)
-  for step in ["Ring the Swift bell", "Ring the Rose bell", "Ring every bell at once"] {
-    tab.click(step)
-  }
+  click_through(tab, ["Ring the Swift bell", "Ring the Rose bell", "Ring every bell at once"])
 
   // Ada is on each errand for between 24 and 34 minutes, so she has time for three.
   tab.press_in(css(".errand-list summary"), "enter")
@@ -155,10 +153,7 @@ fn week_on_show(tab: BrowserTab) -> List<Text> {
 // Two tabs of one browser, each paused on its timesheets.
 fn open_two_tabs() -> (BrowserTab, BrowserTab) {
   (tab, other) = (open_tab("/"), open_tab("/"))
-  for watched in [tab, other] {
-    for step in ["Pause", "Timesheets"] { watched.click(step) }
-  }
-
+  for watched in [tab, other] { click_through(watched, ["Pause", "Timesheets"]) }
   (tab, other)
 }
 
@@ -180,7 +175,7 @@ test "however a game ends, the next one's week is that of a first visit" {
     ["Aims", "Start again from 1890", "Yes, start again"],
   )
 
-  for step in played { tab.click(step) }
+  click_through(tab, played)
   ring_at_night(tab)
   expect own_errands(tab) > 0
   match each(GameEnd.all) {

@@ -1,6 +1,6 @@
-// What the page tests do as a player would: open the page on a save, and close a year.
+// What the page tests do as a player would: open the page, click through it, and read the outlook.
 import json
-import test_tabs { BrowserTab, open_blank_tab, wait }
+import test_tabs { BrowserTab, css, open_blank_tab, wait }
 import ./rules/estate { Estate }
 
 // Earlier versions of the game wrote these, each after three years of boots and lapdogs.
@@ -33,8 +33,27 @@ pub fn read_save(tab: BrowserTab) -> Text { tab.stored(:local, "estate") else pa
 // A page that's open takes this for another tab's doing. None erases the save.
 pub fn write_save(tab: BrowserTab, text: Str?) { tab.store(:local, "estate", text) }
 
-// Without the pause, this and an earlier click would be a double click.
-pub fn close_year(tab: BrowserTab) {
-  wait(1s)
-  tab.click("Close the year")
+// The bar's button takes two clicks within a second for one, so this pauses before each of those.
+// Only the tests of double clicks press it by themselves.
+pub fn click_through(tab: BrowserTab, steps: [Str]) {
+  for step in steps {
+    if step is "Close the year" | "Start again" { wait(1s) }
+    tab.click(step)
+  }
+}
+
+pub fn close_year(tab: BrowserTab) { click_through(tab, ["Close the year"]) }
+
+// Each of the outlook's sums with its heading, such as "Wages −£435".
+pub fn sums(tab: BrowserTab) -> List<Text> {
+  tab.texts(css(".sums :is(dt, dd)")).chunks(2).map(pair => pair.join(" "))
+}
+
+// The figure under this heading, such as "−£435".
+pub fn sum_under(tab: BrowserTab, heading: Str) -> Text {
+  for sum in sums(tab) {
+    if sum.strip_prefix("{heading} ") is some(figure) { return figure }
+  }
+
+  panic("the outlook has no such heading")
 }

@@ -1,5 +1,5 @@
 import test_tabs { BrowserTab, css }
-import ./player { open_page }
+import ./player { click_through, open_page }
 
 with test_tabs
 
@@ -43,7 +43,7 @@ test "on the way back from the chart, the focus is never behind the bar" {
   )
 
   tab = open_sized(width, height)
-  for step in steps + [css(".hours-link")] { tab.click(step) }
+  click_through(tab, steps + [css(".hours-link")])
   while not tab.is_focused(goal) {
     tab.press("shift+tab")
     expect_focus_in_sight(tab, width, height)
@@ -66,11 +66,11 @@ test "every stop of the Tab key is in sight, forwards and back, in any window" {
 
   tab = open_sized(width, height, save: if is_save_lost { "spoiled" } else { none })
   if not is_save_lost {
-    for step in ["Buy Water taps", "Courtesies", "Offer fresh flowers"] { tab.click(step) }
+    click_through(tab, ["Buy Water taps", "Courtesies", "Offer fresh flowers"])
     tab.press("n")
   }
 
-  for step in [drawer, record] { tab.click(step) }
+  click_through(tab, [drawer, record])
   tab.focus("Close the year")
   var stops = 0
   loop {
@@ -92,7 +92,7 @@ test "a control stays in sight when using it moves things" {
   set_time_limit(120s)
   (width, height) = each((1366, 650), (1024, 560), (390, 800))
   tab = open_sized(width, height)
-  for step in ["Buy Water taps", "Close the year", each("Courtesies", "Staff")] { tab.click(step) }
+  click_through(tab, ["Buy Water taps", "Close the year", each("Courtesies", "Staff")])
   while tab.count(css(".desk :focus")) == 1 {
     if tab.count(css("select:focus")) == 1 { tab.press("down") }
     if tab.count(css("[type=checkbox]:focus")) == 1 { tab.press("space") }
@@ -103,7 +103,7 @@ test "a control stays in sight when using it moves things" {
 
 test "a warning doesn't push the focus out of the bottom of the window" {
   tab = open_sized(390, 800)
-  for step in ["Staff", "Dismiss Ada", "Dismiss Bess"] { tab.click(step) }
+  click_through(tab, ["Staff", "Dismiss Ada", "Dismiss Bess"])
   tab.press_in("Fee", "end")
   box = tab.bounding_box("Fee")
   tab.scroll_by(css(".masthead"), 0.0, box.y + box.height - 795.0)

@@ -1,4 +1,5 @@
 import test_tabs { css, open_tab }
+import ../player { click_through }
 
 with test_tabs
 
@@ -49,10 +50,13 @@ test "the laundry's bell counts the loads that are waiting" {
 // Monday.
 test "a guest isn't cross when a treat that they've never had doesn't come" {
   tab = open_tab("/")
-  for step in ["Staff", "Dismiss Albert", "Dismiss Bert", "Courtesies", "Offer lapdogs walked"] {
-    tab.click(step)
-  }
-
+  click_through(tab, [
+    "Staff",
+    "Dismiss Albert",
+    "Dismiss Bert",
+    "Courtesies",
+    "Offer lapdogs walked",
+  ])
   tab.type("Time of the week", "355")
   expect tab.texts(css(".state"))[0] == "30 min"
   expect tab.attribute(css(".lodger[data-tip*=Regent]"), "class") == "lodger"

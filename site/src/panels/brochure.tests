@@ -1,7 +1,10 @@
 import json
 import random
 import test_tabs { BrowserTab, css, open_tab }
-import ../player { close_year, open_game, open_page, read_save, save_before_shifts, write_save }
+import ../player {
+  click_through, close_year, open_game, open_page, read_save, save_before_shifts, sum_under,
+  write_save,
+}
 import ../rules/comforts { Comfort }
 import ../rules/estate { Estate }
 import ../rules/guests { Guest }
@@ -13,13 +16,17 @@ with test_tabs
 
 fn play(steps: [Str]) -> BrowserTab {
   tab = open_tab("/")
-  for step in steps { tab.click(step) }
+  click_through(tab, steps)
   tab
 }
 
 fn boast(comfort: Str) -> Text { "Put {comfort} in the brochure" }
 
-fn upkeep(tab: BrowserTab) -> Text { tab.texts(css(".sums dd"))[2] }
+fn terms_of(tab: BrowserTab, comfort: Str) -> Text {
+  id = tab.attribute(boast(comfort), "aria-describedby") else ""
+  [terms] = tab.texts(css("[id='{id}']")) else panic("just one element should have that id")
+  terms
+}
 
 fn rooms_let(tab: BrowserTab) -> Text { tab.texts(css(".rooms-let"))[0] }
 
@@ -60,7 +67,7 @@ test "a brochure fills the house, survives a reload, and can be given up" {
     expect_brochure(tab, "lapdogs walked")
     expect rooms_let(tab) == "12 of 12 rooms let"
     expect will_pay(tab) == "17s 16s 16s 17s 15s 15s 14s 15s 14s 13s 13s 14s"
-    expect tab.texts(css(".sums dd"))[2..] == ["−£770", "£979"]
+    expect sum_under(tab, "Upkeep") == "−£770" and sum_under(tab, "Profit") == "£979"
     expect tab.texts(css(".answers span")) == ["307 prompt", "198 late", "11 missed"]
     tab.reload()
     tab.click("Courtesies")
@@ -68,7 +75,7 @@ test "a brochure fills the house, survives a reload, and can be given up" {
 
   tab.click(boast("lapdogs walked"))
   expect_no_brochure(tab)
-  expect rooms_let(tab) == "8 of 12 rooms let" and upkeep(tab) == "−£580"
+  expect rooms_let(tab) == "8 of 12 rooms let" and sum_under(tab, "Upkeep") == "−£580"
 }
 
 test "the next year, the guests ring in full and pay half, even with another brochure" {
@@ -76,12 +83,12 @@ test "the next year, the guests ring in full and pay half, even with another bro
   tab.click(boast("lapdogs walked"))
   next_year_at_ten(tab)
   expect_no_brochure(tab)
-  expect tab.texts(css(".cash")) == ["£1,579"] and upkeep(tab) == "−£730"
+  expect tab.texts(css(".cash")) == ["£1,579"] and sum_under(tab, "Upkeep") == "−£730"
   expect bells(tab) == "50 50 50 50 50 50 50 50 50 50 50 50"
   settled = "14s 13s 13s 14s 13s 12s 12s 13s 12s 11s 11s 11s"
   expect will_pay(tab) == settled
   tab.click(boast("lapdogs walked"))
-  expect will_pay(tab) == settled and upkeep(tab) == "−£780"
+  expect will_pay(tab) == settled and sum_under(tab, "Upkeep") == "−£780"
 }
 
 test "without a brochure, the same year leaves only the start of a habit" {
@@ -93,7 +100,7 @@ test "a brochure settles nothing in those who stayed away, or in a newcomer" {
   tab = play(["Courtesies", "Offer fresh flowers", "Close the year", boast("fresh flowers")])
   tab.type("Fee", "13")
   expect visitors(tab, 5) == List<Text>.filled(9, "Staying") + List<Text>.filled(3, "Too dear")
-  expect tab.texts(css(".profit dd")) == ["£517"]
+  expect sum_under(tab, "Profit") == "£517"
   next_year_at_ten(tab)
   expect tab.texts(css(".cash")) == ["£1,642"]
   expect bells(tab) == "47 47 47 47 47 47 47 43 47 45 45 45"
@@ -120,34 +127,34 @@ test "a brochure adds nothing but its cost if no shift can provide its comfort" 
   tab = play(["Courtesies", "Offer fresh flowers", "Close the year", "Staff"])
   tab.type("Fee", "13")
   for maid in ["Ada", "Bess", "Clara"] { tab.type("{maid}'s shift", "Late, 2pm–10pm") }
-  expect rooms_let(tab) == "2 of 12 rooms let" and upkeep(tab) == "−£380"
-  for step in ["Courtesies", boast("fresh flowers")] { tab.click(step) }
-  expect rooms_let(tab) == "2 of 12 rooms let" and upkeep(tab) == "−£430"
+  expect rooms_let(tab) == "2 of 12 rooms let" and sum_under(tab, "Upkeep") == "−£380"
+  click_through(tab, ["Courtesies", boast("fresh flowers")])
+  expect rooms_let(tab) == "2 of 12 rooms let" and sum_under(tab, "Upkeep") == "−£430"
 }
 
 test "one comfort replaces another, and goes out of the brochure for good when it's taken away" {
   tab = play(["Courtesies", "Offer polished boots"])
   for _ in 0..2 { close_year(tab) }
-  for step in ["Inventions", "Buy Water taps", "Buy Dumbwaiter"] { tab.click(step) }
-  expect upkeep(tab) == "−£768"
-  for step in ["Courtesies", boast("polished boots")] { tab.click(step) }
+  click_through(tab, ["Inventions", "Buy Water taps", "Buy Dumbwaiter"])
+  expect sum_under(tab, "Upkeep") == "−£768"
+  click_through(tab, ["Courtesies", boast("polished boots")])
   expect_brochure(tab, "polished boots")
-  for step in ["Inventions", boast("afternoon tea"), "Courtesies"] { tab.click(step) }
+  click_through(tab, ["Inventions", boast("afternoon tea"), "Courtesies"])
   expect not tab.is_checked(boast("polished boots"))
   tab.click("Inventions")
   expect_brochure(tab, "afternoon tea")
-  expect upkeep(tab) == "−£818"
+  expect sum_under(tab, "Upkeep") == "−£818"
 
   tab.click("Send back Water taps")
   expect_brochure(tab, "afternoon tea")
-  expect upkeep(tab) == "−£808"
+  expect sum_under(tab, "Upkeep") == "−£808"
   tab.click("Send back Dumbwaiter")
   expect_no_brochure(tab)
-  expect upkeep(tab) == "−£740"
+  expect sum_under(tab, "Upkeep") == "−£740"
   tab.click("Buy Dumbwaiter")
   expect_no_brochure(tab)
 
-  for step in ["Courtesies", boast("polished boots")] { tab.click(step) }
+  click_through(tab, ["Courtesies", boast("polished boots")])
   expect_brochure(tab, "polished boots")
   for _ in 0..2 { tab.click("Offer polished boots") }
   expect tab.is_checked("Offer polished boots")
@@ -157,18 +164,16 @@ test "one comfort replaces another, and goes out of the brochure for good when i
 test "the choice is beside just the comforts that are on offer" {
   tab = open_tab("/")
   expect tab.count(css(".boast")) == 0
-  for step in ["Buy Water taps", "Close the year"] { tab.click(step) }
+  click_through(tab, ["Buy Water taps", "Close the year"])
   expect tab.texts(css(".invention.fitted .boast label")) == [boast("a wash before dinner")]
-  for step in ["Courtesies", "Offer lapdogs walked"] { tab.click(step) }
+  click_through(tab, ["Courtesies", "Offer lapdogs walked"])
   expect tab.texts(css(".boast label")) == [boast("lapdogs walked")]
 }
 
 test "the terms are given before the choice is made" {
   tab = play(["Courtesies", "Offer lapdogs walked"])
-  terms = tab.attribute(boast("lapdogs walked"), "aria-describedby") else ""
-  expect tab.texts(css("[id='{terms}']")) == [
-    "For £50, it adds 44 pence this year, not 22, for each guest whose habit isn't settled. Then it's settled for all who stay and have had it, so they'll ring for it in full and pay half.",
-  ]
+  expect terms_of(tab, "lapdogs walked")
+    == "For £50, it adds 44 pence this year, not 22, for each guest whose habit isn't settled. Then it's settled for all who stay and have had it, so they'll ring for it in full and pay half."
 }
 
 test "the keyboard puts a comfort in the brochure and takes it out, and keeps its place" {
@@ -195,7 +200,7 @@ test "two tabs share one brochure" {
   expect_brochure(tab, "polished boots")
   tab.click("Offer fresh flowers")
   expect_brochure(other, "polished boots")
-  tab.click("Close the year")
+  close_year(tab)
   expect_no_brochure(other)
 }
 
@@ -204,11 +209,6 @@ test "an older save opens with no brochure" {
   tab.click("Courtesies")
   expect tab.texts(css(".year")) == ["1893"] and tab.count(css(".boast")) == 2
   expect_no_brochure(tab)
-}
-
-fn terms_of(tab: BrowserTab, comfort: Str) -> Text {
-  id = tab.attribute(boast(comfort), "aria-describedby") else ""
-  tab.texts(css("[id='{id}']"))[0]
 }
 
 fn set_shifts(tab: BrowserTab, names: [Str], shift: Str, back_to: Str) {
@@ -222,9 +222,9 @@ const empty_terms = "For £50, it adds nothing this year, as the staff can't pro
 test "a courtesy's terms promise nothing while no shift can provide it, ticked or not" {
   tab = play(["Courtesies", "Offer fresh flowers"])
   set_shifts(tab, ["Ada", "Bess", "Clara"], "Late, 2pm–10pm", "Courtesies")
-  expect terms_of(tab, "fresh flowers") == empty_terms and tab.texts(css(".profit dd")) == ["£609"]
+  expect terms_of(tab, "fresh flowers") == empty_terms and sum_under(tab, "Profit") == "£609"
   tab.click(boast("fresh flowers"))
-  expect terms_of(tab, "fresh flowers") == empty_terms and tab.texts(css(".profit dd")) == ["£559"]
+  expect terms_of(tab, "fresh flowers") == empty_terms and sum_under(tab, "Profit") == "£559"
   set_shifts(tab, ["Clara"], "All day, 6am–10pm", "Courtesies")
   expect terms_of(tab, "fresh flowers").starts_with("For £50, it adds 24 pence this year")
 }

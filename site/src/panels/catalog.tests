@@ -12,7 +12,7 @@ test "an invention is fitted at once, and can be sent back until the year is clo
   tab.click("Send back Water taps")
   expect tab.texts(css(".cash")) == ["£600"] and tab.count(css(".fitting")) == 0
   tab.click("Buy Water taps")
-  tab.click("Close the year")
+  close_year(tab)
   expect tab.count("Send back Water taps") == 0 and tab.is_visible("Fitted")
   expect tab.is_visible("A wash before dinner: 12 of 12 regulars expect it.")
 }
@@ -31,7 +31,7 @@ test "a courtesy isn't expected in its first year, and then is, even if it's wit
   tab.click("Offer fresh flowers")
   expect tab.texts(css(".answers strong")) == ["516 bells"]
   expect tab.is_visible("Work for any housemaid; nobody expects it yet.")
-  tab.click("Close the year")
+  close_year(tab)
   tab.click("Offer fresh flowers")
   tab.type("Fee", "5")
   expect not tab.is_checked("Offer fresh flowers")

@@ -1,5 +1,5 @@
-import test_tabs { css, open_tab, wait }
-import ../player { close_year, open_game }
+import test_tabs { css, open_tab }
+import ../player { click_through, close_year, open_game }
 import ../rules/comforts { Comfort }
 import ../rules/estate { Estate }
 import ../rules/managers { modernized_until }
@@ -12,7 +12,7 @@ test "the aims follow the game" {
   tab.click("Five-day week")
   tab.click("Aims")
   expect tab.texts(css(".aim strong")) == ["£600", "70 of 90", "0 of 15"]
-  tab.click("Close the year")
+  close_year(tab)
   expect tab.texts(css(".aim strong"))[0] == "£{(600 + 1680 - 391 - 720).with_commas()}"
   expect tab.texts(css(".aim strong"))[2] == "1 of 15" and tab.count(css(".met")) == 0
 }
@@ -23,7 +23,7 @@ test "the fortieth year ends the game, with a reckoning of the hours" {
   played.fee = 25
   tab = open_game(played)
   expect tab.is_visible("Year 40 of 40")
-  tab.click("Close the year")
+  close_year(tab)
   played.close_year()
 
   // Forty weeks of minutes are two thirds as many hours.
@@ -58,13 +58,9 @@ test "a lost house can be started again, after a question" {
   expect tab.is_visible("Nobody left of their own accord.")
   tab.press("n")
   expect not tab.is_visible("The bank will foreclose")
-  wait(1s)
-  tab.click("Start again")
-  tab.click("Cancel")
+  click_through(tab, ["Start again", "Cancel"])
   expect tab.is_visible("The bank takes the house")
-  wait(1s)
-  tab.click("Start again")
-  tab.click("Yes, start again")
+  click_through(tab, ["Start again", "Yes, start again"])
   expect tab.is_visible("Year 1 of 40") and tab.texts(css(".cash")) == ["£600"]
 }
 

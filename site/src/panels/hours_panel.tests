@@ -1,5 +1,5 @@
 import test_tabs { BrowserTab, css, open_tab, role }
-import ../player { close_year, open_game, open_page, save_before_courtesies }
+import ../player { click_through, close_year, open_game, open_page, save_before_courtesies }
 import ../rules/estate { Estate, idle_year, with_years }
 import ../rules/inventions { Invention }
 
@@ -134,11 +134,11 @@ test "the line for courtesies is there whenever there was such an errand" {
 // The work drives Albert away, so he's replaced.
 fn after_three_years_of_courtesies() -> BrowserTab {
   tab = open_tab("/")
-  for step in ["Courtesies", "Offer polished boots", "Offer lapdogs walked"] { tab.click(step) }
+  click_through(tab, ["Courtesies", "Offer polished boots", "Offer lapdogs walked"])
   for _ in 0..3 { close_year(tab) }
   tab.click("Staff")
   expect tab.texts(css(".role .name")) == ["Ada", "Bess", "Clara", "Dot", "Bert"]
-  for step in ["Hire: Footman", "Courtesies"] { tab.click(step) }
+  click_through(tab, ["Hire: Footman", "Courtesies"])
   tab
 }
 
@@ -159,7 +159,7 @@ test "a house with courtesies and no inventions has no new work" {
 
 test "the first inventions aren't blamed for years of courtesies" {
   tab = after_three_years_of_courtesies()
-  for step in ["Inventions", "Buy Water taps", "Buy Dumbwaiter"] { tab.click(step) }
+  click_through(tab, ["Inventions", "Buy Water taps", "Buy Dumbwaiter"])
   expect tab.has_text(css(".headline"), "Inventions save 87,") and tab.is_visible("Really saved")
   expect tab.texts(css(".share strong")) == ["3 h", "0 h", "4 h", "3 h", "77 h"]
   expect courtesy_line(tab) == ["Courtesies", "77 h"]
@@ -169,14 +169,14 @@ test "the first inventions aren't blamed for years of courtesies" {
 
 test "courtesies that are withdrawn stay in their band" {
   tab = after_three_years_of_courtesies()
-  for step in ["Offer polished boots", "Offer lapdogs walked"] { tab.click(step) }
+  click_through(tab, ["Offer polished boots", "Offer lapdogs walked"])
   expect tab.is_visible("10 of 12 rooms let")
   expect_only_courtesies(tab, "61 h")
 }
 
 test "a newspaper is a courtesy, and the player's own bell is a new comfort" {
   tab = open_tab("/")
-  for step in ["Buy Water taps", "Courtesies", "Offer an ironed newspaper"] { tab.click(step) }
+  click_through(tab, ["Buy Water taps", "Courtesies", "Offer an ironed newspaper"])
   expect_summary(tab, "22 h saved, 4 h of new work")
   expect tab.texts(css(".use-spared strong")) == ["18 h"]
   expect courtesy_line(tab) == ["Courtesies", "4 h"]

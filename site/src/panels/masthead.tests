@@ -1,7 +1,9 @@
 import json
 import random
 import test_tabs { BrowserTab, css, open_tab, role, wait }
-import ../player { open_game, open_page, open_phone, read_save, write_save }
+import ../player {
+  click_through, close_year, open_game, open_page, open_phone, read_save, write_save,
+}
 import ../rules/estate { Estate }
 import ../rules/managers { modernized_until }
 
@@ -13,7 +15,7 @@ fn alerts(tab: BrowserTab) -> List<Text> { tab.texts(role(:alert)) }
 
 test "a lost game is announced until the new one is changed, and its text is kept" {
   tab = open_tab("/")
-  tab.click("Close the year")
+  close_year(tab)
   forged = read_save(tab).replace("1125", "99999")
   write_save(tab, forged)
   for _ in 0..2 {
@@ -30,17 +32,20 @@ test "a lost game is announced until the new one is changed, and its text is kep
 test "a first visit and a sound save have no notice" {
   tab = open_tab("/")
   expect alerts(tab).is_empty()
-  tab.click("Close the year")
+  close_year(tab)
   tab.reload()
   expect alerts(tab).is_empty() and tab.texts(css(".year")) == ["1891"]
 }
 
 test "watching the new game doesn't take the notice away" {
   tab = open_page(each("", "spoiled", "null", `{"fee":10}`))
-  for step in ["Pause", "Ring every bell at once", "Aims", "Start again from 1890", "Cancel"] {
-    tab.click(step)
-  }
-
+  click_through(tab, [
+    "Pause",
+    "Ring every bell at once",
+    "Aims",
+    "Start again from 1890",
+    "Cancel",
+  ])
   wait(10m)
   expect alerts(tab) == [notice]
 }
@@ -59,7 +64,7 @@ test "any change takes the notice away in every tab, and undoing it doesn't brin
     ["Aims", "Start again from 1890", "Yes, start again"],
   )
 
-  for step in steps { tab.click(step) }
+  click_through(tab, steps)
   expect alerts(tab).is_empty() and alerts(other).is_empty()
   expect tab.stored(:local, "estate.unread") == "spoiled"
 }
@@ -73,7 +78,7 @@ test "a change takes the notice away even if there's no room to save it" {
 
 test "there's no notice while the game on show goes on" {
   tab = open_tab("/")
-  tab.click("Close the year")
+  close_year(tab)
   write_save(tab, "spoiled")
   expect alerts(tab).is_empty() and tab.texts(css(".year")) == ["1891"]
 }
@@ -97,12 +102,11 @@ fn year_and_cash(tab: BrowserTab) -> List<Text> { tab.texts(css(".year, .cash"))
 
 test "a double click closes one year, and leaves its warning to be read" {
   tab = open_tab("/")
-  for step in ["Staff", "Dismiss Ada", "Lower the fee"] { tab.click(step) }
+  click_through(tab, ["Staff", "Dismiss Ada", "Lower the fee"])
   tab.double_click("Close the year")
   expect year_and_cash(tab) == ["1891", "£1,027"]
   expect tab.texts(css(".staff-warning p")) == ["Bess, Clara and Albert will leave."]
-  wait(1s)
-  tab.click("Close the year")
+  close_year(tab)
   expect year_and_cash(tab) == ["1892", "£1,435"] and tab.texts(css(".name")) == ["Dot", "Bert"]
 }
 

@@ -1,13 +1,13 @@
 import test_tabs { BrowserTab, css, open_tab }
-import ../player { close_year, open_phone }
+import ../player { click_through, close_year, open_phone, sum_under, sums }
 
 with test_tabs
 
 test "the outlook adds up, and is what goes into the books" {
   tab = open_tab("/")
-  expect tab.texts(css(".sums dd")) == ["£1,680", "−£435", "−£720", "£525"]
+  expect sums(tab) == ["Fees £1,680", "Wages −£435", "Upkeep −£720", "Profit £525"]
   expect tab.texts(css(".answers > *")) == ["516 bells", "309 prompt", "197 late", "10 missed"]
-  tab.click("Close the year")
+  close_year(tab)
   expect tab.texts(css(".year")) == ["1891"] and tab.texts(css(".cash")) == ["£1,125"]
   expect tab.is_visible("Year 2 of 40") and tab.texts(css(".reputation")) == ["★★★☆☆"]
 }
@@ -19,7 +19,7 @@ test "a higher fee empties the cheaper rooms" {
   expect tab.is_visible("13 shillings a night") and tab.is_visible("2 of 12 rooms let")
   expect tab.count(css(".to-let")) == 10 and tab.count(css(".lodger")) == 2
   expect tab.count(css(".purse.away")) == 10
-  expect tab.texts(css(".sums dd")) == ["£364", "−£435", "−£370", "−£441"]
+  expect sums(tab) == ["Fees £364", "Wages −£435", "Upkeep −£370", "Loss −£441"]
 }
 
 test "an empty house has no bells" {
@@ -31,8 +31,8 @@ test "an empty house has no bells" {
 test "the game is kept through a reload, and is the same in another tab" {
   tab = open_tab("/")
   other = open_tab("/")
-  tab.click("Close the year")
-  other.click("Close the year")
+  close_year(tab)
+  close_year(other)
   other.type("Fee", "11")
   tab.reload()
   expect tab.texts(css(".year")) == ["1892"] and tab.value("Fee") == "11"
@@ -72,15 +72,15 @@ test "a warning that was left open doesn't close a later year" {
   tab.type("Fee", "60")
   for _ in 0..3 { close_year(tab) }
   other.type("Fee", "10")
-  other.click("Close the year")
+  close_year(other)
   tab.click("Lose the house")
   expect other.texts(css(".year")) == ["1893"]
 }
 
 test "the outlook explains what it counts as late, and all that's in the upkeep" {
   tab = open_tab("/")
-  for step in ["Buy Water taps", "Staff", "Dismiss Bert"] { tab.click(step) }
-  expect tab.texts(css(".sums dd"))[2] == "−£{300 + 12 * 35 + 10 + 30}"
+  click_through(tab, ["Buy Water taps", "Staff", "Dismiss Bert"])
+  expect sum_under(tab, "Upkeep") == "−£{300 + 12 * 35 + 10 + 30}"
   expect (tab.attribute(css(".sums [data-tip]"), "data-tip") else "").contains("£30 for each")
   expect (tab.attribute(css(".sums [data-tip]"), "data-tip") else "").contains("any brochure")
   expect (tab.attribute(css(".answers"), "data-tip") else "").contains(

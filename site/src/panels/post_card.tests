@@ -21,7 +21,7 @@ test "a guest writes about a new habit, and the news names what's new" {
 test "the post says when nobody came, and when you're overdrawn" {
   tab = open_tab("/")
   tab.type("Fee", "60")
-  tab.click("Close the year")
+  close_year(tab)
   expect tab.has_text(css(".letter"), "Nobody came.")
   expect tab.texts(css(".news")) == ["You're overdrawn. The bank forecloses beyond £1,000."]
 }
@@ -30,7 +30,7 @@ test "a guest is outraged when many bells are missed" {
   tab = open_tab("/")
   tab.click("Staff")
   tab.click("Dismiss Dot")
-  tab.click("Close the year")
+  close_year(tab)
   expect tab.has_text(css(".letter"), "I rang until the cord came away in my hand.")
 }
 
@@ -56,7 +56,7 @@ test "a game that was saved without its visitors goes on, and misses just one le
   expect tab.has_text(css(".post"), "Spend it")
   write_save(tab, json.encode(played).replace(visitors, ""))
   expect tab.texts(css(".year")) == ["1891"] and tab.texts(css(".post p")).is_empty()
-  tab.click("Close the year")
+  close_year(tab)
   expect tab.count(css(".letter")) == 1
 }
 

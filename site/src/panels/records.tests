@@ -1,6 +1,6 @@
 import json
 import test_tabs { BrowserTab, css, in_row, open_tab, role, wait }
-import ../player { close_year, open_page }
+import ../player { click_through, close_year, open_page }
 import ../rules/managers { modernized_until }
 
 with test_tabs
@@ -33,7 +33,7 @@ test "only the guests who came learn a new comfort" {
   expect tab.texts(css("tbody td"))[..6]
     == ["Lady Ashgrove", "Regent", "70", "14s", "Staying", "43"]
   expect tab.count(css("td", text: "Too dear")) == 11
-  tab.click("Close the year")
+  close_year(tab)
   expect tab.attribute(css(".habit-1"), "aria-label") == "A wash before dinner"
   expect tab.count(css(".habits", text: "Nothing yet")) == 11
 }
@@ -73,10 +73,7 @@ test "an errand is drawn at its own time of day" {
 
 test "the keyboard can find out what a guest has learned to expect" {
   tab = open_tab("/")
-  for step in ["Buy Water taps", "Courtesies", "Offer fresh flowers", "Close the year"] {
-    tab.click(step)
-  }
-
+  click_through(tab, ["Buy Water taps", "Courtesies", "Offer fresh flowers", "Close the year"])
   tab.click("Visitors' book")
   habits = in_row("Lady Ashgrove", css(".habits"))
   for _ in 0..12 {
@@ -114,7 +111,7 @@ fn expect_chart_in_sight(tab: BrowserTab, height: Int) {
 test "the outlook's link shows the chart, whichever record was open" {
   tab = open_tab("/")
   for record in ["Account book", "Timesheets"] {
-    for step in [record, css(".hours-link")] { tab.click(step) }
+    click_through(tab, [record, css(".hours-link")])
     expect_chart_in_sight(tab, 800)
   }
 }

@@ -1,5 +1,5 @@
 import test_tabs { BrowserTab, css, open_tab }
-import ../player { close_year, open_page, save_before_shifts }
+import ../player { click_through, close_year, open_page, save_before_shifts, sum_under }
 
 with test_tabs
 
@@ -13,7 +13,7 @@ test "hiring and dismissing change the wages and who's in the house" {
   tab.click("Hire: Footman")
   tab.click("Dismiss Bess")
   expect tab.texts(css(".role .name")) == ["Ada", "Clara", "Albert", "Cyril", "Dot", "Bert"]
-  expect tab.texts(css(".sums dd"))[1] == "−£{435 + 90 - 70}" and tab.count(css(".servant")) == 6
+  expect sum_under(tab, "Wages") == "−£{435 + 90 - 70}" and tab.count(css(".servant")) == 6
 }
 
 // Twelve guests send down three loads each, and a load takes 80 of her 5,760 minutes.
@@ -33,7 +33,7 @@ test "a day off can be moved, and the five-day week adds the day after" {
   tab.type("Ada's day off", "Monday off")
   expect tab.attribute(css(".servant.resting"), "data-tip") == "Ada, housemaid"
   tab.click("Five-day week")
-  expect tab.texts(css(".sums dd"))[1] == "−£{3 * 63 + 81 + 54 + 67}"
+  expect sum_under(tab, "Wages") == "−£{3 * 63 + 81 + 54 + 67}"
   tab.type("Time of the week", "1000")
   expect tab.count(css(".servant.resting[data-tip^=Ada]")) == 1
 }
@@ -61,8 +61,6 @@ fn open_staff(save: Str? = none) -> BrowserTab {
   tab
 }
 
-fn wages(tab: BrowserTab) -> Text { tab.texts(css(".sums dd"))[1] }
-
 fn answers(tab: BrowserTab) -> List<Text> { tab.texts(css(".answers > span")) }
 
 fn warning(tab: BrowserTab) -> List<Text> { tab.texts(css(".staff-warning p")) }
@@ -74,7 +72,8 @@ fn expect_loads(tab: BrowserTab, loads: [Int], limit: Int) {
 test "1890 is hard for nobody, whatever the player rings" {
   tab = open_staff()
   for _ in 0..2 {
-    expect answers(tab) == ["309 prompt", "197 late", "10 missed"] and wages(tab) == "−£435"
+    expect answers(tab) == ["309 prompt", "197 late", "10 missed"]
+      and sum_under(tab, "Wages") == "−£435"
     expect_loads(tab, [154, 153, 152, 149, 144, 143], 160)
     expect warning(tab).is_empty() and tab.count(css(".burden.hard")) == 0
     tab.click("Ring every bell at once")
@@ -87,7 +86,7 @@ test "shifts change the pay, the waiting and the service, and are kept from year
     tab.type("{name}'s shift", shift)
   }
 
-  expect wages(tab) == "−£365"
+  expect sum_under(tab, "Wages") == "−£365"
   expect tab.texts(css(".role .pay")) == ["£42", "£42", "£56", "£90", "£60", "£75"]
   expect tab.is_visible("The staff also spend 143 hours waiting for a bell.")
   expect answers(tab) == ["178 prompt", "288 late", "50 missed"]
@@ -95,7 +94,7 @@ test "shifts change the pay, the waiting and the service, and are kept from year
   expect tab.texts(css(".burden.hard")) == ["Hard: load 165 of 160"]
   expect warning(tab) == ["Albert will give notice."]
 
-  tab.click("Close the year")
+  close_year(tab)
   tab.reload()
   tab.click("Staff")
   expect ["Ada", "Bess", "Clara", "Albert"].map(name => tab.value("{name}'s shift"))
@@ -114,7 +113,7 @@ test "a bell is answered only if the errand fits in a stretch of duty" {
   for name in ["Bess", "Clara", "Albert", "Dot", "Bert"] { tab.click("Dismiss {name}") }
   tab.type("Fee", "60")
   tab.type("Ada's shift", shift)
-  for step in ["Pause", "Timesheets"] { tab.click(step) }
+  click_through(tab, ["Pause", "Timesheets"])
   tab.type("Time of the week", "{minute}")
   tab.click("Ring the Regent bell")
   tab.press_in(css(".errand-list summary"), "enter")
@@ -127,7 +126,7 @@ test "the house and the timesheets show the hours outside a shift as time off" {
   tab = open_staff()
   tab.type("Fee", "60")
   tab.type("Ada's shift", split)
-  for step in ["Pause", "Timesheets"] { tab.click(step) }
+  click_through(tab, ["Pause", "Timesheets"])
   expect tab.texts(css(".day-total"))[..2]
     == ["0h 00m on errands, 10h 00m waiting, 6h off", "0h 00m on errands, 16h 00m waiting"]
   drawn = [0, 240, 300, 480, 540, 780, 840].map(
@@ -143,7 +142,7 @@ test "the house and the timesheets show the hours outside a shift as time off" {
 
 test "guests pay for flowers only if a housemaid is on duty when they're rung for" {
   tab = open_tab("/")
-  for step in ["Courtesies", "Offer fresh flowers"] { tab.click(step) }
+  click_through(tab, ["Courtesies", "Offer fresh flowers"])
   tab.type("Fee", "11")
   expect tab.is_visible("11 of 12 rooms let") and tab.count(css(".unprovided")) == 0
 
@@ -166,14 +165,14 @@ test "the Hire button shows the fee or who would return, and the outlook shows t
   tab.click("Hire: Laundress")
   expect hire_buttons(tab) == List.filled(4, "Hire, no fee") and tab.count(css(".agency")) == 0
 
-  tab.click("Close the year")
+  close_year(tab)
   tab.click("Dismiss Bess")
   tab.reload()
   tab.click("Staff")
   expect hire_buttons(tab) == ["Hire Bess back", "Hire, £92 fee", "Hire, £61 fee", "Hire, £77 fee"]
   for role in ["Housemaid", "Footman", "Odd man"] { tab.click("Hire: {role}") }
   expect tab.texts(css(".agency")) == ["Of the wages, £{92 + 77} is the agency's."]
-  expect wages(tab) == "−£{3 * 72 + 2 * (92 + 61 + 77) + 92 + 77}"
+  expect sum_under(tab, "Wages") == "−£{3 * 72 + 2 * (92 + 61 + 77) + 92 + 77}"
 }
 
 fn names(tab: BrowserTab) -> List<Text> { tab.texts(css(".role .name")) }
@@ -214,39 +213,39 @@ test "dismissing doesn't clear a notice, but a fourth housemaid does" {
   tab = open_staff()
   for _ in 0..5 { close_year(tab) }
   before = tab.texts(css(".outlook"))
-  for step in ["Dismiss Ada", "Dismiss Bess", "Hire: Housemaid"] { tab.click(step) }
+  click_through(tab, ["Dismiss Ada", "Dismiss Bess", "Hire: Housemaid"])
   expect under_notice(tab) == ["Bess", "Clara"] and hire_buttons(tab)[0] == "Hire Ada back"
   tab.click("Hire: Housemaid")
   expect under_notice(tab) == ["Ada", "Bess", "Clara"]
-  expect tab.texts(css(".outlook")) == before and wages(tab) == "−£498"
+  expect tab.texts(css(".outlook")) == before and sum_under(tab, "Wages") == "−£498"
 
   tab.click("Hire: Housemaid")
   expect tab.value("Edith's day off") == "monday" and tab.value("Edith's shift") == "all_day"
   tab.type("Edith's shift", early)
-  expect wages(tab) == "−£626" and tab.is_visible("Of the wages, £80 is the agency's.")
+  expect sum_under(tab, "Wages") == "−£626" and tab.is_visible("Of the wages, £80 is the agency's.")
   expect_loads(tab, [148, 150, 149, 72, 146, 144, 138], 150)
   expect warning(tab).is_empty()
 
   close_year(tab)
   expect tab.has_text(css(".news"), "Ada, Bess and Clara withdrew notice.")
   expect under_notice(tab).is_empty() and tab.texts(css(".cash")) == ["£3,287"]
-  expect wages(tab) == "−£559" and tab.count(css(".agency")) == 0
+  expect sum_under(tab, "Wages") == "−£559" and tab.count(css(".agency")) == 0
 }
 
 test "an older save has everyone on all day, with no notice and no fee" {
   tab = open_staff(save_before_shifts)
   expect tab.texts(css(".year, .cash")) == ["1893", "£2,110"]
-  expect under_notice(tab).is_empty() and wages(tab) == "−£472"
+  expect under_notice(tab).is_empty() and sum_under(tab, "Wages") == "−£472"
   expect_loads(tab, [158, 158, 158, 169, 144, 165], 154)
   tab.click("Five-day week")
   expect_loads(tab, [134, 137, 137, 146, 125, 141], 154)
-  tab.click("Close the year")
+  close_year(tab)
   expect rest_aim(tab) == "1 of 15"
 }
 
 test "an older save's staff can be taken back, and its five-day years still count" {
   tab = open_staff(save_before_shifts.replace(`"had_short_week":false`, `"had_short_week":true`))
-  for step in ["Dismiss Ada", "Hire: Laundress", "Hire: Housemaid"] { tab.click(step) }
+  click_through(tab, ["Dismiss Ada", "Hire: Laundress", "Hire: Housemaid"])
   expect names(tab) == ["Ada", "Bess", "Clara", "Albert", "Dot", "Edith", "Bert"]
   expect tab.is_visible("Of the wages, £65 is the agency's.") and rest_aim(tab) == "3 of 15"
 }

@@ -1,4 +1,5 @@
 import test_tabs { BrowserTab, css, open_tab }
+import ../player { click_through }
 
 with test_tabs
 
@@ -19,10 +20,13 @@ test "the bells of 8 am are the worst served in 1890, whatever the player rings"
 // With nobody early, the treats and the repairs are missed too, but the outlook leaves those out.
 test "the hours add up to the outlook's late and missed bells" {
   tab = open_tab("/")
-  for step in ["Buy Water taps", "Courtesies", "Offer polished boots", "Staff", "Dismiss Bert"] {
-    tab.click(step)
-  }
-
+  click_through(tab, [
+    "Buy Water taps",
+    "Courtesies",
+    "Offer polished boots",
+    "Staff",
+    "Dismiss Bert",
+  ])
   for name in ["Ada", "Bess", "Albert", "Dot"] { tab.type("{name}'s shift", "Late, 2pm–10pm") }
   (late, missed) = (figures(tab, ".figure-late").sum(), figures(tab, ".figure-missed").sum())
   expect missed > 0
