@@ -1,12 +1,29 @@
 import json
-import test_tabs { css, open_tab, wait }
-import ./player { click_through, close_year, open_game, open_page, read_save }
+import test_tabs { css, open_tab, role, wait }
+import ./player { click_through, close_year, open_game, open_page, read_save, sums }
 import ./rules/estate { Estate }
 import ./rules/managers { modernized_until }
 
 test "the house opens with all twelve rooms let" with test_tabs {
   tab = open_tab("/")
   expect tab.count(css(".bedroom")) == 12 and tab.count(css(".to-let")) == 0
+}
+
+test "a first year goes as the example in README.md says" with test_tabs {
+  tab = open_tab("/")
+  tab.click("Buy Water taps")
+  expect sums(tab) == ["Fees £1,680", "Wages −£435", "Upkeep −£730", "Profit £515"]
+  expect tab.has_text(css(".outlook"), "Each week: 23 h saved, 4 h of new work.")
+
+  tab.press("s")
+  expect tab.attribute(role(:button, "Sound"), "aria-pressed") == "true"
+  tab.press("?")
+  expect tab.has_text(css(".help"), "The limit is 160 in 1890 and falls by 2 each year")
+
+  click_through(tab, ["Back to the house", "Close the year"])
+  expect tab.texts(css(".year, .cash")) == ["1891", "£615"]
+  expect tab.texts(css(".letter :is(q, cite)"))
+    == ["With water so handy, it seems slovenly not to wash before dinner.", "— Lady Ashgrove"]
 }
 
 test "the week plays, pauses, changes speed and comes round again" with test_tabs {

@@ -2,7 +2,7 @@ import json
 import random
 import test_tabs { BrowserTab, css, open_tab }
 import ../player {
-  click_through, close_year, open_game, open_page, read_save, save_before_shifts, sum_under,
+  click_through, close_year, open_game, open_page, read_save, save_before_shifts, sum_under, sums,
   write_save,
 }
 import ../rules/comforts { Comfort }
@@ -130,6 +130,16 @@ test "a brochure adds nothing but its cost if no shift can provide its comfort" 
   expect rooms_let(tab) == "2 of 12 rooms let" and sum_under(tab, "Upkeep") == "−£380"
   click_through(tab, ["Courtesies", boast("fresh flowers")])
   expect rooms_let(tab) == "2 of 12 rooms let" and sum_under(tab, "Upkeep") == "−£430"
+}
+
+test "a brochure is paid for even if nobody comes" {
+  tab = play(["Courtesies", "Offer fresh flowers"])
+  tab.type("Fee", "60")
+  expect rooms_let(tab) == "0 of 12 rooms let" and sum_under(tab, "Upkeep") == "−£300"
+  tab.click(boast("fresh flowers"))
+  expect sums(tab) == ["Fees £0", "Wages −£435", "Upkeep −£350", "Loss −£785"]
+  close_year(tab)
+  expect tab.texts(css(".cash")) == ["−£185"]
 }
 
 test "one comfort replaces another, and goes out of the brochure for good when it's taken away" {

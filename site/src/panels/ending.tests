@@ -1,7 +1,8 @@
 import test_tabs { css, open_tab }
 import ../player { click_through, close_year, open_game }
+import ../rules/accounts { Year }
 import ../rules/comforts { Comfort }
-import ../rules/estate { Estate }
+import ../rules/estate { Estate, idle_year, shuttered, with_cash, with_reputation, with_years }
 import ../rules/managers { modernized_until }
 
 with test_tabs
@@ -46,6 +47,34 @@ test "the fortieth year ends the game, with a reckoning of the hours" {
   )
   expect tab.count(css(".column")) == 40 and tab.count(css(".lodger")) == 0
   expect tab.count("Close the year") == 0 and tab.is_visible("No bell is waiting.")
+}
+
+// An empty house in 1929, which will end with just these aims met. A last year without guests takes
+// a reputation of 100 down to 90.
+fn about_to_meet(met: [Aim]) -> Estate {
+  years =
+    List.filled_by(39, index => Year { ..idle_year(1890 + index), had_short_week: met.has(:rest) })
+
+  played = with_cash(with_years(shuttered(0), years), if met.has(:fortune) { 40_000 } else { 4000 })
+  with_reputation(played, if met.has(:renown) { 100 } else { 70 })
+}
+
+test "the verdict after forty years goes by which aims were met" {
+  (met, verdict): (List<Aim>, Str) = each(
+    ([], "You kept the roof on"),
+    ([:fortune], "Rich, and not much missed"),
+    ([:renown], "Famous for comfort"),
+    ([:rest], "Fondly remembered below stairs"),
+    ([:fortune, :renown], "A house to be proud of"),
+    ([:fortune, :rest], "A house to be proud of"),
+    ([:renown, :rest], "A house to be proud of"),
+    ([:fortune, :renown, :rest], "The finest house in England"),
+  )
+
+  tab = open_game(about_to_meet(met))
+  close_year(tab)
+  expect tab.texts(css(".met h3")) == met.map(aim => copy aim.label)
+  expect tab.texts(css(".ending h2")) == [verdict]
 }
 
 test "a lost house can be started again, after a question" {

@@ -49,6 +49,33 @@ test "there's a warning before the year that loses the house" {
   expect tab.texts(css(".year")) == ["1892"]
 }
 
+test "the bank allows a debt of just £1,000, and the guests go home when it forecloses" {
+  tab = open_tab("/")
+  tab.type("Fee", "60")
+  tab.click("Staff")
+  for name in ["Ada", "Bess", "Clara", "Albert", "Dot", "Bert"] { tab.click("Dismiss {name}") }
+  for _ in 0..5 { close_year(tab) }
+  expect tab.texts(css(".year, .cash")) == ["1895", "−£1,000"] and tab.count(css("dialog")) == 0
+
+  close_year(tab)
+  expect tab.has_text(css("dialog"), "You would owe £1,350, and the bank allows £1,000.")
+  click_through(tab, ["Lose the house", "Visitors' book"])
+  expect tab.count(css("td", text: "Gone home")) == 12
+}
+
+test "the bank's warning counts what's on order" {
+  tab = open_tab("/")
+  tab.type("Fee", "60")
+  click_through(tab, ["Buy Water taps", "Staff"])
+  for _ in 0..5 { tab.click("Hire: Footman") }
+  close_year(tab)
+  expect tab.has_text(css("dialog"), "You would owe £1,095,")
+
+  click_through(tab, ["Think again", "Inventions", "Send back Water taps"])
+  close_year(tab)
+  expect tab.texts(css(".year, .cash")) == ["1891", "−£585"] and tab.count(css("dialog")) == 0
+}
+
 test "the player's own ringing never goes in the books" {
   tab = open_tab("/")
   before = tab.texts(css(".answers > *"))

@@ -26,6 +26,26 @@ test "the post says when nobody came, and when you're overdrawn" {
   expect tab.texts(css(".news")) == ["You're overdrawn. The bank forecloses beyond £1,000."]
 }
 
+test "a guest grumbles when many bells are late" {
+  tab = open_tab("/")
+  close_year(tab)
+  expect tab.texts(css(".letter :is(q, cite)"))
+    == ["My egg and I both went cold waiting.", "— Miss Fanshawe"]
+}
+
+test "a full attic earns praise, and four stars" {
+  tab = open_tab("/")
+  tab.click("Staff")
+  for _ in 0..14 { tab.click("Hire: Housemaid") }
+  expect tab.texts(css(".role .terms")) == List.filled(4, "No beds left")
+
+  close_year(tab)
+  expect tab.texts(css(".letter :is(q, cite)"))
+    == ["One has only to touch the bell. I touch it constantly.", "— Lady Ashgrove"]
+  expect tab.texts(css(".reputation")) == ["★★★★☆"]
+  expect (tab.attribute(css(".reputation span"), "data-tip") else "").starts_with("84 out of 100")
+}
+
 test "a guest is outraged when many bells are missed" {
   tab = open_tab("/")
   tab.click("Staff")

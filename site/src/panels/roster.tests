@@ -27,6 +27,22 @@ test "the laundress is busy half the time, and is missed when she's gone" {
   )
 }
 
+test "the staff list counts a missed repair, which the outlook leaves out" {
+  tab = open_tab("/")
+  tab.type("Fee", "60")
+  click_through(tab, ["Buy Water taps", "Staff", "Timesheets"])
+  expect tab.is_visible("Every bell is answered promptly.")
+  tab.press_in(css(".errand-list summary"), "enter")
+  expect tab.is_visible("Monday, minute by minute")
+  expect tab.texts(css(".errand-list li")) == ["11:25 am: Mending the water taps, 53 min"]
+
+  tab.click("Dismiss Bert")
+  expect tab.is_visible(
+    "Worst served: repairs, with 0 late and 1 missed. That's work for any odd man."
+  )
+  expect tab.texts(css(".answers > *")) == ["0 bells", "0 prompt", "0 late", "0 missed"]
+}
+
 test "a day off can be moved, and the five-day week adds the day after" {
   tab = open_tab("/")
   tab.click("Staff")
@@ -248,4 +264,18 @@ test "an older save's staff can be taken back, and its five-day years still coun
   click_through(tab, ["Dismiss Ada", "Hire: Laundress", "Hire: Housemaid"])
   expect names(tab) == ["Ada", "Bess", "Clara", "Albert", "Dot", "Edith", "Bert"]
   expect tab.is_visible("Of the wages, £65 is the agency's.") and rest_aim(tab) == "3 of 15"
+}
+
+test "someone dismissed from an older save comes back as they were, through reloads" {
+  tab = open_staff(save_before_shifts)
+  tab.type("Bess's shift", late)
+  tab.reload()
+  click_through(tab, ["Staff", "Dismiss Bess"])
+  tab.reload()
+  tab.click("Staff")
+  expect hire_buttons(tab)[0] == "Hire Bess back"
+
+  tab.click("Hire: Housemaid")
+  expect names(tab)[1] == "Bess" and tab.value("Bess's shift") == "late"
+  expect sum_under(tab, "Wages") == "−£441" and tab.count(css(".agency")) == 0
 }

@@ -23,6 +23,11 @@ pub fn with_cash(played: Estate, cash: Int) -> Estate {
   with_years(played, years)
 }
 
+// The same game, with new regulars who all think this much of the house.
+pub fn with_reputation(played: Estate, goodwill: Goodwill) -> Estate {
+  Estate { ..played, regulars: played.regulars.map(it => Guest(it.name, it.room, goodwill)) }
+}
+
 // A year in which nobody worked, and no money came or went.
 pub fn idle_year(number: Int) -> Year {
   books = Books { fees: 0, wages: 0, upkeep: 0, purchases: 0 }
