@@ -1,6 +1,7 @@
 import extra/zoomable { Zoomable }
 import widgets/dialog
 import widgets/tooltips
+import ./commands
 import ./panels/bell_board { BellBoard }
 import ./panels/controls { Controls }
 import ./panels/desk { Desk }
@@ -11,7 +12,7 @@ import ./picture/mansion { Mansion }
 import ./sight
 
 view Page() {
-  <div class="page light" on.keydown={help.handle_key(event)}>
+  <div class="page light" on.keydown={commands.handle_key(event)}>
     <Masthead/>
     <main on.focusin={sight.follow_focus()}>
       <div class="stage">

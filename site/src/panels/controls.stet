@@ -1,9 +1,9 @@
 // The controls for watching the week: the time, a slider, pause, the speed and the sound.
 import icons { Icon }
 import ../chimes
+import ../commands
 import ../playback { Speed }
 import ../rules/clock { Weekday, minutes_a_week }
-import ./help
 import ./slider { Slider }
 
 pub view Controls() {
@@ -56,7 +56,7 @@ pub view Controls() {
         class="ghost icon"
         aria-label="How to play"
         data-tip="How to play"
-        on.click={help.open()}
+        on.click={commands.open_help()}
       >
         <Icon name={icons.circle_question_mark}/>
       </button>

@@ -1,8 +1,9 @@
 // The player's desk, where the year's decisions are made.
 import widgets/tabs
 import ../game
+import ./aims_panel { Aims }
 import ./catalog { Courtesies, Inventions }
-import ./ending { Aims, Ending }
+import ./ending { Ending }
 import ./outlook { Outlook }
 import ./post_card { PostCard }
 import ./roster { Roster }

@@ -1,22 +1,12 @@
 import test_tabs { css, open_tab }
 import ../player { click_through, close_year, open_game }
 import ../rules/accounts { Year }
+import ../rules/aims { Aim }
 import ../rules/comforts { Comfort }
 import ../rules/estate { Estate, idle_year, shuttered, with_cash, with_reputation, with_years }
 import ../rules/managers { modernized_until }
 
 with test_tabs
-
-test "the aims follow the game" {
-  tab = open_tab("/")
-  tab.click("Staff")
-  tab.click("Five-day week")
-  tab.click("Aims")
-  expect tab.texts(css(".aim strong")) == ["£600", "70 of 90", "0 of 15"]
-  close_year(tab)
-  expect tab.texts(css(".aim strong"))[0] == "£{(600 + 1680 - 391 - 720).with_commas()}"
-  expect tab.texts(css(".aim strong"))[2] == "1 of 15" and tab.count(css(".met")) == 0
-}
 
 test "the fortieth year ends the game, with a reckoning of the hours" {
   set_time_limit(120s)

@@ -1,52 +1,16 @@
-// How to play, and the keys that do the commonest things.
+// How to play, with a list of the keys.
 import widgets/dialog
-import widgets/shortcuts { Command }
-import ../chimes
-import ../game
-import ../playback
-import ../rules/house { Room }
+import widgets/shortcuts
+import ../commands
 import ../rules/shifts { Shift }
-import ./masthead
-
-type Shortcut = close_year | raise_fee | lower_fee | pause | ring | sound | help
-
-const commands: List<Command<Shortcut>> = [
-  Command { id: :close_year, label: "Close the year", keys: "n" },
-  Command { id: :raise_fee, label: "Raise the fee", keys: "]" },
-  Command { id: :lower_fee, label: "Lower the fee", keys: "[" },
-  Command { id: :pause, label: "Pause or play", keys: "p" },
-  Command { id: :ring, label: "Ring every bell", keys: "b" },
-  Command { id: :sound, label: "Sound on or off", keys: "s" },
-  Command { id: :help, label: "How to play", keys: "?" },
-]
-
-var is_open = false
-var listener = shortcuts.Listener()
-
-pub fn open() { @is_open = true }
-
-// A key that's held down acts once, or it could run through the years unseen.
-pub fn handle_key(event: KeyEvent) {
-  shortcut = @listener.press(event, commands) else return
-  if event.repeat { return }
-  match shortcut {
-    :close_year => masthead.close_year()
-    :raise_fee => game.change_fee(1)
-    :lower_fee => game.change_fee(-1)
-    :pause => playback.toggle()
-    :ring => playback.pull(Room.all)
-    :sound => chimes.toggle()
-    :help => open()
-  }
-}
 
 fn shift_terms() -> Text {
   Shift.all.map(shift => "{shift.label} is {shift.hours}, for {shift.pay}% pay.").join(" ")
 }
 
 pub view Help() {
-  if not @is_open { return }
-  <dialog.Dialog class="help" aria-label="How to play" on.close={@is_open = false}>
+  if not commands.is_help_open { return }
+  <dialog.Dialog class="help" aria-label="How to play" on.close={commands.close_help()}>
     <h2 tabindex="-1" autofocus>"How to play"</h2>
     <p>
       "You run a guesthouse from 1890 to 1929. The week on show stands for the whole year, and is played again whenever you change the plan. Nothing is final until you close the year."
@@ -81,7 +45,7 @@ pub view Help() {
         " From 1891 the agency charges a year's All day, six-day wage for each new hand, once, unless you dismiss them in the same year. If you've dismissed any of last year's staff from that role this year, they come back first, latest first, for no fee and just as they were. There are twenty beds."
       </li>
     </ul>
-    <shortcuts.Sheet commands={commands} class="keys"/>
-    <button class="primary" on.click={@is_open = false}>"Back to the house"</button>
+    <shortcuts.Sheet commands={commands.keyboard} class="keys"/>
+    <button class="primary" on.click={commands.close_help()}>"Back to the house"</button>
   </dialog.Dialog>
 }

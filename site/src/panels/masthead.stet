@@ -1,12 +1,10 @@
 // The bar across the top: the year, the money, the reputation, and the way on to next year.
 import icons { Icon }
-import widgets/dialog
+import ../commands
 import ../game
 import ../rules/accounts { pounds }
 import ../rules/chronicle { first_year, last_year }
-import ../rules/estate { overdraft_limit }
 import ../rules/guests { Goodwill }
-import ./ending
 
 // Presses closer than this are one gesture. The browser's own count of clicks won't do, since it
 // can take a double tap for two single ones.
@@ -22,7 +20,7 @@ pub view Masthead() {
       if previous is some(time) and press.time_stamp - time < double_press_ms { return }
     }
 
-    if game.is_over { ending.start_again() } else { close_year() }
+    if game.is_over { commands.start_again() } else { commands.close_year() }
   }
 
   <header class="masthead">
@@ -71,27 +69,4 @@ pub view Stars(reputation: Goodwill) {
   >
     "{"★".repeat(stars)}{"☆".repeat(5 - stars)}"
   </span>
-}
-
-// A year that would lose the house is only closed after a warning.
-pub action close_year() {
-  skip if running
-
-  if game.is_over { return }
-  seen = game.current
-  left = seen.in_hand() + game.outlook.books.profit()
-  if left < -overdraft_limit {
-    detail = "You would owe {pounds(-left)}, and the bank allows {pounds(overdraft_limit)}. Try another fee, or fewer staff."
-    if not await dialog.confirm(
-      "The bank will foreclose",
-      detail: detail,
-      accept: "Lose the house",
-      decline: "Think again",
-      is_destructive: true,
-    ) {
-      return
-    }
-  }
-
-  game.close_year(seen)
 }

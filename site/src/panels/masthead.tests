@@ -1,7 +1,9 @@
 import json
 import random
 import test_tabs { BrowserTab, css, open_tab, role, wait }
-import ../player { click_through, close_year, open_game, open_page, open_phone, read_save, write_save }
+import ../player {
+  click_through, close_year, open_game, open_page, open_phone, read_save, write_save,
+}
 import ../rules/estate { Estate }
 import ../rules/managers { modernized_until }
 

@@ -38,44 +38,6 @@ test "the game is kept through a reload, and is the same in another tab" {
   expect tab.texts(css(".year")) == ["1892"] and tab.value("Fee") == "11"
 }
 
-test "there's a warning before the year that loses the house" {
-  tab = open_tab("/")
-  tab.type("Fee", "60")
-  for _ in 0..2 { close_year(tab) }
-  expect tab.texts(css(".cash")) == ["−£891"]
-  close_year(tab)
-  expect tab.is_visible("The bank will foreclose")
-  tab.click("Think again")
-  expect tab.texts(css(".year")) == ["1892"]
-}
-
-test "the bank allows a debt of just £1,000, and the guests go home when it forecloses" {
-  tab = open_tab("/")
-  tab.type("Fee", "60")
-  tab.click("Staff")
-  for name in ["Ada", "Bess", "Clara", "Albert", "Dot", "Bert"] { tab.click("Dismiss {name}") }
-  for _ in 0..5 { close_year(tab) }
-  expect tab.texts(css(".year, .cash")) == ["1895", "−£1,000"] and tab.count(css("dialog")) == 0
-
-  close_year(tab)
-  expect tab.has_text(css("dialog"), "You would owe £1,350, and the bank allows £1,000.")
-  click_through(tab, ["Lose the house", "Visitors' book"])
-  expect tab.count(css("td", text: "Gone home")) == 12
-}
-
-test "the bank's warning counts what's on order" {
-  tab = open_tab("/")
-  tab.type("Fee", "60")
-  click_through(tab, ["Buy Water taps", "Staff"])
-  for _ in 0..5 { tab.click("Hire: Footman") }
-  close_year(tab)
-  expect tab.has_text(css("dialog"), "You would owe £1,095,")
-
-  click_through(tab, ["Think again", "Inventions", "Send back Water taps"])
-  close_year(tab)
-  expect tab.texts(css(".year, .cash")) == ["1891", "−£585"] and tab.count(css("dialog")) == 0
-}
-
 test "the player's own ringing never goes in the books" {
   tab = open_tab("/")
   before = tab.texts(css(".answers > *"))
@@ -92,16 +54,6 @@ test "a guest's dot stands over the most that they'll pay" {
   tab.click("Offer polished boots")
   dot = css(".purse[data-tip='Lady Ashgrove will pay up to 16s']")
   expect (tab.attribute(dot, "style") else "").contains("left: 20%")
-}
-
-test "a warning that was left open doesn't close a later year" {
-  (tab, other) = (open_tab("/"), open_tab("/"))
-  tab.type("Fee", "60")
-  for _ in 0..3 { close_year(tab) }
-  other.type("Fee", "10")
-  close_year(other)
-  tab.click("Lose the house")
-  expect other.texts(css(".year")) == ["1893"]
 }
 
 test "the outlook explains what it counts as late, and all that's in the upkeep" {
