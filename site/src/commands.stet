@@ -5,7 +5,7 @@ import ./chimes
 import ./game
 import ./playback
 import ./rules/accounts { pounds }
-import ./rules/estate { overdraft_limit }
+import ./rules/estate { bank_forecloses, overdraft_limit }
 import ./rules/house { Room }
 
 pub type Shortcut = close_year | raise_fee | lower_fee | pause | ring | sound | help
@@ -48,8 +48,8 @@ pub action close_year() {
 
   if game.is_over { return }
   seen = game.current
-  left = seen.in_hand() + game.outlook.books.profit()
-  if left < -overdraft_limit {
+  left = seen.cash_after(game.outlook)
+  if bank_forecloses(left) {
     detail = "You would owe {pounds(-left)}, and the bank allows {pounds(overdraft_limit)}. Try another fee, or fewer staff."
     if not await dialog.confirm(
       "The bank will foreclose",

@@ -77,7 +77,9 @@ pub fn Estate.start_again(edit self) {
 
 pub fn Estate.year(self) -> Int { first_year + @years.size }
 
-pub fn Estate.is_foreclosed(self) -> Bool { @cash < -overdraft_limit }
+pub fn bank_forecloses(cash: Int) -> Bool { cash < -overdraft_limit }
+
+pub fn Estate.is_foreclosed(self) -> Bool { bank_forecloses(@cash) }
 
 pub fn Estate.is_over(self) -> Bool { @year() > last_year or @is_foreclosed() }
 
@@ -85,6 +87,11 @@ pub fn Estate.fitted(self) -> List<Invention> { @owned + @ordered }
 
 // What's left to spend once this year's orders are paid for.
 pub fn Estate.in_hand(self) -> Int { @cash - @ordered.sum(invention => invention.price) }
+
+// What there will be once this year has gone into the books.
+pub fn Estate.cash_after(self, year: Year) -> Int {
+  @cash + year.books.profit() - year.books.purchases
+}
 
 pub fn Estate.reputation(self) -> Goodwill { reputation_among(@regulars) }
 
@@ -361,7 +368,7 @@ pub fn Estate.close_year(edit self) {
   @brochure = none
   @owned = @fitted()
   @ordered = []
-  @cash += year.books.profit() - year.books.purchases
+  @cash = @cash_after(year)
   @years.push(year)
 }
 
