@@ -2,6 +2,8 @@
 import widgets/dialog
 import widgets/shortcuts
 import ../commands
+import ../rules/accounts { cost_of_brochure, pounds }
+import ../rules/chronicle { first_year, load_limit, yearly_fall_in_load }
 import ../rules/shifts { Shift }
 
 fn shift_terms() -> Text {
@@ -26,7 +28,7 @@ pub view Help() {
       </li>
       <li>
         <strong>"The brochure."</strong>
-        " Each year you may boast of one comfort that's on offer, for £50 of upkeep. Tick it beside its courtesy or invention. That year it adds twice its pence for each guest whose habit isn't settled yet, and the usual half for the rest, so long as the staff can provide it. When you close the year, those who stayed and have had it take it for granted. Their habit is settled without the usual three years, so they ring for it as often as they ever will, and pay half. Withdrawing the courtesy or sending back the invention takes it out, and each year opens with no brochure."
+        " Each year you may boast of one comfort that's on offer, for {pounds(cost_of_brochure)} of upkeep. Tick it beside its courtesy or invention. That year it adds twice its pence for each guest whose habit isn't settled yet, and the usual half for the rest, so long as the staff can provide it. When you close the year, those who stayed and have had it take it for granted. Their habit is settled without the usual three years, so they ring for it as often as they ever will, and pay half. Withdrawing the courtesy or sending back the invention takes it out, and each year opens with no brochure."
       </li>
       <li>
         <strong>"The staff."</strong>
@@ -38,7 +40,7 @@ pub view Help() {
       </li>
       <li>
         <strong>"Hard years."</strong>
-        " A servant's load is the week's hours on duty plus the hours on errands. The limit is 160 in 1890 and falls by 2 each year, and a load above it makes the year hard. After a hard year a servant gives notice, and after two running they leave. A year that isn't hard withdraws the notice. The outlook warns who will give notice or leave. A five-day year counts toward your aim only if it's hard for nobody."
+        " A servant's load is the week's hours on duty plus the hours on errands. The limit is {load_limit(first_year)} in {first_year} and falls by {yearly_fall_in_load} each year, and a load above it makes the year hard. After a hard year a servant gives notice, and after two running they leave. A year that isn't hard withdraws the notice. The outlook warns who will give notice or leave. A five-day year counts toward your aim only if it's hard for nobody."
       </li>
       <li>
         <strong>"Hiring."</strong>

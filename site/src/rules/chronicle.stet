@@ -31,8 +31,10 @@ pub fn agency_fee(role: Role, year: Int) -> Int {
   if year > first_year { wage(role, year, false) } else { 0 }
 }
 
+pub const yearly_fall_in_load = 2
+
 // The heaviest load that servants will put up with, in hours.
-pub fn load_limit(year: Int) -> Int { 160 - 2 * (year - first_year) }
+pub fn load_limit(year: Int) -> Int { 160 - yearly_fall_in_load * (year - first_year) }
 
 // Rates, roof and garden, in pounds a year.
 pub fn rates(year: Int) -> Int { 300 + 10 * (year - first_year) }
