@@ -28,6 +28,8 @@ pub fn Bell.spot(self) -> Spot {
   }
 }
 
+pub fn Bell.is_expected(self) -> Bool { @cause is :habit(_, _) }
+
 pub fn Bell.is_expected_by(self, room: Room) -> Bool {
   @cause is :habit(caller, _) and caller == room
 }

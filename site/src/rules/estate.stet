@@ -6,7 +6,7 @@ import ./calls
 import ./cast
 import ./chronicle { first_year, last_year }
 import ./comforts { Comfort }
-import ./guests { Goodwill, Guest, Service }
+import ./guests { Goodwill, Guest }
 import ./hours
 import ./house { Room }
 import ./household { Household }
@@ -219,7 +219,6 @@ pub fn Estate.outlook(self, worked: Week) -> Year {
 
   errands = worked.errands()
   after = @regulars_after(errands, worked.missed)
-  services = @regulars.map(guest => guests.service_for(guest.room, errands, worked.missed))
   Year {
     number: @year(),
     fee: @fee,
@@ -227,11 +226,7 @@ pub fn Estate.outlook(self, worked: Week) -> Year {
     servants: @household.servants.size,
     had_short_week: @household.has_short_week,
     books: @books(worked),
-    service: Service {
-      prompt: services.sum(service => service.prompt),
-      late: services.sum(service => service.late),
-      missed: services.sum(service => service.missed),
-    },
+    service: guests.service_for_all(errands, worked.missed),
     hours: hours.tally(worked.sheets),
     reputation: reputation_among(after),
     bought: @ordered,

@@ -89,8 +89,18 @@ pub proof fn brochure_puts_nobody_off(
     >= guest.would_pay(on_offer, prosperity)
 }
 
-// How the bells that a guest expected to have answered were answered. Treats don't count.
+// How some of a week's bells were answered.
 pub data Service { prompt: Int = 0, late: Int = 0, missed: Int = 0 }
+
+pub fn count_service(errands: [Errand], missed: [Bell], is_counted: fn(Bell) -> Bool) -> Service {
+  var service = Service { missed: missed.count(is_counted) }
+  for errand in errands {
+    if not is_counted(errand.bell) { continue }
+    if errand.is_prompt() { service.prompt += 1 } else { service.late += 1 }
+  }
+
+  service
+}
 
 spec fn is_habit_of(room: Room, bell: Bell) -> Bool {
   any comfort: Comfort { bell.cause == :habit(room, comfort) }
@@ -101,25 +111,17 @@ pub fn service_for(room: Room, errands: [Errand], missed: [Bell]) -> Service {
   claim result.missed == missed.count(bell => is_habit_of(room, bell))
   claim result.prompt + result.late == errands.count(errand => is_habit_of(room, errand.bell))
 
-  Service {
-    prompt: errands.count(errand => errand.bell.is_expected_by(room) and errand.is_prompt()),
-    late: errands.count(errand => errand.bell.is_expected_by(room) and not errand.is_prompt()),
-    missed: missed.count(bell => bell.is_expected_by(room)),
-  }
+  count_service(errands, missed, bell => bell.is_expected_by(room))
 }
 
-// The same for all the rooms, but only of the bells that were rung in this hour of any day.
+// The same for all the rooms. So this too leaves out treats, repairs and the player's own bells.
+pub fn service_for_all(errands: [Errand], missed: [Bell]) -> Service {
+  count_service(errands, missed, bell => bell.is_expected())
+}
+
+// The part of that which was rung in this hour of any day.
 pub fn service_at(hour: Int, errands: [Errand], missed: [Bell]) -> Service {
-  answered = errands.filter(errand => is_expected_at(hour, errand.bell))
-  Service {
-    prompt: answered.count(errand => errand.is_prompt()),
-    late: answered.count(errand => not errand.is_prompt()),
-    missed: missed.count(bell => is_expected_at(hour, bell)),
-  }
-}
-
-fn is_expected_at(hour: Int, bell: Bell) -> Bool {
-  bell.cause is :habit(_, _) and clock.hour_of(bell.rung_at) == hour
+  count_service(errands, missed, bell => bell.is_expected() and clock.hour_of(bell.rung_at) == hour)
 }
 
 pub fn Service.bells(self) -> Int { @prompt + @late + @missed }

@@ -4,6 +4,7 @@ import ./chores { Chore }
 import ./clock { minutes_a_week }
 import ./dispatch
 import ./fairness
+import ./guests
 import ./inventions { Invention }
 import ./staff { Servant }
 import ./timesheet { Timesheet }
@@ -193,13 +194,13 @@ pub fn Week.errands(self) -> List<Errand> {
 // The bells for one chore that weren't answered promptly.
 pub data Shortfall { chore: Chore, late: Int, missed: Int }
 
-// The chore that's worst served, where a missed bell counts as three late ones.
+// The chore that's worst served, where a missed bell counts as three late ones. This tells the
+// player whom to hire, so unlike the outlook it counts every bell, treats and repairs included.
 pub fn Week.worst_shortfall(self) -> Shortfall? {
-  late = @errands().filter(errand => not errand.is_prompt())
-  shortfalls = Chore.all.map(chore => Shortfall {
-    chore,
-    late: late.count(errand => errand.bell.chore == chore),
-    missed: @missed.count(bell => bell.chore == chore),
+  answered_late = @errands().filter(errand => not errand.is_prompt())
+  shortfalls = Chore.all.map(chore => {
+    service = guests.count_service(answered_late, @missed, bell => bell.chore == chore)
+    Shortfall { chore, late: service.late, missed: service.missed }
   })
 
   shortfalls.filter(it => it.late + it.missed > 0).max_by(it => it.late + 3 * it.missed)

@@ -1,5 +1,6 @@
 import random
 import ./audit
+import ./bells { Cause }
 import ./chores { Chore }
 import ./clock { Weekday }
 import ./house { Room, Spot }
@@ -93,6 +94,12 @@ test "a missed bell is a worse shortfall than two late ones" {
   expect run([ada], [], []).worst_shortfall() is none
   expect run([ada], coal, []).worst_shortfall() == Shortfall { chore: :coal, late: 2, missed: 0 }
   expect run([ada], coal + [ring(:rose, :dog, 0)], []).worst_shortfall()?.chore == :dog
+}
+
+test "treats and repairs count toward a shortfall" {
+  (chore, cause): (Chore, Cause) = each((:dog, :treat(:rose, :lapdogs)), (:repair, :machine(:taps)))
+  expect run([ada], [Bell { rung_at: 0, chore, cause }], []).worst_shortfall()
+    == Shortfall { chore, late: 0, missed: 1 }
 }
 
 type Roles = List<(Role, Bool)> where it.size <= 5
