@@ -14,12 +14,11 @@ part proofs/household
 pub const attic_beds = 20
 
 // `servants` is in the order of hiring, and so is `roll`, which names those who worked last year.
-// An older save has no roll until its staff changes, and all of them count as last year's.
 // `dismissed` has those on the roll who can still be taken back, with the latest last.
 pub type Household {
   pub readonly servants: List<Servant>,
   pub readonly has_short_week: Bool,
-  pub readonly roll: List<Text>? = none,
+  roll: List<Text>? = none,
   pub readonly dismissed: List<Servant> = [],
 }
   claim @servants.size <= attic_beds
@@ -46,8 +45,16 @@ pub type Household {
       }
     }
   }
+  // Only closing a year changes who counts as last year's staff.
+  claim every method except [close_year] { @last_years_staff() == old @last_years_staff() }
 
 pub Household is Json
+
+// A game that was saved before there were shifts has no roll, and whoever is on its staff counts as
+// last year's. So the roll is read only here, and is written down before anyone comes or goes.
+fn Household.last_years_staff(self) -> List<Text> { @roll else names_of(@servants) }
+
+fn Household.write_down_roll(edit self) { @roll = @last_years_staff() }
 
 pub fn Household.new(roles: [Role]) -> Household {
   var household = Household { servants: [], has_short_week: false, roll: some([]) }
@@ -76,8 +83,6 @@ pub fn Household.can_provide(self, comfort: Comfort) -> Bool {
   )
 }
 
-pub fn Household.last_years_staff(self) -> List<Text> { @roll else names_of(@servants) }
-
 fn names_of(servants: [Servant]) -> List<Text> { servants.map(servant => servant.name) }
 
 // Last year's staff rank as they were hired, and every new hand comes after them.
@@ -103,7 +108,7 @@ pub fn Household.next_to_return(self, role: Role) -> Servant? {
 }
 
 pub fn Household.hire(edit self, role: Role) {
-  claim @has_short_week == old @has_short_week and @last_years_staff() == old @last_years_staff()
+  claim @has_short_week == old @has_short_week
   claim if old @is_full() { identical(self, old self) }
 
   // Those who were here already keep their order, their shifts and their days off. So does whoever
@@ -129,6 +134,7 @@ pub fn Household.hire(edit self, role: Role) {
   }
 
   if @is_full() { return }
+  @write_down_roll()
   roll = @last_years_staff()
   if @next_to_return(role) is some(back) {
     place = @servants.find_where(it => seniority(it.name, roll) > seniority(back.name, roll))
@@ -144,8 +150,6 @@ pub fn Household.hire(edit self, role: Role) {
       has_second_day: @has_short_week,
     })
   }
-
-  @roll = roll
 }
 
 // The day on which the fewest of the same role are away, and then the fewest of all. On a five-day
@@ -172,15 +176,14 @@ pub fn Household.dismiss(edit self, name: Str) {
   }
 
   // One of last year's staff is kept just as they were, and a new hand is forgotten.
-  claim @last_years_staff() == old @last_years_staff()
   claim @dismissed
     == old @dismissed
       + (old @servants).filter(servant => servant.name == name and @last_years_staff().has(name))
 
+  @write_down_roll()
   roll = @last_years_staff()
   @dismissed.extend(@servants.filter(servant => servant.name == name and roll.has(name)))
   @servants.retain(servant => servant.name != name)
-  @roll = roll
 }
 
 pub fn Household.close_year(edit self, notices: Notices) {
