@@ -221,11 +221,7 @@ pub fn Household.set_day_off(edit self, name: Str, day: Weekday) {
       == Servant { ..before, day_off: if before.name == name { day } else { before.day_off } }
   }
 
-  @servants = @servants.map(servant => if servant.name == name {
-    Servant { ..servant, day_off: day }
-  } else {
-    servant
-  })
+  @servants = @with_one_changed(name, servant => Servant { ..servant, day_off: day })
 }
 
 pub fn Household.set_shift(edit self, name: Str, shift: Shift) {
@@ -237,11 +233,11 @@ pub fn Household.set_shift(edit self, name: Str, shift: Shift) {
       == Servant { ..before, shift: if before.name == name { shift } else { before.shift } }
   }
 
-  @servants = @servants.map(servant => if servant.name == name {
-    Servant { ..servant, shift }
-  } else {
-    servant
-  })
+  @servants = @with_one_changed(name, servant => Servant { ..servant, shift })
+}
+
+fn Household.with_one_changed(self, name: Str, change: fn(Servant) -> Servant) -> List<Servant> {
+  @servants.map(servant => if servant.name == name { change(servant) } else { servant })
 }
 
 pub fn Household.set_short_week(edit self, is_short: Bool) {
