@@ -48,9 +48,9 @@ pub fn is_hard(sheet: Timesheet, year: Int) -> Bool {
 
 pub fn of_year(sheets: [Timesheet], year: Int) -> Notices {
   claim result.was_hard_for_anyone() == any sheet in sheets { was_hard(sheet, year) }
-  claim are_named(result.given, sheets, year, true, false)
-  claim are_named(result.withdrawn, sheets, year, false, true)
-  claim are_named(result.left, sheets, year, true, true)
+  claim are_named(result.given, sheets, year, :give_notice)
+  claim are_named(result.withdrawn, sheets, year, :withdraw_notice)
+  claim are_named(result.left, sheets, year, :leave)
 
   hard = sheets.filter(sheet => is_hard(sheet, year)).map(sheet => sheet.servant)
   easy = sheets.filter(sheet => not is_hard(sheet, year)).map(sheet => sheet.servant)
@@ -61,19 +61,22 @@ pub fn of_year(sheets: [Timesheet], year: Int) -> Notices {
   }
 }
 
-// The names are just those of the servants who had this kind of year, with or without notice.
-pub spec fn are_named(
-  names: [Text],
-  sheets: [Timesheet],
-  year: Int,
-  had_hard_year: Bool,
-  had_notice: Bool,
-) -> Bool {
+// What a servant may do when a year is closed.
+pub type Decision = give_notice | withdraw_notice | leave
+
+spec fn decides_to(decision: Decision, sheet: Timesheet, year: Int) -> Bool {
+  match decision {
+    :give_notice => was_hard(sheet, year) and not sheet.servant.is_under_notice
+    :withdraw_notice => not was_hard(sheet, year) and sheet.servant.is_under_notice
+    :leave => was_hard(sheet, year) and sheet.servant.is_under_notice
+  }
+}
+
+// The names are just those of the servants who make this decision.
+pub spec fn are_named(names: [Text], sheets: [Timesheet], year: Int, decision: Decision) -> Bool {
   every name: Text {
     names.has(name) == any sheet in sheets {
-      sheet.servant.name == name
-        and was_hard(sheet, year) == had_hard_year
-        and sheet.servant.is_under_notice == had_notice
+      sheet.servant.name == name and decides_to(decision, sheet, year)
     }
   }
 }

@@ -10,8 +10,8 @@ pub proof fn notices_reach_their_servants(
 ) {
   require sheets.size == household.servants.size
     and every i, sheet in sheets { sheet.servant == household.servants[i] }
-  require notice.are_named(notices.given, sheets, year, true, false)
-  require notice.are_named(notices.left, sheets, year, true, true)
+  require notice.are_named(notices.given, sheets, year, :give_notice)
+  require notice.are_named(notices.left, sheets, year, :leave)
   claim staying_on(household.servants, notices) == staff_after(sheets, year)
   claim every before in household.servants {
     notices.left.has(before.name) == not staff_after(sheets, year).any(it => it.name == before.name)
