@@ -22,8 +22,6 @@ pub fn run(servants: [Servant], bells: [Bell], fitted: [Invention]) -> Week {
     times_settled(bell, result.sheets, result.missed) == bells.count_of(bell)
   }
 
-  claim answered_count(result.sheets) + result.missed.size == bells.size
-
   // Every errand kept the house rule, and a bell was missed only if nobody could be spared for it.
   claim fairness.were_all_fair(result.sheets, bells, fitted)
   claim every bell in result.missed {
@@ -38,7 +36,7 @@ pub fn run(servants: [Servant], bells: [Bell], fitted: [Invention]) -> Week {
     // No sheet falls behind the clock.
     invariant are_filled_to(now, sheets, servants)
 
-    invariant rung <= due.size and answered_count(sheets) + ringing.size + missed.size == rung
+    invariant rung <= due.size
     invariant every bell: Bell {
       times_settled(bell, sheets, missed) + ringing.count_of(bell) == due[..rung].count_of(bell)
     }
@@ -67,8 +65,6 @@ pub fn run(servants: [Servant], bells: [Bell], fitted: [Invention]) -> Week {
   Week { sheets, missed: missed + ringing + due[rung..] }
 }
 
-spec fn answered_count(sheets: [Timesheet]) -> Int { sheets.sum(sheet => sheet.errands.size) }
-
 spec fn times_answered(bell: Bell, sheets: [Timesheet]) -> Int {
   sheets.sum(sheet => sheet.errands.count(errand => errand.bell == bell))
 }
@@ -94,7 +90,6 @@ spec fn follow_on(later: [Timesheet], earlier: [Timesheet]) -> Bool {
 fn pass_minute(edit sheets: List<Timesheet>, now: Int) {
   proved require now < minutes_a_week
   claim follow_on(sheets, old sheets) and every sheet in sheets { sheet.free_at != now }
-  claim answered_count(sheets) == answered_count(old sheets)
   claim every bell: Bell {
     times_answered(bell, sheets) == times_answered(bell, old sheets)
   }
@@ -106,7 +101,6 @@ fn pass_minute(edit sheets: List<Timesheet>, now: Int) {
 }
 
 fn give_up(edit ringing: List<Bell>, edit missed: List<Bell>, now: Int) {
-  claim ringing.size + missed.size == old (ringing.size + missed.size)
   claim every bell: Bell {
     (ringing + missed).count_of(bell) == (old ringing + old missed).count_of(bell)
   }
@@ -141,7 +135,6 @@ fn answer_bells(
     and fairness.all_grew(sheets, old sheets, now)
   claim fairness.is_queued(ringing, listed) and every bell in ringing { (old ringing).has(bell) }
   claim follow_on(sheets, old sheets)
-  claim answered_count(sheets) + ringing.size == answered_count(old sheets) + (old ringing).size
   claim every bell: Bell {
     times_answered(bell, sheets) + ringing.count_of(bell)
       == times_answered(bell, old sheets) + (old ringing).count_of(bell)
@@ -186,7 +179,9 @@ pub fn Week.errands(self) -> List<Errand> {
     result.has(errand) == @sheets.any(sheet => sheet.errands.has(errand))
   }
 
-  claim result.size == answered_count(@sheets)
+  // Only this count keeps an errand from being listed twice. The claims that each bell is settled
+  // just once are about the sheets, and say nothing of this list.
+  claim result.size == @sheets.sum(sheet => sheet.errands.size)
 
   @sheets.flat_map(sheet => sheet.errands)
 }
