@@ -23,6 +23,8 @@
   --margin: max(14px, 50vw - max(670px, var(--house-width) / 2 + 209px));
 }
 
+/* This guesses what the notice adds to the bar, since a style sheet can't measure that as
+   src/sight.stet does. The other guess at the bar's height is in that file. */
 :root:has(.lost-save) { --lost-save-height: 44px }
 
 /* This leaves room for the focus ring when a control is scrolled into sight. */

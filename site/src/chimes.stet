@@ -1,5 +1,5 @@
-// The sound of the bells. Each has its own note, from a scale in which any of them ring well
-// together.
+// The sound of the bells. The twelve rooms share eight notes, from a scale in which any of them
+// ring well together.
 import browser
 import ./playback
 import ./rules/house { Spot }
@@ -34,7 +34,7 @@ task sound_new_bells {
   }
 }
 
-// In hertz. The higher up the house, the higher the note.
+// In hertz. Notes rise to the right along a floor, and each floor starts higher than the one below.
 fn pitch_of(spot: Spot) -> F64 {
   step = spot.floor * 3 + spot.bay
   330.0 * 2.0.pow(F64(step / 5) + pentatonic[step % 5] / 12.0)
@@ -57,3 +57,4 @@ fn strike(pitch: F64, delay: F64) {
 }
 
 expect pitch_of(house.cellar) == 330.0 and pitch_of(Spot { floor: 1, bay: 2 }) == 660.0
+expect Set.of(house.Room.all.map(room => pitch_of(room.spot()).to_fixed(0))).size == 8

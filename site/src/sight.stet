@@ -5,6 +5,11 @@ import ./game
 
 const gap = 6.0
 
+// Two things need the bar's height before it can be measured, and so guess it. This leaves room for
+// a bar of one row, for a page that's opened at a link's address. And --lost-save-height, in
+// style.css, allows for the bar's notice. Look at both if masthead.css changes the bar's size.
+pub const guessed_clear_top = 76.0
+
 // How far down the window something has to be to clear the bar, which grows with its notice and
 // wraps in a narrow window. Watching its size would move every page test to Chromium.
 pub fn clear_top() -> F64 {

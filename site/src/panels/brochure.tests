@@ -1,7 +1,10 @@
 import json
 import random
 import test_tabs { BrowserTab, css, open_tab }
-import ../player { click_through, close_year, open_game, open_page, read_save, save_before_shifts, sum_under, sums, write_save }
+import ../player {
+  click_through, close_year, open_game, open_page, read_save, save_before_shifts, sum_under, sums,
+  write_save,
+}
 import ../rules/comforts { Comfort }
 import ../rules/estate { Estate }
 import ../rules/guests { Guest }

@@ -1,3 +1,4 @@
+/* sight.stet measures this bar, and names the two guesses that depend on its height. */
 .masthead {
   position: sticky;
   top: 0;

@@ -14,9 +14,9 @@ table Record | label: Str {
 
 var shown = Record.hours
 
-// How far down the window a link to the records puts them. It begins with room for the usual bar,
+// How far down the window a link to the records puts them. It's a guess until a link is followed,
 // since the page may be opened at that address.
-var landing = 76.0
+var landing = sight.guessed_clear_top
 
 pub view ChartLink(children: view(), ...a) {
   fn open_chart() {

@@ -3,7 +3,7 @@ import ../rules/chores { Chore }
 import ../rules/clock
 import ../rules/house { Spot }
 import ../rules/routes { Leg }
-import ../rules/timesheet { Timesheet }
+import ../rules/timesheet { Timesheet, first_post }
 import ./layout { floor_y, storey }
 
 const stair_foot_x = 558.0
@@ -20,7 +20,7 @@ pub data Pose { at: Point, doing: Doing, faces_left: Bool, carrying: Chore? = no
 pub fn pose_of(sheet: Timesheet, place: Int, time: F64, has_lift: Bool) -> Pose {
   minute = time.floor().to_int_clamped(0, clock.minutes_a_week - 1)
   if not sheet.servant.works_at(minute) { return in_the_garden(place, time) }
-  errand = sheet.latest_errand(minute) else return waiting_at(Timesheet(sheet.servant).spot, place)
+  errand = sheet.latest_errand(minute) else return waiting_at(first_post(sheet.servant), place)
 
   var elapsed = time - F64(errand.starts)
   for leg in errand.legs {

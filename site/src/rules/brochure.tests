@@ -51,7 +51,8 @@ test "a brochure settles a habit that was begun, but starts none if the comfort 
   expect estate.bells().any(bell => bell.cause is :habit(_, :flowers)) == (habit > 0)
 }
 
-// The model has each guest's years of each comfort, and works out the rest from the ticket's words.
+// The model has each guest's years of each comfort, and works out the price apart from the game,
+// by the rules for the brochure in README.md.
 fn model_price(
   estate: Estate,
   guest: Guest,

@@ -160,8 +160,8 @@ spec fn if_on_offer(brochure: Comfort?, on_offer: [Comfort]) -> Comfort? {
 
 // Nobody pays for a comfort that none of the staff can provide.
 pub fn Estate.most_paid_by(self, guest: Guest) -> Int {
-  advertised = @on_offer().filter(comfort => @household.can_provide(comfort))
-  guest.would_pay(advertised, chronicle.prosperity(@year()), brochure: @brochure)
+  provided = @on_offer().filter(comfort => @household.can_provide(comfort))
+  guest.would_pay(provided, chronicle.prosperity(@year()), brochure: @brochure)
 }
 
 // A brochure gets nothing from a guest who already takes its comfort for granted, or from anyone

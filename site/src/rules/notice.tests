@@ -45,7 +45,7 @@ test "a five-day year counts only if nobody gave notice or left" {
 // What the model knows of someone. `number` is their place in the order of hiring.
 data Hand { number: Int, servant: Servant, hired_in: Int, hard_years: List<Int> = [] }
 
-// The ticket's rules for the staff, kept apart from the game's.
+// README.md's rules for hiring and hard years, written again apart from the game's.
 data Model { staff: List<Hand>, dismissed: List<Hand> = [], last_year: List<Text> = [], hires: Int }
 
 fn Model.hire(edit self, edit played: Estate, role: Role) {
