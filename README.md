@@ -1,63 +1,49 @@
 # Every Bell at Once
 
-Modernize a grand guesthouse from 1890 to 1929. Servants carry coal, water and breakfast through a cutaway mansion while a board of bells jangles below. Each invention shortens their errands, and teaches the guests to want something more. A chart shows where all the saved hours went.
+This is a game about where saved time goes. You modernize a grand guesthouse from 1890 to 1929, while servants carry coal, water and breakfast through a cutaway mansion and a board of bells jangles below. Each invention shortens their errands, and teaches the guests to want something more. A chart shows what became of the saved hours.
 
-It's a page of HTML and SVG, written in Stet. Stet's pages are experimental, and this one has been tried only in Chromium.
+You aim to retire with £30,000, five stars, and fifteen years of five-day weeks that were hard for nobody.
 
-    stet run --watch    # serves it at http://127.0.0.1:8080
-    stet test
-    stet prove
+## Run it and play a year
 
-## How to play
+The game is a page of HTML and SVG, written in Stet. This serves it at http://127.0.0.1:8080:
 
-One week stands for each year. At the desk, buy inventions, offer courtesies, boast of one comfort in the brochure, hire staff, choose their shifts and set the fee. The same week is played again at once under the new plan, and the outlook shows how the year will end. Nothing is final until you **close the year**.
+    stet run --watch
 
-Aim to retire with £30,000, five stars, and fifteen years of five-day weeks that were hard for nobody. The bank forecloses if you owe more than £1,000. The game is saved in the browser, and `?` lists the keys. If another tab changes the game while the page is asking whether to lose the house or start again, a yes does nothing.
+One week stands for each year. At the desk you buy inventions, offer courtesies, boast of one comfort in the brochure, hire staff, choose their shifts and set the fee. The week is played again at once under each new plan, and the outlook shows how the year will end. Nothing is final until you close the year.
 
-## The controls
+Try this on a first visit, or after "Start again from 1890" under Aims.
 
-These rules are only tested, and only in Chromium or a simulated browser.
+1. Click **Buy for £500** beside the water taps. The outlook now has fees of £1,680, wages of £435, upkeep of £730 and a profit of £515. It says "Each week: 23 h saved, 4 h of new work."
+2. Press `s` to turn the sound on.
+3. Press `?` for the help, which lists the keys. Then click **Back to the house**.
+4. Click **Close the year**. It's 1891 and you have £615. Lady Ashgrove writes "With water so handy, it seems slovenly not to wash before dinner."
 
-**One gesture closes one year at most.** A click or a tap on Close the year, or on the Start again that takes its place, does nothing if it comes less than 0.9 seconds after the one before, whether or not that one did anything. So a double or triple press closes one year, and presses a second apart close one each. Each press of `n`, or of Enter or Space on the button, closes a year, and a key that's held down counts once.
+## The rules
 
-**Scrolling never changes the plan.** A finger moves a slider, the fee's or the week's, by dragging it sideways, or by a tap, which counts when the finger is lifted. A touch that scrolls the page leaves the slider as it was. So does one that stops a gliding page, though that has only been tried by hand.
+### The year
 
-**The control that the keyboard is on can be seen.** One that's tabbed to is wholly in sight, clear of the top bar, and a panel at least partly. It's kept there if a change of plan moves it, unless the player has scrolled it out of the window. In a window that's 250 pixels high or less, the bar scrolls away with the page.
+There's no luck, so the same plan always gives the same year. Prices are in constant pounds, but wages and rates rise, and a house that never changes is lost in the end. The bank forecloses if you owe more than £1,000. The last year, or the one that loses the house, is closed like any other, so servants who leave then are in the ending's count.
 
-**"See the chart" shows the chart.** That link, in the outlook or the ending, opens "Where the hours went" and scrolls to it, with its tabs clear of the bar. Closing a year leaves the same record open.
+### Bells
 
-## The rules, and how they're checked
+**The oldest unanswered bell goes to the nearest free servant able to handle it.** A servant is able if it's their kind of work and they can finish within their present stretch of duty. A bell that nobody free can handle doesn't hold up those behind it. Nearness is in minutes to the bell, and a tie goes to whoever has waited more that week. After that it goes by role, by day off, by shift in the order of the table below, and last to whoever was hired first.
 
-The rules are in site/src/rules, which has no vars or views. Every proof is about calls that return. Three jobs that several rules rely on are only tested:
+A guest gives up after an hour, whoever is on duty. Laundry and repairs wait for two days or until the week ends, so a laundress with the weekend off loses Saturday's loads. The night isn't counted, so a bell that's pulled just before ten is answered in the morning.
 
-- Handing the page's plan to the rules, and drawing their answers.
-- Working out which comforts are on offer. It isn't proved that every courtesy offered, and every invention fitted or on order, is counted.
-- Working out the most that a guest will pay, which decides who stays. It isn't proved that a brochure raises it at all.
+Bells of the same minute go in this order.
 
-**The oldest unanswered bell goes to the nearest free servant able to handle it.** Able means that it's their kind of work, and that they can finish within their present stretch of duty. A bell that nobody free can handle doesn't hold up those behind it. Nearest is in minutes to the bell, and a tie goes to whoever has waited more that week. After that it goes by role, by day off, by shift in the order of the table below, and last to whoever was hired first. Whoever is on duty, a guest gives up after an hour, and laundry and repairs wait for two days, or until the week ends. The night isn't counted, so a bell that the player pulls just before ten is answered in the morning.
+1. The guests' bells go first, by room in the order of the board, and laundry goes with the room that sent it. One room's bells, whether habits or treats, go in this order: a morning fire, washing water, breakfast, a swept room, trunks, lamps, an evening fire, a weekly bath, clean linen, flowers, boots, the newspaper, lapdogs, a wash before dinner, afternoon tea, a daily bath and then its towels, late suppers, shopping, every little thing, warmth just so, a spotless room, fresh sheets, cocktails.
+2. Repairs go next, in the order in which the machines were bought, with this year's orders last.
+3. Your own bells go last, in the order in which you pulled them. Ringing every bell at once pulls them in the order of the board.
 
-Of bells rung in the same minute, the guests' go first, by room in the order of the board, then repairs, then the player's own. Laundry goes with the room that sent it.
+A bell that you pull is answered in the week on show, and never goes in the books or the chart. It's forgotten when the week comes round, the year is closed or a new game begins, in any tab. A new game opens its week where a first visit does.
 
-- One room's bells go in this order, whether they're habits or treats: a morning fire, washing water, breakfast, a swept room, trunks, lamps, an evening fire, a weekly bath, clean linen, flowers, boots, the newspaper, lapdogs, a wash before dinner, afternoon tea, a daily bath and then its towels, late suppers, shopping, every little thing, warmth just so, a spotless room, fresh sheets, cocktails.
-- The machines' bells go in the order in which the machines were bought, with this year's orders last.
-- The player's own go in the order in which they were pulled. Ringing every bell at once pulls them in the order of the board.
+The outlook's late and missed bells, and the same by the hour, leave out treats and repairs. The staff list counts those too when it names the worst served work.
 
-How the rule is checked:
+### Staff
 
-- Proved of a finished week, for any staff, bells and inventions:
-  - Each bell is answered or missed just once, and no errand begins before its bell rings or after it's given up on.
-  - While a bell waits, nobody able to handle it stands idle or sets out for a later bell, even if it's missed in the end. A later bell is a younger one, or one of the same minute that's further down the week's list.
-  - The servant who goes is the nearest of those who are free and able, and aren't sent to an earlier bell. If several are as near, none of them has waited more.
-  - An errand begins where that servant's last one ended, and lasts as long as its route.
-- Proved of a year's list of bells: the guests' and the machines' are in the order above.
-- Only tested: the ties that are left after waiting, and the facts that those proofs start from. Those are the order of the rooms and comforts, who does which work, where each servant starts the week, the length of each walk, and each errand's route and where it ends.
-  - Every walk in the house is compared with a step-by-step search.
-  - Whole weeks are audited without the dispatcher, with up to twenty servants, 1,500 bells, any shifts and either length of week. So are three years of a real game, and a house whose bells all ring on the hour. The audit has its own copy of the shifts, and of the order of equally old bells.
-- Also only tested:
-  - The week on show is the planned one, with the player's bells added last, in the order pulled. None of the player's bells rings in the next game.
-  - A plan gives the same year in whatever order it was made, apart from who has which name.
-
-**Nobody works or waits outside their shift or on a day off, and every minute on duty belongs to one errand or to waiting.** Each servant has one shift, which is kept from year to year, and a new hand starts on All day. Pay is the shift's share of the All day wage, rounded down. After time off, a servant resumes where they stopped.
+**Nobody works or waits outside their shift or on a day off, and every minute on duty belongs to one errand or to waiting.** Each servant has one shift, which is kept from year to year. Pay is the shift's share of the All day wage, rounded down. After time off, a servant resumes where they stopped. The five-day week is everyone's or nobody's.
 
 | Shift | On duty | Pay |
 |-|-|-|
@@ -66,84 +52,138 @@ How the rule is checked:
 | Late | 2pm–10pm | 60% |
 | Split | 6–11am, 3–8pm | 80% |
 
-Each minute on duty is in exactly one of the chart's bands. Every errand for flowers, boots, the newspaper or lapdogs is in Courtesies, whether it's a treat or a habit, on offer or withdrawn. No invention brought those, so they never count as new work.
+**A servant leaves unasked exactly when two years running were hard for them, and the outlook says so beforehand.** A load is the planned week's minutes on duty plus its minutes on errands, in hours rounded down. The limit is 160 in 1890 and falls by 2 each year, and a load above it makes the year hard. When a year is closed, whoever had a hard one gives notice, or leaves if they're under notice already. Everyone else's notice is withdrawn.
 
-- Proved:
-  - No two of a servant's errands overlap. None touches a day off or a minute outside their shift, or runs through the night.
-  - A servant's errands and waiting add up to exactly their minutes on duty, by the hours in the table. The minutes behind the chart have the same total for the whole staff.
-  - Courtesies has just the minutes of the errands for those four. New work has just those of repairs, of the comforts that inventions teach, and of the player's own bells, though those bells never reach the chart.
-  - Choosing a day off or a shift gives it to that servant, and changes nobody else's. Hiring, dismissing and closing a year leave everyone else's as they were. The five-day week is everyone's or nobody's.
-- Only tested: which band of new work an errand goes in, how long it would have taken by hand, the rounding to hours, the ending's totals, the pay, the late and missed bells by the hour, and which day off a new hand is given.
+**Hiring first takes back last year's staff.** Whoever was dismissed from that role most recently this year returns, for no fee, with their name, shift, day off, notice and place in the order of hiring. Anyone else is a new hand, who starts on All day and never has the name of someone who worked last year. A new game has no last year, so in 1890 nobody is taken back and a freed name can be given again. From 1891, each new hand who's still there when the year is closed adds an agency fee to its wages. The fee is that year's All day, six-day wage for their role. There are twenty beds.
 
-**A servant leaves unasked exactly when two years running were hard for them, and the outlook said so beforehand.** A load is the planned week's minutes on duty plus its minutes on errands, in hours rounded down. The limit is 160 in 1890 and falls by 2 each year, and a load above it makes the year hard. When a year is closed, whoever had a hard one gives notice, or leaves if they're under notice already. Everyone else's notice is withdrawn.
+### Guests
 
-- Proved:
-  - When a year is closed, a servant leaves exactly if they're under notice and the planned week is hard for them. The outlook has the same servants as leaving.
-  - Of those who stay, just the ones who had a hard year are under notice.
-  - Hiring, dismissing, and changing a day off, a shift or the length of the week never give anyone notice or take it away.
-  - The books call a year hard for nobody exactly when it was.
-- Only tested: the words of the warning and the news, the count in the ending, and that the aim leaves out hard years. Three whole games of random hiring, dismissing and shifts are also compared with a model that remembers each servant's hard years.
+**Guests expect only comforts they have already experienced.** Everyone has had the comforts of 1890 at home. Anything else is at first a treat, and a treat that never comes costs no goodwill and stays new. Once it has been brought, the guest expects it even if it's withdrawn, and the habit grows for three years until it's settled. Washing the towels doesn't count as a bath.
 
-**Hiring first takes back last year's staff.** Whoever was dismissed from that role most recently this year returns, for no fee, with their name, shift, day off, notice and place in the order of hiring. Anyone else is a new hand, who never has the name of someone who worked last year. From 1891, each new hand who's still there when the year is closed adds an agency fee to its wages, which is that year's All day, six-day wage for their role. There are twenty beds.
+A comfort is on offer if it's a courtesy that you offer, or if its invention is fitted or on order. Guests pay its pence, or half once their habit is settled, so long as the staff can provide it. That takes someone who does the work, with a shift that overlaps the hours when it's rung for, though any shift will do for laundry. The catalog says when there's nobody.
 
-- Proved:
-  - If there's a bed, whoever is next to return does, just as they were but for the length of the week.
-  - Last year's staff always stand in the order in which they were hired, ahead of any new hand.
-  - A new hand is on All day, isn't under notice, and has no name that was on the staff when last year was closed.
-  - There are never more than twenty servants.
-- Only tested: that the next to return is the latest dismissed from that role, that a new hand can always be hired if there's a bed, and the fees.
+**At most one comfort is in the brochure, and it's always one that's on offer.** Choosing another replaces it. Withdrawing the courtesy or sending back the invention takes it out, and bringing that back doesn't restore it. Each year opens with no brochure.
 
-**Guests expect only comforts they have already experienced.** Everyone has had the comforts of 1890 at home. Anything else is at first a treat, which the guest doesn't miss if it never comes. Once it has been brought they expect it, even if it's withdrawn, and the habit grows for three years, unless a brochure settles it sooner. Washing the towels isn't a bath.
+A brochure adds £50 to the year's upkeep, and doubles its comfort's pence for each guest whose habit isn't settled. If the staff can't provide the comfort, its terms say so and name no pence. Guests who stay ring no differently that year. When it's closed, the habit is settled at once in each guest who stayed and has had the comfort, that year or before. Guests pay for a boast even if it isn't kept, so a comfort that's always missed can be boasted of at twice its pence year after year.
 
-- Proved:
-  - Each room has one regular, and every bell that they expect to have answered is for a comfort that they've experienced.
-  - Only guests who are staying ring. They ring only for a comfort that they've experienced, a daily bath's towels, or a treat that's on offer.
-  - A treat alone never makes a guest cross, and nobody writes about a year in which they stayed away.
-- Proved when a year is closed:
-  - A guest who stayed gains a year's habit of just the comforts that were brought to their room in the planned week. The brochure's habit is settled if they've ever had its comfort. Their goodwill goes halfway to the marks for the stay, in which a missed treat doesn't count.
-  - A guest who stayed away keeps their habits, and their goodwill goes a third of the way back to 70.
-  - A newcomer has experienced only the old comforts, and their goodwill is the reputation that the year left.
-- Only tested: that guests do ring for their habits and how often, so that weekly baths become daily while the laundry doubles. So are how answers earn marks, how the reputation is worked out, and when a room changes hands.
+### The chart
 
-**At most one comfort is in the brochure, and it's always one that's on offer.** That's a courtesy, or the comfort of an invention that's fitted or on order. Choosing another replaces it. Withdrawing the courtesy or sending back the invention takes it out, and bringing that back doesn't restore it. Each year opens with no brochure.
+Each minute on duty is in exactly one of the chart's bands. Saved hours are what the errands of 1890 would have taken by hand, less what they took. A bath that nobody used to take is new work, however quickly it's drawn.
 
-A brochure adds £50 to the year's upkeep. That year its comfort adds twice its pence for a guest whose habit isn't settled, and the usual half for the rest, or nothing if the staff's shifts can't provide it, in which case its terms say so and name no pence. A guest who stays rings no differently. When the year is closed, the habit is settled at once in each guest who stayed and has had the comfort, that year or before. Those who stayed away keep the habits they had.
+Every errand for flowers, boots, the newspaper or lapdogs is in Courtesies, whether it's a treat or a habit, on offer or withdrawn. No invention brought those, so they aren't new work. They have their own line in a year's account and in the ending if there was any such errand, even one that rounds to 0 hours.
 
-Guests pay for a boast even if it isn't kept, as they pay for whatever is on offer and staffed. A guest who has never been brought the comfort gains no habit, and it's still a treat next year. So a comfort that's always missed can be boasted of, at twice its pence, year after year.
+### The controls
 
-- Proved:
-  - The brochure's comfort is always on offer, and closing a year leaves no brochure.
-  - Choosing a comfort that's on offer, or none, changes the brochure to that and changes nothing else.
-  - Offering, withdrawing, ordering and sending back never put a comfort in. They take it out exactly when it's no longer on offer.
-  - A brochure makes no difference to what a guest will pay if their habit is settled, or if the staff can't provide its comfort. Which comforts the staff's shifts can provide is proved too.
-  - In the sum that prices a guest's comforts, a comfort's pence are doubled exactly if it's the one boasted of and the habit isn't settled. A boast never lowers that price.
-- Only tested: that this year's brochure and comforts are the ones put into that sum, the £50, the words of the terms, that a guest who stays rings no differently, and that the choice survives a reload. Three whole games of random brochures are compared with a model of prices and habits. Two games without any have the cash, guests, bells and reputation that they had before there were brochures.
+**One gesture closes one year at most.** A click or a tap on Close the year, or on the Start again that takes its place, does nothing within 0.9 seconds of the one before, whether or not that one did anything. Each press of `n`, or of Enter or Space on the button, closes a year, and a key that's held down counts once.
 
-It's also proved that the cash is the inheritance plus the sum of the years' books, that the cash always covers what's on order, and that closing a year enters the outlook for its planned week. The amounts in the books, what goes back with an order, and all that the page draws, are only tested. Nothing checks how the bells sound.
+**Scrolling never changes the plan.** A finger moves the fee's or the week's slider by dragging it sideways, or by a tap, which counts when the finger is lifted. A touch that scrolls the page, or stops it gliding, leaves the slider alone.
 
-A saved game is checked at run time, as it's read. One whose cash, orders, brochure, rooms, servants' names, order of hiring or five-day week break the rules above gives way to a new game, as does any other that can't be read. The page says so until the player first changes the new game or starts again, and that change puts the old text under `estate.unread` in the browser. A page that's already open when the save is spoiled goes on with its own game, and has no notice. If another tab then saves, it takes that as a new game.
+**The control that the keyboard is on can be seen.** One that's tabbed to is wholly in sight and clear of the top bar, and a panel is at least partly so. It's kept there if a change of plan moves it, unless you have scrolled it out of the window.
 
-A game that was saved before there were shifts opens with everyone on All day, under no notice and owing no fee. Its closed years keep their figures, and count as hard for nobody. One that was saved before there were brochures opens with none.
+**"See the chart" shows the chart.** That link, in the outlook or the ending, opens "Where the hours went" and scrolls to it, with its tabs clear of the bar.
 
-## Choices that the brief left open
+### Saves
 
-- "Saved" hours are what the errands of 1890 would have taken by hand, less what they took. A bath that nobody used to take is new work, however quickly it's drawn.
-- The hours spent on courtesies have a line of their own in a year's account and in the ending, if there was any such errand, even one that rounds to 0 hours. Years that were closed before courtesies had a band keep the figures that they have, so their courtesies stay under New comforts and count as new work, in the ending too.
-- A new game has no last year, so nobody is taken back in 1890, and a name that's freed then can be given again. In an older save, whoever is on the staff as it opens counts as last year's.
-- Closing the last year, or the one that loses the house, is like closing any other, so those who leave then are in the ending's count.
-- The late and missed bells by the hour are the outlook's, so they leave out treats, repairs and the player's own.
-- Guests pay for whatever is on offer, if someone who does that work has a shift that overlaps the hours when it's rung for. For laundry, any shift will do. The catalog says when nobody is there for a comfort. A treat that's always missed costs no goodwill, and never loses its novelty.
-- Work isn't carried over from Sunday night. It's missed, so a laundress with the weekend off loses Saturday's loads.
-- A bell that the player pulls is answered in the week on show, and never goes in the books. It's forgotten when the week comes round, the year is closed or a new game begins, in any tab. A new game opens its week where a first visit does.
+The game is saved in the browser, and every tab shares it. If another tab changes the game while the page is asking whether to lose the house or start again, a yes does nothing.
+
+A save is checked as it's read. It gives way to a new game if it can't be read, or if its cash, orders, brochure, rooms, servants' names, order of hiring or five-day week break the rules. The page says so until you first change the new game or start again, and that change puts the old text under `estate.unread` in the browser. A page that's already open when the save is spoiled goes on with its own game, and has no notice. If another tab then saves, it takes that as a new game.
+
+Older saves still open, and their closed years keep their figures.
+
+- A game from before brochures opens with none.
+- A game from before shifts opens with everyone on All day, under no notice and owing no fee. They all count as last year's staff, and its closed years count as hard for nobody.
+- Years that were closed before courtesies had a band keep them under New comforts, where they count as new work, in the ending too.
+
+## What is proved, and what is only tested
+
+    stet prove
+    stet test
+
+Every proof is about calls that return. Three jobs that several rules rely on are only tested.
+
+- The page hands its plan to the rules, and draws their answers.
+- The rules work out which comforts are on offer. It isn't proved that every courtesy offered, and every invention fitted or on order, is counted.
+- They work out the most that a guest will pay, which decides who stays. It isn't proved that a brochure raises it at all.
+
+### Bells
+
+These are proved of a finished week, for any staff, bells and inventions.
+
+- Each bell is answered or missed just once, and no errand begins before its bell rings or after it's given up on.
+- While a bell waits, nobody able to handle it stands idle or sets out for a later bell, even if it's missed in the end. A later bell is a younger one, or one of the same minute that's further down the week's list. A year's list is proved to have the guests' and the machines' bells in order.
+- The servant who goes is the nearest of those who are free and able, and aren't sent to an earlier bell. If several are as near, none of them has waited more.
+- An errand begins where that servant's last one ended, and lasts as long as its route.
+
+The ties that are left after waiting are only tested. So are the facts that those proofs start from: the order of the rooms and comforts, who does which work, where each servant starts the week, the length of each walk, and each errand's route and where it ends. Every walk is compared with a step-by-step search. Whole weeks are audited without the dispatcher, with up to twenty servants, 1,500 bells, any shifts and either length of week, and so are three years of a real game and a house whose bells all ring on the hour.
+
+The rules for your own bells are only tested, as are the counts of late and missed bells on the page.
+
+### Staff
+
+These are proved.
+
+- No two of a servant's errands overlap. None touches a day off or a minute outside their shift, or runs through the night. Their errands and waiting add up to exactly their minutes on duty, by the hours in the table.
+- Choosing a day off or a shift gives it to that servant, and changes nobody else's. Hiring, dismissing and closing a year leave everyone else's as they were. The five-day week is everyone's or nobody's.
+- When a year is closed, a servant leaves exactly if they're under notice and the planned week is hard for them, and the outlook has the same servants as leaving. Of those who stay, just the ones who had a hard year are under notice. The books call a year hard for nobody exactly when it was.
+- Hiring, dismissing, and changing a day off, a shift or the length of the week never give anyone notice or take it away.
+- If there's a bed, whoever is next to return does, just as they were but for the length of the week. Last year's staff always stand in the order in which they were hired, ahead of any new hand.
+- A new hand is on All day, isn't under notice, and has no name that was on the staff when last year was closed. There are never more than twenty servants.
+
+It's only tested that the next to return is the latest dismissed from that role, that a new hand can always be hired if there's a bed, and that the aim leaves out hard years. So are the pay, the agency's fees, a new hand's day off, the words of the warning and the news, and the ending's count of leavers. Three whole games of random hiring, dismissing and shifts are compared with a model.
+
+### Guests
+
+These are proved.
+
+- Each room has one regular, and every bell that they expect to have answered is for a comfort that they've experienced.
+- Only guests who are staying ring. They ring only for a comfort that they've experienced, a daily bath's towels, or a treat that's on offer.
+- A treat alone never makes a guest cross, and nobody writes about a year in which they stayed away.
+- When a year is closed, a guest who stayed gains a year's habit of just the comforts that were brought to their room in the planned week, and the brochure's habit is settled if they've ever had its comfort. Their goodwill goes halfway to the marks for the stay, in which a missed treat doesn't count.
+- A guest who stayed away keeps their habits, and their goodwill goes a third of the way back to 70. A newcomer has experienced only the old comforts, and their goodwill is the reputation that the year left.
+- The brochure's comfort is always on offer, and closing a year leaves no brochure. Choosing a comfort that's on offer, or none, changes the brochure to that and changes nothing else.
+- Offering, withdrawing, ordering and sending back never put a comfort in the brochure. They take it out exactly when it's no longer on offer.
+- A brochure makes no difference to what a guest will pay if their habit is settled, or if the staff can't provide its comfort. Which comforts the staff's shifts can provide is proved too.
+- In the sum that prices a guest's comforts, a comfort's pence are doubled exactly if it's the one boasted of and the habit isn't settled. A boast never lowers that price.
+
+It's only tested that guests do ring for their habits and how often, so that weekly baths become daily while the laundry doubles. So are how answers earn marks, how the reputation is worked out, and when a room changes hands. Of the brochure, it's only tested that this year's boast and comforts are the ones put into that sum, that it costs £50, that its terms are right, that guests ring no differently, and that it survives a reload. Three whole games of random brochures are compared with a model of prices and habits.
+
+### The chart and the books
+
+These are proved.
+
+- The minutes behind the chart add up to the whole staff's minutes on duty.
+- Courtesies has just the minutes of the errands for those four comforts. New work has just those of repairs, of the comforts that inventions teach, and of your own bells, though those never reach the chart.
+- The cash is the inheritance plus the sum of the years' books, and always covers what's on order.
+- Closing a year enters the outlook for its planned week.
+
+It's only tested which band of new work an errand goes in, how long it would have taken by hand, and what goes back with an order. So are the rounding to hours, the amounts in the books, the ending's totals, and that a plan gives the same year in whatever order it was made, apart from who has which name.
+
+### The page
+
+The controls, the handling of saves and all that the page draws are only tested, in Chromium or a simulated browser. A touch that stops a gliding page has only been tried by hand, and nothing checks how the bells sound.
+
+## Known limits
+
+- Stet's pages are experimental, and this one has been tried only in Chromium.
+- A screen reader hears a Buy button as "Buy Water taps", without the price that's written on it.
+- The twelve rooms' bells share eight notes.
+- With forced high-contrast colors, the chart's key loses its colors, and the dots of guests who stay and who don't look alike.
+- In a window that's 250 pixels high or less, the top bar scrolls away with the page.
 - The post card grows when there's much news, so the desk's tabs then sit a little lower.
-- Prices are in constant pounds, but wages and rates rise. A house that never changes is lost in the end.
-- There's no luck. The same plan always gives the same year.
 
 ## The code
 
-- site/src/rules has the game. Start with dispatch.stet, timesheet.stet, notice.stet and guests.stet. week.stet works out a whole week in advance, and estate.stet goes from year to year.
-- fairness.stet there says what a fair week is, for the proofs, and audit.tests says it again for the tests. Neither may be merged with the dispatcher, which they check.
-- game.stet holds the saved game, and playback.stet the moment on show. sight.stet keeps the focus clear of the bar.
-- site/src/picture draws the house, and site/src/panels the rest.
+It's all in site/src.
 
-The page uses Stet's look, tabs, dialogs, tooltips, shortcuts, icons, data tables and zoomable frame. The staff list isn't a data table, since it's a form in a narrow column, and the timesheets are a drawing, with the same errands listed under it for the keyboard. Toasts were left out because the year's news should stay on the desk until it's been read, and the notice of a lost save has to go when the game is changed, which a toast can't be told to do. The sliders are the browser's, wrapped in panels/slider.stet for touch, since Stet's has two thumbs. Stet has no part for charts here, so the late and missed bells by the hour are a small one of our own, which a screen reader hears as a list.
+- The folder rules/ has the game, with no vars or views. Start with dispatch.stet, timesheet.stet, notice.stet and guests.stet. Then week.stet works out a whole week in advance, and estate.stet goes from year to year.
+- game.stet holds the saved game, playback.stet the moment on show, and commands.stet the keys and the commands that ask first. sight.stet keeps the focus clear of the bar.
+- The folder picture/ draws the house, and panels/ draws the rest.
+- Page tests share the helpers in player.tests. Any test can get a played game from rules/managers.tests, or a made-up one from rules/estate.tests.
+- The spec functions, fairness.stet, audit.tests and the tests' models repeat the rules on purpose. Keep each apart from the code that it checks, or one slip would change both.
+
+The page uses Stet's look, tabs, dialogs, tooltips, shortcuts, icons, data tables and zoomable frame, and leaves these parts out.
+
+- The staff list isn't a data table, since it's a form in a narrow column. Nor are the timesheets, which are a drawing with the same errands listed under it for the keyboard.
+- There are no toasts. The year's news should stay on the desk until it's been read, and the notice of a lost save has to go when the game is changed, which a toast can't be told to do.
+- The sliders are the browser's, wrapped in panels/slider.stet for touch, since Stet's has two thumbs.
+- The charts are our own, since Stet has no part for them here. A screen reader hears the late and missed bells by the hour as a list.
