@@ -60,6 +60,8 @@ The outlook's late and missed bells, and the same by the hour, leave out treats 
 
 **Guests expect only comforts they have already experienced.** Everyone has had the comforts of 1890 at home. Anything else is at first a treat, and a treat that never comes costs no goodwill and stays new. Once it has been brought, the guest expects it even if it's withdrawn, and the habit grows for three years until it's settled. Washing the towels doesn't count as a bath.
 
+When a year is closed, the goodwill of a guest who stayed goes halfway to their marks for the service. One who stayed away keeps their habits, and their goodwill goes a third of the way back to 70. A newcomer has only the old comforts, and their goodwill is the house's reputation.
+
 A comfort is on offer if it's a courtesy that you offer, or if its invention is fitted or on order. Guests pay its pence, or half once their habit is settled, so long as the staff can provide it. That takes someone who does the work, with a shift that overlaps the hours when it's rung for, though any shift will do for laundry. The catalog says when there's nobody.
 
 **At most one comfort is in the brochure, and it's always one that's on offer.** Choosing another replaces it. Withdrawing the courtesy or sending back the invention takes it out, and bringing that back doesn't restore it. Each year opens with no brochure.
@@ -68,7 +70,7 @@ A brochure adds £50 to the year's upkeep, and doubles its comfort's pence for e
 
 ### The chart
 
-Each minute on duty is in exactly one of the chart's bands. Saved hours are what the errands of 1890 would have taken by hand, less what they took. A bath that nobody used to take is new work, however quickly it's drawn.
+Each minute on duty is in exactly one of the chart's bands. Saved hours are what the errands of 1890 would have taken by hand, less what they took. New work is the repairs and the comforts that inventions teach, so a bath that nobody used to take is new work however quickly it's drawn.
 
 Every errand for flowers, boots, the newspaper or lapdogs is in Courtesies, whether it's a treat or a habit, on offer or withdrawn. No invention brought those, so they aren't new work. They have their own line in a year's account and in the ending if there was any such errand, even one that rounds to 0 hours.
 
@@ -107,56 +109,35 @@ Every proof is about calls that return. Three jobs that several rules rely on ar
 
 ### Bells
 
-These are proved of a finished week, for any staff, bells and inventions.
+Each bell is proved to be answered or missed just once, and no errand begins before its bell rings or after it's given up on. While a bell waits, nobody able to handle it stands idle or sets out for a younger bell, or for one of the same minute that's further down the week's list. That list has the guests' and the machines' bells in order. Of those who are free and able, and aren't sent to an earlier bell, the nearest goes, and then whoever has waited more. An errand begins where that servant's last one ended, and lasts as long as its route.
 
-- Each bell is answered or missed just once, and no errand begins before its bell rings or after it's given up on.
-- While a bell waits, nobody able to handle it stands idle or sets out for a later bell, even if it's missed in the end. A later bell is a younger one, or one of the same minute that's further down the week's list. A year's list is proved to have the guests' and the machines' bells in order.
-- The servant who goes is the nearest of those who are free and able, and aren't sent to an earlier bell. If several are as near, none of them has waited more.
-- An errand begins where that servant's last one ended, and lasts as long as its route.
-
-The ties that are left after waiting are only tested. So are the facts that those proofs start from: the order of the rooms and comforts, who does which work, where each servant starts the week, the length of each walk, and each errand's route and where it ends. Every walk is compared with a step-by-step search. Whole weeks are audited without the dispatcher, with up to twenty servants, 1,500 bells, any shifts and either length of week, and so are three years of a real game and a house whose bells all ring on the hour.
-
-The rules for your own bells are only tested, as are the counts of late and missed bells on the page.
+The remaining ties, the rules for your own bells, and the late and missed bells by the hour are only tested. So are the facts that the proofs start from: the order of the rooms and comforts, who does which work, where each servant starts the week, and each walk and route. Whole weeks are also audited without the dispatcher, with up to twenty servants and 1,500 bells.
 
 ### Staff
 
-These are proved.
+It's proved that a servant's errands never overlap, touch time off or run through the night, and that with their waiting they add up to their minutes on duty. A day off or a shift goes to the servant it's chosen for, and is kept through hiring, dismissing and closing a year. The five-day week is everyone's or nobody's.
 
-- No two of a servant's errands overlap. None touches a day off or a minute outside their shift, or runs through the night. Their errands and waiting add up to exactly their minutes on duty, by the hours in the table.
-- Choosing a day off or a shift gives it to that servant, and changes nobody else's. Hiring, dismissing and closing a year leave everyone else's as they were. The five-day week is everyone's or nobody's.
-- When a year is closed, a servant leaves exactly if they're under notice and the planned week is hard for them, and the outlook has the same servants as leaving. Of those who stay, just the ones who had a hard year are under notice. The books call a year hard for nobody exactly when it was.
-- Hiring, dismissing, and changing a day off, a shift or the length of the week never give anyone notice or take it away.
-- If there's a bed, whoever is next to return does, just as they were but for the length of the week. Last year's staff always stand in the order in which they were hired, ahead of any new hand.
-- A new hand is on All day, isn't under notice, and has no name that was on the staff when last year was closed. There are never more than twenty servants.
+Who gives notice and who leaves is proved, and the outlook names the same leavers. Hiring, dismissing and changing anyone's hours never affect a notice. The books call a year hard for nobody exactly when it was.
 
-It's only tested that the next to return is the latest dismissed from that role, that a new hand can always be hired if there's a bed, and that the aim leaves out hard years. So are the pay, the agency's fees, a new hand's day off, the words of the warning and the news, and the ending's count of leavers. Three whole games of random hiring, dismissing and shifts are compared with a model.
+It's proved that whoever is next to return does, if there's a bed, just as they were but for the length of the week. Last year's staff keep their order, ahead of any new hand. A new hand is on All day, under no notice, and has none of last year's names. There are never more than twenty servants.
+
+It's only tested that the next to return is the latest dismissed from that role, that a new hand can always be hired if there's a bed, and that the aim leaves out hard years. So are the pay, the agency's fees, a new hand's day off, the words of the warning and the news, and the ending's count of leavers. Three whole games of random changes to the staff are compared with a model.
 
 ### Guests
 
-These are proved.
+It's proved that each room has one regular, who expects only what they've experienced. Only guests who are staying ring, and only for a comfort that they've experienced, a daily bath's towels or a treat that's on offer. A treat alone never makes a guest cross, and nobody writes about a year in which they stayed away.
 
-- Each room has one regular, and every bell that they expect to have answered is for a comfort that they've experienced.
-- Only guests who are staying ring. They ring only for a comfort that they've experienced, a daily bath's towels, or a treat that's on offer.
-- A treat alone never makes a guest cross, and nobody writes about a year in which they stayed away.
-- When a year is closed, a guest who stayed gains a year's habit of just the comforts that were brought to their room in the planned week, and the brochure's habit is settled if they've ever had its comfort. Their goodwill goes halfway to the marks for the stay, in which a missed treat doesn't count.
-- A guest who stayed away keeps their habits, and their goodwill goes a third of the way back to 70. A newcomer has experienced only the old comforts, and their goodwill is the reputation that the year left.
-- The brochure's comfort is always on offer, and closing a year leaves no brochure. Choosing a comfort that's on offer, or none, changes the brochure to that and changes nothing else.
-- Offering, withdrawing, ordering and sending back never put a comfort in the brochure. They take it out exactly when it's no longer on offer.
-- A brochure makes no difference to what a guest will pay if their habit is settled, or if the staff can't provide its comfort. Which comforts the staff's shifts can provide is proved too.
-- In the sum that prices a guest's comforts, a comfort's pence are doubled exactly if it's the one boasted of and the habit isn't settled. A boast never lowers that price.
+What closing a year does to each guest's habits and goodwill is proved. A stay adds a year's habit of just the comforts that were brought to their room, apart from the one that a brochure settles, and a missed treat doesn't count in its marks.
 
-It's only tested that guests do ring for their habits and how often, so that weekly baths become daily while the laundry doubles. So are how answers earn marks, how the reputation is worked out, and when a room changes hands. Of the brochure, it's only tested that this year's boast and comforts are the ones put into that sum, that it costs £50, that its terms are right, that guests ring no differently, and that it survives a reload. Three whole games of random brochures are compared with a model of prices and habits.
+The rules for what goes into the brochure and comes out of it are proved, and so is which comforts the staff can provide. In the sum that prices a guest's comforts, a boast doubles the pence of just its own comfort, and only if the habit isn't settled. It never lowers that price, and earns nothing if the habit is settled or the staff can't provide it.
+
+It's only tested that guests do ring for their habits and how often, so that weekly baths become daily while the laundry doubles. So are how answers earn marks, how the reputation is worked out, and when a room changes hands. The brochure's £50 and its terms are only tested, as is that this year's boast and comforts are the ones put into that sum, and that guests ring no differently. Three whole games of random brochures are compared with a model.
 
 ### The chart and the books
 
-These are proved.
+It's proved that the minutes behind the chart add up to the staff's minutes on duty, and that Courtesies and new work each have just their own errands. The cash is the inheritance plus the sum of the years' books, and always covers what's on order. Closing a year enters the outlook for its planned week.
 
-- The minutes behind the chart add up to the whole staff's minutes on duty.
-- Courtesies has just the minutes of the errands for those four comforts. New work has just those of repairs, of the comforts that inventions teach, and of your own bells, though those never reach the chart.
-- The cash is the inheritance plus the sum of the years' books, and always covers what's on order.
-- Closing a year enters the outlook for its planned week.
-
-It's only tested which band of new work an errand goes in, how long it would have taken by hand, and what goes back with an order. So are the rounding to hours, the amounts in the books, the ending's totals, and that a plan gives the same year in whatever order it was made, apart from who has which name.
+It's only tested which band of new work an errand goes in, how long it would have taken by hand, and what goes back with an order. So are the rounding to hours, the amounts in the books, the ending's totals, and that the order in which a plan was made changes nothing but the servants' names.
 
 ### The page
 
