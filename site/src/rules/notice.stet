@@ -61,8 +61,8 @@ pub fn of_year(sheets: [Timesheet], year: Int) -> Notices {
   }
 }
 
-// What a servant may do when a year is closed.
-pub type Decision = give_notice | withdraw_notice | leave
+// What a servant may do when a year is closed, for the claims.
+pub spec type Decision = give_notice | withdraw_notice | leave
 
 spec fn decides_to(decision: Decision, sheet: Timesheet, year: Int) -> Bool {
   match decision {
